@@ -10,3 +10,20 @@ pub fn is_name(text: Str) -> Bool {
 }
 
 expect is_name("cu-1") and not is_name("") and not is_name("Cu") and not is_name("a/b")
+
+// Quantities are exact, with three decimal places. So a concentration's `units` are micrograms per
+// liter, and those times milliliters are whole nanograms.
+pub type Thousandths = Decimal(3)
+
+// In milligrams per liter. No solution holds more than 2 kg of an ingredient in a liter.
+pub type Concentration = Thousandths where 0 <= it <= 2_000_000
+pub type Concentrations = Map<Name, Concentration>
+
+pub type Milliliters = Int where it >= 0
+pub type Nanograms = Int where it >= 0
+pub type Amounts = Map<Name, Nanograms>
+
+// A volume that someone enters. At 100,000 liters, the strongest solution's nanograms fit in an Int
+// with room to spare.
+pub const max_ml = 100_000_000
+pub type Volume = Int where 1 <= it <= max_ml

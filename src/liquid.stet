@@ -1,0 +1,102 @@
+// A volume of well-mixed liquid. It holds amounts and not concentrations, so that rounding can move
+// a nanogram from one share to another, but never create or lose one.
+import json { Json }
+import ./units { Amounts, Concentrations, Milliliters, Name, Nanograms }
+
+pub data Liquid is Json { ml: Milliliters = 0, ng: Amounts = Map() }
+
+pub fn amount_in(amounts: Amounts, name: Name) -> Nanograms { amounts.get(name) else 0 }
+
+pub fn Liquid.amount(self, name: Name) -> Nanograms { amount_in(@ng, name) }
+
+pub fn Liquid.of(ml: Milliliters, mg_per_l: Concentrations) -> Liquid {
+  claim result.ml == ml
+  claim every name: Name {
+    result.amount(name) == if mg_per_l.get(name) is some(level) { level.units * ml } else { 0 }
+  }
+
+  var liquid = Liquid { ml }
+  liquid.correct(mg_per_l)
+  liquid
+}
+
+// Sets the concentrations that are given, and leaves the others.
+pub fn Liquid.correct(edit self, mg_per_l: Concentrations) {
+  claim @ml == old @ml
+  claim every name: Name {
+    @amount(name)
+      == if mg_per_l.get(name) is some(level) { level.units * @ml } else { (old self).amount(name) }
+  }
+
+  for name, level in mg_per_l { @ng[name] = level.units * @ml }
+}
+
+pub fn Liquid.mix_in(edit self, other: Liquid) {
+  claim @ml == old @ml + other.ml
+  claim every name: Name {
+    @amount(name) == (old self).amount(name) + other.amount(name)
+  }
+
+  @ml += other.ml
+  for name, ng in other.ng { @ng[name] = @amount(name) + ng }
+}
+
+// Whether `part` has the concentrations of `whole`, to the nanogram below.
+pub spec fn is_sample_of(part: Liquid, whole: Liquid) -> Bool {
+  every name: Name {
+    if part.ml == 0 {
+      part.amount(name) == 0
+    } else {
+      0 <= whole.amount(name) * part.ml - part.amount(name) * whole.ml < whole.ml
+    }
+  }
+}
+
+// Takes out `ml`, and returns it.
+pub fn Liquid.draw(edit self, ml: Milliliters) -> Liquid {
+  require ml <= @ml
+  claim result.ml == ml and @ml == old @ml - ml
+  claim every name: Name {
+    @amount(name) + result.amount(name) == (old self).amount(name)
+  }
+
+  claim is_sample_of(result, old self)
+
+  var drawn = Liquid { ml }
+  if ml == 0 { return drawn }
+
+  for name, ng in @ng {
+    drawn.ng[name] = ng.mul_div(ml, @ml, :floor) else panic("a share is no more than the whole")
+  }
+
+  _ = @use_up(drawn.ng)
+  @ml -= ml
+  drawn
+}
+
+// Takes out the amounts that are wanted, or as much of each as there is, and returns what it took.
+pub fn Liquid.use_up(edit self, wanted: Amounts) -> Amounts {
+  claim @ml == old @ml
+  claim every name: Name {
+    amount_in(result, name) == min(amount_in(wanted, name), (old self).amount(name))
+  }
+
+  claim every name: Name {
+    @amount(name) + amount_in(result, name) == (old self).amount(name)
+  }
+
+  var used: Amounts = Map()
+  for name, ng in wanted {
+    invariant every each: Name {
+      had = (old self).amount(each)
+      gone = if _rest.has(each) { 0 } else { min(amount_in(wanted, each), had) }
+      amount_in(used, each) == gone and @amount(each) == had - gone
+    }
+
+    taken = min(ng, @amount(name))
+    used[name] = taken
+    @ng[name] = @amount(name) - taken
+  }
+
+  used
+}
