@@ -6,7 +6,9 @@ import json { Json }
 import keys
 import sql { Row }
 import server/auth
+import server/db { Tx }
 import server/http { SignedIn, Staff }
+import server/row
 import server/tables
 import server/verbs
 
@@ -38,24 +40,36 @@ pub fn sign_in(request: http.SignInRequest, admin_token: keys.Key) -> auth.SignI
   })
 }
 
+// The right to change the plant's records, until the transaction ends. Writers take turns, because
+// batches link the tanks, so that one entry can change the estimates of any of them.
+pub check Turn { pub readonly account_id: Int }
+
 // The admin may do any job, since they could give themselves a token for it anyway.
-fn require_role(caller: SignedIn<Text>, role: Role) {
+fn take_turn(edit tx: Tx, caller: SignedIn<Text>, role: Role) -> Turn {
+  claim if succeeds { caller.role == Int(role) or caller.role == Int(Role.admin) }
+
   if caller.role != Int(role) and caller.role != Int(Role.admin) {
     fail error.forbidden("this needs the role {role}", code: "wrong_role")
   }
+
+  _ = row.required(tx.one<Int>("select id from {Plant.rows()} for update"))
+  Turn { account_id: caller.id.to_int() else panic("an account's id is a number") }
 }
 
-pub check Engineer { pub readonly id: Text }
+pub check Engineer { pub readonly turn: Turn }
 
 pub Engineer is verbs.Caller<Text> {
   checks = ["engineer"]
-  fn admit(take by: SignedIn<Text>, _given: (), edit _tx: verbs.NoDatabase) -> Engineer {
-    require_role(by, :engineer)
-    Engineer { id: by.id }
+  fn admit(take by: SignedIn<Text>, _given: (), edit tx: Tx) -> Engineer {
+    Engineer { turn: take_turn(edit tx, by, :engineer) }
   }
 }
 
 // ## Tables
+
+// Its one row is only there to be locked.
+type Plant {}
+Plant is tables.Shared { name = "plant" }
 
 pub type Accounts {}
 Accounts is tables.Shared { name = "account" }
@@ -67,6 +81,17 @@ pub fn accounts_for_staff(_: Staff<Text>) -> sql.Writable<Accounts, sql.Everyone
 pub type Ingredients {}
 Ingredients is tables.Shared { name = "ingredient" }
 
+pub fn ingredients() -> sql.Rows<Ingredients> { Ingredients.rows().read_only() }
+
 pub fn ingredients_for_engineer(_: Engineer) -> sql.Writable<Ingredients, sql.Everyone> {
   Ingredients.rows()
+}
+
+pub type Solutions {}
+Solutions is tables.Shared { name = "solution" }
+
+pub fn solutions() -> sql.Rows<Solutions> { Solutions.rows().read_only() }
+
+pub fn solutions_for_engineer(_: Engineer) -> sql.Writable<Solutions, sql.Everyone> {
+  Solutions.rows()
 }

@@ -1,23 +1,78 @@
-// The ingredients that the plant tracks. Engineers declare each one, so that a misspelled name is
-// refused and not taken for a new ingredient.
+// The ingredients that the plant tracks, and the solutions that it pours into baths. Engineers
+// declare each one, so that a misspelled name is refused and not taken for something new.
 import error
 import json { Json }
-import server/db { Tx }
-import server/http
+import sql { Row }
+import server/db { Page, Tx }
+import server/http { SignedIn }
+import server/owned
+import server/row
 import server/verbs { Verbs }
 import ./access { Engineer }
-import ./units { Name }
+import ./units { Concentrations, Name }
 
 pub fn add_routes(edit router: http.Router<Text>) {
+  router.read("GET /ingredients", list_ingredients)
   router.change("POST /ingredients", add_ingredient)
+  router.read("GET /solutions", list_solutions)
+  router.change("POST /solutions", add_solution)
 }
 
-data Ingredient is Json { name: Name }
+// Reads a list's `after` and `limit` from the query string.
+pub type Paging = owned.Wanted<100>
+
+pub fn name_taken() -> error.Error { error.conflict("that name is taken", code: "name_taken") }
+
+// Refuses a body that names something which isn't there.
+pub fn unknown(name: Name, what: Literal) -> error.Error {
+  error.with_field(error.new(422, "isn't a known {what}", code: "unknown_{what}"), name)
+}
+
+// ## Ingredients
+
+// Any ingredient can be carried into any tank, so this bounds the size of every estimate.
+const max_ingredients = 100
+
+data Ingredient is Json, Row { name: Name }
+
+fn list_ingredients(_: SignedIn<Text>, paging: Paging) -> Page<Ingredient> {
+  db.page<Ingredient>(access.ingredients(), "name", paging.page())
+}
 
 fn add_ingredient(engineer: Engineer, edit tx: Tx, new: Ingredient) {
   _ = tx.execute_one<Text>("""
     insert into {access.ingredients_for_engineer(engineer)} (name) values ({new.name})
     on conflict (name) do nothing returning name
     """)
-    else fail error.conflict("that name is taken", code: "name_taken")
+    else fail name_taken()
+
+  if row.required(tx.one<Int>("select count(*) from {access.ingredients()}")) > max_ingredients {
+    fail error.conflict("a plant has at most {max_ingredients} ingredients", code: "too_many")
+  }
+}
+
+pub fn require_ingredients(edit tx: Tx, names: [Name]) {
+  known = tx.all<Name>("select name from {access.ingredients()}")
+  for name in names {
+    if not known.has(name) { fail unknown(name, "ingredient") }
+  }
+}
+
+// ## Solutions
+// A solution never changes, since past top-ups refer to it. Another strength gets another name.
+
+data SolutionRow is Json, Row { name: Name, mg_per_l: json.AsText<Concentrations> }
+
+fn list_solutions(_: SignedIn<Text>, paging: Paging) -> Page<SolutionRow> {
+  db.page<SolutionRow>(access.solutions(), "name", paging.page())
+}
+
+fn add_solution(engineer: Engineer, edit tx: Tx, new: SolutionRow) {
+  require_ingredients(edit tx, new.mg_per_l.value.keys())
+  _ = tx.execute_one<Text>("""
+    insert into {access.solutions_for_engineer(engineer)} (name, mg_per_l)
+    values ({new.name}, {new.mg_per_l})
+    on conflict (name) do nothing returning name
+    """)
+    else fail name_taken()
 }

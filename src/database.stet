@@ -25,5 +25,16 @@ pub Migrations is db.Schema {
         """,
     ),
     db.step("create_ingredient", "create table ingredient (name text primary key)"),
+    db.step(
+      "create_plant",
+      "create table plant (id int primary key); insert into plant values (1)",
+    ),
+    db.step(
+      "create_solution",
+      """
+        create table solution (name text primary key, mg_per_l jsonb not null);
+        insert into solution values ('water', '\{}')
+        """,
+    ),
   ]
 }
