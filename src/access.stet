@@ -95,3 +95,10 @@ pub fn solutions() -> sql.Rows<Solutions> { Solutions.rows().read_only() }
 pub fn solutions_for_engineer(_: Engineer) -> sql.Writable<Solutions, sql.Everyone> {
   Solutions.rows()
 }
+
+pub type Tanks {}
+Tanks is tables.Shared { name = "tank" }
+
+pub fn tanks() -> sql.Rows<Tanks> { Tanks.rows().read_only() }
+
+pub fn tanks_for_engineer(_: Engineer) -> sql.Writable<Tanks, sql.Everyone> { Tanks.rows() }

@@ -36,5 +36,14 @@ pub Migrations is db.Schema {
         insert into solution values ('water', '\{}')
         """,
     ),
+    db.step(
+      "create_tank",
+      """
+        create table tank (
+          name text primary key,
+          capacity_ml bigint not null check (capacity_ml > 0),
+          first_recipe jsonb not null)
+        """,
+    ),
   ]
 }

@@ -3,7 +3,7 @@ import tasks
 import server/db { Schema }
 import server/scenarios { anonymous }
 import server/test_db
-import ./scenes { admin, hire }
+import ./scenes { admin, hire, new_tank, open_plant, plating_recipe }
 
 with scenarios
 
@@ -56,5 +56,25 @@ test "a solution holds known ingredients, and water is there from the start" {
     listed = hire("yan", "yield_engineer").get("/solutions")
     expect listed.json_at("items.0.mg_per_l.copper") == "80000.500"
     expect listed.text_at("items.1.name") == "water"
+  })
+}
+
+test "a tank's recipe has to make sense" {
+  with_server(() => {
+    eve = open_plant().engineer
+    expect eve.post("/tanks", new_tank("plate", 100_000, plating_recipe)).status() == 409
+    expect eve.post("/tanks", new_tank("b", 89_999, plating_recipe)).text_at("code")
+      == "level_too_high"
+
+    for (good, bad, status) in [
+      ("copper", "coper", 422),
+      ("36000", "41000", 400),
+      ("80000", "95000", 400),
+    ] {
+      recipe = plating_recipe.replace(good, bad)
+      expect eve.post("/tanks", new_tank("b", 100_000, recipe)).status() == status
+    }
+
+    expect eve.get("/tanks").int_at("items.size") == 2
   })
 }

@@ -22,3 +22,58 @@ pub fn hire(name: Str, role: Str) -> TestClient {
   id = admin().post("/accounts", body).int_at("id")
   with_token(name, admin().post("/accounts/{id}/token", "").text_at("token"))
 }
+
+// JSON with single quotes, and angle brackets for braces, so that values can be interpolated.
+pub fn body(loose: Str) -> Text {
+  loose.replace("'", "\"").replace("<", "\{").replace(">", "}")
+}
+
+// Each wafer takes 400 mg of copper, and each amp-hour 10 mg of brightener.
+pub const plating_recipe = body("""
+  <
+    'level': <'low_ml': 80000, 'target_ml': 90000>,
+    'drag_out_ml_per_wafer': 4,
+    'ranges': <
+      'copper': <'low': 36000, 'target': 40000, 'high': 44000>,
+      'brightener': <'low': 8, 'target': 10, 'high': 12>
+    >,
+    'consumption': <'copper': <'mg_per_wafer': 400>, 'brightener': <'mg_per_amp_hour': 10>>
+  >
+  """)
+
+const rinse_recipe = body("""
+  <
+    'level': <'low_ml': 5000, 'target_ml': 9900>,
+    'drag_out_ml_per_wafer': 4,
+    'ranges': <'copper': <'low': 0, 'target': 0, 'high': 500>>
+  >
+  """)
+
+pub fn new_tank(name: Str, capacity_ml: Int, recipe: Str) -> Text {
+  body("<'name': '{name}', 'capacity_ml': {capacity_ml}, 'recipe': {recipe}>")
+}
+
+pub data Crew { engineer: TestClient, operator: TestClient, lab: TestClient, yields: TestClient }
+
+// Sets up two empty tanks: "plate", of 100 liters, and "rinse", of 10.
+pub fn open_plant() -> Crew {
+  engineer = hire("eve", "engineer")
+  for (path, sent) in [
+    ("/ingredients", body("<'name': 'copper'>")),
+    ("/ingredients", body("<'name': 'brightener'>")),
+    ("/solutions", body("<'name': 'makeup', 'mg_per_l': <'copper': 40000, 'brightener': 10>>")),
+    ("/solutions", body("<'name': 'copper-80', 'mg_per_l': <'copper': 80000>>")),
+    ("/solutions", body("<'name': 'shine', 'mg_per_l': <'brightener': 5000>>")),
+    ("/tanks", new_tank("plate", 100_000, plating_recipe)),
+    ("/tanks", new_tank("rinse", 10_000, rinse_recipe)),
+  ] {
+    expect engineer.post(path, sent).status() == 204
+  }
+
+  Crew {
+    engineer,
+    operator: hire("otto", "operator"),
+    lab: hire("lee", "laboratory"),
+    yields: hire("yan", "yield_engineer"),
+  }
+}

@@ -27,3 +27,6 @@ pub type Amounts = Map<Name, Nanograms>
 // with room to spare.
 pub const max_ml = 100_000_000
 pub type Volume = Int where 1 <= it <= max_ml
+
+pub type Wafers = Int where 1 <= it <= 10_000
+pub type AmpHours = Thousandths where 0 <= it <= 1_000_000

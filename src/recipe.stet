@@ -1,0 +1,73 @@
+// What the engineers set for a tank: how fast batches wear its bath, and what it should hold.
+import json { Json }
+import ./liquid { Liquid }
+import ./units { AmpHours, Amounts, Concentration, Milliliters, Name, Thousandths, Volume, Wafers }
+
+pub data Level { low_ml: Volume, target_ml: Volume }
+  where low_ml <= target_ml, "must have low_ml <= target_ml"
+
+// In milligrams per liter. Both ends are in range.
+pub data Range { low: Concentration, target: Concentration, high: Concentration }
+  where low <= target and target <= high, "must have low <= target <= high"
+
+pub type Ranges = Map<Name, Range> where it.size <= 20, "must have at most 20 ingredients"
+
+pub type Rate = Thousandths where 0 <= it <= 1_000_000
+pub data Consumption { mg_per_wafer: Rate = 0, mg_per_amp_hour: Rate = 0 }
+pub type DragOut = Thousandths where 0 <= it <= 1000
+
+pub data Recipe is Json {
+  level: Level,
+  drag_out_ml_per_wafer: DragOut,
+  ranges: Ranges = Map(),
+  consumption: Map<Name, Consumption> = Map(),
+}
+
+// ## Rates
+
+// What one batch did in one tank.
+pub data Work is Json { wafers: Wafers, amp_hours: AmpHours }
+
+// It's rounded once for the whole batch, to the nearest milliliter.
+pub fn Recipe.drag_out_ml(self, work: Work) -> Milliliters {
+  (@drag_out_ml_per_wafer.units * work.wafers + 500) / 1000
+}
+
+pub fn Recipe.demand(self, work: Work) -> Amounts {
+  var wanted: Amounts = Map()
+  for name, rate in @consumption {
+    by_wafers = rate.mg_per_wafer.units * 1000 * work.wafers
+    by_charge = rate.mg_per_amp_hour.units * work.amp_hours.units
+    wanted[name] = by_wafers + by_charge
+  }
+
+  wanted
+}
+
+// ## Ranges
+
+pub spec fn is_in_range(bath: Liquid, recipe: Recipe) -> Bool {
+  bath.ml >= recipe.level.low_ml and every name, range in recipe.ranges {
+    range.low.units * bath.ml <= bath.amount(name) <= range.high.units * bath.ml
+  }
+}
+
+// One way in which a bath is out of range.
+pub type Breach = low_level | too_low(Ingredient) | too_high(Ingredient)
+pub data Ingredient { ingredient: Name }
+pub Breach is Json { tag = :member("problem") }
+
+pub fn Recipe.breaches(self, bath: Liquid) -> List<Breach> {
+  claim result.is_empty() == is_in_range(bath, self)
+
+  var found = List<Breach>()
+  if bath.ml < @level.low_ml { found.push(:low_level) }
+
+  for ingredient, range in @ranges {
+    ng = bath.amount(ingredient)
+    if ng < range.low.units * bath.ml { found.push(:too_low(Ingredient { ingredient })) }
+    if ng > range.high.units * bath.ml { found.push(:too_high(Ingredient { ingredient })) }
+  }
+
+  found
+}

@@ -1,0 +1,41 @@
+// The routes by which engineers set up tanks.
+import error
+import json { Json }
+import sql { Row }
+import server/db { Page, Tx }
+import server/http { SignedIn }
+import server/verbs { Verbs }
+import ./access { Engineer }
+import ./catalog { Paging }
+import ./recipe { Recipe }
+import ./units { Name, Volume }
+
+pub fn add_routes(edit router: http.Router<Text>) {
+  router.read("GET /tanks", list_tanks)
+  router.change("POST /tanks", add_tank)
+}
+
+data Listed is Json, Row { name: Name, capacity_ml: Volume }
+
+fn list_tanks(_: SignedIn<Text>, paging: Paging) -> Page<Listed> {
+  db.page<Listed>(access.tanks(), "name", paging.page())
+}
+
+data NewTank is Json { name: Name, capacity_ml: Volume, recipe: Recipe }
+
+fn add_tank(engineer: Engineer, edit tx: Tx, new: NewTank) {
+  check_recipe(edit tx, new.recipe, new.capacity_ml)
+  _ = tx.execute_one<Text>("""
+    insert into {access.tanks_for_engineer(engineer)} (name, capacity_ml, first_recipe)
+    values ({new.name}, {new.capacity_ml}, {json.AsText(new.recipe)})
+    on conflict (name) do nothing returning name
+    """)
+    else fail catalog.name_taken()
+}
+
+fn check_recipe(edit tx: Tx, recipe: Recipe, capacity_ml: Volume) {
+  catalog.require_ingredients(edit tx, recipe.ranges.keys() + recipe.consumption.keys())
+  if recipe.level.target_ml > capacity_ml {
+    fail error.new(422, "the target level is more than the tank holds", code: "level_too_high")
+  }
+}
