@@ -41,15 +41,9 @@ pub fn Liquid.mix_in(edit self, other: Liquid) {
   for name, ng in other.ng { @ng[name] = @amount(name) + ng }
 }
 
-// Whether `part` has the concentrations of `whole`, to the nanogram below.
-pub spec fn is_sample_of(part: Liquid, whole: Liquid) -> Bool {
-  every name: Name {
-    if part.ml == 0 {
-      part.amount(name) == 0
-    } else {
-      0 <= whole.amount(name) * part.ml - part.amount(name) * whole.ml < whole.ml
-    }
-  }
+// Whether a part has the concentration of the whole, to the nanogram below.
+pub spec fn is_share(part_ng: Int, part_ml: Int, whole_ng: Int, whole_ml: Int) -> Bool {
+  if part_ml == 0 { part_ng == 0 } else { 0 <= whole_ng * part_ml - part_ng * whole_ml < whole_ml }
 }
 
 // Takes out `ml`, and returns it.
@@ -60,7 +54,9 @@ pub fn Liquid.draw(edit self, ml: Milliliters) -> Liquid {
     @amount(name) + result.amount(name) == (old self).amount(name)
   }
 
-  claim is_sample_of(result, old self)
+  claim every name: Name {
+    is_share(result.amount(name), ml, (old self).amount(name), old @ml)
+  }
 
   var drawn = Liquid { ml }
   if ml == 0 { return drawn }

@@ -1,0 +1,139 @@
+// What each kind of event does to one tank's bath.
+//
+// Every event has an outcome, even one that no longer fits because something was recorded late
+// before it. Liquid that doesn't fit is then counted as spilled, and liquid that wasn't there to
+// take as short.
+import json { Json }
+import ./liquid { Liquid, amount_in, is_share }
+import ./recipe { Breach, Recipe, Work, is_in_range }
+import ./units { Amounts, Concentrations, Milliliters, Name, Volume }
+
+pub data Pour is Json { solution: Name, ml: Volume }
+
+// `liquid` is all of the pours together.
+pub data TopUp { add: List<Pour>, liquid: Liquid }
+
+// With no `ml`, it empties the tank.
+pub data Drain { ml: Volume? }
+
+pub data Measurement { mg_per_l: Concentrations }
+
+pub type Event =
+  | recipe(Recipe)
+  | top_up(TopUp)
+  | drain(Drain)
+  | measurement(Measurement)
+  | batch(Work)
+
+pub Event is Json { tag = :member("kind") }
+
+pub data Outcome is Json {
+  entered: Liquid = Liquid {},  // Poured in, or carried in by a batch.
+  consumed: Amounts = Map(),
+  left: Liquid = Liquid {},   // Drained, or carried out by a batch.
+  short_ml: Milliliters = 0,  // How much more would have left, if the bath had held it.
+  spilled: Liquid = Liquid {},
+  remaining: Liquid = Liquid {},
+  breaches: List<Breach> = [],  // What was out of range while a batch was in the bath.
+}
+
+pub data Bath { capacity_ml: Volume, recipe: Recipe, liquid: Liquid }
+
+pub spec fn balances_volume(before: Liquid, outcome: Outcome) -> Bool {
+  before.ml + outcome.entered.ml == outcome.remaining.ml + outcome.left.ml + outcome.spilled.ml
+}
+
+spec fn balances_amount(before: Liquid, outcome: Outcome, name: Name) -> Bool {
+  before.amount(name) + outcome.entered.amount(name)
+    == outcome.remaining.amount(name)
+      + outcome.left.amount(name)
+      + outcome.spilled.amount(name)
+      + amount_in(outcome.consumed, name)
+}
+
+spec fn left_as_it_was_in_the_bath(outcome: Outcome, name: Name) -> Bool {
+  ng = outcome.left.amount(name) + outcome.spilled.amount(name) + outcome.remaining.amount(name)
+  ml = outcome.left.ml + outcome.spilled.ml + outcome.remaining.ml
+  is_share(outcome.left.amount(name), outcome.left.ml, ng, ml)
+}
+
+// Whether the bath was in range as the batch arrived, once what it carried had mixed in, and when
+// it had consumed its share.
+spec fn stayed_in_range(before: Bath, outcome: Outcome) -> Bool {
+  ml = before.liquid.ml + outcome.entered.ml
+  is_in_range(before.liquid, before.recipe) and every name, range in before.recipe.ranges {
+    mixed = before.liquid.amount(name) + outcome.entered.amount(name)
+    range.low.units * ml <= mixed - amount_in(outcome.consumed, name)
+      and mixed <= range.high.units * ml
+  }
+}
+
+// `carried_in` is what a batch brings from its last tank. Other events ignore it.
+pub fn Bath.undergo(edit self, event: Event, carried_in: Liquid) -> Outcome {
+  claim identical(result.remaining, @liquid)
+  claim @capacity_ml == old @capacity_ml and @liquid.ml <= @capacity_ml
+  claim balances_volume(old @liquid, result)
+  claim if result.spilled.ml > 0 { @liquid.ml == @capacity_ml }
+  claim if event is not :measurement(_) {
+    every name: Name { balances_amount(old @liquid, result, name) }
+  }
+
+  claim if event is :measurement(measured) and old @liquid.ml <= @capacity_ml {
+    @liquid.ml == old @liquid.ml and every name: Name {
+      found = measured.mg_per_l.get(name)
+      @liquid.amount(name)
+        == if found is some(level) { level.units * @liquid.ml } else { (old @liquid).amount(name) }
+    }
+  }
+
+  claim every name: Name { left_as_it_was_in_the_bath(result, name) }
+  claim if event is :batch(_) { identical(result.entered, carried_in) }
+  claim if event is :batch(_) {
+    result.breaches.is_empty() == stayed_in_range(old self, result)
+  }
+
+  var outcome = Outcome {}
+  match event {
+    :recipe(recipe) => @recipe = recipe
+    :top_up(top_up) => {
+      @liquid.mix_in(top_up.liquid)
+      outcome.entered = top_up.liquid
+    }
+    :drain(drain) => (outcome.left, outcome.short_ml) = @take_out(drain.ml else @liquid.ml)
+    :measurement(measured) => @liquid.correct(measured.mg_per_l)
+    :batch(work) => outcome = @treat(work, carried_in)
+  }
+
+  // This comes last, so that a full tank doesn't spill if a batch takes as much as it brings.
+  outcome.spilled = @liquid.draw(max(@liquid.ml - @capacity_ml, 0))
+  outcome.remaining = @liquid
+  outcome
+}
+
+fn Bath.treat(edit self, work: Work, carried_in: Liquid) -> Outcome {
+  claim result.breaches.is_empty() == stayed_in_range(old self, result)
+
+  on_arrival = @recipe.breaches(@liquid)
+  @liquid.mix_in(carried_in)
+  once_mixed = @recipe.breaches(@liquid)
+  consumed = @liquid.use_up(@recipe.demand(work))
+  when_done = @recipe.breaches(@liquid)
+  (left, short_ml) = @take_out(@recipe.drag_out_ml(work))
+
+  breaches = without_repeats(on_arrival + once_mixed + when_done)
+  Outcome { entered: carried_in, consumed, left, short_ml, breaches }
+}
+
+// Returns what it took, and how far short that fell.
+fn Bath.take_out(edit self, wanted_ml: Milliliters) -> (Liquid, Milliliters) {
+  ml = min(wanted_ml, @liquid.ml)
+  (@liquid.draw(ml), wanted_ml - ml)
+}
+
+fn without_repeats(breaches: [Breach]) -> List<Breach> {
+  claim result.is_empty() == breaches.is_empty()
+
+  var distinct_ones = List<Breach>()
+  for breach in breaches { _ = distinct_ones.push_unique(breach) }
+  distinct_ones
+}
