@@ -7,4 +7,7 @@ limits src/main.stet
 
   // One file says who may write to each table.
   only src/access may use server/tables
+
+  // Entries and their estimates are written together, in one place.
+  only src/ledger may use src/access.entries_in_turn, src/access.estimates_in_turn
   nobody may use db.unchecked

@@ -65,6 +65,15 @@ pub Engineer is verbs.Caller<Text> {
   }
 }
 
+pub check Operator { pub readonly turn: Turn }
+
+pub Operator is verbs.Caller<Text> {
+  checks = ["operator"]
+  fn admit(take by: SignedIn<Text>, _given: (), edit tx: Tx) -> Operator {
+    Operator { turn: take_turn(edit tx, by, :operator) }
+  }
+}
+
 // ## Tables
 
 // Its one row is only there to be locked.
@@ -102,3 +111,17 @@ Tanks is tables.Shared { name = "tank" }
 pub fn tanks() -> sql.Rows<Tanks> { Tanks.rows().read_only() }
 
 pub fn tanks_for_engineer(_: Engineer) -> sql.Writable<Tanks, sql.Everyone> { Tanks.rows() }
+
+pub type Entries {}
+Entries is tables.Shared { name = "entry" }
+
+pub fn entries() -> sql.Rows<Entries> { Entries.rows().read_only() }
+
+pub fn entries_in_turn(_: Turn) -> sql.Writable<Entries, sql.Everyone> { Entries.rows() }
+
+pub type Estimates {}
+Estimates is tables.Shared { name = "estimate" }
+
+pub fn estimates() -> sql.Rows<Estimates> { Estimates.rows().read_only() }
+
+pub fn estimates_in_turn(_: Turn) -> sql.Writable<Estimates, sql.Everyone> { Estimates.rows() }

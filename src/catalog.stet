@@ -76,3 +76,9 @@ fn add_solution(engineer: Engineer, edit tx: Tx, new: SolutionRow) {
     """)
     else fail name_taken()
 }
+
+pub fn contents_of(edit tx: Tx, name: Name) -> Concentrations {
+  found = tx.one<SolutionRow>("select name, mg_per_l from {access.solutions()} where name = {name}")
+    else fail unknown(name, "solution")
+  found.mg_per_l.value
+}

@@ -45,5 +45,21 @@ pub Migrations is db.Schema {
           first_recipe jsonb not null)
         """,
     ),
+    db.step(
+      "create_entry",
+      """
+        create table entry (
+          id bigserial primary key,
+          tank text not null references tank,
+          at timestamptz not null,
+          precedence smallint not null,
+          event jsonb not null,
+          recorded_by bigint not null references account,
+          recorded_at timestamptz not null,
+          constraint not_in_the_future check (at <= recorded_at));
+        create index entry_by_tank on entry (tank, at, precedence, id);
+        create table estimate (entry_id bigint primary key references entry, outcome jsonb not null)
+        """,
+    ),
   ]
 }

@@ -1,13 +1,26 @@
 // A volume of well-mixed liquid. It holds amounts and not concentrations, so that rounding can move
 // a nanogram from one share to another, but never create or lose one.
 import json { Json }
-import ./units { Amounts, Concentrations, Milliliters, Name, Nanograms }
+import ./units { Amounts, Concentration, Concentrations, Milliliters, Name, Nanograms }
 
 pub data Liquid is Json { ml: Milliliters = 0, ng: Amounts = Map() }
 
 pub fn amount_in(amounts: Amounts, name: Name) -> Nanograms { amounts.get(name) else 0 }
 
 pub fn Liquid.amount(self, name: Name) -> Nanograms { amount_in(@ng, name) }
+
+// To the nearest microgram in a liter. An empty tank has none.
+pub fn Liquid.mg_per_l(self) -> Concentrations {
+  var levels: Concentrations = Map()
+  if @ml == 0 { return levels }
+
+  for name in @ng.keys().sorted() {
+    units = @amount(name).mul_div(1, @ml, :half_even) else panic("a quotient fits")
+    levels[name] = Concentration.units(units)
+  }
+
+  levels
+}
 
 pub fn Liquid.of(ml: Milliliters, mg_per_l: Concentrations) -> Liquid {
   claim result.ml == ml

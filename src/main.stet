@@ -13,11 +13,13 @@ import ./accounts
 import ./catalog
 import ./database
 import ./tanks
+import ./entries
 
 fn add_routes(edit router: http.Router<Text>) {
   accounts.add_routes(edit router)
   catalog.add_routes(edit router)
   tanks.add_routes(edit router)
+  entries.add_routes(edit router)
   router.health("/healthz", () => true)
 }
 

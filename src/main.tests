@@ -3,7 +3,7 @@ import tasks
 import server/db { Schema }
 import server/scenarios { anonymous }
 import server/test_db
-import ./scenes { admin, hire, new_tank, open_plant, plating_recipe }
+import ./scenes { admin, body, hire, new_tank, open_plant, plating_recipe }
 
 with scenarios
 
@@ -76,5 +76,71 @@ test "a tank's recipe has to make sense" {
     }
 
     expect eve.get("/tanks").int_at("items.size") == 2
+  })
+}
+
+// ## Top-ups and drains
+
+test "top-ups and drains change a bath from their own time on" {
+  with_server(() => {
+    crew = open_plant()
+    expect crew.yields.get("/tanks/plate").text_at("out_of_range.0.problem") == "low_level"
+    expect crew.top_up("plate", "makeup", 90_000, "08:00").status() == 201
+    expect crew.top_up("plate", "water", 10_000, "10:00").status() == 201
+    expect crew.look("plate") == "100000 mL at 36000.000"
+
+    // This one is recorded late, so the water went into less of the old bath.
+    expect crew.drain("plate", 50_000, "09:00").status() == 201
+    expect crew.look("plate", "08:59") == "90000 mL at 40000.000"
+    expect crew.look("plate") == "50000 mL at 32000.000"
+
+    expect crew.operator.post("/tanks/plate/drains", `{"all":true}`).status() == 201
+    expect crew.yields.get("/tanks/plate").int_at("ml") == 0
+  })
+}
+
+test "an entry that can't have happened is refused" {
+  with_server(() => {
+    crew = open_plant()
+    expect crew.top_up("rinse", "water", 10_001, "08:00").text_at("code") == "overfill"
+    expect crew.top_up("rinse", "water", 10_000, "08:00").status() == 201
+    expect crew.drain("rinse", 10_001, "09:00").text_at("code") == "not_enough_liquid"
+    expect crew.drain("rinse", 1, "07:00").text_at("code") == "not_enough_liquid"
+    expect crew.top_up("rinse", "wine", 1, "09:00").text_at("code") == "unknown_solution"
+    expect crew.drain("sink", 1, "09:00").status() == 404
+
+    for (sent, status) in [
+      ("<>", 400),
+      ("<'ml': 0>", 400),
+      ("<'ml': 1.5>", 400),
+      ("<'ml': 1, 'all': true>", 400),
+      ("<'ml': 1, 'at': '2027-03-02T00:00:00Z'>", 422),
+      ("<'ml': 1, 'at': '9999-12-31T23:59:59Z'>", 422),
+      ("<'ml': 1, 'at': '0000-01-01T00:00:00Z'>", 409),
+    ] {
+      expect crew.operator.post("/tanks/rinse/drains", body(sent)).status() == status
+    }
+
+    expect crew.yields.get("/tanks/rinse").int_at("ml") == 10_000
+  })
+}
+
+test "operators who top up at once can't overfill a tank between them" {
+  with_server(() => {
+    crew = open_plant()
+    sent = body("<'add': [<'solution': 'water', 'ml': 4000>]>")
+    statuses = tasks.map_index(4, _ => crew.operator.post("/tanks/rinse/top-ups", sent).status())
+    expect statuses.sorted() == [201, 201, 409, 409]
+    expect crew.yields.get("/tanks/rinse").int_at("ml") == 8000
+  })
+}
+
+test "a retry doesn't top up twice, even if a reply is lost" {
+  with_server(() => {
+    otto = open_plant().operator.with_header("idempotency-key", "k")
+    sent = body("<'add': [<'solution': 'water', 'ml': 4000>]>")
+    _ = simulate(only: [:lost_reply], () => otto.post("/tanks/rinse/top-ups", sent))
+    expect otto.post("/tanks/rinse/top-ups", sent).status() == 201
+    expect otto.get("/tanks/rinse").int_at("ml") == 4000
   })
 }

@@ -2,7 +2,7 @@
 // and clock.
 import json
 import keys { FakeKeys }
-import server/scenarios { TestClient, as_user }
+import server/scenarios { Reply, TestClient, as_user }
 
 const admin_token: Str = "the admin's token for tests"
 
@@ -76,4 +76,23 @@ pub fn open_plant() -> Crew {
     lab: hire("lee", "laboratory"),
     yields: hire("yan", "yield_engineer"),
   }
+}
+
+// A time on the day before the scene's clock starts, from one such as "08:30".
+pub fn at(time: Str) -> Text { "2027-02-28T{time}:00Z" }
+
+pub fn Crew.top_up(self, tank: Str, solution: Str, ml: Int, time: Str) -> Reply {
+  sent = body("<'add': [<'solution': '{solution}', 'ml': {ml}>], 'at': '{at(time)}'>")
+  @operator.post("/tanks/{tank}/top-ups", sent)
+}
+
+pub fn Crew.drain(self, tank: Str, ml: Int, time: Str) -> Reply {
+  @operator.post("/tanks/{tank}/drains", body("<'ml': {ml}, 'at': '{at(time)}'>"))
+}
+
+// A tank's volume and its copper, such as "9000 mL at 40.500".
+pub fn Crew.look(self, tank: Str, time: Str = "23:59") -> Text {
+  shown = @yields.get("/tanks/{tank}?at={at(time)}")
+  copper = if shown.contains(`"mg_per_l":{}`) { "0.000" } else { shown.json_at("mg_per_l.copper") }
+  "{shown.int_at("ml")} mL at {copper}"
 }

@@ -1,4 +1,4 @@
-// The routes by which engineers set up tanks.
+// The routes by which engineers set up tanks, and everyone sees what they hold.
 import error
 import json { Json }
 import sql { Row }
@@ -7,18 +7,46 @@ import server/http { SignedIn }
 import server/verbs { Verbs }
 import ./access { Engineer }
 import ./catalog { Paging }
-import ./recipe { Recipe }
-import ./units { Name, Volume }
+import ./ledger
+import ./recipe { Breach, Recipe }
+import ./units { Concentrations, Milliliters, Name, Volume }
 
 pub fn add_routes(edit router: http.Router<Text>) {
   router.read("GET /tanks", list_tanks)
   router.change("POST /tanks", add_tank)
+  router.query("GET /tanks/:tank", show_tank)
 }
 
 data Listed is Json, Row { name: Name, capacity_ml: Volume }
 
 fn list_tanks(_: SignedIn<Text>, paging: Paging) -> Page<Listed> {
   db.page<Listed>(access.tanks(), "name", paging.page())
+}
+
+data AsOf is http.Query { at: Moment? = none }
+
+data TankView is Json {
+  name: Name,
+  at: Moment,
+  capacity_ml: Volume,
+  ml: Milliliters,
+  mg_per_l: Concentrations,
+  out_of_range: List<Breach>,
+  recipe: Recipe,
+}
+
+fn show_tank(_: SignedIn<Text>, edit tx: Tx, tank: Name, as_of: AsOf) -> TankView {
+  at = as_of.at else ledger.now(edit tx)
+  bath = error.found(ledger.bath_at(edit tx, tank, ledger.end_of(at)))
+  TankView {
+    name: tank,
+    at,
+    capacity_ml: bath.capacity_ml,
+    ml: bath.liquid.ml,
+    mg_per_l: bath.liquid.mg_per_l(),
+    out_of_range: bath.recipe.breaches(bath.liquid),
+    recipe: bath.recipe,
+  }
 }
 
 data NewTank is Json { name: Name, capacity_ml: Volume, recipe: Recipe }
