@@ -74,6 +74,15 @@ pub Operator is verbs.Caller<Text> {
   }
 }
 
+pub check Laboratory { pub readonly turn: Turn }
+
+pub Laboratory is verbs.Caller<Text> {
+  checks = ["laboratory"]
+  fn admit(take by: SignedIn<Text>, _given: (), edit tx: Tx) -> Laboratory {
+    Laboratory { turn: take_turn(edit tx, by, :laboratory) }
+  }
+}
+
 // ## Tables
 
 // Its one row is only there to be locked.

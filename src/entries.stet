@@ -4,16 +4,17 @@ import json { Json }
 import server/db { Tx }
 import server/http { Created }
 import server/verbs { Verbs }
-import ./access { Operator }
-import ./bath { Drain, Pour, TopUp }
+import ./access { Laboratory, Operator }
+import ./bath { Drain, Measurement, Pour, TopUp }
 import ./catalog
 import ./ledger
 import ./liquid { Liquid }
-import ./units { Name, Volume }
+import ./units { Concentrations, Name, Volume }
 
 pub fn add_routes(edit router: http.Router<Text>) {
   router.change("POST /tanks/:tank/top-ups", top_up)
   router.change("POST /tanks/:tank/drains", drain)
+  router.change("POST /tanks/:tank/measurements", measure)
 }
 
 pub data Recorded is Json { id: Int }
@@ -37,4 +38,17 @@ fn drain(operator: Operator, edit tx: Tx, tank: Name, new: NewDrain) -> Created<
   error.check(new.all == (new.ml is none), `send either "ml" or "all": true`)
   event = Drain { ml: new.ml }
   Created(Recorded { id: ledger.record(edit tx, operator.turn, tank, new.at, :drain(event)) })
+}
+
+type Results = Concentrations where not it.is_empty(), "can't be empty"
+
+// The time has no default, since a result is always entered some time after its sample was taken.
+data NewMeasurement is Json { mg_per_l: Results, sampled_at: Moment }
+
+fn measure(lab: Laboratory, edit tx: Tx, tank: Name, new: NewMeasurement) -> Created<Recorded> {
+  catalog.require_ingredients(edit tx, new.mg_per_l.keys())
+  event = Measurement { mg_per_l: new.mg_per_l }
+  Created(Recorded {
+    id: ledger.record(edit tx, lab.turn, tank, new.sampled_at, :measurement(event)),
+  })
 }

@@ -144,3 +144,44 @@ test "a retry doesn't top up twice, even if a reply is lost" {
     expect otto.get("/tanks/rinse").int_at("ml") == 4000
   })
 }
+
+// ## Measurements
+
+test "a late result applies from its sample on, until the next sample" {
+  with_server(() => {
+    crew = open_plant()
+    _ = crew.top_up("plate", "makeup", 50_000, "08:00")
+    _ = crew.top_up("plate", "water", 50_000, "10:00")
+    expect crew.measure("plate", 21_000, "11:00").status() == 201
+    expect crew.measure("plate", 38_000, "09:00").status() == 201
+
+    expect crew.look("plate", "08:59") == "50000 mL at 40000.000"
+    expect crew.look("plate", "09:00") == "50000 mL at 38000.000"
+    expect crew.look("plate", "10:00") == "100000 mL at 19000.000"
+    expect crew.look("plate", "11:00") == "100000 mL at 21000.000"
+    expect crew.yields.get("/tanks/plate").json_at("mg_per_l.brightener") == "5.000"
+  })
+}
+
+test "a sample comes after a top-up of the same instant, whichever was recorded first" {
+  with_server(() => {
+    crew = open_plant()
+    _ = crew.top_up("plate", "makeup", 50_000, "08:00")
+    _ = crew.measure("plate", 38_000, "09:00")
+    _ = crew.top_up("plate", "water", 1000, "09:00")
+    expect crew.look("plate") == "51000 mL at 38000.000"
+  })
+}
+
+test "a result needs a known ingredient, and a bath to have come from" {
+  with_server(() => {
+    crew = open_plant()
+    _ = crew.top_up("plate", "makeup", 50_000, "08:00")
+    expect crew.measure("plate", 38_000, "07:59").text_at("code") == "empty_tank"
+
+    for (results, status) in [("<'gold': 1>", 422), ("<>", 400), ("<'copper': 0.0001>", 400)] {
+      sent = body("<'mg_per_l': {results}, 'sampled_at': '{scenes.at("09:00")}'>")
+      expect crew.lab.post("/tanks/plate/measurements", sent).status() == status
+    }
+  })
+}

@@ -90,6 +90,11 @@ pub fn Crew.drain(self, tank: Str, ml: Int, time: Str) -> Reply {
   @operator.post("/tanks/{tank}/drains", body("<'ml': {ml}, 'at': '{at(time)}'>"))
 }
 
+pub fn Crew.measure(self, tank: Str, copper: Int, time: Str) -> Reply {
+  sent = body("<'mg_per_l': <'copper': {copper}>, 'sampled_at': '{at(time)}'>")
+  @lab.post("/tanks/{tank}/measurements", sent)
+}
+
 // A tank's volume and its copper, such as "9000 mL at 40.500".
 pub fn Crew.look(self, tank: Str, time: Str = "23:59") -> Text {
   shown = @yields.get("/tanks/{tank}?at={at(time)}")
