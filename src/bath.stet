@@ -8,10 +8,14 @@ import ./liquid { Liquid, amount_in, is_share }
 import ./recipe { Breach, Recipe, Work, is_in_range }
 import ./units { Amounts, Concentrations, Milliliters, Name, Volume }
 
-pub data Pour is Json { solution: Name, ml: Volume }
+pub data Pour { solution: Name, mg_per_l: Concentrations, ml: Volume }
+pub data TopUp { add: List<Pour> }
 
-// `liquid` is all of the pours together.
-pub data TopUp { add: List<Pour>, liquid: Liquid }
+pub fn all_together(pours: [Pour]) -> Liquid {
+  var liquid = Liquid {}
+  for pour in pours { liquid.mix_in(Liquid.of(pour.ml, pour.mg_per_l)) }
+  liquid
+}
 
 // With no `ml`, it empties the tank.
 pub data Drain { ml: Volume? }
@@ -96,8 +100,8 @@ pub fn Bath.undergo(edit self, event: Event, carried_in: Liquid) -> Outcome {
   match event {
     :recipe(recipe) => @recipe = recipe
     :top_up(top_up) => {
-      @liquid.mix_in(top_up.liquid)
-      outcome.entered = top_up.liquid
+      outcome.entered = all_together(top_up.add)
+      @liquid.mix_in(outcome.entered)
     }
     :drain(drain) => (outcome.left, outcome.short_ml) = @take_out(drain.ml else @liquid.ml)
     :measurement(measured) => @liquid.correct(measured.mg_per_l)

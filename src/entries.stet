@@ -8,7 +8,6 @@ import ./access { Laboratory, Operator }
 import ./bath { Drain, Measurement, Pour, TopUp }
 import ./catalog
 import ./ledger
-import ./liquid { Liquid }
 import ./units { Concentrations, Name, Volume }
 
 pub fn add_routes(edit router: http.Router<Text>) {
@@ -19,16 +18,17 @@ pub fn add_routes(edit router: http.Router<Text>) {
 
 pub data Recorded is Json { id: Int }
 
-type Pours = List<Pour> where 1 <= it.size <= 20, "must have 1 to 20 items"
-data NewTopUp is Json { add: Pours, at: Moment? }
+pub data Addition { solution: Name, ml: Volume }
+type Additions = List<Addition> where 1 <= it.size <= 20, "must have 1 to 20 items"
+data NewTopUp is Json { add: Additions, at: Moment? }
 
 fn top_up(operator: Operator, edit tx: Tx, tank: Name, new: NewTopUp) -> Created<Recorded> {
-  var liquid = Liquid {}
-  for pour in new.add {
-    liquid.mix_in(Liquid.of(pour.ml, catalog.contents_of(edit tx, pour.solution)))
+  var event = TopUp { add: [] }
+  for addition in new.add {
+    mg_per_l = catalog.contents_of(edit tx, addition.solution)
+    event.add.push(Pour { solution: addition.solution, mg_per_l, ml: addition.ml })
   }
 
-  event = TopUp { add: new.add, liquid }
   Created(Recorded { id: ledger.record(edit tx, operator.turn, tank, new.at, :top_up(event)) })
 }
 

@@ -14,12 +14,14 @@ import ./catalog
 import ./database
 import ./tanks
 import ./entries
+import ./reports
 
 fn add_routes(edit router: http.Router<Text>) {
   accounts.add_routes(edit router)
   catalog.add_routes(edit router)
   tanks.add_routes(edit router)
   entries.add_routes(edit router)
+  reports.add_routes(edit router)
   router.health("/healthz", () => true)
 }
 

@@ -185,3 +185,39 @@ test "a result needs a known ingredient, and a bath to have come from" {
     }
   })
 }
+
+// ## The ledger
+
+test "a tank's entries are listed by when they happened, a page at a time" {
+  with_server(() => {
+    crew = open_plant()
+    _ = crew.top_up("plate", "makeup", 50_000, "08:00")
+    _ = crew.drain("plate", 1000, "10:00")
+    _ = crew.measure("plate", 38_000, "09:00")
+
+    first = crew.yields.get("/tanks/plate/entries?limit=2")
+    expect first.text_at("items.0.event.add.0.solution") == "makeup"
+    expect first.text_at("items.1.event.kind") == "measurement"
+    rest = crew.yields.get("/tanks/plate/entries?after={first.text_at("next")}")
+    expect rest.json_at("items.0.estimate.left.mg.copper") == "38000.000000"
+
+    period = "from={scenes.at("09:00")}&to={scenes.at("10:00")}"
+    expect crew.yields.get("/tanks/plate/entries?{period}").int_at("items.size") == 1
+    expect crew.yields.get("/tanks/sink/entries").status() == 404
+    expect crew.yields.get("/entries/99").status() == 404
+  })
+}
+
+test "what a late entry makes impossible shows as spilled or short" {
+  with_server(() => {
+    crew = open_plant()
+    _ = crew.top_up("rinse", "water", 5000, "08:00")
+    to_the_brim = crew.top_up("rinse", "water", 5000, "10:00").int_at("id")
+    drained = crew.drain("rinse", 10_000, "12:00").int_at("id")
+
+    expect crew.top_up("rinse", "water", 300, "09:00").status() == 201
+    expect crew.drain("rinse", 200, "11:00").status() == 201
+    expect crew.yields.get("/entries/{to_the_brim}").int_at("estimate.spilled.ml") == 300
+    expect crew.yields.get("/entries/{drained}").int_at("estimate.short_ml") == 200
+  })
+}

@@ -1,0 +1,127 @@
+// The routes that show the ledger.
+import error
+import json { Json }
+import sql { Row }
+import server/db { Page, Tx }
+import server/http { SignedIn }
+import server/verbs { Verbs }
+import ./access
+import ./bath { Event, Outcome }
+import ./catalog { Paging }
+import ./liquid { Liquid }
+import ./recipe { Breach }
+import ./units { Amounts, Concentrations, Milliliters, Name }
+
+pub fn add_routes(edit router: http.Router<Text>) {
+  router.query("GET /tanks/:tank/entries", list_entries)
+  router.query("GET /entries/:id", show_entry)
+}
+
+// ## Views
+
+// With six places, these are the exact nanograms, so that a reader's sums balance too.
+type Milligrams = Decimal(6)
+
+fn in_milligrams(amounts: Amounts) -> Map<Name, Milligrams> {
+  Map.of(amounts.keys().sorted(), name => (name, Milligrams.units(amounts[name])))
+}
+
+data LiquidView { ml: Milliliters, mg: Map<Name, Milligrams> }
+
+fn liquid_view(liquid: Liquid) -> LiquidView {
+  LiquidView { ml: liquid.ml, mg: in_milligrams(liquid.ng) }
+}
+
+data EstimateView {
+  entered: LiquidView,
+  consumed_mg: Map<Name, Milligrams>,
+  left: LiquidView,
+  short_ml: Milliliters,
+  spilled: LiquidView,
+  remaining: LiquidView,
+  mg_per_l: Concentrations,
+  out_of_range: List<Breach>,
+}
+
+fn estimate_view(outcome: Outcome) -> EstimateView {
+  EstimateView {
+    entered: liquid_view(outcome.entered),
+    consumed_mg: in_milligrams(outcome.consumed),
+    left: liquid_view(outcome.left),
+    short_ml: outcome.short_ml,
+    spilled: liquid_view(outcome.spilled),
+    remaining: liquid_view(outcome.remaining),
+    mg_per_l: outcome.remaining.mg_per_l(),
+    out_of_range: outcome.breaches,
+  }
+}
+
+data EntryRow is Row {
+  id: Int,
+  tank: Name,
+  at: Moment,
+  precedence: Int,
+  event: json.AsText<Event>,
+  recorded_by: Int,
+  recorded_at: Moment,
+  outcome: json.AsText<Outcome>?,
+}
+
+data EntryView is Json {
+  id: Int,
+  tank: Name,
+  at: Moment,
+  event: Event,
+  recorded_by: Int,
+  recorded_at: Moment,
+  estimate: EstimateView?,
+}
+
+fn EntryRow.view(self) -> EntryView {
+  EntryView {
+    id: @id,
+    tank: @tank,
+    at: @at,
+    event: @event.value,
+    recorded_by: @recorded_by,
+    recorded_at: @recorded_at,
+    estimate: @outcome.map(outcome => estimate_view(outcome.value)),
+  }
+}
+
+fn entry_rows() -> sql.Rows<EntryRow> {
+  """
+    select id, tank, at, precedence, event, recorded_by, recorded_at,
+      (select outcome from {access.estimates()} where entry_id = entry.id) as outcome
+    from {access.entries()}
+    """
+}
+
+// ## Routes
+
+// It includes `from`, and stops short of `to`.
+data Period is http.Query { from: Moment? = none, to: Moment? = none }
+
+fn require_tank(edit tx: Tx, tank: Name) {
+  _ = error.found(tx.one<Name>("select name from {access.tanks()} where name = {tank}"))
+}
+
+fn list_entries(
+  _: SignedIn<Text>,
+  edit tx: Tx,
+  tank: Name,
+  period: Period,
+  paging: Paging,
+) -> Page<EntryView> {
+  require_tank(edit tx, tank)
+  var rows = entry_rows().where("tank = {tank}")
+  if period.from is some(from) { rows = rows.where("at >= {from}") }
+  if period.to is some(to) { rows = rows.where("at < {to}") }
+
+  page = tx.page<EntryRow>(rows, "at, precedence, id", paging.page())
+  Page { items: page.items.map(entry => entry.view()), next: page.next }
+}
+
+fn show_entry(_: SignedIn<Text>, edit tx: Tx, id: Int) -> EntryView {
+  error.found(tx.find<EntryRow>(entry_rows(), id)).view()
+}
