@@ -1,0 +1,36 @@
+import ./recipe { Level, Recipe, Work }
+import ./units { Concentration, Milliliters }
+
+fn copper(ml: Milliliters, mg_per_l: Concentration) -> Liquid {
+  Liquid.of(ml, Map.of_pairs([("copper", mg_per_l)]))
+}
+
+// A liter in each of three tanks, from which a batch carries 100 mL.
+fn line() -> Replay {
+  recipe = Recipe { level: Level { low_ml: 1, target_ml: 1000 }, drag_out_ml_per_wafer: 100 }
+  var replay = Replay()
+  replay.follow("weak", Bath { capacity_ml: 2000, recipe, liquid: copper(1000, 10) })
+  replay.follow("strong", Bath { capacity_ml: 2000, recipe, liquid: copper(1000, 90) })
+  replay.follow("rinse", Bath { capacity_ml: 2000, recipe, liquid: copper(1000, 0) })
+  replay
+}
+
+fn Replay.dip(edit self, batch_id: Int, tank: Name, next_tank: Name?) -> Outcome {
+  passage = Passage { batch_id, next_tank, carried_in: copper(7, 7) }
+  @apply(tank, :batch(Work { wafers: 1, amp_hours: 0 }), passage)
+}
+
+test "batches that overtake each other keep their own liquid" {
+  var replay = line()
+  first = replay.dip(1, "weak", "rinse").left
+  second = replay.dip(2, "strong", "rinse").left
+  expect first != second and first.ml == 100
+  expect replay.dip(2, "rinse", none).entered == second
+  expect replay.dip(1, "rinse", none).entered == first
+  expect replay.in_transit.is_empty()
+}
+
+test "a batch whose last tank wasn't replayed brings what it brought before" {
+  var replay = line()
+  expect replay.dip(1, "rinse", none).entered == copper(7, 7)
+}
