@@ -134,3 +134,10 @@ Estimates is tables.Shared { name = "estimate" }
 pub fn estimates() -> sql.Rows<Estimates> { Estimates.rows().read_only() }
 
 pub fn estimates_in_turn(_: Turn) -> sql.Writable<Estimates, sql.Everyone> { Estimates.rows() }
+
+pub type Batches {}
+Batches is tables.Shared { name = "batch" }
+
+pub fn batches() -> sql.Rows<Batches> { Batches.rows().read_only() }
+
+pub fn batches_for_operator(_: Operator) -> sql.Writable<Batches, sql.Everyone> { Batches.rows() }

@@ -61,5 +61,17 @@ pub Migrations is db.Schema {
         create table estimate (entry_id bigint primary key references entry, outcome jsonb not null)
         """,
     ),
+    db.step(
+      "create_batch",
+      """
+        create table batch (id bigserial primary key, name text not null, wafers int not null);
+        create unique index batch_by_name on batch (name);
+        alter table entry
+          add column batch_id bigint references batch,
+          add column next_tank text references tank;
+        create index entry_by_batch on entry (batch_id) where batch_id is not null;
+        create index entry_in_order on entry (at, precedence, id)
+        """,
+    ),
   ]
 }

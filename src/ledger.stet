@@ -9,7 +9,8 @@ import server/row
 import ./access { Turn }
 import ./bath { Bath, Event, Outcome }
 import ./liquid { Liquid }
-import ./recipe { Recipe }
+import ./recipe { Recipe, Work }
+import ./replay { Passage, Replay }
 import ./units { Name, Volume }
 
 // ## The order of entries
@@ -61,32 +62,62 @@ pub fn bath_at(edit tx: Tx, tank: Name, position: Position) -> Bath? {
   Bath { capacity_ml: found.capacity_ml, recipe: found.first_recipe.value, liquid }
 }
 
-// ## Writing
+// ## Recording
+
+data NewEntry {
+  tank: Name,
+  at: Moment,
+  event: Event,
+  batch_id: Int? = none,
+  next_tank: Name? = none,
+}
 
 // Records an event in one tank, at the given time or else now, and returns the entry's id.
 pub fn record(edit tx: Tx, turn: Turn, tank: Name, given: Moment?, event: Event) -> Int {
   recorded_at = now(edit tx)
+  at = time_of(given, recorded_at)
+
+  // It'll be the last of its kind at that moment.
+  last = Position { at, precedence: precedence(event), id: Int.max_value() }
+  var bath = error.found(bath_at(edit tx, tank, last))
+  refuse_if_impossible(event, bath.undergo(event, Liquid {}))
+
+  position = insert(edit tx, turn, NewEntry { tank, at, event }, recorded_at)
+  estimate_again(edit tx, turn, [tank], position)
+  position.id
+}
+
+pub data Step { tank: Name, at: Moment?, work: Work }
+
+// Records an entry for each of a batch's steps. No state of a bath refuses one, since a batch that
+// went through a bad bath is the one that most needs to be on record.
+pub fn record_batch(edit tx: Tx, turn: Turn, batch_id: Int, steps: [Step]) {
+  require not steps.is_empty()
+
+  recorded_at = now(edit tx)
+  times = steps.map(step => time_of(step.at, recorded_at))
+  if not times.is_sorted() {
+    fail error.new(422, "the steps have to be in order of time", code: "out_of_order")
+  }
+
+  // Steps of the same instant stay in order too, since their ids rise.
+  var positions = List<Position>()
+  for i, step in steps {
+    next_tank = steps.get(i + 1)?.tank
+    new = NewEntry { tank: step.tank, at: times[i], event: :batch(step.work), batch_id, next_tank }
+    positions.push(insert(edit tx, turn, new, recorded_at))
+  }
+
+  estimate_again(edit tx, turn, [steps[0].tank], positions[0])
+}
+
+fn time_of(given: Moment?, recorded_at: Moment) -> Moment {
   at = given else recorded_at
   if at > recorded_at {
     fail error.new(422, "that time is in the future", code: "in_the_future")
   }
 
-  // It'll be the last of its kind at that moment.
-  var bath = error.found(bath_at(edit tx, tank, Position {
-    at,
-    precedence: precedence(event),
-    id: Int.max_value(),
-  }))
-
-  refuse_if_impossible(event, bath.undergo(event, Liquid {}))
-
-  position = row.required(tx.execute_one<Position>("""
-    insert into {access.entries_in_turn(turn)} (tank, at, precedence, event, recorded_by, recorded_at)
-    values ({tank}, {at}, {precedence(event)}, {json.AsText(event)}, {turn.account_id}, {recorded_at})
-    returning at, precedence, id
-    """))
-  estimate_again(edit tx, turn, tank, position)
-  position.id
+  at
 }
 
 // An entry that can't have happened is most likely a slip, so it's refused while whoever made it
@@ -105,28 +136,58 @@ fn refuse_if_impossible(event: Event, outcome: Outcome) {
   }
 }
 
+fn insert(edit tx: Tx, turn: Turn, new: NewEntry, recorded_at: Moment) -> Position {
+  row.required(tx.execute_one<Position>("""
+    insert into {access.entries_in_turn(turn)}
+      (tank, at, precedence, event, batch_id, next_tank, recorded_by, recorded_at)
+    values ({new.tank}, {new.at}, {precedence(new.event)}, {json.AsText(new.event)},
+      {new.batch_id}, {new.next_tank}, {turn.account_id}, {recorded_at})
+    returning at, precedence, id
+    """))
+}
+
+// ## Estimating
+
 // However long the history is, only this many entries are in memory at once.
 const page_size = 200
 
-data Stored is Row { position: Position, event: json.AsText<Event>, outcome: json.AsText<Outcome>? }
+data Stored is Row {
+  position: Position,
+  tank: Name,
+  event: json.AsText<Event>,
+  batch_id: Int?,
+  next_tank: Name?,
+  outcome: json.AsText<Outcome>?,  // A new entry has none yet.
+}
+
+fn Stored.passage(self) -> Passage? {
+  carried_in = if @outcome is some(outcome) { outcome.value.entered } else { Liquid {} }
+  Passage { batch_id: try @batch_id, next_tank: @next_tank, carried_in }
+}
 
 data Estimate is Row { entry_id: Int, outcome: json.AsText<Outcome> }
 
-fn estimate_again(edit tx: Tx, turn: Turn, tank: Name, first: Position) {
-  var done = first.just_before()
-  var bath = bath_at(edit tx, tank, done) else panic("an entry's tank exists")
+// Works out the estimates from `first` on, in these tanks and in each that a batch links them to.
+fn estimate_again(edit tx: Tx, turn: Turn, tanks: [Name], first: Position) {
+  var replay = Replay(), done = first.just_before()
+  for tank in tanks { follow(edit tx, edit replay, tank, done) }
+
   loop {
-    page = entries_after(edit tx, tank, done)
+    page = entries_after(edit tx, replay.baths.keys(), done)
     if page.is_empty() { return }
 
     var changed = List<Estimate>()
     for stored in page {
-      outcome = bath.undergo(stored.event.value, Liquid {})
+      outcome = replay.apply(stored.tank, stored.event.value, stored.passage())
       if stored.outcome?.value != outcome {
         changed.push(Estimate { entry_id: stored.position.id, outcome: json.AsText(outcome) })
       }
 
       done = stored.position
+      if stored.next_tank is some(next) and not replay.baths.has(next) {
+        follow(edit tx, edit replay, next, done)
+        break  // The rest of this page lacks that tank's entries.
+      }
     }
 
     _ = tx.insert_all(
@@ -137,12 +198,17 @@ fn estimate_again(edit tx: Tx, turn: Turn, tank: Name, first: Position) {
   }
 }
 
-fn entries_after(edit tx: Tx, tank: Name, done: Position) -> List<Stored> {
+// The change hasn't reached this tank before `done`, so its estimates up to there still hold.
+fn follow(edit tx: Tx, edit replay: Replay, tank: Name, done: Position) {
+  replay.follow(tank, bath_at(edit tx, tank, done) else panic("an entry's tank exists"))
+}
+
+fn entries_after(edit tx: Tx, tanks: [Name], done: Position) -> List<Stored> {
   tx.all<Stored>("""
-    select at, precedence, id, event,
+    select at, precedence, id, tank, event, batch_id, next_tank,
       (select outcome from {access.estimates()} where entry_id = entry.id) as outcome
     from {access.entries()}
-    where tank = {tank} and (at, precedence, id) > ({done.at}, {done.precedence}, {done.id})
+    where tank = any({tanks}) and (at, precedence, id) > ({done.at}, {done.precedence}, {done.id})
     order by at, precedence, id limit {page_size}
     """)
 }

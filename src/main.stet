@@ -15,6 +15,7 @@ import ./database
 import ./tanks
 import ./entries
 import ./reports
+import ./batches
 
 fn add_routes(edit router: http.Router<Text>) {
   accounts.add_routes(edit router)
@@ -22,6 +23,7 @@ fn add_routes(edit router: http.Router<Text>) {
   tanks.add_routes(edit router)
   entries.add_routes(edit router)
   reports.add_routes(edit router)
+  batches.add_routes(edit router)
   router.health("/healthz", () => true)
 }
 

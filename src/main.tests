@@ -221,3 +221,54 @@ test "what a late entry makes impossible shows as spilled or short" {
     expect crew.yields.get("/entries/{drained}").int_at("estimate.short_ml") == 200
   })
 }
+
+// ## Batches
+
+test "a batch consumes some of a bath, and carries some into the next tank" {
+  with_server(() => {
+    crew = open_plant()
+    crew.fill_tanks()
+    id = crew.run("lot 1", [("plate", "08:00"), ("rinse", "08:10")]).int_at("id")
+
+    // 10 g of copper from 100 liters is 100 mg/L, and the rinse dilutes 100 mL a hundred times.
+    expect crew.look("plate") == "99900 mL at 39900.000"
+    expect crew.look("rinse", "08:09") == "9900 mL at 0.000"
+    expect crew.look("rinse") == "9900 mL at 399.000"
+
+    shown = crew.yields.get("/batches/{id}")
+    expect shown.json_at("steps.0.estimate.consumed_mg.brightener") == "20.000000"
+    expect shown.json_at("steps.0.estimate.left.mg.copper") == "3990.000000"
+    expect shown.json_at("steps.0.estimate.left") == shown.json_at("steps.1.estimate.entered")
+  })
+}
+
+test "a late result reaches the tanks downstream, but not liquid that had already left" {
+  with_server(() => {
+    crew = open_plant()
+    crew.fill_tanks()
+    _ = crew.run("lot 1", [("plate", "08:00"), ("rinse", "08:10")])
+    _ = crew.measure("plate", 30_100, "08:05")
+    expect crew.look("rinse") == "9900 mL at 399.000"
+    _ = crew.measure("plate", 20_100, "08:00")
+    expect crew.look("rinse") == "9900 mL at 200.000"
+
+    // This replays the rinse alone, with what the batch is known to have brought.
+    _ = crew.measure("rinse", 100, "08:05")
+    expect crew.look("rinse") == "9900 mL at 299.000"
+  })
+}
+
+test "a batch is recorded whole and once, or not at all" {
+  with_server(() => {
+    crew = open_plant()
+    crew.fill_tanks()
+    expect crew.run("lot 1", [("plate", "08:00"), ("sink", "08:10")]).status() == 422
+    expect crew.run("lot 1", [("plate", "08:10"), ("rinse", "08:00")]).status() == 422
+    expect crew.run("lot 1", []).status() == 400
+    expect crew.look("plate") == "100000 mL at 40000.000"
+
+    statuses = tasks.map_index(3, _ => crew.run("lot 1", [("plate", "08:00")]).status())
+    expect statuses.sorted() == [201, 409, 409]
+    expect crew.look("plate") == "99900 mL at 39900.000"
+  })
+}

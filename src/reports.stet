@@ -10,11 +10,12 @@ import ./bath { Event, Outcome }
 import ./catalog { Paging }
 import ./liquid { Liquid }
 import ./recipe { Breach }
-import ./units { Amounts, Concentrations, Milliliters, Name }
+import ./units { Amounts, Concentrations, Milliliters, Name, Wafers }
 
 pub fn add_routes(edit router: http.Router<Text>) {
   router.query("GET /tanks/:tank/entries", list_entries)
   router.query("GET /entries/:id", show_entry)
+  router.query("GET /batches/:id", show_batch)
 }
 
 // ## Views
@@ -62,6 +63,7 @@ data EntryRow is Row {
   at: Moment,
   precedence: Int,
   event: json.AsText<Event>,
+  batch_id: Int?,
   recorded_by: Int,
   recorded_at: Moment,
   outcome: json.AsText<Outcome>?,
@@ -72,6 +74,7 @@ data EntryView is Json {
   tank: Name,
   at: Moment,
   event: Event,
+  batch_id: Int?,
   recorded_by: Int,
   recorded_at: Moment,
   estimate: EstimateView?,
@@ -83,6 +86,7 @@ fn EntryRow.view(self) -> EntryView {
     tank: @tank,
     at: @at,
     event: @event.value,
+    batch_id: @batch_id,
     recorded_by: @recorded_by,
     recorded_at: @recorded_at,
     estimate: @outcome.map(outcome => estimate_view(outcome.value)),
@@ -91,7 +95,7 @@ fn EntryRow.view(self) -> EntryView {
 
 fn entry_rows() -> sql.Rows<EntryRow> {
   """
-    select id, tank, at, precedence, event, recorded_by, recorded_at,
+    select id, tank, at, precedence, event, batch_id, recorded_by, recorded_at,
       (select outcome from {access.estimates()} where entry_id = entry.id) as outcome
     from {access.entries()}
     """
@@ -124,4 +128,13 @@ fn list_entries(
 
 fn show_entry(_: SignedIn<Text>, edit tx: Tx, id: Int) -> EntryView {
   error.found(tx.find<EntryRow>(entry_rows(), id)).view()
+}
+
+data BatchRow is Json, Row { id: Int, name: Text, wafers: Wafers }
+data BatchView is Json { id: Int, name: Text, wafers: Wafers, steps: List<EntryView> }
+
+fn show_batch(_: SignedIn<Text>, edit tx: Tx, id: Int) -> BatchView {
+  batch = error.found(tx.find<BatchRow>(access.batches(), id))
+  steps = tx.all<EntryRow>("select * from {entry_rows()} as step where batch_id = {id} order by id")
+  BatchView { id, name: batch.name, wafers: batch.wafers, steps: steps.map(step => step.view()) }
 }

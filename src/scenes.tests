@@ -95,6 +95,20 @@ pub fn Crew.measure(self, tank: Str, copper: Int, time: Str) -> Reply {
   @lab.post("/tanks/{tank}/measurements", sent)
 }
 
+// Records 25 wafers, with 2 amp-hours in each tank. A step is a tank and a time.
+pub fn Crew.run(self, name: Str, steps: [(Str, Str)]) -> Reply {
+  listed = steps.map(((tank, time)) => "<'tank': '{tank}', 'amp_hours': 2, 'at': '{at(time)}'>")
+  @operator.post(
+    "/batches",
+    body("<'name': '{name}', 'wafers': 25, 'steps': [{listed.join(",")}]>"),
+  )
+}
+
+pub fn Crew.fill_tanks(self) {
+  expect @top_up("plate", "makeup", 100_000, "06:00").status() == 201
+  expect @top_up("rinse", "water", 9900, "06:00").status() == 201
+}
+
 // A tank's volume and its copper, such as "9000 mL at 40.500".
 pub fn Crew.look(self, tank: Str, time: Str = "23:59") -> Text {
   shown = @yields.get("/tanks/{tank}?at={at(time)}")
