@@ -73,5 +73,13 @@ pub Migrations is db.Schema {
         create index entry_in_order on entry (at, precedence, id)
         """,
     ),
+    db.step(
+      "mark_out_of_range",
+      """
+        alter table estimate add column is_out_of_range boolean not null
+          generated always as (outcome -> 'breaches' <> '[]') stored;
+        create index estimate_out_of_range on estimate (entry_id) where is_out_of_range
+        """,
+    ),
   ]
 }

@@ -16,6 +16,7 @@ import ./tanks
 import ./entries
 import ./reports
 import ./batches
+import ./batch_search
 
 fn add_routes(edit router: http.Router<Text>) {
   accounts.add_routes(edit router)
@@ -24,6 +25,7 @@ fn add_routes(edit router: http.Router<Text>) {
   entries.add_routes(edit router)
   reports.add_routes(edit router)
   batches.add_routes(edit router)
+  batch_search.add_routes(edit router)
   router.health("/healthz", () => true)
 }
 

@@ -272,3 +272,39 @@ test "a batch is recorded whole and once, or not at all" {
     expect crew.look("plate") == "99900 mL at 39900.000"
   })
 }
+
+test "a late result puts the batches after its sample on the list, and a later one takes them off" {
+  with_server(() => {
+    crew = open_plant()
+    crew.fill_tanks()
+    for hour in ["07", "08", "09", "10"] { _ = crew.run(hour, [("plate", "{hour}:00")]) }
+    expect crew.search("out_of_range=true").is_empty()
+
+    _ = crew.measure("plate", 35_000, "07:30")
+    expect crew.search("out_of_range=true") == ["08", "09", "10"]
+    _ = crew.measure("plate", 39_000, "09:30")
+    expect crew.search("out_of_range=true") == ["08", "09"]
+
+    step = crew.yields.get("/batches?name=08").json_at("items.0.steps.0.out_of_range")
+    expect step == `[{"problem":"too_low","ingredient":"copper"}]`
+  })
+}
+
+test "batches can be found by the tank that they fouled, and by time" {
+  with_server(() => {
+    crew = open_plant()
+    crew.fill_tanks()
+    for hour in ["07", "08", "09"] {
+      _ = crew.run(hour, [("plate", "{hour}:00"), ("rinse", "{hour}:10"), ("rinse", "{hour}:20")])
+    }
+
+    expect crew.search("") == ["07", "08", "09"]
+    expect crew.search("out_of_range=true&tank=plate").is_empty()
+    expect crew.search("out_of_range=true&tank=rinse") == ["08", "09"]
+    expect crew.search("from={scenes.at("07:20")}&to={scenes.at("09:00")}") == ["07", "08"]
+    expect crew.yields.get("/batches?out_of_range=true&tank=rins").status() == 404
+
+    next = crew.yields.get("/batches?out_of_range=true&limit=1").text_at("next")
+    expect crew.search("out_of_range=true&after={next}") == ["09"]
+  })
+}

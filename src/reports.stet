@@ -106,7 +106,7 @@ fn entry_rows() -> sql.Rows<EntryRow> {
 // It includes `from`, and stops short of `to`.
 data Period is http.Query { from: Moment? = none, to: Moment? = none }
 
-fn require_tank(edit tx: Tx, tank: Name) {
+pub fn require_tank(edit tx: Tx, tank: Name) {
   _ = error.found(tx.one<Name>("select name from {access.tanks()} where name = {tank}"))
 }
 
@@ -130,7 +130,7 @@ fn show_entry(_: SignedIn<Text>, edit tx: Tx, id: Int) -> EntryView {
   error.found(tx.find<EntryRow>(entry_rows(), id)).view()
 }
 
-data BatchRow is Json, Row { id: Int, name: Text, wafers: Wafers }
+pub data BatchRow is Row { id: Int, name: Text, wafers: Wafers }
 data BatchView is Json { id: Int, name: Text, wafers: Wafers, steps: List<EntryView> }
 
 fn show_batch(_: SignedIn<Text>, edit tx: Tx, id: Int) -> BatchView {

@@ -115,3 +115,9 @@ pub fn Crew.look(self, tank: Str, time: Str = "23:59") -> Text {
   copper = if shown.contains(`"mg_per_l":{}`) { "0.000" } else { shown.json_at("mg_per_l.copper") }
   "{shown.int_at("ml")} mL at {copper}"
 }
+
+// The names of the batches that a search finds.
+pub fn Crew.search(self, query: Str) -> List<Text> {
+  found = @yields.get("/batches?{query}")
+  List.filled_by(found.int_at("items.size"), i => found.text_at("items.{i}.name"))
+}
