@@ -81,5 +81,9 @@ pub Migrations is db.Schema {
         create index estimate_out_of_range on estimate (entry_id) where is_out_of_range
         """,
     ),
+    db.step(
+      "index_recipes",
+      "create index recipe_by_tank on entry (tank, at, precedence, id) where precedence = 0",
+    ),
   ]
 }

@@ -19,6 +19,7 @@ import ./units { Name, Volume }
 pub data Position is Row { at: Moment, precedence: Int, id: Int }
 
 // So at one instant, a batch meets the rates, the liquid and the test results of that instant.
+// These numbers are stored, so changing one takes a migration.
 table precedence(event: Event) -> Int {
   :recipe(_)              => 0
   :top_up(_) or :drain(_) => 1
@@ -58,8 +59,21 @@ pub fn bath_at(edit tx: Tx, tank: Name, position: Position) -> Bath? {
     order by at desc, precedence desc, id desc limit 1
     """)
 
+  changed = tx.one<json.AsText<Event>>("""
+    select event from {access.entries()}
+    where tank = {tank} and precedence = 0
+      and (at, precedence, id) <= ({position.at}, {position.precedence}, {position.id})
+    order by at desc, precedence desc, id desc limit 1
+    """)
+
+  recipe = match changed?.value {
+    none => found.first_recipe.value
+    some(:recipe(latest)) => latest
+    some(_) => panic("only a recipe has precedence 0")
+  }
+
   liquid = if last is some(outcome) { outcome.value.remaining } else { Liquid {} }
-  Bath { capacity_ml: found.capacity_ml, recipe: found.first_recipe.value, liquid }
+  Bath { capacity_ml: found.capacity_ml, recipe, liquid }
 }
 
 // ## Recording

@@ -308,3 +308,26 @@ test "batches can be found by the tank that they fouled, and by time" {
     expect crew.search("out_of_range=true&after={next}") == ["09"]
   })
 }
+
+// ## Corrections
+
+test "new rates and ranges apply from their own time on" {
+  with_server(() => {
+    crew = open_plant()
+    crew.fill_tanks()
+    _ = crew.run("before", [("plate", "08:00")])
+    stricter = plating_recipe.replace("36000", "39950").replace(": 400}", ": 0}")
+    expect crew.set_recipe("plate", stricter, "09:00").status() == 201
+    _ = crew.run("after", [("plate", "10:00")])
+    expect crew.look("plate") == "99800 mL at 39900.000"
+    expect crew.search("out_of_range=true") == ["after"]
+
+    // Dated before both batches, it corrects what the first was taken to have consumed.
+    expect crew.set_recipe("plate", stricter, "07:00").status() == 201
+    expect crew.look("plate") == "99800 mL at 40000.000"
+    expect crew.search("out_of_range=true").is_empty()
+
+    expect crew.set_recipe("rinse", stricter, "07:00").text_at("code") == "level_too_high"
+    expect crew.set_recipe("sink", stricter, "07:00").status() == 404
+  })
+}

@@ -109,6 +109,10 @@ pub fn Crew.fill_tanks(self) {
   expect @top_up("rinse", "water", 9900, "06:00").status() == 201
 }
 
+pub fn Crew.set_recipe(self, tank: Str, recipe: Str, time: Str) -> Reply {
+  @engineer.post("/tanks/{tank}/recipes", body("<'recipe': {recipe}, 'at': '{at(time)}'>"))
+}
+
 // A tank's volume and its copper, such as "9000 mL at 40.500".
 pub fn Crew.look(self, tank: Str, time: Str = "23:59") -> Text {
   shown = @yields.get("/tanks/{tank}?at={at(time)}")

@@ -3,10 +3,11 @@ import error
 import json { Json }
 import sql { Row }
 import server/db { Page, Tx }
-import server/http { SignedIn }
+import server/http { Created, SignedIn }
 import server/verbs { Verbs }
 import ./access { Engineer }
 import ./catalog { Paging }
+import ./entries { Recorded }
 import ./ledger
 import ./recipe { Breach, Recipe }
 import ./units { Concentrations, Milliliters, Name, Volume }
@@ -15,6 +16,7 @@ pub fn add_routes(edit router: http.Router<Text>) {
   router.read("GET /tanks", list_tanks)
   router.change("POST /tanks", add_tank)
   router.query("GET /tanks/:tank", show_tank)
+  router.change("POST /tanks/:tank/recipes", change_recipe)
 }
 
 data Listed is Json, Row { name: Name, capacity_ml: Volume }
@@ -59,6 +61,16 @@ fn add_tank(engineer: Engineer, edit tx: Tx, new: NewTank) {
     on conflict (name) do nothing returning name
     """)
     else fail catalog.name_taken()
+}
+
+data NewRecipe is Json { recipe: Recipe, at: Moment? }
+
+// Earlier batches keep the rates and ranges of their own time.
+fn change_recipe(engineer: Engineer, edit tx: Tx, tank: Name, new: NewRecipe) -> Created<Recorded> {
+  capacity_ml =
+    error.found(tx.one<Volume>("select capacity_ml from {access.tanks()} where name = {tank}"))
+  check_recipe(edit tx, new.recipe, capacity_ml)
+  Created(Recorded { id: ledger.record(edit tx, engineer.turn, tank, new.at, :recipe(new.recipe)) })
 }
 
 fn check_recipe(edit tx: Tx, recipe: Recipe, capacity_ml: Volume) {
