@@ -62,7 +62,7 @@ fn list_batches(_: SignedIn<Text>, edit tx: Tx, search: Search, paging: Paging) 
 
   var batches: sql.Rows<BatchRow> = """
     select id, name, wafers from {access.batches()}
-    where id in (select step.batch_id from {matching_steps(search)} as step)
+    where not is_void and id in (select step.batch_id from {matching_steps(search)} as step)
     """
   if search.name is some(name) { batches = batches.where("name = {name}") }
   page = tx.page<BatchRow>(batches, "id", paging.page())

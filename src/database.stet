@@ -1,5 +1,6 @@
 // The tables. `stet test` checks every statement in the program against them.
 import server/db
+import server/db_rules
 import server/idempotency_sql
 
 pub type Migrations {}
@@ -84,6 +85,27 @@ pub Migrations is db.Schema {
     db.step(
       "index_recipes",
       "create index recipe_by_tank on entry (tank, at, precedence, id) where precedence = 0",
+    ),
+    db.step(
+      "allow_voiding",
+      """
+        alter table entry
+          add column voided_by bigint references account,
+          add column voided_at timestamptz;
+        alter table batch add column is_void boolean not null default false;
+        drop index batch_by_name;
+        create unique index batch_by_name on batch (name) where not is_void
+        """,
+    ),
+    db_rules.on_delete("entry_is_kept", "entry", "false"),
+    db_rules.on_update(
+      "entry_is_only_voided",
+      "entry",
+      """
+        old.voided_at is null
+          and new.tank = old.tank and new.at = old.at and new.event = old.event
+          and new.recorded_by = old.recorded_by and new.recorded_at = old.recorded_at
+        """,
     ),
   ]
 }

@@ -6,7 +6,7 @@ import json
 import sql { Row }
 import server/db { Tx }
 import server/row
-import ./access { Turn }
+import ./access { Entries, Turn }
 import ./bath { Bath, Event, Outcome }
 import ./liquid { Liquid }
 import ./recipe { Recipe, Work }
@@ -61,7 +61,7 @@ pub fn bath_at(edit tx: Tx, tank: Name, position: Position) -> Bath? {
 
   changed = tx.one<json.AsText<Event>>("""
     select event from {access.entries()}
-    where tank = {tank} and precedence = 0
+    where tank = {tank} and precedence = 0 and voided_at is null
       and (at, precedence, id) <= ({position.at}, {position.precedence}, {position.id})
     order by at desc, precedence desc, id desc limit 1
     """)
@@ -160,6 +160,28 @@ fn insert(edit tx: Tx, turn: Turn, new: NewEntry, recorded_at: Moment) -> Positi
     """))
 }
 
+data Voided is Row { position: Position, tank: Name, voided_at: Moment? }
+
+// Makes it as if these entries had never been recorded. They stay on show, with no estimate.
+pub fn void(edit tx: Tx, turn: Turn, which: sql.Fragment<Entries>) {
+  found = tx.all<Voided>("""
+    select at, precedence, id, tank, voided_at from {access.entries()} where {which}
+    order by at, precedence, id
+    """)
+  first = error.found(found.first())
+  if first.voided_at is not none {
+    fail error.conflict("it's already void", code: "already_void")
+  }
+
+  (ids, at) = (found.map(entry => entry.position.id), now(edit tx))
+  tx.execute("""
+    update {access.entries_in_turn(turn)} set voided_by = {turn.account_id}, voided_at = {at}
+    where id = any({ids})
+    """)
+  tx.execute("delete from {access.estimates_in_turn(turn)} where entry_id = any({ids})")
+  estimate_again(edit tx, turn, Set.of(found.map(entry => entry.tank)).keys(), first.position)
+}
+
 // ## Estimating
 
 // However long the history is, only this many entries are in memory at once.
@@ -222,7 +244,8 @@ fn entries_after(edit tx: Tx, tanks: [Name], done: Position) -> List<Stored> {
     select at, precedence, id, tank, event, batch_id, next_tank,
       (select outcome from {access.estimates()} where entry_id = entry.id) as outcome
     from {access.entries()}
-    where tank = any({tanks}) and (at, precedence, id) > ({done.at}, {done.precedence}, {done.id})
+    where tank = any({tanks}) and voided_at is null
+      and (at, precedence, id) > ({done.at}, {done.precedence}, {done.id})
     order by at, precedence, id limit {page_size}
     """)
 }

@@ -17,6 +17,7 @@ import ./entries
 import ./reports
 import ./batches
 import ./batch_search
+import ./voids
 
 fn add_routes(edit router: http.Router<Text>) {
   accounts.add_routes(edit router)
@@ -26,6 +27,7 @@ fn add_routes(edit router: http.Router<Text>) {
   reports.add_routes(edit router)
   batches.add_routes(edit router)
   batch_search.add_routes(edit router)
+  voids.add_routes(edit router)
   router.health("/healthz", () => true)
 }
 

@@ -1,4 +1,5 @@
 // These tests run the real server beside an empty database, on a simulated network and clock.
+import error
 import tasks
 import server/db { Schema }
 import server/scenarios { anonymous }
@@ -329,5 +330,56 @@ test "new rates and ranges apply from their own time on" {
 
     expect crew.set_recipe("rinse", stricter, "07:00").text_at("code") == "level_too_high"
     expect crew.set_recipe("sink", stricter, "07:00").status() == 404
+  })
+}
+
+test "a void entry stays in the ledger, and no longer counts" {
+  with_server(() => {
+    crew = open_plant()
+    crew.fill_tanks()
+    _ = crew.run("lot 1", [("plate", "08:00"), ("rinse", "08:10")])
+    slip = crew.measure("plate", 4000, "07:00").int_at("id")
+    expect crew.search("out_of_range=true") == ["lot 1"]
+
+    expect crew.operator.post("/drains/{slip}/void", "").status() == 404
+    expect crew.lab.post("/measurements/{slip}/void", "").status() == 204
+    expect crew.lab.post("/measurements/{slip}/void", "").text_at("code") == "already_void"
+    expect crew.search("out_of_range=true").is_empty()
+    expect crew.look("rinse") == "9900 mL at 399.000"
+
+    shown = crew.yields.get("/entries/{slip}")
+    expect shown.int_at("voided_by") == shown.int_at("recorded_by")
+    expect not shown.contains("estimate")
+  })
+}
+
+test "a void batch leaves no trace in any of its tanks, and can be recorded again" {
+  with_server(() => {
+    crew = open_plant()
+    crew.fill_tanks()
+    steps: List<(Str, Str)> = [("plate", "08:00"), ("rinse", "08:10")]
+    id = crew.run("lot 1", steps).int_at("id")
+    _ = crew.drain("rinse", 900, "09:00")
+
+    expect crew.operator.post("/batches/{id}/void", "").status() == 204
+    expect crew.look("plate") == "100000 mL at 40000.000"
+      and crew.look("rinse") == "9000 mL at 0.000"
+    expect crew.search("").is_empty()
+    expect crew.run("lot 1", steps).status() == 201
+  })
+}
+
+test "the database refuses to rewrite or delete an entry" {
+  with_server(() => {
+    open_plant().fill_tanks()
+    with db.Pool = db.new_pool(), db.Db = test_db.of_scene() {
+      expect db.execute("update entry set at = at - interval '1 hour'") fails error.Error {
+        status: 500,
+        ..,
+      }
+
+      _ = db.execute("delete from estimate")
+      expect db.execute("delete from entry") fails error.Error { status: 500, .. }
+    }
   })
 }

@@ -66,6 +66,8 @@ data EntryRow is Row {
   batch_id: Int?,
   recorded_by: Int,
   recorded_at: Moment,
+  voided_by: Int?,
+  voided_at: Moment?,
   outcome: json.AsText<Outcome>?,
 }
 
@@ -77,7 +79,9 @@ data EntryView is Json {
   batch_id: Int?,
   recorded_by: Int,
   recorded_at: Moment,
-  estimate: EstimateView?,
+  voided_by: Int?,
+  voided_at: Moment?,
+  estimate: EstimateView?,  // A void entry has none.
 }
 
 fn EntryRow.view(self) -> EntryView {
@@ -89,13 +93,15 @@ fn EntryRow.view(self) -> EntryView {
     batch_id: @batch_id,
     recorded_by: @recorded_by,
     recorded_at: @recorded_at,
+    voided_by: @voided_by,
+    voided_at: @voided_at,
     estimate: @outcome.map(outcome => estimate_view(outcome.value)),
   }
 }
 
 fn entry_rows() -> sql.Rows<EntryRow> {
   """
-    select id, tank, at, precedence, event, batch_id, recorded_by, recorded_at,
+    select id, tank, at, precedence, event, batch_id, recorded_by, recorded_at, voided_by, voided_at,
       (select outcome from {access.estimates()} where entry_id = entry.id) as outcome
     from {access.entries()}
     """
