@@ -1,0 +1,129 @@
+// Chooses whole amounts that come closest to several linear goals at once, by the simplex method.
+// It works in floats and then rounds, so its answer is only a proposal.
+
+// The weighted sum of the amounts should be `aim`. Each unit under or over that has a cost.
+pub data Goal { weights: List<F64>, aim: F64, cost_under: F64 = 0.0, cost_over: F64 = 0.0 }
+
+// Each goal has `count` weights, and no amount is negative or more than `most`.
+pub fn best_amounts(goals: [Goal], count: Size, most: Size) -> List<Int> {
+  var tableau = Tableau(goals, count)
+  tableau.minimize()
+
+  // A float that has gone astray still has to give a proposal, which its caller will then refuse.
+  var amounts = tableau.amounts().map(amount => amount.round().to_int_clamped(0, most))
+  mend_rounding(goals, edit amounts, most)
+  amounts
+}
+
+fn cost_of(goals: [Goal], amounts: [Int]) -> F64 {
+  var cost = 0.0
+  for goal in goals {
+    var over = -goal.aim
+    for i, amount in amounts { over += goal.weights[i] * F64(amount) }
+    cost += if over > 0.0 { over * goal.cost_over } else { -over * goal.cost_under }
+  }
+
+  cost
+}
+
+// Rounding can cross a costly limit, so this moves amounts by one for as long as that helps. It
+// only has rounding to undo, which takes a few passes.
+fn mend_rounding(goals: [Goal], edit amounts: List<Int>, most: Size) {
+  var least = cost_of(goals, amounts)
+  for _ in 0..2 * amounts.size {
+    before = least
+    for i in 0..amounts.size {
+      for change in [-1, 1] {
+        amounts[i] += change
+        cost = cost_of(goals, amounts)
+        if 0 <= amounts[i] <= most and cost < least { least = cost } else { amounts[i] -= change }
+      }
+    }
+
+    if least == before { return }
+  }
+}
+
+// Anything smaller is taken for rounding error.
+const noise = 1e-9
+
+// In exact arithmetic the method always ends. This stops it if rounding makes it go in circles.
+const max_pivots = 5000
+
+// A row for each goal. The columns are the amounts, then each goal's shortfall and excess, and last
+// the value of the row's basic column.
+type Tableau {
+  rows: List<List<F64>>,
+  basic: List<Int>,
+  reduced_costs: List<F64>,
+  scales: List<F64>,  // Each amount's weights are divided by this, so that `noise` suits them all.
+}
+
+// It starts with no amounts, and so with each goal missed by the whole of its aim.
+fn Tableau.new(goals: [Goal], count: Size) -> Tableau {
+  scales = List.filled_by(count, i => {
+    var largest = noise
+    for goal in goals { largest = max(largest, goal.weights[i].abs()) }
+    largest
+  })
+
+  width = count + 2 * goals.size + 1
+  var tableau = Tableau { rows: [], basic: [], reduced_costs: List.filled(width, 0.0), scales }
+  for at, goal in goals {
+    (under, over) = (count + 2 * at, count + 2 * at + 1)
+    var row = List.filled(width, 0.0)
+    for i in 0..count { row[i] = goal.weights[i] / scales[i] }
+    (row[under], row[over], row[width - 1]) = (1.0, -1.0, goal.aim)
+    (tableau.reduced_costs[under], tableau.reduced_costs[over]) = (goal.cost_under, goal.cost_over)
+    tableau.rows.push(row)
+    tableau.basic.push(under)
+    tableau.pivot(at, if goal.aim >= 0.0 { under } else { over })
+  }
+
+  tableau
+}
+
+// Columns and rows are chosen by Bland's rule, which can't cycle on the many goals that tie.
+fn Tableau.minimize(edit self) {
+  for _ in 0..max_pivots {
+    column = @reduced_costs[..@reduced_costs.size - 1].find_where(cost => cost < -noise) else return
+    @pivot(@first_row_to_run_out(column) else return, column)
+  }
+}
+
+fn Tableau.first_row_to_run_out(self, column: Int) -> Int? {
+  var first: Int? = none, least = F64.infinity()
+  for at, row in @rows {
+    if row[column] <= noise { continue }
+    room = max(row[row.size - 1], 0.0) / row[column]
+    wins_tie = first is some(other) and room == least and @basic[at] < @basic[other]
+    if room < least or wins_tie { (first, least) = (some(at), room) }
+  }
+
+  first
+}
+
+fn Tableau.pivot(edit self, at: Int, column: Int) {
+  divisor = @rows[at][column]
+  pivot_row = @rows[at].map(value => value / divisor)
+  for edit row in @rows { eliminate(edit row, pivot_row, column) }
+  eliminate(edit @reduced_costs, pivot_row, column)
+  @rows[at] = pivot_row
+  @basic[at] = column
+}
+
+fn eliminate(edit row: List<F64>, pivot_row: [F64], column: Int) {
+  factor = row[column]
+  if factor == 0.0 { return }
+  for i in 0..row.size { row[i] -= factor * pivot_row[i] }
+}
+
+fn Tableau.amounts(self) -> List<F64> {
+  var amounts = List.filled(@scales.size, 0.0)
+  for at, row in @rows {
+    column = @basic[at]
+    if column < amounts.size { amounts[column] = row[row.size - 1] / @scales[column] }
+  }
+
+  amounts
+}
