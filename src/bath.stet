@@ -11,7 +11,16 @@ import ./units { Amounts, Concentrations, Milliliters, Name, Volume }
 pub data Pour { solution: Name, mg_per_l: Concentrations, ml: Volume }
 pub data TopUp { add: List<Pour> }
 
+pub spec fn poured_ng(pour: Pour, name: Name) -> Int {
+  if pour.mg_per_l.get(name) is some(level) { level.units * pour.ml } else { 0 }
+}
+
 pub fn all_together(pours: [Pour]) -> Liquid {
+  claim result.ml == pours.sum(pour => pour.ml)
+  claim every name: Name {
+    result.amount(name) == pours.sum(pour => poured_ng(pour, name))
+  }
+
   var liquid = Liquid {}
   for pour in pours { liquid.mix_in(Liquid.of(pour.ml, pour.mg_per_l)) }
   liquid

@@ -16,11 +16,15 @@ pub type Rate = Thousandths where 0 <= it <= 1_000_000
 pub data Consumption { mg_per_wafer: Rate = 0, mg_per_amp_hour: Rate = 0 }
 pub type DragOut = Thousandths where 0 <= it <= 1000
 
+pub type Percent = Int where 1 <= it <= 100
+
 pub data Recipe is Json {
   level: Level,
   drag_out_ml_per_wafer: DragOut,
   ranges: Ranges = Map(),
   consumption: Map<Name, Consumption> = Map(),
+  // A bath is due once anything has gone more than this much of the way from target to limit.
+  act_at_percent: Percent = 50,
 }
 
 // ## Rates
@@ -57,6 +61,13 @@ pub type Breach = low_level | too_low(Ingredient) | too_high(Ingredient)
 pub data Ingredient { ingredient: Name }
 pub Breach is Json { tag = :member("problem") }
 
+fn Range.breach(self, bath: Liquid, ingredient: Name) -> Breach? {
+  ng = bath.amount(ingredient)
+  if ng < @low.units * bath.ml { return :too_low(Ingredient { ingredient }) }
+  if ng > @high.units * bath.ml { return :too_high(Ingredient { ingredient }) }
+  none
+}
+
 pub fn Recipe.breaches(self, bath: Liquid) -> List<Breach> {
   claim result.is_empty() == is_in_range(bath, self)
 
@@ -64,9 +75,44 @@ pub fn Recipe.breaches(self, bath: Liquid) -> List<Breach> {
   if bath.ml < @level.low_ml { found.push(:low_level) }
 
   for ingredient, range in @ranges {
-    ng = bath.amount(ingredient)
-    if ng < range.low.units * bath.ml { found.push(:too_low(Ingredient { ingredient })) }
-    if ng > range.high.units * bath.ml { found.push(:too_high(Ingredient { ingredient })) }
+    if range.breach(bath, ingredient) is some(breach) { found.push(breach) }
+  }
+
+  found
+}
+
+// ## When to replenish
+
+// The point that's `percent` of the way from the target to the limit, rounded toward the target.
+fn part_way(target: Int, limit: Int, percent: Percent) -> Int {
+  claim min(target, limit) <= result <= max(target, limit)
+
+  target + (limit - target) * percent / 100
+}
+
+pub fn Range.narrowed(self, percent: Percent) -> Range {
+  Range {
+    low: Concentration.units(part_way(@target.units, @low.units, percent)),
+    target: @target,
+    high: Concentration.units(part_way(@target.units, @high.units, percent)),
+  }
+}
+
+pub fn Level.narrowed(self, percent: Percent) -> Level {
+  Level { low_ml: part_way(@target_ml, @low_ml, percent), target_ml: @target_ml }
+}
+
+// What has drifted far enough for the bath to be due.
+pub fn Recipe.drifts(self, bath: Liquid) -> List<Breach> {
+  claim if not is_in_range(bath, self) { not result.is_empty() }
+
+  var found = List<Breach>()
+  if bath.ml < @level.narrowed(@act_at_percent).low_ml { found.push(:low_level) }
+
+  for ingredient, range in @ranges {
+    if range.narrowed(@act_at_percent).breach(bath, ingredient) is some(breach) {
+      found.push(breach)
+    }
   }
 
   found

@@ -31,3 +31,13 @@ test "a bath below its low level is out of range, and so is an empty one" {
   expect plating.breaches(copper(899, 36_000_000)) == [:low_level]
   expect plating.breaches(Liquid {}) == [:low_level]
 }
+
+test "a bath is due before it's out of range" {
+  name = Ingredient { ingredient: "copper" }
+  expect plating.drifts(copper(1000, each(38_000_000, 42_000_000))).is_empty()
+  expect plating.drifts(copper(1000, 37_999_999)) == [:too_low(name)]
+  expect plating.drifts(copper(1000, 42_000_001)) == [:too_high(name)]
+  expect plating.drifts(copper(950, 38_000_000)).is_empty()
+  expect plating.drifts(copper(949, 38_000_000)) == [:low_level]
+  expect Recipe { ..plating, act_at_percent: 100 }.drifts(copper(1000, 36_000_000)).is_empty()
+}
