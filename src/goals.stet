@@ -47,8 +47,11 @@ fn mend_rounding(goals: [Goal], edit amounts: List<Int>, most: Size) {
 // Anything smaller is taken for rounding error.
 const noise = 1e-9
 
-// In exact arithmetic the method always ends. This stops it if rounding makes it go in circles.
-const max_pivots = 5000
+// The same for a column's reduced cost, in which the goals' costs magnify the error.
+const least_gain = 1e-6
+
+// A few hundred are enough. This stops the method if ties make it go in circles.
+const max_pivots = 2000
 
 // A row for each goal. The columns are the amounts, then each goal's shortfall and excess, and last
 // the value of the row's basic column.
@@ -83,25 +86,35 @@ fn Tableau.new(goals: [Goal], count: Size) -> Tableau {
   tableau
 }
 
-// Columns and rows are chosen by Bland's rule, which can't cycle on the many goals that tie.
 fn Tableau.minimize(edit self) {
   for _ in 0..max_pivots {
-    column = @reduced_costs[..@reduced_costs.size - 1].find_where(cost => cost < -noise) else return
+    costs = @reduced_costs[..@reduced_costs.size - 1]
+    column = costs.find_min_by(cost => cost) else return
+    if costs[column] > -least_gain { return }
     @pivot(@first_row_to_run_out(column) else return, column)
   }
 }
 
+// This is Harris's ratio test. Many rows tie, so among those that run out at about the same point
+// it takes the largest divisor. A tiny one would magnify the rounding errors in every other row.
 fn Tableau.first_row_to_run_out(self, column: Int) -> Int? {
-  var first: Int? = none, least = F64.infinity()
+  var reach = F64.infinity()
+  for row in @rows {
+    if row[column] > noise { reach = min(reach, (value_of(row) + noise) / row[column]) }
+  }
+
+  var first: Int? = none, largest = noise
   for at, row in @rows {
-    if row[column] <= noise { continue }
-    room = max(row[row.size - 1], 0.0) / row[column]
-    wins_tie = first is some(other) and room == least and @basic[at] < @basic[other]
-    if room < least or wins_tie { (first, least) = (some(at), room) }
+    if row[column] > largest and value_of(row) / row[column] <= reach {
+      (first, largest) = (some(at), row[column])
+    }
   }
 
   first
 }
+
+// Only rounding can take it below zero.
+fn value_of(row: [F64]) -> F64 { max(row[row.size - 1], 0.0) }
 
 fn Tableau.pivot(edit self, at: Int, column: Int) {
   divisor = @rows[at][column]

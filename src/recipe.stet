@@ -17,6 +17,7 @@ pub data Consumption { mg_per_wafer: Rate = 0, mg_per_amp_hour: Rate = 0 }
 pub type DragOut = Thousandths where 0 <= it <= 1000
 
 pub type Percent = Int where 1 <= it <= 100
+pub type DrainPercent = Int where 0 <= it <= 99
 
 pub data Recipe is Json {
   level: Level,
@@ -25,6 +26,8 @@ pub data Recipe is Json {
   consumption: Map<Name, Consumption> = Map(),
   // A bath is due once anything has gone more than this much of the way from target to limit.
   act_at_percent: Percent = 50,
+  // The most that a partial replacement may drain, before a fresh fill is better.
+  max_drain_percent: DrainPercent = 50,
 }
 
 // ## Rates
@@ -83,11 +86,13 @@ pub fn Recipe.breaches(self, bath: Liquid) -> List<Breach> {
 
 // ## When to replenish
 
-// The point that's `percent` of the way from the target to the limit, rounded toward the target.
+// The point that's `percent` of the way from the target to the limit, rounded toward the limit so
+// that a narrow range doesn't shrink to a point that no dose could hit.
 fn part_way(target: Int, limit: Int, percent: Percent) -> Int {
   claim min(target, limit) <= result <= max(target, limit)
 
-  target + (limit - target) * percent / 100
+  distance = ((limit - target).abs() * percent).ceil_div(100)
+  if limit < target { target - distance } else { target + distance }
 }
 
 pub fn Range.narrowed(self, percent: Percent) -> Range {

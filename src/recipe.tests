@@ -41,3 +41,8 @@ test "a bath is due before it's out of range" {
   expect plating.drifts(copper(949, 38_000_000)) == [:low_level]
   expect Recipe { ..plating, act_at_percent: 100 }.drifts(copper(1000, 36_000_000)).is_empty()
 }
+
+test "the narrowest range doesn't shrink to a point" {
+  range = Range { low: 0.009, target: 0.010, high: 0.011 }
+  expect range.narrowed(50) == range
+}
