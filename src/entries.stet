@@ -8,7 +8,7 @@ import ./access { Laboratory, Operator }
 import ./bath { Drain, Measurement, Pour, TopUp }
 import ./catalog
 import ./ledger
-import ./units { Concentrations, Name, Volume }
+import ./units { Concentrations, Name, Volume, max_pours }
 
 pub fn add_routes(edit router: http.Router<Text>) {
   router.change("POST /tanks/:tank/top-ups", top_up)
@@ -19,7 +19,7 @@ pub fn add_routes(edit router: http.Router<Text>) {
 pub data Recorded is Json { id: Int }
 
 pub data Addition { solution: Name, ml: Volume }
-type Additions = List<Addition> where 1 <= it.size <= 20, "must have 1 to 20 items"
+type Additions = List<Addition> where 1 <= it.size <= max_pours, "must have 1 to 20 items"
 data NewTopUp is Json { add: Additions, at: Moment? }
 
 fn top_up(operator: Operator, edit tx: Tx, tank: Name, new: NewTopUp) -> Created<Recorded> {

@@ -2,7 +2,7 @@
 import error
 import tasks
 import server/db { Schema }
-import server/scenarios { anonymous }
+import server/scenarios { anonymous, wait }
 import server/test_db
 import ./scenes { admin, body, hire, new_tank, open_plant, plating_recipe }
 
@@ -380,6 +380,56 @@ test "the database refuses to rewrite or delete an entry" {
 
       _ = db.execute("delete from estimate")
       expect db.execute("delete from entry") fails error.Error { status: 500, .. }
+    }
+  })
+}
+
+// ## Recommendations
+
+test "a recommendation can be recorded as it stands, and then nothing more is due" {
+  with_server(() => {
+    crew = open_plant()
+    expect crew.follow_advice("plate") == "fresh_fill"
+    expect crew.yields.get("/tanks/plate").json_at("mg_per_l")
+      == `{"brightener":10.000,"copper":40000.000}`
+
+    for (copper, action) in [
+      (39_000, "nothing"),
+      (37_000, "dose"),
+      (60_000, "partial_replacement"),
+      (120_000, "fresh_fill"),
+    ] {
+      wait(1m)
+      sent = body(
+        "<'mg_per_l': <'copper': {copper}>, 'sampled_at': '{crew.yields.get("/tanks/plate").text_at("at")}'>"
+      )
+      expect crew.lab.post("/tanks/plate/measurements", sent).status() == 201
+      expect crew.follow_advice("plate") == action
+      expect crew.follow_advice("plate") == "nothing"
+      expect crew.yields.get("/tanks/plate").int_at("out_of_range.size") == 0
+    }
+  })
+}
+
+test "a rinse is due once batches have carried enough copper into it" {
+  with_server(() => {
+    crew = open_plant()
+    crew.fill_tanks()
+    _ = crew.run("lot 1", [("plate", "08:00"), ("rinse", "08:10")])
+    reasons = crew.operator.get("/tanks/rinse/recommendation").json_at("reasons")
+    expect reasons == `[{"problem":"too_high","ingredient":"copper"}]`
+    expect crew.follow_advice("rinse") == "partial_replacement"
+    expect crew.operator.get("/tanks/sink/recommendation").status() == 404
+  })
+}
+
+test "a recipe is refused if its supplies can't make up a fresh bath" {
+  with_server(() => {
+    crew = open_plant()
+    for (supply, code) in [("water", "no_fresh_fill"), ("polish", "unknown_solution")] {
+      recipe = plating_recipe.replace("shine", supply)
+      expect crew.engineer.post("/tanks", new_tank("b", 100_000, recipe)).text_at("code") == code
+      expect crew.set_recipe("plate", recipe, "08:00").text_at("code") == code
     }
   })
 }

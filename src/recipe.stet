@@ -1,7 +1,9 @@
 // What the engineers set for a tank: how fast batches wear its bath, and what it should hold.
 import json { Json }
 import ./liquid { Liquid }
-import ./units { AmpHours, Amounts, Concentration, Milliliters, Name, Thousandths, Volume, Wafers }
+import ./units {
+  AmpHours, Amounts, Concentration, Milliliters, Name, Thousandths, Volume, Wafers, max_pours,
+}
 
 pub data Level { low_ml: Volume, target_ml: Volume }
   where low_ml <= target_ml, "must have low_ml <= target_ml"
@@ -16,6 +18,9 @@ pub type Rate = Thousandths where 0 <= it <= 1_000_000
 pub data Consumption { mg_per_wafer: Rate = 0, mg_per_amp_hour: Rate = 0 }
 pub type DragOut = Thousandths where 0 <= it <= 1000
 
+// One top-up can record a pour of each.
+pub type Supplies = List<Name> where 1 <= it.size <= max_pours, "must have 1 to 20 items"
+
 pub type Percent = Int where 1 <= it <= 100
 pub type DrainPercent = Int where 0 <= it <= 99
 
@@ -24,6 +29,8 @@ pub data Recipe is Json {
   drag_out_ml_per_wafer: DragOut,
   ranges: Ranges = Map(),
   consumption: Map<Name, Consumption> = Map(),
+  // The solutions that may be recommended.
+  supplies: Supplies = ["water"],
   // A bath is due once anything has gone more than this much of the way from target to limit.
   act_at_percent: Percent = 50,
   // The most that a partial replacement may drain, before a fresh fill is better.

@@ -37,6 +37,7 @@ pub const plating_recipe = body("""
       'copper': <'low': 36000, 'target': 40000, 'high': 44000>,
       'brightener': <'low': 8, 'target': 10, 'high': 12>
     >,
+    'supplies': ['water', 'copper-80', 'shine'],
     'consumption': <'copper': <'mg_per_wafer': 400>, 'brightener': <'mg_per_amp_hour': 10>>
   >
   """)
@@ -111,6 +112,22 @@ pub fn Crew.fill_tanks(self) {
 
 pub fn Crew.set_recipe(self, tank: Str, recipe: Str, time: Str) -> Reply {
   @engineer.post("/tanks/{tank}/recipes", body("<'recipe': {recipe}, 'at': '{at(time)}'>"))
+}
+
+// Records just what's recommended, and returns its action.
+pub fn Crew.follow_advice(self, tank: Str) -> Text {
+  advised = @operator.get("/tanks/{tank}/recommendation")
+  drain_ml = advised.int_at("drain_ml")
+  if drain_ml > 0 {
+    expect @operator.post("/tanks/{tank}/drains", body("<'ml': {drain_ml}>")).status() == 201
+  }
+
+  if advised.int_at("add.size") > 0 {
+    sent = body("<'add': {advised.json_at("add")}>")
+    expect @operator.post("/tanks/{tank}/top-ups", sent).status() == 201
+  }
+
+  advised.text_at("action")
 }
 
 // A tank's volume and its copper, such as "9000 mL at 40.500".

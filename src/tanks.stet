@@ -1,4 +1,4 @@
-// The routes by which engineers set up tanks, and everyone sees what they hold.
+// The routes by which engineers set up tanks, and everyone sees what they hold and need.
 import error
 import json { Json }
 import sql { Row }
@@ -6,9 +6,12 @@ import server/db { Page, Tx }
 import server/http { Created, SignedIn }
 import server/verbs { Verbs }
 import ./access { Engineer }
+import ./advice { Action, Supply }
+import ./bath { Bath }
 import ./catalog { Paging }
-import ./entries { Recorded }
+import ./entries { Addition, Recorded }
 import ./ledger
+import ./liquid { Liquid }
 import ./recipe { Breach, Recipe }
 import ./units { Concentrations, Milliliters, Name, Volume }
 
@@ -16,6 +19,7 @@ pub fn add_routes(edit router: http.Router<Text>) {
   router.read("GET /tanks", list_tanks)
   router.change("POST /tanks", add_tank)
   router.query("GET /tanks/:tank", show_tank)
+  router.query("GET /tanks/:tank/recommendation", recommend)
   router.change("POST /tanks/:tank/recipes", change_recipe)
 }
 
@@ -51,6 +55,32 @@ fn show_tank(_: SignedIn<Text>, edit tx: Tx, tank: Name, as_of: AsOf) -> TankVie
   }
 }
 
+// `drain_ml` and `add` can be sent back as a drain and a top-up, once they've been done.
+data Recommendation is Json {
+  action: Action,
+  reasons: List<Breach>,
+  drain_ml: Milliliters,
+  add: List<Addition>,
+}
+
+fn recommend(_: SignedIn<Text>, edit tx: Tx, tank: Name) -> Recommendation {
+  now = ledger.now(edit tx)
+  bath = error.found(ledger.bath_at(edit tx, tank, ledger.end_of(now)))
+  advised = advice.advise(bath, supplies_of(edit tx, bath.recipe))
+    else panic("check_recipe found a fresh fill")
+
+  Recommendation {
+    action: advised.action,
+    reasons: bath.recipe.drifts(bath.liquid),
+    drain_ml: advised.plan.drain_ml,
+    add: advised.plan.add.map(pour => Addition { solution: pour.solution, ml: pour.ml }),
+  }
+}
+
+fn supplies_of(edit tx: Tx, recipe: Recipe) -> List<Supply> {
+  recipe.supplies.map(name => Supply { name, mg_per_l: catalog.contents_of(edit tx, name) })
+}
+
 data NewTank is Json { name: Name, capacity_ml: Volume, recipe: Recipe }
 
 fn add_tank(engineer: Engineer, edit tx: Tx, new: NewTank) {
@@ -77,5 +107,15 @@ fn check_recipe(edit tx: Tx, recipe: Recipe, capacity_ml: Volume) {
   catalog.require_ingredients(edit tx, recipe.ranges.keys() + recipe.consumption.keys())
   if recipe.level.target_ml > capacity_ml {
     fail error.new(422, "the target level is more than the tank holds", code: "level_too_high")
+  }
+
+  // So there's always something safe to recommend, however bad the bath gets.
+  empty = Bath { capacity_ml, recipe, liquid: Liquid {} }
+  if advice.fresh_fill(empty, supplies_of(edit tx, recipe)) is none {
+    fail error.new(
+      422,
+      "no mix of the supplies was found that's near the targets",
+      code: "no_fresh_fill",
+    )
   }
 }

@@ -30,3 +30,6 @@ pub type Volume = Int where 1 <= it <= max_ml
 
 pub type Wafers = Int where 1 <= it <= 10_000
 pub type AmpHours = Thousandths where 0 <= it <= 1_000_000
+
+// The most solutions in one top-up.
+pub const max_pours = 20
