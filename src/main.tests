@@ -1,9 +1,12 @@
 // These tests run the real server beside an empty database, on a simulated network and clock.
 import error
+import random
 import tasks
 import server/db { Schema }
 import server/scenarios { anonymous, wait }
 import server/test_db
+import ./model
+import ./model_scene { Action, Twins }
 import ./scenes { admin, body, hire, new_tank, open_plant, plating_recipe }
 
 with scenarios
@@ -431,5 +434,58 @@ test "a recipe is refused if its supplies can't make up a fresh bath" {
       expect crew.engineer.post("/tanks", new_tank("b", 100_000, recipe)).text_at("code") == code
       expect crew.set_recipe("plate", recipe, "08:00").text_at("code") == code
     }
+  })
+}
+
+// ## Against the model
+
+type Actions = List<Action> where it.size <= 12
+
+test "records in any order come to what the model says" (actions: Actions) {
+  set_time_limit(120s)
+  with_server(() => {
+    var twins = Twins()
+    for action in actions {
+      twins.act(action)
+      twins.compare()
+    }
+  })
+}
+
+test "so does a history that's longer than a replay's page" {
+  set_time_limit(120s)
+  with_server(() => {
+    var twins = Twins(), rng = random.new(1)
+    for count in 1..=260 {
+      twins.act(model_scene.any_action(edit rng))
+      if count % 20 == 0 { twins.compare() }
+    }
+
+    expect test_db.rows("select id from entry where voided_at is null").size > 250
+    twins.act(:void(0))  // This is the very first fill.
+    twins.compare()
+  })
+}
+
+// No two of these tie or can be refused, so the order in which they're saved mustn't matter.
+test "so do late records that several people send at once" {
+  with_server(() => {
+    var twins = Twins()
+    records: List<model.Record> = [
+      :batch([(:a, 5), (:b, 6), (:c, 7)]),
+      :sample(:a, 1, 28),
+      :batch([(:c, 2), (:a, 3)]),
+      :drain(:b, 4, 2),
+      :drag_out(:c, 1, 6),
+      :sample(:b, 5, 45),
+    ]
+    statuses = tasks.map_index(records.size, i => {
+      model_scene.send(twins.crew, twins.records.size + i, records[i]).0.status()
+    })
+
+    expect statuses.all(status => status == 201)
+
+    for record in records { twins.records.push(record) }
+    twins.compare()
   })
 }
