@@ -489,3 +489,70 @@ test "so do late records that several people send at once" {
     twins.compare()
   })
 }
+
+// ## Roles and faults
+
+test "each write is for one role" {
+  with_server(() => {
+    crew = open_plant()
+    people = [
+      ("engineer", crew.engineer),
+      ("operator", crew.operator),
+      ("lab", crew.lab),
+      ("yields", crew.yields),
+    ]
+    for (path, allowed) in [
+      ("/accounts", "admin"),
+      ("/accounts/2/token", "admin"),
+      ("/ingredients", "engineer"),
+      ("/solutions", "engineer"),
+      ("/tanks", "engineer"),
+      ("/tanks/plate/recipes", "engineer"),
+      ("/recipes/1/void", "engineer"),
+      ("/tanks/plate/top-ups", "operator"),
+      ("/top-ups/1/void", "operator"),
+      ("/tanks/plate/drains", "operator"),
+      ("/drains/1/void", "operator"),
+      ("/batches", "operator"),
+      ("/batches/1/void", "operator"),
+      ("/tanks/plate/measurements", "lab"),
+      ("/measurements/1/void", "lab"),
+    ] {
+      expect anonymous().post(path, `{}`).status() == 401
+      for (role, person) in people {
+        expect (person.post(path, `{}`).status() == 403) == (role != allowed)
+      }
+    }
+  })
+}
+
+test "nobody reads without signing in" {
+  with_server(() => {
+    crew = open_plant()
+    _ = crew.run("lot 1", [("plate", "08:00")])
+    for path in [
+      "/ingredients", "/solutions", "/tanks", "/tanks/plate", "/tanks/plate/entries",
+      "/tanks/plate/recommendation", "/entries/1", "/batches", "/batches/1",
+    ] {
+      expect anonymous().get(path).status() == 401 and crew.yields.get(path).status() == 200
+    }
+  })
+}
+
+test "whatever fails, a late result reaches every tank or none" {
+  set_time_limit(5m)
+  with_server(() => {
+    crew = open_plant()
+    crew.fill_tanks()
+    _ = crew.run("lot 1", [("plate", "08:00"), ("rinse", "08:10")])
+    reply = simulate(() => crew.measure("plate", 20_100, "07:00"))
+    wait(11m)  // A write runs on after its client is cut off, until its time limit at most.
+
+    is_saved = crew.yields.get("/tanks/plate/entries").int_at("items.size") == 3
+    expect is_saved or reply.end is not :status(201)
+    expect crew.look("plate")
+      == if is_saved { "99900 mL at 20000.000" } else { "99900 mL at 39900.000" }
+    expect crew.look("rinse") == if is_saved { "9900 mL at 200.000" } else { "9900 mL at 399.000" }
+    expect crew.search("out_of_range=true").size == if is_saved { 1 } else { 0 }
+  })
+}
