@@ -1,5 +1,5 @@
 import ./recipe { Consumption, Ingredient, Level, Range }
-import ./units { Concentration, Wafers }
+import ./units { Concentration, Wafers, max_ml, max_pours }
 
 fn copper(ml: Milliliters, mg_per_l: Concentration) -> Liquid {
   Liquid.of(ml, Map.of_pairs([("copper", mg_per_l)]))
@@ -64,4 +64,16 @@ test "a measurement replaces only what was measured" {
   var bath = bath_of(copper(1000, 100))
   _ = bath.undergo(:measurement(Measurement { mg_per_l: Map.of_pairs([("tin", 2)]) }), Liquid {})
   expect bath.liquid == Liquid.of(1000, Map.of_pairs([("copper", 100), ("tin", 2)]))
+}
+
+test "the largest top-up of the strongest solution fits in the arithmetic" {
+  strongest = Pour {
+    solution: "stock",
+    mg_per_l: Map.of_pairs([("copper", 2_000_000)]),
+    ml: max_ml,
+  }
+
+  var bath = Bath { ..bath_of(copper(max_ml, 2_000_000)), capacity_ml: max_ml }
+  outcome = bath.undergo(:top_up(TopUp { add: List.filled(max_pours, strongest) }), Liquid {})
+  expect outcome.spilled.ml == max_pours * max_ml and bath.liquid == copper(max_ml, 2_000_000)
 }

@@ -22,12 +22,17 @@ import ./voids
 fn add_routes(edit router: http.Router<Text>) {
   accounts.add_routes(edit router)
   catalog.add_routes(edit router)
-  tanks.add_routes(edit router)
-  entries.add_routes(edit router)
   reports.add_routes(edit router)
-  batches.add_routes(edit router)
   batch_search.add_routes(edit router)
-  voids.add_routes(edit router)
+
+  // An entry that's dated long ago has all of the later ones to work out again.
+  router.with(http.Options { time_limit: 10m, cpu: 1s }, group => {
+    tanks.add_routes(edit group)
+    entries.add_routes(edit group)
+    batches.add_routes(edit group)
+    voids.add_routes(edit group)
+  })
+
   router.health("/healthz", () => true)
 }
 

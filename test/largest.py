@@ -1,0 +1,134 @@
+#!/usr/bin/env python3
+"""Runs the built server with the largest inputs it allows, and with a long history."""
+import http.client
+import json
+import os
+import subprocess
+import time
+from concurrent.futures import ThreadPoolExecutor
+from datetime import datetime, timedelta, timezone
+from decimal import Decimal
+
+TOKEN = "the admin's token for this script"
+BATCHES = int(os.environ.get("BATCHES", 300))  # Each has 10 steps.
+START = datetime(2020, 1, 1, tzinfo=timezone.utc)
+
+
+def call(path, body=None):
+    connection = http.client.HTTPConnection("127.0.0.1", int(os.environ["PORT"]), timeout=600)
+    headers = {"authorization": f"Bearer {TOKEN}", "content-type": "application/json"}
+    sent = None if body is None else json.dumps(body)
+    connection.request("GET" if body is None else "POST", path, sent, headers)
+    reply = connection.getresponse()
+    text = reply.read()
+    connection.close()
+    assert reply.status < 300, (path, reply.status, text)
+    return json.loads(text, parse_float=Decimal) if text.startswith(b"{") else None
+
+
+def timed(label, path, body=None):
+    began = time.monotonic()
+    result = call(path, body)
+    print(f"{time.monotonic() - began:6.2f} s  {label}", flush=True)
+    return result
+
+
+def at(minutes):
+    return (START + timedelta(minutes=minutes)).isoformat()
+
+
+def check_carry_over(batch):
+    steps = [step["estimate"] for step in batch["steps"]]
+    assert all(a["left"] == b["entered"] and a["left"]["ml"] > 0 for a, b in zip(steps, steps[1:]))
+
+
+def largest_values():
+    names = [f"{n:040}" for n in range(100)]
+    for name in names:
+        call("/ingredients", {"name": name})
+
+    # Each supply has every ingredient, and as much as it may of one of them.
+    ranged = names[:20]
+    for own in ranged:
+        strengths = {name: 2_000_000 if name == own else 1_000_000 for name in names}
+        call("/solutions", {"name": own, "mg_per_l": strengths})
+
+    recipe = {
+        "level": {"low_ml": 1, "target_ml": 100_000_000},
+        "drag_out_ml_per_wafer": 1000,
+        "ranges": {name: {"low": 1_040_000, "target": 1_050_000, "high": 1_060_000} for name in ranged},
+        "consumption": {name: {"mg_per_wafer": 1_000_000, "mg_per_amp_hour": 1_000_000} for name in names},
+        "supplies": ranged,
+        "max_drain_percent": 99,
+    }
+    timed("largest recipe", "/tanks", {"name": "vat", "capacity_ml": 100_000_000, "recipe": recipe})
+    fill = call("/tanks/vat/recommendation")
+    assert fill["action"] == "fresh_fill" and len(fill["add"]) == 20
+    timed("largest top-up", "/tanks/vat/top-ups", {"add": fill["add"], "at": at(0)})
+
+    steps = [{"tank": "vat", "amp_hours": 1_000_000, "at": at(10)}] * 50
+    for n in range(5):
+        batch = timed("largest batch", "/batches", {"name": f"{n:0100}", "wafers": 10_000, "steps": steps})
+
+    for minute in (5, 20):
+        results = {"mg_per_l": {name: 2_000_000 for name in names}, "sampled_at": at(minute)}
+        timed("largest result", "/tanks/vat/measurements", results)
+
+    check_carry_over(timed("largest batch shown", f"/batches/{batch['id']}"))
+    assert len(timed("largest page", "/tanks/vat/entries")["items"]) == 100
+    assert timed("hardest recommendation", "/tanks/vat/recommendation")["action"] != "nothing"
+    return names[:5]
+
+
+def long_history(names):
+    call("/solutions", {"name": "makeup", "mg_per_l": {name: 1000 for name in names}})
+    recipe = {
+        "level": {"low_ml": 1, "target_ml": 100_000_000},
+        "drag_out_ml_per_wafer": 4,
+        "ranges": {name: {"low": 900, "target": 1000, "high": 1100} for name in names},
+        "consumption": {name: {"mg_per_wafer": 1} for name in names},
+        "supplies": ["makeup"],
+    }
+    tanks = [f"line-{n}" for n in range(10)]
+    for tank in tanks:
+        call("/tanks", {"name": tank, "capacity_ml": 100_000_000, "recipe": recipe})
+        call(f"/tanks/{tank}/top-ups", {"add": [{"solution": "makeup", "ml": 100_000_000}], "at": at(0)})
+
+    def run(n):
+        steps = [{"tank": tank, "amp_hours": 1, "at": at(30 + n + i)} for i, tank in enumerate(tanks)]
+        return call("/batches", {"name": f"lot {n}", "wafers": 25, "steps": steps})["id"]
+
+    began = time.monotonic()
+    with ThreadPoolExecutor(4) as operators:
+        ids = list(operators.map(run, range(BATCHES)))
+    print(f"{time.monotonic() - began:6.2f} s  {BATCHES} batches", flush=True)
+
+    suspects = "/batches?out_of_range=true&tank=line-0"
+    assert timed("search that finds nothing", suspects)["items"] == []
+    late = {"mg_per_l": {names[0]: 500}, "sampled_at": at(1)}
+    timed(f"result from before {10 * BATCHES} entries", "/tanks/line-0/measurements", late)
+    assert [found["id"] for found in timed("search", suspects)["items"]] == sorted(ids)[:100]
+    check_carry_over(call(f"/batches/{ids[-1]}"))
+    assert timed("tank", "/tanks/line-0")["ml"] == 100_000_000 - 100 * BATCHES
+
+
+def wait_until_healthy():
+    for _ in range(600):
+        try:
+            return call("/healthz")
+        except (OSError, AssertionError):
+            time.sleep(0.1)
+    raise TimeoutError("the server didn't start")
+
+
+with open("server.log", "w") as log:
+    server = subprocess.Popen([os.environ["PROGRAM"]], env={**os.environ, "ADMIN_TOKEN": TOKEN}, stderr=log)
+    try:
+        wait_until_healthy()
+        long_history(largest_values())
+    except BaseException:
+        print("".join(open("server.log").readlines()[-10:]))
+        raise
+    finally:
+        server.terminate()
+        server.wait()
