@@ -87,14 +87,15 @@ fn propose(bath: Bath, supplies: [Supply], drain_ml: Milliliters) -> List<Pour> 
   pours
 }
 
-// Missing the target level by a tenth costs 1.
+// Being a tenth under the target level costs 1. Being over it costs much less, so that a dose uses
+// the tank's spare room to bring the ingredients nearer to their targets.
 fn level_goals(bath: Bath, kept_ml: Milliliters, count: Size) -> List<Goal> {
   level = bath.recipe.level.narrowed(bath.recipe.act_at_percent)
   scale = F64(level.target_ml) / 10.0
   weights = List.filled(count, 1.0 / scale)
   least_to_add = inside(level.low_ml, level.target_ml) - F64(kept_ml)
   [
-    Goal { weights, aim: F64(level.target_ml - kept_ml) / scale, cost_under: 1.0, cost_over: 1.0 },
+    Goal { weights, aim: F64(level.target_ml - kept_ml) / scale, cost_under: 1.0, cost_over: 0.1 },
     Goal { weights, aim: least_to_add / scale, cost_under: cost_past_limit },
     Goal { weights, aim: F64(bath.capacity_ml - kept_ml) / scale, cost_over: cost_past_limit },
   ]

@@ -50,6 +50,10 @@ test "a dose makes up for what its concentrate dilutes" {
     == "dose: drain 0, water 2137, copper 6750, acid 113"
 }
 
+test "a dose goes over the target level to reach an ingredient's target" {
+  expect summary(bath_of(90_000, 37_000, 10_000)) == "dose: drain 0, copper 6820, acid 70"
+}
+
 test "a full tank is partly drained to make room" {
   expect summary(bath_of(100_000, 36_000, 10_000)).starts_with("partial_replacement: drain 5000,")
 }
