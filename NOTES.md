@@ -4,7 +4,7 @@
 
 - **Should a failed test cast doubt on the batches just before its sample?** The spec says that a
   result applies from the moment it was sampled, so earlier batches are judged by the estimate of
-  their own time and aren't listed. A tank's ledger shows which batches came before a sample.
+  their own time and aren't listed. A search by tank and time finds those before a sample.
 - **Do baths change while they stand?** The spec names only batches, top-ups and drains, so there's
   no evaporation or ageing. A test corrects concentrations, and never the volume.
 
@@ -19,3 +19,25 @@
    while the batch was in it.
 6. Nothing that was recorded is lost or counted twice, even when people record at once or retry.
 7. Only engineers set rates, only operators record work, and only the laboratory enters results.
+
+## Other rules
+
+- In each tank a batch mixes in what it brought, consumes, and then drags out. Whatever is then over
+  the capacity spills. It brings nothing into its first tank, and what leaves its last is gone.
+- Drag-out is rounded once for each step, to the nearest milliliter, with halves going up. A batch
+  can't consume or carry out more than the bath holds.
+- A value on a limit is in range. A low or empty tank is out of range.
+- At one instant, recipes come first, then top-ups and drains, then samples, and then batches.
+  Within each of those, the order is that of recording. A tank's first recipe has no start.
+- A time in the future is refused. So is a top-up that wouldn't have fitted at its time, a drain of
+  more than there was, and a sample from an empty tank. No state of a bath refuses a batch.
+- If a late record or a void makes a later entry impossible, that entry stands, and shows the
+  difference as `spilled` or `short_ml`.
+- A void entry stays in the ledger and counts for nothing. A batch is voided whole. Batches that
+  aren't void have different names, so a lot that's run again needs a new one.
+- A recommendation is one whole: it's safe once the drain and all of its pours are done, and the
+  bath is then no longer due. The drain is the first that works of none, 5%, 10% and so on.
+- A recipe is refused unless a fresh fill can be found for it from its supplies.
+- Ingredients, solutions and a tank's capacity never change, and nothing is deleted.
+- A plant has at most 100 ingredients, a tank 100,000 liters, a recipe 20 ranges and 20 supplies, a
+  top-up 20 pours, and a batch 10,000 wafers and 50 steps.

@@ -1,4 +1,113 @@
 # What the Wafers Carry Over
 
-An HTTP service that tracks metal and additives through a chip plant's plating baths. It keeps its
-data in Postgres.
+An HTTP service that tracks metal and additives through a chip plant's plating baths. Operators
+record batches, top-ups and drains, and the laboratory enters measurements. From the engineers'
+rates it estimates every bath, recommends a dose, a partial replacement or a fresh fill, and lists
+the batches that probably met a bath while it was out of range. Anything can be recorded late, and
+the estimates from then on are worked out again, in the tanks downstream too.
+
+## Running it
+
+It needs an empty database on Postgres 14 or later, named by `DATABASE_URL`, and creates its own
+tables. It listens on `HOST` and `PORT`, or 127.0.0.1:8080. Several copies can share the database.
+
+```sh
+stet build
+export ADMIN_TOKEN=$(openssl rand -hex 16)
+tmp/main &
+```
+
+The admin may do every role's job, so this example uses just that token.
+
+```sh
+api() { curl -sS "127.0.0.1:8080$1" -H "Authorization: Bearer $ADMIN_TOKEN" ${2:+--json "$2"}; echo; }
+
+api /ingredients '{"name": "copper"}'
+api /solutions '{"name": "copper-80", "mg_per_l": {"copper": 80000}}'
+api /tanks '{"name": "plate", "capacity_ml": 100000, "recipe": {
+  "level": {"low_ml": 80000, "target_ml": 90000},
+  "drag_out_ml_per_wafer": 4,
+  "ranges": {"copper": {"low": 36000, "target": 40000, "high": 44000}},
+  "consumption": {"copper": {"mg_per_wafer": 5, "mg_per_amp_hour": 1185}},
+  "supplies": ["water", "copper-80"]}}'
+api /tanks '{"name": "rinse", "capacity_ml": 20000, "recipe": {
+  "level": {"low_ml": 10000, "target_ml": 18000}, "drag_out_ml_per_wafer": 4}}'
+
+api /tanks/plate/top-ups '{"at": "2026-12-01T06:00:00Z",
+  "add": [{"solution": "water", "ml": 45000}, {"solution": "copper-80", "ml": 45000}]}'
+api /tanks/rinse/top-ups '{"at": "2026-12-01T06:00:00Z", "add": [{"solution": "water", "ml": 18000}]}'
+api /batches '{"name": "lot 1", "wafers": 25, "steps": [
+  {"tank": "plate", "amp_hours": 12.5, "at": "2026-12-01T08:00:00Z"},
+  {"tank": "rinse", "amp_hours": 0, "at": "2026-12-01T08:10:00Z"}]}'
+
+# A result comes in for a sample from before that batch.
+api /tanks/plate/measurements '{"mg_per_l": {"copper": 35000}, "sampled_at": "2026-12-01T07:30:00Z"}'
+api '/batches?out_of_range=true'   # lot 1, with too little copper in "plate"
+api /tanks/plate/recommendation    # a dose of copper-80, as much as there's room for
+```
+
+## The API
+
+Everyone who's signed in can read everything. Volumes are whole milliliters, concentrations are
+mg/L with up to three decimals, and times are RFC 3339. An `at` that's left out means now. A write
+that's repeated with the same `Idempotency-Key` header within a day is done once. Lists take `limit`
+(up to 100) and `after`, which is the last page's `next`.
+
+| POST | Role | Body |
+|-|-|-|
+| `/accounts` | `admin` | `name`, `role`. A `yield_engineer` only reads |
+| `/accounts/:id/token` | `admin` | Returns a new token, and ends the last one |
+| `/ingredients` | `engineer` | `name` |
+| `/solutions` | `engineer` | `name`, `mg_per_l`. `water` is there from the start |
+| `/tanks` | `engineer` | `name`, `capacity_ml`, `recipe` |
+| `/tanks/:tank/recipes` | `engineer` | `recipe`, `at` |
+| `/tanks/:tank/top-ups` | `operator` | `add` (a list of `solution` and `ml`), `at` |
+| `/tanks/:tank/drains` | `operator` | `ml` or `"all": true`, `at` |
+| `/batches` | `operator` | `name`, `wafers`, `steps` (a list of `tank`, `amp_hours` and `at`) |
+| `/tanks/:tank/measurements` | `laboratory` | `mg_per_l`, `sampled_at` |
+| `/KIND/:id/void` | As for KIND | Takes back one of the `recipes`, `top-ups`, `drains`, `batches` or `measurements` |
+
+| GET | Shows |
+|-|-|
+| `/ingredients`, `/solutions`, `/tanks` | What the engineers have set up |
+| `/tanks/:tank?at=` | The estimated bath, what's out of range, and the recipe in force |
+| `/tanks/:tank/recommendation` | An `action` (`nothing`, `dose`, `partial_replacement` or `fresh_fill`), its `reasons`, the `drain_ml`, and then what to `add` |
+| `/tanks/:tank/entries?from=&to=`, `/entries/:id` | The ledger, with what entered, was consumed, left, spilled and remained |
+| `/batches?out_of_range=true&tank=&from=&to=&name=` | The batches that have a step which fits. Each filter is optional |
+| `/batches/:id` | What a batch consumed and carried in each tank |
+
+A recipe has these fields, and needs only the first two.
+
+| Field | Meaning |
+|-|-|
+| `level` | `target_ml`, and the `low_ml` below which the bath is out of range |
+| `drag_out_ml_per_wafer` | What each wafer carries out |
+| `ranges` | Each ingredient's `low`, `target` and `high`. A contaminant has a target of 0 |
+| `consumption` | Each ingredient's `mg_per_wafer` and `mg_per_amp_hour` |
+| `supplies` | The solutions that may be recommended. The default is water |
+| `act_at_percent` | A bath is due once anything is more than this much of the way from target to limit. The default is 50 |
+| `max_drain_percent` | The most that a partial replacement drains. The default is 50 |
+
+Writes take turns. One that's dated far back holds up the rest while the later entries are worked
+out again, at roughly 15,000 a second, and is given up after ten minutes.
+
+## What's proved, and what's tested
+
+**Proved** of the arithmetic, for every bath and event:
+- What a tank held plus what entered equals what remains, left and spilled, in whole milliliters,
+  and no more remains than fits. Each ingredient balances to the nanogram too, counting what was
+  consumed, unless the event is a measurement.
+- Liquid leaves with the bath's concentrations, to the nanogram below. While entries are replayed,
+  a batch brings exactly that liquid into its next tank, whatever happens in between.
+- A measurement sets the concentrations that it gives, and changes no other, nor the volume.
+- A batch's step is marked exactly when the estimate was out of range as it arrived, once its
+  liquid had mixed in, or when it had consumed its share.
+- A bath that's out of range is never told to do nothing.
+
+**Checked on every call:** a recommendation is only given if it passes an exact check. That check
+is proved to pass only plans that fit in the tank and end with every ingredient in range.
+
+**Only tested:** that a plan is found, and drains little; how much a batch consumes and drags out;
+and everything that involves the database or HTTP. That includes putting late records in their
+place, reaching the tanks downstream, the list of batches, roles, retries, crashes and people
+recording at once. The server is compared with a plain model on records sent in any order.
