@@ -5,7 +5,7 @@ import ./bath { Bath, Pour }
 import ./goals { Goal }
 import ./liquid { Liquid }
 import ./plan { Plan, is_safe }
-import ./recipe { Recipe, is_in_range }
+import ./recipe { Range, Recipe, is_in_range }
 import ./units { Concentrations, Milliliters, Name }
 
 pub data Supply { name: Name, mg_per_l: Concentrations }
@@ -65,6 +65,9 @@ fn plan_for(bath: Bath, supplies: [Supply], drain_ml: Milliliters) -> Plan? {
 // The solver aims at the targets, but gives any of that up to stay within the limits.
 const cost_past_limit = 10_000.0
 
+// The other limits have some room behind them, and the brim has none.
+const cost_past_brim = 100.0 * cost_past_limit
+
 // The solver's limits are a little inside those at which a bath is due, to leave room for rounding.
 fn inside(limit: Int, target: Int) -> F64 { F64(target) + 0.9 * F64(limit - target) }
 
@@ -97,7 +100,7 @@ fn level_goals(bath: Bath, kept_ml: Milliliters, count: Size) -> List<Goal> {
   [
     Goal { weights, aim: F64(level.target_ml - kept_ml) / scale, cost_under: 1.0, cost_over: 0.1 },
     Goal { weights, aim: least_to_add / scale, cost_under: cost_past_limit },
-    Goal { weights, aim: F64(bath.capacity_ml - kept_ml) / scale, cost_over: cost_past_limit },
+    Goal { weights, aim: F64(bath.capacity_ml - kept_ml) / scale, cost_over: cost_past_brim },
   ]
 }
 
@@ -107,7 +110,11 @@ fn ingredient_goals(recipe: Recipe, name: Name, kept: Liquid, supplies: [Supply]
   (low, target, high) = (range.low.units, range.target.units, range.high.units)
   scale = F64(max(high - low, 1)) * F64(recipe.level.target_ml)
   [
-    Goal { ..to_reach(F64(target), name, kept, supplies, scale), cost_under: 1.0, cost_over: 1.0 },
+    Goal {
+      ..to_reach(aim_within(range), name, kept, supplies, scale),
+      cost_under: 1.0,
+      cost_over: 1.0,
+    },
     Goal {
       ..to_reach(inside(low, target), name, kept, supplies, scale),
       cost_under: cost_past_limit,
@@ -117,6 +124,14 @@ fn ingredient_goals(recipe: Recipe, name: Name, kept: Liquid, supplies: [Supply]
       cost_over: cost_past_limit,
     },
   ]
+}
+
+// The target, moved a little if it sits on a limit, where any rounding could cross that. Nothing
+// can round to below zero.
+fn aim_within(range: Range) -> F64 {
+  if range.target == 0 { return 0.0 }
+  room = F64(range.high.units - range.low.units) / 20.0
+  F64(range.target.units).clamp(F64(range.low.units) + room, F64(range.high.units) - room)
 }
 
 // A mixture has `ng_per_ml` when the nanograms that the pours have beyond it make up for those that

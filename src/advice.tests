@@ -1,6 +1,6 @@
 import random
 import ./bath { Drain, TopUp }
-import ./recipe { Level, Range }
+import ./recipe { Level }
 import ./units { Concentration }
 
 fn mix(pairs: [(Name, Concentration)]) -> Concentrations { Map.of_pairs(pairs) }
@@ -144,7 +144,9 @@ test "nothing is drained from a worn bath that has room for a dose" {
 }
 
 test "a target may sit on one of its limits" {
-  for seed in 0..300 {
+  // With these, rounding at the brim once left no plan.
+  hard_seeds: List<Int> = [387, 883, 945, 949, 1672, 2998, 3226, 4266, 5505, 7796]
+  for seed in List.filled_by(300, i => i) + hard_seeds {
     (worn, supplies) = worn_bath(seed)
     var bath = copy worn
     for i, name in worn.recipe.ranges.keys() {

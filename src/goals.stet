@@ -26,17 +26,23 @@ fn cost_of(goals: [Goal], amounts: [Int]) -> F64 {
   cost
 }
 
-// Rounding can cross a costly limit, so this moves amounts by one for as long as that helps. It
-// only has rounding to undo, which takes a few passes.
+// Rounding can cross a costly limit, so this moves amounts by one for as long as that helps. The
+// largest amount may move the other way, for when a limit leaves no room for the total to change.
+// There's only rounding to undo, which takes a few passes.
 fn mend_rounding(goals: [Goal], edit amounts: List<Int>, most: Size) {
+  largest = amounts.find_max_by(amount => amount) else return
   var least = cost_of(goals, amounts)
   for _ in 0..2 * amounts.size {
     before = least
     for i in 0..amounts.size {
-      for change in [-1, 1] {
-        amounts[i] += change
-        cost = cost_of(goals, amounts)
-        if 0 <= amounts[i] <= most and cost < least { least = cost } else { amounts[i] -= change }
+      for (change, offset) in [(-1, 0), (1, 0), (-1, 1), (1, -1)] {
+        var moved = copy amounts
+        moved[i] += change
+        moved[largest] += offset
+        cost = cost_of(goals, moved)
+        if cost < least and moved.all(amount => 0 <= amount <= most) {
+          (amounts, least) = (moved, cost)
+        }
       }
     }
 
