@@ -107,5 +107,37 @@ pub Migrations is db.Schema {
           and new.recorded_by = old.recorded_by and new.recorded_at = old.recorded_at
         """,
     ),
+
+    // ## What was recorded never changes
+    db_rules.on_update(
+      "entry_is_voided_once",
+      "entry",
+      """
+        old.voided_at is null and new.voided_at is not null and new.voided_by is not null
+          and new.id = old.id and new.tank = old.tank and new.at = old.at
+          and new.precedence = old.precedence and new.event = old.event
+          and new.batch_id is not distinct from old.batch_id
+          and new.next_tank is not distinct from old.next_tank
+          and new.recorded_by = old.recorded_by and new.recorded_at = old.recorded_at
+        """,
+    ),
+    db_rules.drop("entry_is_only_voided"),
+    db_rules.on_update(
+      "batch_is_voided_once",
+      "batch",
+      """
+        not old.is_void and new.is_void
+          and new.id = old.id and new.name = old.name and new.wafers = old.wafers
+        """,
+    ),
+    db_rules.on_update("ingredient_is_final", "ingredient", "false"),
+    db_rules.on_update("solution_is_final", "solution", "false"),
+    db_rules.on_update("tank_is_final", "tank", "false"),
+
+    // A batch needs no such rule, since its entries refer to it.
+    db_rules.on_delete("account_is_kept", "account", "false"),
+    db_rules.on_delete("ingredient_is_kept", "ingredient", "false"),
+    db_rules.on_delete("solution_is_kept", "solution", "false"),
+    db_rules.on_delete("tank_is_kept", "tank", "false"),
   ]
 }

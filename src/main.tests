@@ -1,5 +1,4 @@
 // These tests run the real server beside an empty database, on a simulated network and clock.
-import error
 import random
 import tasks
 import server/db { Schema }
@@ -369,21 +368,6 @@ test "a void batch leaves no trace in any of its tanks, and can be recorded agai
       and crew.look("rinse") == "9000 mL at 0.000"
     expect crew.search("").is_empty()
     expect crew.run("lot 1", steps).status() == 201
-  })
-}
-
-test "the database refuses to rewrite or delete an entry" {
-  with_server(() => {
-    open_plant().fill_tanks()
-    with db.Pool = db.new_pool(), db.Db = test_db.of_scene() {
-      expect db.execute("update entry set at = at - interval '1 hour'") fails error.Error {
-        status: 500,
-        ..,
-      }
-
-      _ = db.execute("delete from estimate")
-      expect db.execute("delete from entry") fails error.Error { status: 500, .. }
-    }
   })
 }
 

@@ -1,0 +1,101 @@
+// No route should be able to break the database's rules, so these tests send it statements of their
+// own, as a faulty route or another program might.
+import keys
+import sql
+import server/scenarios
+import server/test_db
+import ./main
+import ./scenes { Crew }
+
+with scenarios
+
+with Keys, keys.KeyChecks = scenes.fake_keys()
+
+// Entries 1 and 2 fill the tanks, 3 and 4 are the steps of batch 1, and 5 and 6 follow in "plate".
+fn with_history(scene: fn(Crew)) {
+  test_db.run(main.main, Migrations.steps, () => {
+    crew = scenes.open_plant()
+    crew.fill_tanks()
+    expect crew.run("lot 1", [("plate", "08:00"), ("rinse", "08:10")]).status() == 201
+    expect crew.measure("plate", 39_000, "09:00").status() == 201
+    expect crew.drain("plate", 900, "10:00").status() == 201
+    scene(crew)
+  })
+}
+
+// Sends the statements in one transaction, and expects that rule to refuse it.
+fn expect_refusal(rule: Str, statements: [sql.Statement]) {
+  with db.Pool = db.new_pool(), db.Db = test_db.of_scene() {
+    db.transaction(tx => {
+      for statement in statements { tx.execute(statement) }
+    }) catch e {
+      expect e.status == 500 and "{e.detail()}".contains(rule)
+      return
+    }
+  }
+
+  panic("{rule} let it through")
+}
+
+// ## What was recorded never changes
+
+type Change {}
+
+test "an entry can only be voided, and only once" {
+  with_history(crew => {
+    changes: List<sql.Fragment<Change>> = [
+      "tank = 'rinse'",
+      "at = at - interval '1 hour'",
+      "precedence = 2",
+      "event = jsonb_set(event, '\{wafers}', '24')",
+      "batch_id = null",
+      "next_tank = null",
+      "recorded_by = 1",
+      "recorded_at = recorded_at + interval '1 hour'",
+    ]
+    for change in changes {
+      expect_refusal("entry_is_voided_once", ["update entry set {change} where id = 3"])
+      expect_refusal("entry_is_voided_once", [
+        "update entry set voided_by = 1, voided_at = now(), {change} where id = 3",
+      ])
+    }
+
+    expect_refusal("entry_is_voided_once", ["update entry set voided_at = now() where id = 6"])
+    expect crew.operator.post("/drains/6/void", "").status() == 204
+    expect_refusal("entry_is_voided_once", ["update entry set voided_by = 1 where id = 6"])
+    expect_refusal("entry_is_voided_once", [
+      "update entry set voided_by = null, voided_at = null where id = 6",
+    ])
+  })
+}
+
+test "so can a batch" {
+  with_history(crew => {
+    expect_refusal("batch_is_voided_once", ["update batch set is_void = true, name = 'lot 2'"])
+    expect_refusal("batch_is_voided_once", ["update batch set is_void = true, wafers = 24"])
+    expect crew.operator.post("/batches/1/void", "").status() == 204
+    expect_refusal("batch_is_voided_once", ["update batch set is_void = false"])
+  })
+}
+
+test "ingredients, solutions and tanks never change" {
+  with_history(_ => {
+    expect_refusal("ingredient_is_final", ["update ingredient set name = name || '-2'"])
+    expect_refusal("solution_is_final", ["update solution set mg_per_l = '\{}'"])
+    expect_refusal("tank_is_final", ["update tank set capacity_ml = 2 * capacity_ml"])
+    expect_refusal("tank_is_final", ["update tank set first_recipe = first_recipe - 'ranges'"])
+  })
+}
+
+test "nothing is deleted" {
+  with_history(crew => {
+    spare = scenes.new_tank("spare", 100_000, scenes.plating_recipe)
+    expect crew.engineer.post("/tanks", spare).status() == 204
+
+    expect_refusal("entry_is_kept", ["delete from estimate", "delete from entry"])
+    expect_refusal("account_is_kept", ["delete from account where name = 'yan'"])
+    expect_refusal("ingredient_is_kept", ["delete from ingredient"])
+    expect_refusal("solution_is_kept", ["delete from solution"])
+    expect_refusal("tank_is_kept", ["delete from tank where name = 'spare'"])
+  })
+}
