@@ -139,5 +139,36 @@ pub Migrations is db.Schema {
     db_rules.on_delete("ingredient_is_kept", "ingredient", "false"),
     db_rules.on_delete("solution_is_kept", "solution", "false"),
     db_rules.on_delete("tank_is_kept", "tank", "false"),
+
+    // ## The rows agree with each other
+    db_rules.always(
+      "only_void_entries_lack_estimates",
+      "entry",
+      "(voided_at is null) = exists (select 1 from estimate where entry_id = entry.id)",
+    ),
+    db_rules.always(
+      "entry_fits_its_kind",
+      "entry",
+      """
+        precedence = case event ->> 'kind'
+            when 'recipe' then 0 when 'top_up' then 1 when 'drain' then 1
+            when 'measurement' then 2 when 'batch' then 3 end
+          and (event ->> 'kind' = 'batch') = (batch_id is not null)
+          and (next_tank is null or batch_id is not null)
+        """,
+    ),
+
+    // A batch has steps, each leads to the next, and they're void together or not at all.
+    db_rules.always(
+      "batch_is_whole",
+      "batch",
+      """
+        (select bool_and(step.fits) from (
+          select (entry.voided_at is not null) = batch.is_void
+            and entry.next_tank is not distinct from lead(entry.tank) over (order by entry.id)
+            and entry.at <= lead(entry.at, 1, entry.at) over (order by entry.id) as fits
+          from entry where entry.batch_id = batch.id) step)
+        """,
+    ),
   ]
 }

@@ -99,3 +99,69 @@ test "nothing is deleted" {
     expect_refusal("tank_is_kept", ["delete from tank where name = 'spare'"])
   })
 }
+
+// ## The rows agree with each other
+
+test "an entry has an estimate exactly when it isn't void" {
+  with_history(crew => {
+    rule = "only_void_entries_lack_estimates"
+    expect_refusal(rule, ["delete from estimate where entry_id = 6"])
+    expect_refusal(rule, ["update entry set voided_by = 1, voided_at = now() where id = 6"])
+    expect_refusal(rule, [copy_of(6, "precedence, batch_id, next_tank")])
+
+    expect crew.operator.post("/drains/6/void", "").status() == 204
+    expect_refusal(rule, [
+      "insert into estimate select 6, outcome from estimate where entry_id = 5",
+    ])
+  })
+}
+
+type Links {}
+
+// Adds an entry that's like another, apart from its precedence, its batch and its next tank.
+fn copy_of(id: Int, links: sql.Fragment<Links>, is_void: Bool = false) -> sql.Statement {
+  """
+    insert into entry
+      (precedence, batch_id, next_tank, tank, at, event, recorded_by, recorded_at, voided_at)
+    select {links}, tank, at, event, recorded_by, recorded_at, case when {is_void} then now() end
+    from entry where id = {id}
+    """
+}
+
+test "an entry sorts by its kind, and only a step has a batch or a next tank" {
+  with_history(_ => {
+    rule = "entry_fits_its_kind"
+    expect_refusal(rule, [copy_of(5, "1, null, null", is_void: true)])
+    expect_refusal(rule, [copy_of(5, "2, 1, null", is_void: true)])
+    expect_refusal(rule, [copy_of(5, "2, null, 'rinse'", is_void: true)])
+    expect_refusal(rule, [copy_of(4, "3, null, null", is_void: true)])
+  })
+}
+
+test "a batch is void whole or not at all" {
+  with_history(_ => {
+    expect_refusal("batch_is_whole", ["update batch set is_void = true"])
+    expect_refusal("batch_is_whole", [
+      "update entry set voided_by = 1, voided_at = now() where id = 4",
+      "delete from estimate where entry_id = 4",
+    ])
+  })
+}
+
+test "a batch has steps, each of which names the next one's tank and is no later than it" {
+  with_history(_ => {
+    add: sql.Statement = "insert into batch values (2, 'lot 2', 25, true)"
+    expect_refusal("batch_is_whole", [add])
+    expect_refusal("batch_is_whole", [add, copy_of(3, "3, 2, 'rinse'", is_void: true)])
+    expect_refusal("batch_is_whole", [
+      add,
+      copy_of(3, "3, 2, 'plate'", is_void: true),
+      copy_of(4, "3, 2, null", is_void: true),
+    ])
+    expect_refusal("batch_is_whole", [
+      add,
+      copy_of(4, "3, 2, 'plate'", is_void: true),
+      copy_of(3, "3, 2, null", is_void: true),
+    ])
+  })
+}
