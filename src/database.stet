@@ -1,7 +1,10 @@
 // The tables. `stet test` checks every statement in the program against them.
+import sql
 import server/db
 import server/db_rules
 import server/idempotency_sql
+
+const check_estimates: Sql = embed "check_estimates.sql"
 
 pub type Migrations {}
 
@@ -170,5 +173,7 @@ pub Migrations is db.Schema {
           from entry where entry.batch_id = batch.id) step)
         """,
     ),
+    db_rules.on_update("estimate_keeps_its_entry", "estimate", "new.entry_id = old.entry_id"),
+    db.step("check_estimates", check_estimates),
   ]
 }

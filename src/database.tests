@@ -165,3 +165,75 @@ test "a batch has steps, each of which names the next one's tank and is no later
     ])
   })
 }
+
+// ## The estimates join up
+
+// Adds to a number in an entry's estimate, at a path such as "left.ml". A missing one counts as 0.
+fn add_to(id: Int, path: Str, more: Int) -> sql.Statement {
+  """
+    update estimate set outcome = jsonb_set(outcome, string_to_array({path}, '.'),
+      to_jsonb(coalesce((outcome #> string_to_array({path}, '.'))::bigint, 0) + {more}))
+    where entry_id = {id}
+    """
+}
+
+test "no estimate can gain or lose a milliliter or a nanogram" {
+  with_history(_ => {
+    for id in 1..=6 {
+      for part in ["entered", "left", "spilled", "remaining"] {
+        for amount in ["ml", "ng.copper", "ng.gold"] {
+          expect_refusal("estimates_follow_on", [add_to(id, "{part}.{amount}", 1)])
+        }
+      }
+
+      expect_refusal("estimates_follow_on", [add_to(id, "consumed.copper", 1)])
+    }
+
+    expect_refusal("estimates_follow_on", [
+      "update estimate set outcome = outcome #- '\{remaining,ng,copper}' where entry_id = 6",
+    ])
+  })
+}
+
+test "an estimate can't change unless the next one in its tank does" {
+  with_history(_ => {
+    first = [add_to(5, "entered.ml", 1), add_to(5, "remaining.ml", 1)]
+    expect_refusal("estimates_follow_on", first)
+
+    // This would balance, if the drain's estimate had been worked out again.
+    expect_refusal("estimates_follow_on", [
+      "update entry set voided_by = 1, voided_at = now() where id = 5",
+      "delete from estimate where entry_id = 5",
+    ])
+
+    // And so would this, if the tank had been empty.
+    expect_refusal("estimates_follow_on", [
+      copy_of(2, "precedence, batch_id, next_tank"),
+      "insert into estimate select (select max(id) from entry), outcome from estimate where entry_id = 2",
+    ])
+
+    expect_refusal("estimate_keeps_its_entry", [
+      copy_of(6, "precedence, batch_id, next_tank"),
+      "update entry set voided_by = 1, voided_at = now() where id = 6",
+      "update estimate set entry_id = (select max(id) from entry) where entry_id = 6",
+    ])
+  })
+}
+
+// Each of these balances in its own tank.
+test "a step brings in just what the step before it carried out" {
+  with_history(_ => {
+    for amount in ["ml", "ng.copper"] {
+      expect_refusal("liquid_carries_over", [
+        add_to(3, "left.{amount}", -1),
+        add_to(3, "spilled.{amount}", 1),
+      ])
+      for id in [3, 4] {
+        expect_refusal("liquid_carries_over", [
+          add_to(id, "entered.{amount}", 1),
+          add_to(id, "spilled.{amount}", 1),
+        ])
+      }
+    }
+  })
+}

@@ -1,0 +1,119 @@
+-- A migration, so never edit it. It has each commit check two rules about the stored estimates:
+--
+--   estimates_follow_on  Each starts from what the one before it in its tank left, and balances.
+--   liquid_carries_over  Each step of a batch brings in just what the step before it carried out.
+--
+-- server/db_rules sends a query for each changed row, which would about double a long replay's
+-- time. So these triggers note which period of each tank has changed, and check it in one pass.
+-- They raise the code that db_rules does, so the request gets 500 and the log names the rule.
+
+-- It only has rows during a transaction.
+create table unchecked_period (
+  tank text primary key,
+  first_at timestamptz not null,
+  last_at timestamptz not null);
+
+create function note_unchecked_periods() returns trigger language plpgsql
+set search_path from current set enable_seqscan = off set jit = off as $$
+begin
+  -- The server has taken its turn already. Any other writer waits for one here.
+  perform from plant for update;
+
+  insert into unchecked_period as period
+  select entry.tank, min(entry.at), max(entry.at)
+  from changed, lateral (select tank, at from entry where id = changed.entry_id limit 1) entry
+  group by entry.tank
+  on conflict (tank) do update set
+    first_at = least(period.first_at, excluded.first_at),
+    last_at = greatest(period.last_at, excluded.last_at);
+  return null;
+end $$;
+
+create trigger estimates_inserted after insert on estimate referencing new table as changed
+  execute function note_unchecked_periods();
+create trigger estimates_updated after update on estimate referencing new table as changed
+  execute function note_unchecked_periods();
+create trigger estimates_deleted after delete on estimate referencing old table as changed
+  execute function note_unchecked_periods();
+
+-- The ingredients whose nanograms in `outcome` don't add up to those that were `held` before it.
+-- One that was `measured`, in mg/L, starts from that concentration instead.
+create function unbalanced(held jsonb, measured jsonb, outcome jsonb) returns setof text
+language sql immutable as $$
+  select name
+  from (
+    -- The offset has each of these taken out once, and not once for each name.
+    select (held -> 'ml')::numeric as ml, held -> 'ng' as had, outcome -> 'consumed' as consumed,
+      outcome #> '{entered, ng}' as entered, outcome #> '{left, ng}' as gone,
+      outcome #> '{spilled, ng}' as spilled, outcome #> '{remaining, ng}' as remaining
+    offset 0) amounts,
+    -- If one of them is missing, this raises an error.
+    jsonb_object_keys(
+      coalesce(had || measured || entered || consumed || gone || spilled || remaining, 'null')) name
+  where coalesce((measured -> name)::numeric * 1000 * ml, (had -> name)::numeric, 0)
+      + coalesce((entered -> name)::numeric, 0)
+    <> coalesce((consumed -> name)::numeric, 0) + coalesce((gone -> name)::numeric, 0)
+      + coalesce((spilled -> name)::numeric, 0) + coalesce((remaining -> name)::numeric, 0)
+$$;
+
+create function check_unchecked_periods() returns trigger language plpgsql
+set search_path from current set enable_seqscan = off set jit = off as $$
+declare
+  no_liquid constant jsonb := '{"ml": 0, "ng": {}}';
+  period unchecked_period;
+  batches bigint[] := '{}';
+  broken bigint;
+begin
+  for period in delete from unchecked_period returning * loop
+    -- It reads the entries on either side of the period too, since they have to join up with it.
+    with around as (
+      (select at, precedence, id, event, batch_id from entry
+        where tank = period.tank and voided_at is null and at < period.first_at
+        order by at desc, precedence desc, id desc limit 1)
+      union all
+      (select at, precedence, id, event, batch_id from entry
+        where tank = period.tank and voided_at is null
+          and at between period.first_at and period.last_at)
+      union all
+      (select at, precedence, id, event, batch_id from entry
+        where tank = period.tank and voided_at is null and at > period.last_at
+        order by at, precedence, id limit 1)
+    ), linked as (
+      select at, id, batch_id, coalesce(event -> 'mg_per_l', '{}') as measured, outcome,
+        lag(outcome -> 'remaining', 1, no_liquid) over (order by at, precedence, id) as held
+      from around, lateral (select outcome from estimate where entry_id = id limit 1) estimate
+    )
+    select min(id) filter (where
+        (held -> 'ml')::bigint + (outcome #> '{entered, ml}')::bigint
+          is distinct from (outcome #> '{left, ml}')::bigint + (outcome #> '{spilled, ml}')::bigint
+            + (outcome #> '{remaining, ml}')::bigint
+        or exists (select from unbalanced(held, measured, outcome))),
+      batches || array_agg(batch_id) filter (where batch_id is not null and at <= period.last_at)
+    into broken, batches from linked where at >= period.first_at;
+
+    if broken is not null then
+      raise 'entry % would break the rule estimates_follow_on', broken
+        using errcode = '23R01', constraint = 'estimates_follow_on';
+    end if;
+  end loop;
+
+  select min(step.id) into broken
+  from (select distinct unnest(batches) as id) batch, lateral (
+    select entry.id, outcome -> 'entered' as entered,
+      lag(outcome -> 'left', 1, no_liquid) over (order by entry.id) as carried
+    from entry, lateral (select outcome from estimate where entry_id = entry.id limit 1) estimate
+    where entry.batch_id = batch.id) step
+  where step.entered is distinct from step.carried;
+
+  if broken is not null then
+    raise 'entry % would break the rule liquid_carries_over', broken
+      using errcode = '23R01', constraint = 'liquid_carries_over';
+  end if;
+  return null;
+end $$;
+
+create constraint trigger periods_checked after insert on unchecked_period
+  deferrable initially deferred for each row execute function check_unchecked_periods();
+
+-- The estimates that are stored already have to pass too.
+insert into unchecked_period select name, '-infinity', 'infinity' from tank;
