@@ -5,7 +5,7 @@
 // take as short.
 import json { Json }
 import ./liquid { Liquid, amount_in, is_share }
-import ./recipe { Breach, Recipe, Work, is_in_range }
+import ./recipe { Breach, Recipe, Work, demanded_ng, is_drag_out, is_in_range }
 import ./units { Amounts, Concentrations, Milliliters, Name, Volume }
 
 pub data Pour { solution: Name, mg_per_l: Concentrations, ml: Volume }
@@ -70,6 +70,39 @@ spec fn left_as_it_was_in_the_bath(outcome: Outcome, name: Name) -> Bool {
   is_share(outcome.left.amount(name), outcome.left.ml, ng, ml)
 }
 
+spec fn spilled_as_it_was_in_the_bath(outcome: Outcome, name: Name) -> Bool {
+  ng = outcome.spilled.amount(name) + outcome.remaining.amount(name)
+  ml = outcome.spilled.ml + outcome.remaining.ml
+  is_share(outcome.spilled.amount(name), outcome.spilled.ml, ng, ml)
+}
+
+spec fn brings_in(event: Event, carried_in: Liquid, entered: Liquid) -> Bool {
+  match event {
+    :batch(_) => identical(entered, carried_in)
+    :top_up(top_up) => entered.ml == top_up.add.sum(pour => pour.ml) and every name: Name {
+      entered.amount(name) == top_up.add.sum(pour => poured_ng(pour, name))
+    }
+    :recipe(_) | :drain(_) | :measurement(_) => entered.ml == 0 and entered.ng.is_empty()
+  }
+}
+
+// The volume that the event asks for leaves, and falls short only if that empties the tank.
+spec fn takes_out(event: Event, before: Bath, outcome: Outcome) -> Bool {
+  asked_ml = outcome.left.ml + outcome.short_ml
+  outcome.left.ml == min(asked_ml, before.liquid.ml + outcome.entered.ml) and match event {
+    :drain(drain) => asked_ml == (drain.ml else before.liquid.ml)
+    :batch(work) => is_drag_out(asked_ml, before.recipe, work)
+    :recipe(_) | :top_up(_) | :measurement(_) => asked_ml == 0
+  }
+}
+
+// Only a batch consumes. It takes what the rates say, or else all that there is.
+spec fn consumes(event: Event, before: Bath, outcome: Outcome, name: Name) -> Bool {
+  demanded = if event is :batch(work) { demanded_ng(before.recipe, work, name) } else { 0 }
+  amount_in(outcome.consumed, name)
+    == min(demanded, before.liquid.amount(name) + outcome.entered.amount(name))
+}
+
 // Whether the bath was in range as the batch arrived, once what it carried had mixed in, and when
 // it had consumed its share.
 spec fn stayed_in_range(before: Bath, outcome: Outcome) -> Bool {
@@ -100,7 +133,15 @@ pub fn Bath.undergo(edit self, event: Event, carried_in: Liquid) -> Outcome {
   }
 
   claim every name: Name { left_as_it_was_in_the_bath(result, name) }
-  claim if event is :batch(_) { identical(result.entered, carried_in) }
+  claim every name: Name { spilled_as_it_was_in_the_bath(result, name) }
+
+  // Each event does what it says, and nothing else.
+  claim identical(@recipe, if event is :recipe(new) { new } else { old @recipe })
+  claim brings_in(event, carried_in, result.entered)
+  claim takes_out(event, old self, result)
+  claim every name: Name { consumes(event, old self, result, name) }
+  claim if event is not :batch(_) { result.breaches.is_empty() }
+
   claim if event is :batch(_) {
     result.breaches.is_empty() == stayed_in_range(old self, result)
   }

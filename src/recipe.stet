@@ -1,6 +1,6 @@
 // What the engineers set for a tank: how fast batches wear its bath, and what it should hold.
 import json { Json }
-import ./liquid { Liquid }
+import ./liquid { Liquid, amount_in }
 import ./units {
   AmpHours, Amounts, Concentration, Milliliters, Name, Thousandths, Volume, Wafers, max_pours,
 }
@@ -42,12 +42,28 @@ pub data Recipe is Json {
 // What one batch did in one tank.
 pub data Work is Json { wafers: Wafers, amp_hours: AmpHours }
 
+// Whether `ml` is the nearest milliliter to what all of the wafers drag out, with halves going up.
+pub spec fn is_drag_out(ml: Int, recipe: Recipe, work: Work) -> Bool {
+  microliters = recipe.drag_out_ml_per_wafer.units * work.wafers
+  1000 * ml - 500 <= microliters < 1000 * ml + 500
+}
+
+// A rate's units are micrograms, and those of the amp-hours are thousandths.
+pub spec fn demanded_ng(recipe: Recipe, work: Work, name: Name) -> Int {
+  rate = recipe.consumption.get(name) else return 0
+  rate.mg_per_wafer.units * 1000 * work.wafers + rate.mg_per_amp_hour.units * work.amp_hours.units
+}
+
 // It's rounded once for the whole batch, to the nearest milliliter.
 pub fn Recipe.drag_out_ml(self, work: Work) -> Milliliters {
+  claim is_drag_out(result, self, work)
+
   (@drag_out_ml_per_wafer.units * work.wafers + 500) / 1000
 }
 
 pub fn Recipe.demand(self, work: Work) -> Amounts {
+  claim every name: Name { amount_in(result, name) == demanded_ng(self, work, name) }
+
   var wanted: Amounts = Map()
   for name, rate in @consumption {
     by_wafers = rate.mg_per_wafer.units * 1000 * work.wafers
