@@ -5,7 +5,7 @@
 // take as short.
 import json { Json }
 import ./liquid { Liquid, amount_in, is_share }
-import ./recipe { Breach, Recipe, Work, demanded_ng, is_drag_out, is_in_range }
+import ./recipe { Breach, Recipe, Work, demanded_ng, is_breach, is_drag_out, is_in_range }
 import ./units { Amounts, Concentrations, Milliliters, Name, Volume }
 
 pub data Pour { solution: Name, mg_per_l: Concentrations, ml: Volume }
@@ -114,6 +114,24 @@ spec fn stayed_in_range(before: Bath, outcome: Outcome) -> Bool {
   }
 }
 
+// Whether the bath was out of range in that way, at any of the same three points.
+spec fn met(breach: Breach, before: Bath, outcome: Outcome) -> Bool {
+  (held, entered) = (before.liquid, outcome.entered)
+  is_breach(breach, before.recipe, held.ml, name => held.amount(name))
+    or is_breach(
+      breach,
+      before.recipe,
+      held.ml + entered.ml,
+      name => held.amount(name) + entered.amount(name),
+    )
+    or is_breach(
+      breach,
+      before.recipe,
+      held.ml + entered.ml,
+      name => held.amount(name) + entered.amount(name) - amount_in(outcome.consumed, name),
+    )
+}
+
 // `carried_in` is what a batch brings from its last tank. Other events ignore it.
 pub fn Bath.undergo(edit self, event: Event, carried_in: Liquid) -> Outcome {
   claim identical(result.remaining, @liquid)
@@ -146,6 +164,10 @@ pub fn Bath.undergo(edit self, event: Event, carried_in: Liquid) -> Outcome {
     result.breaches.is_empty() == stayed_in_range(old self, result)
   }
 
+  claim if event is :batch(_) {
+    every breach: Breach { result.breaches.has(breach) == met(breach, old self, result) }
+  }
+
   var outcome = Outcome {}
   match event {
     :recipe(recipe) => @recipe = recipe
@@ -166,6 +188,7 @@ pub fn Bath.undergo(edit self, event: Event, carried_in: Liquid) -> Outcome {
 
 fn Bath.treat(edit self, work: Work, carried_in: Liquid) -> Outcome {
   claim result.breaches.is_empty() == stayed_in_range(old self, result)
+  claim every breach: Breach { result.breaches.has(breach) == met(breach, old self, result) }
 
   on_arrival = @recipe.breaches(@liquid)
   @liquid.mix_in(carried_in)
@@ -186,6 +209,8 @@ fn Bath.take_out(edit self, wanted_ml: Milliliters) -> (Liquid, Milliliters) {
 
 fn without_repeats(breaches: [Breach]) -> List<Breach> {
   claim result.is_empty() == breaches.is_empty()
+  claim every breach: Breach { result.has(breach) == breaches.has(breach) }
+  claim every breach: Breach { result.count(each => each == breach) <= 1 }
 
   var distinct_ones = List<Breach>()
   for breach in breaches { _ = distinct_ones.push_unique(breach) }

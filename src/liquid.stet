@@ -11,6 +11,9 @@ pub fn Liquid.amount(self, name: Name) -> Nanograms { amount_in(@ng, name) }
 
 // To the nearest microgram in a liter. An empty tank has none.
 pub fn Liquid.mg_per_l(self) -> Concentrations {
+  claim every name: Name { result.has(name) == (@ml > 0 and @ng.has(name)) }
+  claim every name, level in result { 2 * (level.units * @ml - @amount(name)).abs() <= @ml }
+
   var levels: Concentrations = Map()
   if @ml == 0 { return levels }
 

@@ -87,6 +87,17 @@ pub type Breach = low_level | too_low(Ingredient) | too_high(Ingredient)
 pub data Ingredient { ingredient: Name }
 pub Breach is Json { tag = :member("problem") }
 
+// Whether `ml` with these amounts is out of range in just that way.
+pub spec fn is_breach(breach: Breach, recipe: Recipe, ml: Int, ng: fn(Name) -> Int) -> Bool {
+  match breach {
+    :low_level => ml < recipe.level.low_ml
+    :too_low(of) =>
+      recipe.ranges.get(of.ingredient) is some(range) and ng(of.ingredient) < range.low.units * ml
+    :too_high(of) =>
+      recipe.ranges.get(of.ingredient) is some(range) and ng(of.ingredient) > range.high.units * ml
+  }
+}
+
 fn Range.breach(self, bath: Liquid, ingredient: Name) -> Breach? {
   ng = bath.amount(ingredient)
   if ng < @low.units * bath.ml { return :too_low(Ingredient { ingredient }) }
@@ -96,11 +107,23 @@ fn Range.breach(self, bath: Liquid, ingredient: Name) -> Breach? {
 
 pub fn Recipe.breaches(self, bath: Liquid) -> List<Breach> {
   claim result.is_empty() == is_in_range(bath, self)
+  claim every breach: Breach {
+    result.has(breach) == is_breach(breach, self, bath.ml, name => bath.amount(name))
+  }
 
   var found = List<Breach>()
   if bath.ml < @level.low_ml { found.push(:low_level) }
 
   for ingredient, range in @ranges {
+    invariant every breach: Breach {
+      is_done = match breach {
+        :low_level => true
+        :too_low(of) | :too_high(of) => not _rest.has(of.ingredient)
+      }
+
+      found.has(breach) == (is_done and is_breach(breach, self, bath.ml, name => bath.amount(name)))
+    }
+
     if range.breach(bath, ingredient) is some(breach) { found.push(breach) }
   }
 
