@@ -30,14 +30,18 @@ pub fn advise(bath: Bath, supplies: [Supply]) -> Advice? {
     }
   }
 
+  claim if result is some(advice) and advice.action != :fresh_fill {
+    100 * advice.plan.drain_ml <= bath.recipe.max_drain_percent * bath.liquid.ml
+  }
+
   if bath.recipe.drifts(bath.liquid).is_empty() {
     return Advice { action: :nothing, plan: Plan {} }
   }
 
   most = bath.recipe.max_drain_percent
+  most_ml = bath.liquid.ml * most / 100
   for step in 0..=most.ceil_div(drain_step_percent) {
-    percent = min(step * drain_step_percent, most)
-    drain_ml = (bath.liquid.ml * percent).ceil_div(100)
+    drain_ml = min((bath.liquid.ml * step * drain_step_percent).ceil_div(100), most_ml)
     if drain_ml == bath.liquid.ml { break }
 
     if plan_for(bath, supplies, drain_ml) is some(plan) {

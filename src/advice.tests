@@ -75,6 +75,13 @@ test "no more is drained than the recipe allows" {
   expect summary(bath).starts_with("fresh_fill")
 }
 
+test "nor by rounding the drain up to a whole milliliter" {
+  var bath = bath_of(90_001, 40_000, 10_000, iron: 15)
+  bath.recipe.max_drain_percent = each(28, 30)
+  most_ml = 90_001 * bath.recipe.max_drain_percent / 100
+  expect summary(bath).starts_with("partial_replacement: drain {most_ml},")
+}
+
 test "supplies that can't make up the bath give no plan" {
   expect advise(bath_of(0, 0, 0), stock[..2]) is none
 }
