@@ -4,8 +4,8 @@ import json { Json }
 import ./bath { Bath, Pour }
 import ./goals { Goal }
 import ./liquid { Liquid }
-import ./plan { Plan, is_safe }
-import ./recipe { Range, Recipe, is_in_range }
+import ./plan { Plan, is_safe, leaves_nothing_due }
+import ./recipe { Range, Recipe, is_in_range, is_near_targets }
 import ./units { Concentrations, Milliliters, Name }
 
 pub data Supply { name: Name, mg_per_l: Concentrations }
@@ -17,6 +17,38 @@ pub data Advice { action: Action, plan: Plan }
 
 // Partial replacements go up in steps, so that one leaves some room before the next is due.
 const drain_step_percent = 5
+const last_step = 100 / drain_step_percent
+
+// The drain to try at a step: none, 5%, 10% and so on, up to what the recipe allows.
+fn drain_at(step: Int, bath: Bath) -> Milliliters {
+  require 0 <= step <= last_step
+  claim result == min(
+    (bath.liquid.ml * 5 * step + 99) / 100,
+    bath.liquid.ml * bath.recipe.max_drain_percent / 100,
+  )
+
+  most_ml = bath.liquid.ml * bath.recipe.max_drain_percent / 100
+  min((bath.liquid.ml * step * drain_step_percent).ceil_div(100), most_ml)
+}
+
+spec fn is_named_for_its_drain(advice: Advice, bath: Bath) -> Bool {
+  drain_ml = advice.plan.drain_ml
+  match advice.action {
+    :nothing => drain_ml == 0
+    :dose => drain_ml == 0 and bath.liquid.ml > 0
+    :partial_replacement => 0 < drain_ml < bath.liquid.ml
+    :fresh_fill => drain_ml == bath.liquid.ml
+  }
+}
+
+// Whether one top-up could record the pours, and they hold what the check took them to.
+spec fn is_from_supplies(pours: [Pour], supplies: [Supply]) -> Bool {
+  pours.size <= supplies.size and every pour in pours {
+    any supply in supplies {
+      supply.name == pour.solution and identical(supply.mg_per_l, pour.mg_per_l)
+    }
+  }
+}
 
 // It's none only if `fresh_fill` is.
 pub fn advise(bath: Bath, supplies: [Supply]) -> Advice? {
@@ -30,6 +62,23 @@ pub fn advise(bath: Bath, supplies: [Supply]) -> Advice? {
     }
   }
 
+  claim (result?.action == :nothing)
+    == is_near_targets(bath.recipe, bath.liquid.ml, name => bath.liquid.amount(name))
+
+  claim if result is some(advice) {
+    is_named_for_its_drain(advice, bath)
+      and is_from_supplies(advice.plan.add, supplies)
+      and (advice.action == :nothing or leaves_nothing_due(advice.plan, bath))
+  }
+
+  // No bath is thrown away for which a smaller drain was found to work.
+  claim if result is some(advice) {
+    every step in 0..=last_step {
+      tried_ml = drain_at(step, bath)
+      if tried_ml < advice.plan.drain_ml { plan_for(bath, supplies, tried_ml) is none }
+    }
+  }
+
   claim if result is some(advice) and advice.action != :fresh_fill {
     100 * advice.plan.drain_ml <= bath.recipe.max_drain_percent * bath.liquid.ml
   }
@@ -38,10 +87,8 @@ pub fn advise(bath: Bath, supplies: [Supply]) -> Advice? {
     return Advice { action: :nothing, plan: Plan {} }
   }
 
-  most = bath.recipe.max_drain_percent
-  most_ml = bath.liquid.ml * most / 100
-  for step in 0..=most.ceil_div(drain_step_percent) {
-    drain_ml = min((bath.liquid.ml * step * drain_step_percent).ceil_div(100), most_ml)
+  for step in 0..=bath.recipe.max_drain_percent.ceil_div(drain_step_percent) {
+    drain_ml = drain_at(step, bath)
     if drain_ml == bath.liquid.ml { break }
 
     if plan_for(bath, supplies, drain_ml) is some(plan) {
@@ -59,6 +106,9 @@ pub fn fresh_fill(bath: Bath, supplies: [Supply]) -> Plan? {
 
 fn plan_for(bath: Bath, supplies: [Supply], drain_ml: Milliliters) -> Plan? {
   claim if result is some(plan) { is_safe(plan, bath) and plan.drain_ml == drain_ml }
+  claim if result is some(plan) {
+    leaves_nothing_due(plan, bath) and is_from_supplies(plan.add, supplies)
+  }
 
   plan = Plan { drain_ml, add: propose(bath, supplies, drain_ml) }
   if plan.settles(bath) { plan } else { none }
@@ -76,6 +126,8 @@ const cost_past_brim = 100.0 * cost_past_limit
 fn inside(limit: Int, target: Int) -> F64 { F64(target) + 0.9 * F64(limit - target) }
 
 fn propose(bath: Bath, supplies: [Supply], drain_ml: Milliliters) -> List<Pour> {
+  claim is_from_supplies(result, supplies)
+
   var kept = bath.liquid
   _ = kept.draw(drain_ml)
 

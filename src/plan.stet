@@ -1,6 +1,7 @@
 // A way to replenish a bath, and the exact check that decides whether it may be recommended.
 import ./bath { Bath, Pour, all_together, poured_ng }
 import ./liquid { Liquid }
+import ./recipe { is_near_targets }
 import ./units { Milliliters, Name }
 
 // First drain, and then add all of the pours.
@@ -25,9 +26,14 @@ pub spec fn is_safe(plan: Plan, bath: Bath) -> Bool {
     }
 }
 
+pub spec fn leaves_nothing_due(plan: Plan, bath: Bath) -> Bool {
+  ml = ml_after(plan, bath.liquid)
+  is_near_targets(bath.recipe, ml, name => ng_after(plan, bath.liquid, name))
+}
+
 // Whether the plan is safe, and does enough that the bath isn't due again at once.
 pub fn Plan.settles(self, bath: Bath) -> Bool {
-  claim if result { is_safe(self, bath) }
+  claim result == (is_safe(self, bath) and leaves_nothing_due(self, bath))
 
   if @drain_ml > bath.liquid.ml { return false }
   after = @followed(bath.liquid)

@@ -132,6 +132,23 @@ pub fn Recipe.breaches(self, bath: Liquid) -> List<Breach> {
 
 // ## When to replenish
 
+// How far something may go toward a limit that's `room` away, in whole units.
+spec fn leeway(room: Int, percent: Percent) -> Int { (room * percent + 99) / 100 }
+
+spec fn is_near_target(range: Range, percent: Percent, ml: Int, ng: Int) -> Bool {
+  (low, target, high) = (range.low.units, range.target.units, range.high.units)
+  (target - leeway(target - low, percent)) * ml
+    <= ng
+    <= (target + leeway(high - target, percent)) * ml
+}
+
+// Whether `ml` with these amounts is close enough to every target that it isn't due.
+pub spec fn is_near_targets(recipe: Recipe, ml: Int, ng: fn(Name) -> Int) -> Bool {
+  (level, percent) = (recipe.level, recipe.act_at_percent)
+  ml >= level.target_ml - leeway(level.target_ml - level.low_ml, percent)
+    and every name, range in recipe.ranges { is_near_target(range, percent, ml, ng(name)) }
+}
+
 // The point that's `percent` of the way from the target to the limit, rounded toward the limit so
 // that a narrow range doesn't shrink to a point that no dose could hit.
 fn part_way(target: Int, limit: Int, percent: Percent) -> Int {
@@ -142,6 +159,9 @@ fn part_way(target: Int, limit: Int, percent: Percent) -> Int {
 }
 
 pub fn Range.narrowed(self, percent: Percent) -> Range {
+  claim result.low.units == @target.units - leeway(@target.units - @low.units, percent)
+  claim result.high.units == @target.units + leeway(@high.units - @target.units, percent)
+
   Range {
     low: Concentration.units(part_way(@target.units, @low.units, percent)),
     target: @target,
@@ -156,11 +176,18 @@ pub fn Level.narrowed(self, percent: Percent) -> Level {
 // What has drifted far enough for the bath to be due.
 pub fn Recipe.drifts(self, bath: Liquid) -> List<Breach> {
   claim if not is_in_range(bath, self) { not result.is_empty() }
+  claim result.is_empty() == is_near_targets(self, bath.ml, name => bath.amount(name))
 
   var found = List<Breach>()
   if bath.ml < @level.narrowed(@act_at_percent).low_ml { found.push(:low_level) }
 
   for ingredient, range in @ranges {
+    invariant if found.is_empty() {
+      every name, each in @ranges {
+        _rest.has(name) or is_near_target(each, @act_at_percent, bath.ml, bath.amount(name))
+      }
+    }
+
     if range.narrowed(@act_at_percent).breach(bath, ingredient) is some(breach) {
       found.push(breach)
     }
