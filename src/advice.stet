@@ -3,10 +3,10 @@
 import json { Json }
 import ./bath { Bath, Pour }
 import ./goals { Goal }
-import ./liquid { Liquid }
+import ./liquid { Liquid, has_no_residue }
 import ./plan { Plan, is_safe, leaves_nothing_due }
 import ./recipe { Range, Recipe, is_in_range, is_near_targets }
-import ./units { Concentrations, Milliliters, Name }
+import ./units { Concentrations, Milliliters, Name, Volume }
 
 pub data Supply { name: Name, mg_per_l: Concentrations }
 
@@ -50,8 +50,13 @@ spec fn is_from_supplies(pours: [Pour], supplies: [Supply]) -> Bool {
   }
 }
 
-// It's none only if `fresh_fill` is.
 pub fn advise(bath: Bath, supplies: [Supply]) -> Advice? {
+  // Whatever the tank holds, there's advice if its recipe has a fresh fill.
+  claim if fresh_fill(bath.capacity_ml, bath.recipe, supplies) is not none
+      and has_no_residue(bath.liquid) {
+    result is not none
+  }
+
   claim if result is some(advice) {
     if advice.action == :nothing {
       is_in_range(bath.liquid, bath.recipe)
@@ -96,12 +101,14 @@ pub fn advise(bath: Bath, supplies: [Supply]) -> Advice? {
     }
   }
 
-  Advice { action: :fresh_fill, plan: try fresh_fill(bath, supplies) }
+  add = try fresh_fill(bath.capacity_ml, bath.recipe, supplies)
+  plan = Plan { drain_ml: bath.liquid.ml, add }
+  if plan.settles(bath) { Advice { action: :fresh_fill, plan } } else { none }
 }
 
-// Whether there is one doesn't depend on what the tank holds now.
-pub fn fresh_fill(bath: Bath, supplies: [Supply]) -> Plan? {
-  plan_for(bath, supplies, bath.liquid.ml)
+// What to pour into an empty tank.
+pub fn fresh_fill(capacity_ml: Volume, recipe: Recipe, supplies: [Supply]) -> List<Pour>? {
+  plan_for(Bath { capacity_ml, recipe, liquid: Liquid {} }, supplies, 0)?.add
 }
 
 fn plan_for(bath: Bath, supplies: [Supply], drain_ml: Milliliters) -> Plan? {

@@ -145,7 +145,7 @@ fn units(count: Int) -> Concentration { Concentration.units(count) }
 test "nothing is drained from a worn bath that has room for a dose" {
   for seed in 0..300 {
     (bath, supplies) = worn_bath(seed)
-    expect fresh_fill(bath, supplies) is not none
+    expect fresh_fill(bath.capacity_ml, bath.recipe, supplies) is not none
     expect expect_advice_to_work(bath, supplies) == :dose
   }
 }
@@ -165,7 +165,17 @@ test "a target may sit on one of its limits" {
       }
     }
 
-    expect fresh_fill(bath, supplies) is not none
+    expect fresh_fill(bath.capacity_ml, bath.recipe, supplies) is not none
     expect expect_advice_to_work(bath, supplies) == :dose
+  }
+}
+
+// A recipe is checked as it was sent, and used as the database returns it, with its keys reordered.
+test "a fresh fill doesn't depend on the order of a recipe's ranges" {
+  for seed in 0..100 {
+    (bath, supplies) = worn_bath(seed)
+    ranges = Map.of(bath.recipe.ranges.keys().reversed(), name => (name, bath.recipe.ranges[name]))
+    expect fresh_fill(bath.capacity_ml, Recipe { ..bath.recipe, ranges }, supplies)
+      == fresh_fill(bath.capacity_ml, bath.recipe, supplies)
   }
 }

@@ -4,7 +4,7 @@
 // before it. Liquid that doesn't fit is then counted as spilled, and liquid that wasn't there to
 // take as short.
 import json { Json }
-import ./liquid { Liquid, amount_in, is_share }
+import ./liquid { Liquid, amount_in, has_no_residue, is_share }
 import ./recipe { Breach, Recipe, Work, demanded_ng, is_breach, is_drag_out, is_in_range }
 import ./units { Amounts, Concentrations, Milliliters, Name, Volume }
 
@@ -152,6 +152,8 @@ pub fn Bath.undergo(edit self, event: Event, carried_in: Liquid) -> Outcome {
 
   claim every name: Name { left_as_it_was_in_the_bath(result, name) }
   claim every name: Name { spilled_as_it_was_in_the_bath(result, name) }
+  claim has_no_residue(result.left)
+  claim if has_no_residue(old @liquid) and has_no_residue(carried_in) { has_no_residue(@liquid) }
 
   // Each event does what it says, and nothing else.
   claim identical(@recipe, if event is :recipe(new) { new } else { old @recipe })

@@ -9,6 +9,11 @@ pub fn amount_in(amounts: Amounts, name: Name) -> Nanograms { amounts.get(name) 
 
 pub fn Liquid.amount(self, name: Name) -> Nanograms { amount_in(@ng, name) }
 
+// Nothing is dissolved in no liquid, so a tank that's empty is as good as new.
+pub spec fn has_no_residue(liquid: Liquid) -> Bool {
+  liquid.ml > 0 or every name: Name { liquid.amount(name) == 0 }
+}
+
 // To the nearest microgram in a liter. An empty tank has none.
 pub fn Liquid.mg_per_l(self) -> Concentrations {
   claim every name: Name { result.has(name) == (@ml > 0 and @ng.has(name)) }

@@ -7,11 +7,9 @@ import server/http { Created, SignedIn }
 import server/verbs { Verbs }
 import ./access { Engineer }
 import ./advice { Action, Supply }
-import ./bath { Bath }
 import ./catalog { Paging }
 import ./entries { Addition, Recorded }
 import ./ledger
-import ./liquid { Liquid }
 import ./recipe { Breach, Recipe }
 import ./units { Concentrations, Milliliters, Name, Volume }
 
@@ -64,6 +62,17 @@ data Recommendation is Json {
 }
 
 fn recommend(_: SignedIn<Text>, edit tx: Tx, tank: Name) -> Recommendation {
+  // What's sent is what was checked.
+  claim if succeeds {
+    any advice.advise(_, _) returned found {
+      found is some(advised)
+        and result.action == advised.action
+        and result.drain_ml == advised.plan.drain_ml
+        and result.add.map(each => (each.solution, each.ml))
+          == advised.plan.add.map(pour => (pour.solution, pour.ml))
+    }
+  }
+
   now = ledger.now(edit tx)
   bath = error.found(ledger.bath_at(edit tx, tank, ledger.end_of(now)))
   advised = advice.advise(bath, supplies_of(edit tx, bath.recipe))
@@ -84,6 +93,12 @@ fn supplies_of(edit tx: Tx, recipe: Recipe) -> List<Supply> {
 data NewTank is Json { name: Name, capacity_ml: Volume, recipe: Recipe }
 
 fn add_tank(engineer: Engineer, edit tx: Tx, new: NewTank) {
+  claim before access.tanks_for_engineer(_) {
+    any check_recipe(_, checked, capacity_ml) returned _ {
+      identical(checked, new.recipe) and capacity_ml == new.capacity_ml
+    }
+  }
+
   check_recipe(edit tx, new.recipe, new.capacity_ml)
   _ = tx.execute_one<Text>("""
     insert into {access.tanks_for_engineer(engineer)} (name, capacity_ml, first_recipe)
@@ -97,6 +112,10 @@ data NewRecipe is Json { recipe: Recipe, at: Moment? }
 
 // Earlier batches keep the rates and ranges of their own time.
 fn change_recipe(engineer: Engineer, edit tx: Tx, tank: Name, new: NewRecipe) -> Created<Recorded> {
+  claim before ledger.record(_, _, _, _, event) {
+    any check_recipe(_, checked, _) returned _ { identical(event, :recipe(checked)) }
+  }
+
   capacity_ml =
     error.found(tx.one<Volume>("select capacity_ml from {access.tanks()} where name = {tank}"))
   check_recipe(edit tx, new.recipe, capacity_ml)
@@ -104,14 +123,19 @@ fn change_recipe(engineer: Engineer, edit tx: Tx, tank: Name, new: NewRecipe) ->
 }
 
 fn check_recipe(edit tx: Tx, recipe: Recipe, capacity_ml: Volume) {
+  claim if succeeds {
+    any supplies_of(_, asked) returned supplies {
+      identical(asked, recipe) and advice.fresh_fill(capacity_ml, recipe, supplies) is not none
+    }
+  }
+
   catalog.require_ingredients(edit tx, recipe.ranges.keys() + recipe.consumption.keys())
   if recipe.level.target_ml > capacity_ml {
     fail error.new(422, "the target level is more than the tank holds", code: "level_too_high")
   }
 
   // So there's always something safe to recommend, however bad the bath gets.
-  empty = Bath { capacity_ml, recipe, liquid: Liquid {} }
-  if advice.fresh_fill(empty, supplies_of(edit tx, recipe)) is none {
+  if advice.fresh_fill(capacity_ml, recipe, supplies_of(edit tx, recipe)) is none {
     fail error.new(
       422,
       "no mix of the supplies was found that's near the targets",
