@@ -9,28 +9,10 @@ import server/row
 import ./access { Entries, Turn }
 import ./bath { Bath, Event, Outcome }
 import ./liquid { Liquid }
+import ./order { Position }
 import ./recipe { Recipe, Work }
 import ./replay { Passage, Replay }
 import ./units { Name, Volume }
-
-// ## The order of entries
-
-// Entries go by when they happened, then by their kind, and last by when they were recorded.
-pub data Position is Row { at: Moment, precedence: Int, id: Int }
-
-// So at one instant, a batch meets the rates, the liquid and the test results of that instant.
-// These numbers are stored, so changing one takes a migration.
-table precedence(event: Event) -> Int {
-  :recipe(_)              => 0
-  :top_up(_) or :drain(_) => 1
-  :measurement(_)         => 2
-  :batch(_)               => 3
-}
-
-fn Position.just_before(self) -> Position { Position { ..self, id: @id - 1 } }
-
-// Comes after every entry of that moment.
-pub fn end_of(at: Moment) -> Position { Position { at, precedence: 4, id: 0 } }
 
 // The time, which is later than every entry's. The database's `now()` may not be, since it's when
 // the transaction began, before the wait for its turn.
@@ -91,9 +73,7 @@ pub fn record(edit tx: Tx, turn: Turn, tank: Name, given: Moment?, event: Event)
   recorded_at = now(edit tx)
   at = time_of(given, recorded_at)
 
-  // It'll be the last of its kind at that moment.
-  last = Position { at, precedence: precedence(event), id: Int.max_value() }
-  var bath = error.found(bath_at(edit tx, tank, last))
+  var bath = error.found(bath_at(edit tx, tank, order.last_of_its_kind(event, at)))
   refuse_if_impossible(event, bath.undergo(event, Liquid {}))
 
   position = insert(edit tx, turn, NewEntry { tank, at, event }, recorded_at)
@@ -154,7 +134,7 @@ fn insert(edit tx: Tx, turn: Turn, new: NewEntry, recorded_at: Moment) -> Positi
   row.required(tx.execute_one<Position>("""
     insert into {access.entries_in_turn(turn)}
       (tank, at, precedence, event, batch_id, next_tank, recorded_by, recorded_at)
-    values ({new.tank}, {new.at}, {precedence(new.event)}, {json.AsText(new.event)},
+    values ({new.tank}, {new.at}, {order.precedence(new.event)}, {json.AsText(new.event)},
       {new.batch_id}, {new.next_tank}, {turn.account_id}, {recorded_at})
     returning at, precedence, id
     """))

@@ -10,6 +10,7 @@ import ./advice { Action, Supply }
 import ./catalog { Paging }
 import ./entries { Addition, Recorded }
 import ./ledger
+import ./order
 import ./recipe { Breach, Recipe }
 import ./units { Concentrations, Milliliters, Name, Volume }
 
@@ -41,7 +42,7 @@ data TankView is Json {
 
 fn show_tank(_: SignedIn<Text>, edit tx: Tx, tank: Name, as_of: AsOf) -> TankView {
   at = as_of.at else ledger.now(edit tx)
-  bath = error.found(ledger.bath_at(edit tx, tank, ledger.end_of(at)))
+  bath = error.found(ledger.bath_at(edit tx, tank, order.end_of(at)))
   TankView {
     name: tank,
     at,
@@ -74,7 +75,7 @@ fn recommend(_: SignedIn<Text>, edit tx: Tx, tank: Name) -> Recommendation {
   }
 
   now = ledger.now(edit tx)
-  bath = error.found(ledger.bath_at(edit tx, tank, ledger.end_of(now)))
+  bath = error.found(ledger.bath_at(edit tx, tank, order.end_of(now)))
   advised = advice.advise(bath, supplies_of(edit tx, bath.recipe))
     else panic("check_recipe found a fresh fill")
 

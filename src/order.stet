@@ -1,0 +1,61 @@
+// The order of entries. They go by when they happened, then by their kind, and last by when they
+// were recorded.
+import sql { Row }
+import ./bath { Event }
+
+// Positions compare field by field, as `(at, precedence, id)` does in SQL.
+pub data Position is Row { at: Moment, precedence: Int, id: Int }
+pub Position is Ordered
+
+// These numbers are stored, so changing one takes a migration.
+pub table precedence(event: Event) -> Int {
+  :recipe(_)              => 0
+  :top_up(_) or :drain(_) => 1
+  :measurement(_)         => 2
+  :batch(_)               => 3
+}
+
+// An entry comes after all that happened earlier and before all that happened later, however late
+// it was recorded.
+pub proof fn time_comes_first(one: Position, other: Position) {
+  claim if one.at < other.at { one < other }
+}
+
+// At one instant, a batch meets the rates, the liquid and the test results of that instant, and a
+// sample is of the bath that has been topped up or drained. Those two go in order of recording.
+pub proof fn kind_comes_next(one: Event, other: Event) {
+  claim if one is :recipe(_) and other is not :recipe(_) { precedence(one) < precedence(other) }
+  claim if one is not :batch(_) and other is :batch(_) { precedence(one) < precedence(other) }
+  claim if one is :top_up(_) | :drain(_) and other is :measurement(_) {
+    precedence(one) < precedence(other)
+  }
+
+  claim if one is :top_up(_) and other is :drain(_) { precedence(one) == precedence(other) }
+}
+
+pub fn Position.just_before(self) -> Position {
+  claim every other: Position { (other > result) == (other >= self) }
+
+  Position { ..self, id: @id - 1 }
+}
+
+// Where an event would come if it were recorded now.
+pub fn last_of_its_kind(event: Event, at: Moment) -> Position {
+  claim every other: Position {
+    (other <= result)
+      == (other.at < at or (other.at == at and other.precedence <= precedence(event)))
+  }
+
+  Position { at, precedence: precedence(event), id: Int.max_value() }
+}
+
+// Comes after every entry of that moment, and before all later ones.
+pub fn end_of(at: Moment) -> Position {
+  claim every event: Event {
+    every other: Position {
+      if other.precedence == precedence(event) { (other <= result) == (other.at <= at) }
+    }
+  }
+
+  Position { at, precedence: 4, id: 0 }
+}
