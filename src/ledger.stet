@@ -11,7 +11,7 @@ import ./bath { Bath, Event, Outcome }
 import ./liquid { Liquid }
 import ./order { Position }
 import ./recipe { Recipe, Work }
-import ./replay { Passage, Replay }
+import ./replay { Entry, Passage, Replay }
 import ./units { Name, Volume }
 
 // The time, which is later than every entry's. The database's `now()` may not be, since it's when
@@ -176,51 +176,44 @@ data Stored is Row {
   outcome: json.AsText<Outcome>?,  // A new entry has none yet.
 }
 
-fn Stored.passage(self) -> Passage? {
-  carried_in = if @outcome is some(outcome) { outcome.value.entered } else { Liquid {} }
-  Passage { batch_id: try @batch_id, next_tank: @next_tank, carried_in }
+fn Stored.entry(take self) -> Entry {
+  Stored { position, tank, event, batch_id, next_tank, outcome } = take self
+  estimate = if take outcome is some(stored) { some(take stored.value) } else { none }
+  passage = batch_id.map(id => Passage {
+    batch_id: id,
+    next_tank,
+    carried_in: estimate?.entered else Liquid {},
+  })
+
+  Entry { position, tank, event: take event.value, passage, estimate }
 }
 
 data Estimate is Row { entry_id: Int, outcome: json.AsText<Outcome> }
 
 // Works out the estimates from `first` on, in these tanks and in each that a batch links them to.
 fn estimate_again(edit tx: Tx, turn: Turn, tanks: [Name], first: Position) {
-  var replay = Replay(), done = first.just_before()
-  for tank in tanks { follow(edit tx, edit replay, tank, done) }
+  var replay = Replay(first)
+  for tank in tanks { follow(edit tx, edit replay, tank) }
 
   loop {
-    page = entries_after(edit tx, replay.baths.keys(), done)
+    page = next_page(edit tx, replay)
     if page.is_empty() { return }
 
-    var changed = List<Estimate>()
-    for stored in page {
-      outcome = replay.apply(stored.tank, stored.event.value, stored.passage())
-      if stored.outcome?.value != outcome {
-        changed.push(Estimate { entry_id: stored.position.id, outcome: json.AsText(outcome) })
-      }
-
-      done = stored.position
-      if stored.next_tank is some(next) and not replay.baths.has(next) {
-        follow(edit tx, edit replay, next, done)
-        break  // The rest of this page lacks that tank's entries.
-      }
-    }
-
-    _ = tx.insert_all(
-      access.estimates_in_turn(turn),
-      changed,
-      on_conflict: "(entry_id) do update set outcome = excluded.outcome",
-    )
+    outcomes = replay.run(page)
+    last = page[outcomes.size - 1]
+    save(edit tx, turn, changes(page, outcomes))
+    if replay.newly_reached(last) is some(tank) { follow(edit tx, edit replay, tank) }
   }
 }
 
-// The change hasn't reached this tank before `done`, so its estimates up to there still hold.
-fn follow(edit tx: Tx, edit replay: Replay, tank: Name, done: Position) {
-  replay.follow(tank, bath_at(edit tx, tank, done) else panic("an entry's tank exists"))
+// The change hasn't reached this tank yet, so its estimates so far still hold.
+fn follow(edit tx: Tx, edit replay: Replay, tank: Name) {
+  replay.follow(tank, bath_at(edit tx, tank, replay.done) else panic("an entry's tank exists"))
 }
 
-fn entries_after(edit tx: Tx, tanks: [Name], done: Position) -> List<Stored> {
-  tx.all<Stored>("""
+fn next_page(edit tx: Tx, replay: Replay) -> List<Entry> {
+  (tanks, done) = (replay.baths.keys(), replay.done)
+  rows = tx.all<Stored>("""
     select at, precedence, id, tank, event, batch_id, next_tank,
       (select outcome from {access.estimates()} where entry_id = entry.id) as outcome
     from {access.entries()}
@@ -228,4 +221,30 @@ fn entries_after(edit tx: Tx, tanks: [Name], done: Position) -> List<Stored> {
       and (at, precedence, id) > ({done.at}, {done.precedence}, {done.id})
     order by at, precedence, id limit {page_size}
     """)
+
+  var page = List<Entry>()
+  for stored in take rows { page.push(stored.entry()) }
+  page
+}
+
+// The estimates that differ from those that are stored.
+fn changes(page: [Entry], outcomes: [Outcome]) -> List<Estimate> {
+  require outcomes.size <= page.size
+
+  var changed = List<Estimate>()
+  for at, outcome in outcomes {
+    if page[at].estimate != outcome {
+      changed.push(Estimate { entry_id: page[at].position.id, outcome: json.AsText(outcome) })
+    }
+  }
+
+  changed
+}
+
+fn save(edit tx: Tx, turn: Turn, estimates: [Estimate]) {
+  _ = tx.insert_all(
+    access.estimates_in_turn(turn),
+    estimates,
+    on_conflict: "(entry_id) do update set outcome = excluded.outcome",
+  )
 }

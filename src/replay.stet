@@ -3,6 +3,8 @@
 // reached so far.
 import ./bath { Bath, Event, Outcome, balances_volume }
 import ./liquid { Liquid }
+import ./order { Position }
+import ./recipe { Recipe }
 import ./units { Name }
 
 // A batch's passage through one tank.
@@ -13,21 +15,171 @@ pub data Passage {
   carried_in: Liquid,
 }
 
+pub data Entry {
+  position: Position,
+  tank: Name,
+  event: Event,
+  passage: Passage?,
+  estimate: Outcome?,  // The one that's stored. A new entry has none yet.
+}
+
 pub type Replay {
+  pub readonly done: Position,  // The estimates are right up to here.
   pub readonly baths: Map<Name, Bath> = Map(),
   pub readonly in_transit: Map<Int, Liquid> = Map(),  // By batch.
 }
 
-pub fn Replay.new() -> Replay { Replay {} }
+pub fn Replay.new(first: Position) -> Replay {
+  claim every other: Position { (other > result.done) == (other >= first) }
+
+  Replay { done: first.just_before() }
+}
 
 pub fn Replay.follow(edit self, tank: Name, take bath: Bath) {
   require not @baths.has(tank)
-  claim identical(@in_transit, old @in_transit)
+  claim identical(@in_transit, old @in_transit) and @done == old @done
+  claim identical(@baths.get(tank), some(old bath))
+  claim every other: Name {
+    other == tank or identical(@baths.get(other), (old @baths).get(other))
+  }
 
   @baths[tank] = bath
 }
 
-pub fn Replay.apply(edit self, tank: Name, event: Event, passage: Passage?) -> Outcome {
+// The tank that this entry's batch goes on to, if that isn't being followed yet.
+pub fn Replay.newly_reached(self, entry: Entry) -> Name? {
+  claim every tank: Name {
+    (result == tank) == (entry.passage?.next_tank == tank and not @baths.has(tank))
+  }
+
+  next = try (try entry.passage).next_tank
+  if @baths.has(next) { none } else { next }
+}
+
+// ## A page of entries
+
+spec fn last_in_tank(entries: [Entry], tank: Name) -> Int? {
+  claim if result is some(at) { 0 <= at < entries.size }
+
+  last = try entries.last()
+  if last.tank == tank { entries.size - 1 } else { last_in_tank(entries[..entries.size - 1], tank) }
+}
+
+spec fn last_of_batch(entries: [Entry], batch_id: Int) -> Int? {
+  claim if result is some(at) { 0 <= at < entries.size }
+
+  last = try entries.last()
+  if last.passage?.batch_id == batch_id { return entries.size - 1 }
+  last_of_batch(entries[..entries.size - 1], batch_id)
+}
+
+spec fn last_recipe(entries: [Entry], tank: Name) -> Recipe? {
+  last = try entries.last()
+  if last.tank == tank and last.event is :recipe(recipe) { return recipe }
+  last_recipe(entries[..entries.size - 1], tank)
+}
+
+// A tank has the latest recipe, and holds what remained after its latest entry.
+spec fn bath_after(start: Bath, tank: Name, entries: [Entry], outcomes: [Outcome]) -> Bath {
+  Bath {
+    capacity_ml: start.capacity_ml,
+    recipe: last_recipe(entries, tank) else start.recipe,
+    liquid: if last_in_tank(entries, tank) is some(at) and outcomes.get(at) is some(outcome) {
+      outcome.remaining
+    } else {
+      start.liquid
+    },
+  }
+}
+
+// A batch carries what left with it at its latest step, unless that was its last.
+spec fn carried_after(
+  start: Replay,
+  batch_id: Int,
+  entries: [Entry],
+  outcomes: [Outcome],
+) -> Liquid? {
+  at = last_of_batch(entries, batch_id) else return start.in_transit.get(batch_id)
+  _ = try (try entries[at].passage).next_tank
+  (try outcomes.get(at)).left
+}
+
+spec fn brought(start: Replay, entry: Entry, earlier: [Entry], outcomes: [Outcome]) -> Liquid {
+  own = entry.passage else return Liquid {}
+  carried_after(start, own.batch_id, earlier, outcomes) else own.carried_in
+}
+
+// Whether every tank and every batch is as those entries left it.
+spec fn Replay.is_after(self, start: Replay, entries: [Entry], outcomes: [Outcome]) -> Bool {
+  every tank: Name {
+    identical(
+      @baths.get(tank),
+      start.baths.get(tank).map(bath => bath_after(bath, tank, entries, outcomes)),
+    )
+  }
+    and every id: Int {
+      identical(@in_transit.get(id), carried_after(start, id, entries, outcomes))
+    }
+}
+
+// This is for claims, which can't call a function that edits.
+fn outcome_of(bath: Bath, event: Event, carried_in: Liquid) -> Outcome {
+  var after = bath
+  after.undergo(event, carried_in)
+}
+
+// Returns the outcomes of the entries that come next in the tanks that are followed. It stops at a
+// batch that goes on to another tank, since the page lacks that tank's entries.
+pub fn Replay.run(edit self, page: [Entry]) -> List<Outcome> {
+  require not page.is_empty() and @done < page[0].position
+  require every at in 1..page.size { page[at - 1].position < page[at].position }
+
+  claim 1 <= result.size <= page.size and @done == page[result.size - 1].position
+  claim every at in 0..result.size { page[at].position > old @done }
+  claim every at in 0..result.size - 1 { @newly_reached(page[at]) is none }
+  claim result.size == page.size or @newly_reached(page[result.size - 1]) is not none
+
+  // Each outcome follows from those before it, and the next page goes on from them.
+  claim every at, outcome in result {
+    (entry, earlier) = (page[at], page[..at])
+    bath = bath_after((old @baths)[entry.tank], entry.tank, earlier, result)
+    identical(outcome, outcome_of(bath, entry.event, brought(old self, entry, earlier, result)))
+  }
+
+  claim @is_after(old self, page[..result.size], result)
+
+  var outcomes = List<Outcome>()
+  for at, entry in page {
+    invariant outcomes.size == at and @is_after(old self, page[..at], outcomes)
+    invariant if at > 0 { @done == page[at - 1].position }
+    invariant every i in 0..at {
+      page[i].position > old @done and (old self).newly_reached(page[i]) is none
+    }
+
+    invariant every i, outcome in outcomes {
+      (each, earlier) = (page[i], page[..i])
+      (old @baths).get(each.tank) is some(start)
+        and identical(
+          outcome,
+          outcome_of(
+            bath_after(start, each.tank, earlier, outcomes),
+            each.event,
+            brought(old self, each, earlier, outcomes),
+          ),
+        )
+    }
+
+    outcomes.push(@apply(entry.tank, entry.event, entry.passage))
+    @done = entry.position
+    if @newly_reached(entry) is not none { break }
+  }
+
+  outcomes
+}
+
+// ## One entry
+
+fn Replay.apply(edit self, tank: Name, event: Event, passage: Passage?) -> Outcome {
   require @baths.has(tank)
   require (event is :batch(_)) == (passage is not none)
 

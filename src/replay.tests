@@ -1,14 +1,16 @@
-import ./recipe { Level, Recipe, Work }
+import ./recipe { Level, Work }
 import ./units { Concentration, Milliliters }
 
 fn copper(ml: Milliliters, mg_per_l: Concentration) -> Liquid {
   Liquid.of(ml, Map.of_pairs([("copper", mg_per_l)]))
 }
 
+fn place(id: Int) -> Position { Position { at: Moment.epoch(), precedence: 3, id } }
+
 // A liter in each of three tanks, from which a batch carries 100 mL.
 fn line() -> Replay {
   recipe = Recipe { level: Level { low_ml: 1, target_ml: 1000 }, drag_out_ml_per_wafer: 100 }
-  var replay = Replay()
+  var replay = Replay(place(1))
   replay.follow("weak", Bath { capacity_ml: 2000, recipe, liquid: copper(1000, 10) })
   replay.follow("strong", Bath { capacity_ml: 2000, recipe, liquid: copper(1000, 90) })
   replay.follow("rinse", Bath { capacity_ml: 2000, recipe, liquid: copper(1000, 0) })
@@ -33,4 +35,18 @@ test "batches that overtake each other keep their own liquid" {
 test "a batch whose last tank wasn't replayed brings what it brought before" {
   var replay = line()
   expect replay.dip(1, "rinse", none).entered == copper(7, 7)
+}
+
+fn step(id: Int, tank: Name, next_tank: Name?) -> Entry {
+  passage = Passage { batch_id: 1, next_tank, carried_in: Liquid {} }
+  event: Event = :batch(Work { wafers: 1, amp_hours: 0 })
+  Entry { position: place(id), tank, event, passage, estimate: none }
+}
+
+test "a page is replayed as far as a batch that goes on to another tank" {
+  var replay = line()
+  page = [step(1, "weak", "rinse"), step(2, "rinse", "dry"), step(4, "strong", none)]
+  outcomes = replay.run(page)
+  expect outcomes.size == 2 and outcomes[1].entered == copper(100, 10)
+  expect replay.done == place(2) and replay.newly_reached(page[1]) == "dry"
 }
