@@ -190,24 +190,69 @@ fn Stored.entry(take self) -> Entry {
 
 data Estimate is Row { entry_id: Int, outcome: json.AsText<Outcome> }
 
+// Whether it follows these tanks, and each that a batch has gone on to from an entry replayed so
+// far.
+spec fn has_reached(replay: Replay, tanks: [Name]) -> Bool {
+  every tank in tanks { replay.baths.has(tank) }
+    and every Replay.run(_, page) returned outcomes {
+      every at, entry in page { at >= outcomes.size or replay.newly_reached(entry) is none }
+    }
+}
+
 // Works out the estimates from `first` on, in these tanks and in each that a batch links them to.
 fn estimate_again(edit tx: Tx, turn: Turn, tanks: [Name], first: Position) {
+  // Nothing earlier changes.
+  claim before save(_, _, page, outcomes) {
+    every at in 0..outcomes.size { at < page.size and page[at].position >= first }
+  }
+
+  // It saves what the replay came to, and goes on from there only once it has.
+  claim before save(_, _, page, outcomes) {
+    last Replay.run(_, given) returned found
+      and identical(given, page)
+      and identical(found, outcomes)
+  }
+
+  claim before next_page(_, _) { save.calls.size == Replay.run.calls.size }
+
+  // It reads on in every tank that the change has reached, until none has an entry left.
+  claim before next_page(_, replay) { has_reached(replay, tanks) }
+  claim if succeeds { last next_page(_, _) returned page and page.is_empty() }
+
   var replay = Replay(first)
-  for tank in tanks { follow(edit tx, edit replay, tank) }
+  for at, tank in tanks {
+    invariant has_reached(replay, tanks[..at])
+    invariant every other: Position { (other > replay.done) == (other >= first) }
+
+    follow(edit tx, edit replay, tank)
+  }
 
   loop {
+    invariant has_reached(replay, tanks)
+    invariant every other: Position {
+      if other > replay.done { other >= first }
+    }
+
     page = next_page(edit tx, replay)
     if page.is_empty() { return }
 
     outcomes = replay.run(page)
     last = page[outcomes.size - 1]
-    save(edit tx, turn, changes(page, outcomes))
+    save(edit tx, turn, page, outcomes)
     if replay.newly_reached(last) is some(tank) { follow(edit tx, edit replay, tank) }
   }
 }
 
 // The change hasn't reached this tank yet, so its estimates so far still hold.
 fn follow(edit tx: Tx, edit replay: Replay, tank: Name) {
+  claim before bath_at(_, asked, position) { asked == tank and position == old replay.done }
+  claim replay.done == old replay.done
+  claim if succeeds {
+    every each: Name {
+      replay.baths.has(each) == (each == tank or (old replay).baths.has(each))
+    }
+  }
+
   replay.follow(tank, bath_at(edit tx, tank, replay.done) else panic("an entry's tank exists"))
 }
 
@@ -230,6 +275,17 @@ fn next_page(edit tx: Tx, replay: Replay) -> List<Entry> {
 // The estimates that differ from those that are stored.
 fn changes(page: [Entry], outcomes: [Outcome]) -> List<Estimate> {
   require outcomes.size <= page.size
+  claim every at, outcome in outcomes {
+    page[at].estimate == outcome or any saved in result {
+      saved.entry_id == page[at].position.id and identical(saved.outcome.value, outcome)
+    }
+  }
+
+  claim every saved in result {
+    any at, outcome in outcomes {
+      saved.entry_id == page[at].position.id and identical(saved.outcome.value, outcome)
+    }
+  }
 
   var changed = List<Estimate>()
   for at, outcome in outcomes {
@@ -241,10 +297,10 @@ fn changes(page: [Entry], outcomes: [Outcome]) -> List<Estimate> {
   changed
 }
 
-fn save(edit tx: Tx, turn: Turn, estimates: [Estimate]) {
+fn save(edit tx: Tx, turn: Turn, page: [Entry], outcomes: [Outcome]) {
   _ = tx.insert_all(
     access.estimates_in_turn(turn),
-    estimates,
+    changes(page, outcomes),
     on_conflict: "(entry_id) do update set outcome = excluded.outcome",
   )
 }
