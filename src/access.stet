@@ -42,21 +42,22 @@ pub fn sign_in(request: http.SignInRequest, admin_token: keys.Key) -> auth.SignI
 
 // The right to change the plant's records, until the transaction ends. Writers take turns, because
 // batches link the tanks, so that one entry can change the estimates of any of them.
-pub check Turn { pub readonly account_id: Int }
+pub check Turn { pub readonly account_id: Int, pub readonly role: Role }
 
 // The admin may do any job, since they could give themselves a token for it anyway.
 fn take_turn(edit tx: Tx, caller: SignedIn<Text>, role: Role) -> Turn {
   claim if succeeds { caller.role == Int(role) or caller.role == Int(Role.admin) }
+  claim if succeeds { result.role == role }
 
   if caller.role != Int(role) and caller.role != Int(Role.admin) {
     fail error.forbidden("this needs the role {role}", code: "wrong_role")
   }
 
   _ = row.required(tx.one<Int>("select id from {Plant.rows()} for update"))
-  Turn { account_id: caller.id.to_int() else panic("an account's id is a number") }
+  Turn { account_id: caller.id.to_int() else panic("an account's id is a number"), role }
 }
 
-pub check Engineer { pub readonly turn: Turn }
+pub check Engineer { pub readonly turn: Turn } where turn.role == :engineer
 
 pub Engineer is verbs.Caller<Text> {
   checks = ["engineer"]
@@ -65,7 +66,7 @@ pub Engineer is verbs.Caller<Text> {
   }
 }
 
-pub check Operator { pub readonly turn: Turn }
+pub check Operator { pub readonly turn: Turn } where turn.role == :operator
 
 pub Operator is verbs.Caller<Text> {
   checks = ["operator"]
@@ -74,7 +75,7 @@ pub Operator is verbs.Caller<Text> {
   }
 }
 
-pub check Laboratory { pub readonly turn: Turn }
+pub check Laboratory { pub readonly turn: Turn } where turn.role == :laboratory
 
 pub Laboratory is verbs.Caller<Text> {
   checks = ["laboratory"]

@@ -6,7 +6,7 @@ import json
 import sql { Row }
 import server/db { Tx }
 import server/row
-import ./access { Entries, Turn }
+import ./access { Entries, Role, Turn }
 import ./bath { Bath, Event, Outcome }
 import ./liquid { Liquid }
 import ./order { Position }
@@ -68,8 +68,18 @@ data NewEntry {
   next_tank: Name? = none,
 }
 
+spec fn role_for(event: Event) -> Role {
+  match event {
+    :recipe(_) => :engineer
+    :top_up(_) | :drain(_) | :batch(_) => :operator
+    :measurement(_) => :laboratory
+  }
+}
+
 // Records an event in one tank, at the given time or else now, and returns the entry's id.
 pub fn record(edit tx: Tx, turn: Turn, tank: Name, given: Moment?, event: Event) -> Int {
+  proved require turn.role == role_for(event)
+
   recorded_at = now(edit tx)
   at = time_of(given, recorded_at)
 
@@ -87,6 +97,7 @@ pub data Step { tank: Name, at: Moment?, work: Work }
 // went through a bad bath is the one that most needs to be on record.
 pub fn record_batch(edit tx: Tx, turn: Turn, batch_id: Int, steps: [Step]) {
   require not steps.is_empty()
+  proved require turn.role == :operator
 
   recorded_at = now(edit tx)
   times = steps.map(step => time_of(step.at, recorded_at))
@@ -131,6 +142,8 @@ fn refuse_if_impossible(event: Event, outcome: Outcome) {
 }
 
 fn insert(edit tx: Tx, turn: Turn, new: NewEntry, recorded_at: Moment) -> Position {
+  proved require turn.role == role_for(new.event)
+
   row.required(tx.execute_one<Position>("""
     insert into {access.entries_in_turn(turn)}
       (tank, at, precedence, event, batch_id, next_tank, recorded_by, recorded_at)

@@ -510,6 +510,35 @@ test "each write is for one role" {
   })
 }
 
+test "a route voids only its own kind of record" {
+  with_server(() => {
+    crew = open_plant()
+    crew.fill_tanks()
+    made = [
+      ("recipes", crew.set_recipe("plate", plating_recipe, "07:00").int_at("id")),
+      ("top-ups", crew.top_up("rinse", "water", 1, "07:00").int_at("id")),
+      ("drains", crew.drain("plate", 1, "07:00").int_at("id")),
+      ("measurements", crew.measure("plate", 39_000, "07:00").int_at("id")),
+    ]
+    step = crew.yields.get("/batches/{crew.run("lot 1", [("plate", "08:00")]).int_at("id")}")
+      .int_at("steps.0.id")
+
+    for (route, _) in made {
+      expect admin().post("/{route}/{step}/void", "").status() == 404
+      for (kind, id) in made {
+        if kind != route {
+          expect admin().post("/{route}/{id}/void", "").status() == 404
+        }
+      }
+    }
+
+    for (kind, id) in made {
+      expect admin().post("/batches/{id}/void", "").status() == 404
+      expect admin().post("/{kind}/{id}/void", "").status() == 204
+    }
+  })
+}
+
 test "nobody reads without signing in" {
   with_server(() => {
     crew = open_plant()
