@@ -106,22 +106,31 @@ pub fn advise(bath: Bath, supplies: [Supply]) -> Advice? {
   if plan.settles(bath) { Advice { action: :fresh_fill, plan } } else { none }
 }
 
-// What to pour into an empty tank.
+// What to pour into an empty tank. A recipe is refused without this, so it has a second try.
 pub fn fresh_fill(capacity_ml: Volume, recipe: Recipe, supplies: [Supply]) -> List<Pour>? {
-  plan_for(Bath { capacity_ml, recipe, liquid: Liquid {} }, supplies, 0)?.add
+  empty = Bath { capacity_ml, recipe, liquid: Liquid {} }
+  (plan_for(empty, supplies, 0) else plan_for(empty, supplies, 0, :one_at_a_time))?.add
 }
 
-fn plan_for(bath: Bath, supplies: [Supply], drain_ml: Milliliters) -> Plan? {
+fn plan_for(
+  bath: Bath,
+  supplies: [Supply],
+  drain_ml: Milliliters,
+  rounding: Rounding = :all_at_once,
+) -> Plan? {
   claim if result is some(plan) { is_safe(plan, bath) and plan.drain_ml == drain_ml }
   claim if result is some(plan) {
     leaves_nothing_due(plan, bath) and is_from_supplies(plan.add, supplies)
   }
 
-  plan = Plan { drain_ml, add: propose(bath, supplies, drain_ml) }
+  plan = Plan { drain_ml, add: propose(bath, supplies, drain_ml, rounding) }
   if plan.settles(bath) { plan } else { none }
 }
 
 // ## Proposing
+
+// How the pours are brought to whole milliliters.
+type Rounding = all_at_once | one_at_a_time
 
 // The solver aims at the targets, but gives any of that up to stay within the limits.
 const cost_past_limit = 10_000.0
@@ -132,7 +141,12 @@ const cost_past_brim = 100.0 * cost_past_limit
 // The solver's limits are a little inside those at which a bath is due, to leave room for rounding.
 fn inside(limit: Int, target: Int) -> F64 { F64(target) + 0.9 * F64(limit - target) }
 
-fn propose(bath: Bath, supplies: [Supply], drain_ml: Milliliters) -> List<Pour> {
+fn propose(
+  bath: Bath,
+  supplies: [Supply],
+  drain_ml: Milliliters,
+  rounding: Rounding,
+) -> List<Pour> {
   claim is_from_supplies(result, supplies)
 
   var kept = bath.liquid
@@ -144,8 +158,13 @@ fn propose(bath: Bath, supplies: [Supply], drain_ml: Milliliters) -> List<Pour> 
     wanted += ingredient_goals(bath.recipe, name, kept, supplies)
   }
 
+  amounts = match rounding {
+    :all_at_once => goals.best_amounts(wanted, supplies.size, bath.capacity_ml)
+    :one_at_a_time => goals.amounts_one_at_a_time(wanted, supplies.size, bath.capacity_ml)
+  }
+
   var pours = List<Pour>()
-  for i, amount in goals.best_amounts(wanted, supplies.size, bath.capacity_ml) {
+  for i, amount in amounts {
     if amount == 0 { continue }
     pours.push(Pour { solution: supplies[i].name, mg_per_l: supplies[i].mg_per_l, ml: amount })
   }

@@ -179,3 +179,30 @@ test "a fresh fill doesn't depend on the order of a recipe's ranges" {
       == fresh_fill(bath.capacity_ml, bath.recipe, supplies)
   }
 }
+
+// The solver's first answer has 1.6 mL of "shine", and both 1 and 2 are too far from the target.
+test "a small tank has a fresh fill even if a milliliter of one supply is too coarse" {
+  supplies: List<Supply> = [
+    Supply { name: "makeup", mg_per_l: mix([("copper", 40_000), ("brightener", 10)]) },
+    Supply { name: "water", mg_per_l: Map() },
+    Supply { name: "copper", mg_per_l: mix([("copper", 80_000)]) },
+    Supply { name: "shine", mg_per_l: mix([("brightener", 5000)]) },
+  ]
+
+  for n in 0..400 {
+    ranges: Map<Name, Range> = Map.of_pairs([
+      ("copper", around(40_000_000, 1 + n / 20)),
+      ("brightener", around(10_000, 1 + n % 20)),
+    ])
+    level = Level { low_ml: 300, target_ml: 800 }
+    recipe = Recipe { level, drag_out_ml_per_wafer: 0, ranges }
+    bath = Bath { capacity_ml: 1000, recipe, liquid: Liquid {} }
+    expect fresh_fill(1000, recipe, supplies) is not none
+    expect expect_advice_to_work(bath, supplies) == :fresh_fill
+  }
+}
+
+fn around(target: Int, fortieths: Int) -> Range {
+  margin = target * fortieths / 40
+  Range { low: units(target - margin), target: units(target), high: units(target + margin) }
+}

@@ -6,20 +6,59 @@ pub data Goal { weights: List<F64>, aim: F64, cost_under: F64 = 0.0, cost_over: 
 
 // Each goal has `count` weights, and no amount is negative or more than `most`.
 pub fn best_amounts(goals: [Goal], count: Size, most: Size) -> List<Int> {
-  var tableau = Tableau(goals, count)
-  tableau.minimize()
-
   // A float that has gone astray still has to give a proposal, which its caller will then refuse.
-  var amounts = tableau.amounts().map(amount => amount.round().to_int_clamped(0, most))
+  var amounts = unrounded(goals, count).map(amount => amount.round().to_int_clamped(0, most))
   mend_rounding(goals, edit amounts, most)
   amounts
 }
 
-fn cost_of(goals: [Goal], amounts: [Int]) -> F64 {
+// A slower way, for when rounding a small amount is too coarse. It rounds the smallest one, up or
+// down, and then solves for the others again, so that they make up the difference.
+pub fn amounts_one_at_a_time(goals: [Goal], count: Size, most: Size) -> List<Int> {
+  var amounts = List.filled(count, 0), rest = Rest(copy goals, count)
+  for _ in 0..count {
+    smallest = rest.amounts.filter(amount => amount > noise).min_by(amount => amount) else break
+    i = rest.amounts.find(smallest) else panic("it's one of them")
+    below = smallest.floor().to_int_clamped(0, most)
+    above = min(below + 1, most)
+    (down, up) = (rest.once_chosen(i, below), rest.once_chosen(i, above))
+    (amounts[i], rest) = if down.cost <= up.cost { (below, down) } else { (above, up) }
+  }
+
+  mend_rounding(goals, edit amounts, most)
+  amounts
+}
+
+// The goals that are left once some amounts have been chosen, and the best of the other amounts.
+type Rest { goals: List<Goal>, amounts: List<F64>, cost: F64 }
+
+fn Rest.new(take goals: List<Goal>, count: Size) -> Rest {
+  amounts = unrounded(goals, count)
+  cost = cost_of(goals, i => amounts[i])
+  Rest { goals, amounts, cost }
+}
+
+fn Rest.once_chosen(self, i: Int, amount: Int) -> Rest {
+  var goals = @goals
+  for edit goal in goals {
+    goal.aim -= goal.weights[i] * F64(amount)
+    goal.weights[i] = 0.0
+  }
+
+  Rest(goals, @amounts.size)
+}
+
+fn unrounded(goals: [Goal], count: Size) -> List<F64> {
+  var tableau = Tableau(goals, count)
+  tableau.minimize()
+  tableau.amounts()
+}
+
+fn cost_of(goals: [Goal], amount: fn(Int) -> F64) -> F64 {
   var cost = 0.0
   for goal in goals {
     var over = -goal.aim
-    for i, amount in amounts { over += goal.weights[i] * F64(amount) }
+    for i, weight in goal.weights { over += weight * amount(i) }
     cost += if over > 0.0 { over * goal.cost_over } else { -over * goal.cost_under }
   }
 
@@ -31,7 +70,7 @@ fn cost_of(goals: [Goal], amounts: [Int]) -> F64 {
 // There's only rounding to undo, which takes a few passes.
 fn mend_rounding(goals: [Goal], edit amounts: List<Int>, most: Size) {
   largest = amounts.find_max_by(amount => amount) else return
-  var least = cost_of(goals, amounts)
+  var least = cost_of(goals, i => F64(amounts[i]))
   for _ in 0..2 * amounts.size {
     before = least
     for i in 0..amounts.size {
@@ -39,7 +78,7 @@ fn mend_rounding(goals: [Goal], edit amounts: List<Int>, most: Size) {
         var moved = copy amounts
         moved[i] += change
         moved[largest] += offset
-        cost = cost_of(goals, moved)
+        cost = cost_of(goals, at => F64(moved[at]))
         if cost < least and moved.all(amount => 0 <= amount <= most) {
           (amounts, least) = (moved, cost)
         }

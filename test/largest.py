@@ -14,7 +14,7 @@ BATCHES = int(os.environ.get("BATCHES", 300))  # Each has 10 steps.
 START = datetime(2020, 1, 1, tzinfo=timezone.utc)
 
 
-def call(path, body=None):
+def call(path, body=None, refusal=None):
     connection = http.client.HTTPConnection("127.0.0.1", int(os.environ["PORT"]), timeout=600)
     headers = {"authorization": f"Bearer {TOKEN}", "content-type": "application/json"}
     sent = None if body is None else json.dumps(body)
@@ -22,13 +22,13 @@ def call(path, body=None):
     reply = connection.getresponse()
     text = reply.read()
     connection.close()
-    assert reply.status < 300, (path, reply.status, text)
+    assert reply.status == refusal if refusal else reply.status < 300, (path, reply.status, text)
     return json.loads(text, parse_float=Decimal) if text.startswith(b"{") else None
 
 
-def timed(label, path, body=None):
+def timed(label, path, body=None, refusal=None):
     began = time.monotonic()
-    result = call(path, body)
+    result = call(path, body, refusal)
     print(f"{time.monotonic() - began:6.2f} s  {label}", flush=True)
     return result
 
@@ -62,6 +62,12 @@ def largest_values():
         "max_drain_percent": 99,
     }
     timed("largest recipe", "/tanks", {"name": "vat", "capacity_ml": 100_000_000, "recipe": recipe})
+
+    # Ten milliliters can't hold some of each supply, so both ways of rounding are tried in full.
+    tiny = {**recipe, "level": {"low_ml": 1, "target_ml": 10}}
+    refused = timed("hardest recipe", "/tanks", {"name": "cup", "capacity_ml": 10, "recipe": tiny}, 422)
+    assert refused["code"] == "no_fresh_fill"
+
     fill = call("/tanks/vat/recommendation")
     assert fill["action"] == "fresh_fill" and len(fill["add"]) == 20
     timed("largest top-up", "/tanks/vat/top-ups", {"add": fill["add"], "at": at(0)})
