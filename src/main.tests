@@ -451,17 +451,19 @@ test "so does a history that's longer than a replay's page" {
   })
 }
 
+fn visit(tank: model.Tank, minute: model.Minute) -> model.Step { model.Step { tank, minute } }
+
 // No two of these tie or can be refused, so the order in which they're saved mustn't matter.
 test "so do late records that several people send at once" {
   with_server(() => {
     var twins = Twins()
     records: List<model.Record> = [
-      :batch([(:a, 5), (:b, 6), (:c, 7)]),
-      :sample(:a, 1, 28),
-      :batch([(:c, 2), (:a, 3)]),
+      :batch(25, [visit(:a, 5), visit(:b, 6), visit(:c, 7)]),
+      :sample(:a, 1, :copper, 28, none),
+      :batch(25, [visit(:c, 2), visit(:a, 3)]),
       :drain(:b, 4, 2),
-      :drag_out(:c, 1, 6),
-      :sample(:b, 5, 45),
+      :recipe(:c, 1, model.Settings { drag_out: 60 }),
+      :sample(:b, 5, :copper, 45, 30),
     ]
     statuses = tasks.map_index(records.size, i => {
       model_scene.send(twins.crew, twins.records.size + i, records[i]).0.status()

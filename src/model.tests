@@ -1,99 +1,207 @@
-// A slow, plain model of three tanks and one ingredient. It's written from the spec and README.md,
+// A slow, plain model of three tanks and two ingredients. It's written from the spec and README.md,
 // and uses none of the service's code. For each question it starts again from empty tanks.
+
+import arrays
 
 pub type Tank = a | b | c
 pub type Minute = Int where 0 <= it <= 9  // So few that records often tie.
 pub type Deciliters = Int where 1 <= it <= 8
-pub type GramsPerLiter = Int where 0 <= it <= 60
-pub type DragOut = Int where 0 <= it <= 6
-pub type Route = List<(Tank, Minute)>
+
+// The model counts each ingredient in fortieths of its target, which are this many ng in a mL.
+pub table Ingredient | ng_per_ml: Int {
+  copper             | 1_000_000
+  brightener         | 250
+}
+
+pub const target = 40
+pub type Strength = Int where 0 <= it <= 60
+
+pub table Solution | label: Str  | strengths: [Int; 2] | measure_ml: Int {
+  makeup           | "makeup"    | [40, 40]            | 100
+  water            | "water"     | [0, 0]              | 100
+  concentrate      | "copper-80" | [80, 0]             | 100
+  shine            | "shine"     | [0, 20_000]         | 1
+}
+
+pub data Pour { solution: Solution, measures: Deciliters }
+
+pub type Margin = Int where 2 <= it <= 20
+pub type Tenths = Int where 0 <= it <= 60
+pub type Rate = Int where 0 <= it <= 2
+pub type LowLevel = Int where 3 <= it <= 7
+
+pub data Settings {
+  drag_out: Tenths = 30,  // Of a milliliter, for each wafer.
+  low_dl: LowLevel = 3,
+  // How far each ingredient may be from its target, if it has a range.
+  margins: [Margin?; 2] = [10, 10],
+  // A wafer and an amp-hour each use up this many milliliters' worth of an ingredient.
+  per_wafer: [Rate; 2] = [1, 0],
+  per_amp_hour: [Rate; 2] = [0, 1],
+}
+
+pub type Wafers = Int where 1 <= it <= 25
+pub data Step { tank: Tank, minute: Minute, tenth_amp_hours: Tenths = 20 }
+pub type Route = List<Step>
 
 pub type Record =
-  | makeup(Tank, Minute, Deciliters)
-  | drain(Tank, Minute, Deciliters)
-  | sample(Tank, Minute, GramsPerLiter)
-  | drag_out(Tank, Minute, DragOut)  // In milliliters for each wafer.
-  | batch(Route)
+  | top_up(Tank, Minute, Pour, Pour?)
+  | drain(Tank, Minute, Deciliters?)  // With no volume, it's of all that there is.
+  | sample(Tank, Minute, Ingredient, Strength, Strength?)  // It may measure the other one too.
+  | recipe(Tank, Minute, Settings)
+  | batch(Wafers, Route)
 
 pub const capacity_ml = 1000
-pub const low_ml = 300
-pub const first_drag_out = 3
+pub const target_ml = 800
 
-const wafers = 25
-const ng_per_gram = 1_000_000_000
-const batch_uses_ng = ng_per_gram  // That's 40 mg for each wafer.
+pub fn Ingredient.other(self) -> Ingredient { Ingredient.all[1 - Int(self)] }
 
-pub data Held { ml: Int = 0, ng: Int = 0 }
+// ## Liquid
 
-fn Held.take_out(edit self, wanted_ml: Int) -> Held {
+pub data Held { ml: Int = 0, ng: [Int; 2] = [0, 0] }
+
+pub fn Held.add(edit self, more: Held) {
+  @ml += more.ml
+  for i in 0..2 { @ng[i] += more.ng[i] }
+}
+
+pub fn Held.take_out(edit self, wanted_ml: Int) -> Held {
   if wanted_ml >= @ml { return replace(edit self, Held {}) }
-  part = Held { ml: wanted_ml, ng: @ng * wanted_ml / @ml }
-  (@ml, @ng) = (@ml - part.ml, @ng - part.ng)
+  var part = Held { ml: wanted_ml }
+  for i in 0..2 {
+    part.ng[i] = @ng[i] * wanted_ml / @ml
+    @ng[i] -= part.ng[i]
+  }
+
+  @ml -= wanted_ml
   part
 }
 
-// The range is 30 to 50 g/L.
-fn Held.is_bad(self) -> Bool {
-  @ml < low_ml or @ng * 1000 < 30 * ng_per_gram * @ml or @ng * 1000 > 50 * ng_per_gram * @ml
+pub fn Solution.poured(self, ml: Int) -> Held {
+  Held { ml, ng: arrays.map([0, 1], i => @strengths[i] * Ingredient.all[i].ng_per_ml * ml) }
 }
 
-pub data Plant {
-  held: [Held; 3] = [Held {}; 3],
-  suspect: Set<Int> = Set(),  // These two have the positions of records.
-  impossible: Set<Int> = Set(),
+pub fn Pour.ml(self) -> Int { @measures * @solution.measure_ml }
+
+// Such as "low_level" and "too_high copper".
+pub fn Held.problems(self, settings: Settings) -> Set<Text> {
+  var found = Set<Text>()
+  if @ml < 100 * settings.low_dl { found.add("low_level") }
+
+  for i, ingredient in Ingredient.all {
+    margin = settings.margins[i] else continue
+    excess = @ng[i] - target * ingredient.ng_per_ml * @ml
+    if excess.abs() > margin * ingredient.ng_per_ml * @ml {
+      found.add("{if excess < 0 { "too_low" } else { "too_high" }} {ingredient.name}")
+    }
+  }
+
+  found
 }
 
-data Happening { minute: Int, rank: Int, index: Int, step: Int = 0, tank: Tank }
+// ## History
 
-fn happenings(index: Int, record: Record) -> List<Happening> {
+pub data Estimate {
+  entered: Held = Held {},
+  consumed: [Int; 2] = [0, 0],
+  left: Held = Held {},
+  short_ml: Int = 0,
+  spilled: Held = Held {},
+  remaining: Held = Held {},
+  problems: Set<Text> = Set(),
+}
+
+// One line of a tank's ledger. `index` is the position of its record.
+pub data Line {
+  minute: Int,
+  rank: Int,
+  index: Int,
+  step: Int = 0,
+  tank: Tank,
+  estimate: Estimate = Estimate {},
+}
+
+fn lines_of(index: Int, record: Record) -> List<Line> {
   match record {
-    :drag_out(tank, minute, _) => [Happening { minute, rank: 0, index, tank }]
-    :makeup(tank, minute, _) | :drain(tank, minute, _) => [
-      Happening { minute, rank: 1, index, tank },
-    ]
-    :sample(tank, minute, _) => [Happening { minute, rank: 2, index, tank }]
-    :batch(route) => List.filled_by(route.size, step => {
-      Happening { minute: route[step].1, rank: 3, index, step, tank: route[step].0 }
+    :recipe(tank, minute, _) => [Line { minute, rank: 0, index, tank }]
+    :top_up(tank, minute, _, _) | :drain(tank, minute, _) => [Line { minute, rank: 1, index, tank }]
+    :sample(tank, minute, _, _, _) => [Line { minute, rank: 2, index, tank }]
+    :batch(_, route) => List.filled_by(route.size, step => {
+      Line { minute: route[step].minute, rank: 3, index, step, tank: route[step].tank }
     })
   }
 }
 
+pub data Plant {
+  held: [Held; 3] = [Held {}; 3],
+  settings: [Settings; 3] = [Settings {}; 3],
+  lines: List<Line> = [],
+  impossible: Set<Int> = Set(),  // The positions of records.
+}
+
 // A record that's none was refused or voided.
 pub fn plant_after(records: [Record?]) -> Plant {
-  var all = List<Happening>()
+  var all = List<Line>()
   for index, record in records {
-    if record is some(kept) { all += happenings(index, kept) }
+    if record is some(kept) { all += lines_of(index, kept) }
   }
 
-  var plant = Plant {}, drag_out = [first_drag_out; 3], carried = Map<Int, Held>()
-  for now in all.sorted_by(one => (one.minute, one.rank, one.index, one.step)) {
-    var held = plant.held[Int(now.tank)]
-    match records[now.index] else panic("it happened") {
-      :drag_out(_, _, ml) => drag_out[Int(now.tank)] = ml
-      :makeup(_, _, dl) => {
-        held = Held { ml: held.ml + 100 * dl, ng: held.ng + 4 * ng_per_gram * dl }
-        if held.ml > capacity_ml { plant.impossible.add(now.index) }
+  var plant = Plant {}, carried = Map<Int, Held>()
+  for line in all.sorted_by(one => (one.minute, one.rank, one.index, one.step)) {
+    tank = Int(line.tank)
+    var held = plant.held[tank], estimate = Estimate {}
+    match records[line.index] else panic("it happened") {
+      :recipe(_, _, settings) => plant.settings[tank] = settings
+      :top_up(_, _, first, second) => {
+        estimate.entered = first.solution.poured(first.ml())
+        if second is some(pour) { estimate.entered.add(pour.solution.poured(pour.ml())) }
+        held.add(estimate.entered)
+        if held.ml > capacity_ml { plant.impossible.add(line.index) }
       }
-      :drain(_, _, dl) => if held.take_out(100 * dl).ml < 100 * dl {
-        plant.impossible.add(now.index)
+      :drain(_, _, dl) => {
+        wanted_ml = if dl is some(given) { 100 * given } else { held.ml }
+        estimate.left = held.take_out(wanted_ml)
+        estimate.short_ml = wanted_ml - estimate.left.ml
+        if estimate.short_ml > 0 { plant.impossible.add(line.index) }
       }
-      :sample(_, _, grams) => {
-        held.ng = grams * ng_per_gram * held.ml / 1000
-        if held.ml == 0 { plant.impossible.add(now.index) }
+      :sample(_, _, ingredient, strength, of_other) => {
+        held.ng[Int(ingredient)] = strength * ingredient.ng_per_ml * held.ml
+        if of_other is some(found) {
+          held.ng[Int(ingredient.other())] = found * ingredient.other().ng_per_ml * held.ml
+        }
+
+        if held.ml == 0 { plant.impossible.add(line.index) }
       }
-      :batch(_) => {
-        brought = carried.get(now.index) else Held {}
-        mixed = Held { ml: held.ml + brought.ml, ng: held.ng + brought.ng }
-        plated = Held { ml: mixed.ml, ng: max(mixed.ng - batch_uses_ng, 0) }
-        if held.is_bad() or mixed.is_bad() or plated.is_bad() { plant.suspect.add(now.index) }
-        held = plated
-        carried[now.index] = held.take_out(wafers * drag_out[Int(now.tank)])
+      :batch(wafers, route) => {
+        brought = carried.get(line.index) else Held {}
+        estimate = dip(edit held, plant.settings[tank], wafers, route[line.step], brought)
+        carried[line.index] = estimate.left
       }
     }
 
-    if held.ml > capacity_ml { _ = held.take_out(held.ml - capacity_ml) }
-    plant.held[Int(now.tank)] = held
+    if held.ml > capacity_ml { estimate.spilled = held.take_out(held.ml - capacity_ml) }
+    estimate.remaining = held
+    plant.held[tank] = held
+    plant.lines.push(Line { ..line, estimate })
   }
 
   plant
+}
+
+fn dip(edit held: Held, settings: Settings, wafers: Int, step: Step, brought: Held) -> Estimate {
+  var estimate = Estimate { entered: brought, problems: held.problems(settings) }
+  held.add(brought)
+  estimate.problems.add_all(held.problems(settings))
+
+  for i, ingredient in Ingredient.all {
+    tenths = 10 * wafers * settings.per_wafer[i] + step.tenth_amp_hours * settings.per_amp_hour[i]
+    estimate.consumed[i] = min(tenths * target * ingredient.ng_per_ml / 10, held.ng[i])
+    held.ng[i] -= estimate.consumed[i]
+  }
+
+  estimate.problems.add_all(held.problems(settings))
+  wanted_ml = (wafers * settings.drag_out + 5) / 10
+  estimate.left = held.take_out(wanted_ml)
+  estimate.short_ml = wanted_ml - estimate.left.ml
+  estimate
 }
