@@ -433,6 +433,8 @@ test "records in any order come to what the model says" (actions: Actions) {
       twins.act(action)
       twins.compare()
     }
+
+    twins.compare_reports()
   })
 }
 
@@ -442,12 +444,16 @@ test "so does a history that's longer than a replay's page" {
     var twins = Twins(), rng = random.new(1)
     for count in 1..=260 {
       twins.act(model_scene.any_action(edit rng))
-      if count % 20 == 0 { twins.compare() }
+      if count % 20 == 0 {
+        twins.compare()
+        twins.compare_reports()
+      }
     }
 
     expect test_db.rows("select id from entry where voided_at is null").size > 250
     twins.act(:void(0))  // This is the very first fill.
     twins.compare()
+    twins.compare_reports()
   })
 }
 
@@ -473,6 +479,7 @@ test "so do late records that several people send at once" {
 
     for record in records { twins.records.push(record) }
     twins.compare()
+    twins.compare_reports()
   })
 }
 

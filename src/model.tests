@@ -29,6 +29,8 @@ pub type Margin = Int where 2 <= it <= 20
 pub type Tenths = Int where 0 <= it <= 60
 pub type Rate = Int where 0 <= it <= 2
 pub type LowLevel = Int where 3 <= it <= 7
+pub type ActAt = Int where 1 <= it <= 10
+pub type MaxDrain = Int where 0 <= it <= 99
 
 pub data Settings {
   drag_out: Tenths = 30,  // Of a milliliter, for each wafer.
@@ -38,6 +40,8 @@ pub data Settings {
   // A wafer and an amp-hour each use up this many milliliters' worth of an ingredient.
   per_wafer: [Rate; 2] = [1, 0],
   per_amp_hour: [Rate; 2] = [0, 1],
+  act_at_tenths: ActAt = 5,
+  max_drain_percent: MaxDrain = 50,
 }
 
 pub type Wafers = Int where 1 <= it <= 25
@@ -83,20 +87,26 @@ pub fn Solution.poured(self, ml: Int) -> Held {
 
 pub fn Pour.ml(self) -> Int { @measures * @solution.measure_ml }
 
-// Such as "low_level" and "too_high copper".
-pub fn Held.problems(self, settings: Settings) -> Set<Text> {
+// Such as "low_level" and "too_high copper". The limits are `percent` of the way from the targets.
+pub fn Held.problems(self, settings: Settings, percent: Int = 100) -> Set<Text> {
   var found = Set<Text>()
-  if @ml < 100 * settings.low_dl { found.add("low_level") }
+  if 100 * (target_ml - @ml) > percent * (target_ml - 100 * settings.low_dl) {
+    found.add("low_level")
+  }
 
   for i, ingredient in Ingredient.all {
     margin = settings.margins[i] else continue
     excess = @ng[i] - target * ingredient.ng_per_ml * @ml
-    if excess.abs() > margin * ingredient.ng_per_ml * @ml {
+    if 100 * excess.abs() > percent * margin * ingredient.ng_per_ml * @ml {
       found.add("{if excess < 0 { "too_low" } else { "too_high" }} {ingredient.name}")
     }
   }
 
   found
+}
+
+pub fn Held.reasons_to_act(self, settings: Settings) -> Set<Text> {
+  @problems(settings, 10 * settings.act_at_tenths)
 }
 
 // ## History
@@ -140,7 +150,7 @@ pub data Plant {
 }
 
 // A record that's none was refused or voided.
-pub fn plant_after(records: [Record?]) -> Plant {
+pub fn plant_after(records: [Record?], last_minute: Int = 9) -> Plant {
   var all = List<Line>()
   for index, record in records {
     if record is some(kept) { all += lines_of(index, kept) }
@@ -148,6 +158,7 @@ pub fn plant_after(records: [Record?]) -> Plant {
 
   var plant = Plant {}, carried = Map<Int, Held>()
   for line in all.sorted_by(one => (one.minute, one.rank, one.index, one.step)) {
+    if line.minute > last_minute { break }
     tank = Int(line.tank)
     var held = plant.held[tank], estimate = Estimate {}
     match records[line.index] else panic("it happened") {

@@ -3,7 +3,9 @@ import arrays
 import json
 import random
 import server/scenarios { Reply }
-import ./model { Estimate, Held, Ingredient, Pour, Record, Route, Settings, Solution, Step, Tank }
+import ./model {
+  Estimate, Held, Ingredient, Line, Pour, Record, Route, Settings, Solution, Step, Tank,
+}
 import ./scenes { Crew, body }
 
 // `void` counts around the records so far.
@@ -40,13 +42,17 @@ fn recipe(settings: Settings) -> Text {
       'drag_out_ml_per_wafer': {Thousandths.units(100 * settings.drag_out)},
       'ranges': <{ranges.join(",")}>,
       'consumption': <{rates.join(",")}>,
+      'act_at_percent': {10 * settings.act_at_tenths},
+      'max_drain_percent': {settings.max_drain_percent},
       'supplies': [{Solution.all.map(solution => "'{solution.label}'").join(",")}]
     >
     """)
 }
 
 // As the server writes it.
-fn time(minute: Int) -> Text { scenes.at("08:0{minute}").replace("Z", ".000Z") }
+fn time(minute: Int) -> Text {
+  scenes.at(if minute < 0 { "07:59" } else { "08:0{minute}" }).replace("Z", ".000Z")
+}
 
 // Returns the reply, and the word for such records in the path that voids one.
 pub fn send(crew: Crew, index: Int, record: Record) -> (Reply, Text) {
@@ -139,25 +145,141 @@ pub fn Twins.compare(self) {
   lines = model.plant_after(@records).lines
   for tank in Tank.all {
     wanted = lines.filter(line => line.tank == tank)
-    shown = ledger_of(@crew, tank)
+    entries = all_items(@crew, "/tanks/{tank.name}/entries?limit=40")
+    shown = entries.filter(entry => entry.at("voided_at").opt_text() is none)
     expect shown.size == wanted.size
-    for i, line in wanted { expect shown[i] == (time(line.minute), line.estimate) }
+    for i, line in wanted {
+      expect shown[i].at("at").text() == time(line.minute)
+      expect estimate_in(shown[i].at("estimate")) == line.estimate
+    }
   }
 
-  suspect = lines.filter(line => not line.estimate.problems.is_empty())
-  expect Set.of(@crew.search("out_of_range=true")) == Set.of(suspect.map(line => "{line.index}"))
+  @compare_search(lines, Search { is_suspect: true })
 }
 
-// The time and the estimate of each entry that isn't void.
-fn ledger_of(crew: Crew, tank: Tank) -> List<(Text, Estimate)> {
-  var found = List<(Text, Estimate)>(), after = ""
-  loop {
-    page = crew.yields.get("/tanks/{tank.name}/entries?after={after}")
-    for item in json.parse(page.body).at("items").items() {
-      if item.at("voided_at").opt_text() is not none { continue }
-      found.push((item.at("at").text(), estimate_in(item.at("estimate"))))
-    }
+// All else that people read has to agree with the model too.
+pub fn Twins.compare_reports(self) {
+  for minute in -1..=9 { @compare_tanks(minute) }
 
+  plant = model.plant_after(@records)
+  for tank in Tank.all {
+    @check_advice(tank, plant.held[Int(tank)], plant.settings[Int(tank)])
+    @compare_search(plant.lines, Search { tank, is_suspect: true })
+  }
+
+  for search in [
+    Search {},
+    Search { is_suspect: false },
+    Search { from: 5 },
+    Search { to: 5, is_suspect: true },
+    Search { tank: :a, from: 2, to: 7 },
+    Search { tank: :b, from: 1, to: 9, is_suspect: true },
+    Search { index: @records.size - 1, is_suspect: true },
+  ] {
+    @compare_search(plant.lines, search)
+  }
+}
+
+fn Twins.compare_tanks(self, minute: Int) {
+  plant = model.plant_after(@records, minute)
+  for tank in Tank.all {
+    (held, settings) = (plant.held[Int(tank)], plant.settings[Int(tank)])
+    shown = json.parse(@crew.yields.get("/tanks/{tank.name}?at={time(minute)}").body)
+    expect shown.at("ml").int() == held.ml
+    expect problems_in(shown.at("out_of_range")) == held.problems(settings)
+    expect shown.at("recipe").at("drag_out_ml_per_wafer").decode<Thousandths>().units
+      == 100 * settings.drag_out
+
+    levels = shown.at("mg_per_l").decode<Map<Text, Thousandths>>()
+    for i, ingredient in Ingredient.all {
+      ng_per_ml = levels.get(ingredient.name)?.units else 0
+      expect 2 * (ng_per_ml * held.ml - held.ng[i]).abs() <= held.ml
+    }
+  }
+}
+
+// Any plan will do if it settles the model's bath, within the limits of the tank and the recipe.
+fn Twins.check_advice(self, tank: Tank, held: Held, settings: Settings) {
+  shown = json.parse(@crew.operator.get("/tanks/{tank.name}/recommendation").body)
+  (action, drain_ml) = (shown.at("action").text(), shown.at("drain_ml").int())
+  reasons = held.reasons_to_act(settings)
+  expect problems_in(shown.at("reasons")) == reasons
+
+  var after = held
+  expect after.take_out(drain_ml).ml == drain_ml
+  for pour in shown.at("add").items() {
+    label = pour.at("solution").text()
+    solution = Solution.all.first_where(each => each.label == label) else panic("it's a supply")
+    after.add(solution.poured(pour.at("ml").int()))
+  }
+
+  expect after.ml <= model.capacity_ml and after.problems(settings).is_empty()
+  expect after.reasons_to_act(settings).is_empty()
+
+  if reasons.is_empty() {
+    expect action == "nothing" and after == held
+  } else if drain_ml == held.ml {
+    expect action == "fresh_fill"
+  } else {
+    expect action == if drain_ml == 0 { "dose" } else { "partial_replacement" }
+    expect 100 * drain_ml <= settings.max_drain_percent * held.ml
+  }
+}
+
+data Search {
+  index: Int? = none,
+  tank: Tank? = none,
+  from: Int? = none,
+  to: Int? = none,
+  is_suspect: Bool? = none,
+}
+
+fn Search.query(self) -> Text {
+  var parts = List<Text>()
+  if @index is some(index) { parts.push("name={index}") }
+  if @tank is some(tank) { parts.push("tank={tank.name}") }
+  if @from is some(minute) { parts.push("from={time(minute)}") }
+  if @to is some(minute) { parts.push("to={time(minute)}") }
+  if @is_suspect is some(wanted) { parts.push("out_of_range={wanted}") }
+  parts.join("&")
+}
+
+fn Search.finds(self, step: Line) -> Bool {
+  is_suspect = not step.estimate.problems.is_empty()
+  (@index else step.index) == step.index
+    and (@tank else step.tank) == step.tank
+    and (@from else 0) <= step.minute < (@to else 10)
+    and (@is_suspect else is_suspect) == is_suspect
+}
+
+// A batch that's found is listed once, with all of its steps and what was wrong at each.
+fn Twins.compare_search(self, lines: [Line], search: Search) {
+  steps = lines.filter(line => @records[line.index] is some(:batch(_, _)))
+  var wanted = Set.of(steps.filter(step => search.finds(step)).map(step => step.index))
+
+  listed = all_items(@crew, "/batches?{search.query()}")
+  expect listed.size == wanted.size
+  for batch in listed {
+    index = batch.at("name").text().to_int() else panic("it's named for its position")
+    expect wanted.swap_remove(index)
+    shown = batch.at("steps").items().map(step => {
+      (step.at("tank").text(), step.at("at").text(), problems_in(step.at("out_of_range")))
+    })
+
+    expect shown == steps.filter(step => step.index == index).map(step => {
+      (copy step.tank.name, time(step.minute), step.estimate.problems)
+    })
+  }
+}
+
+// ## Reading replies
+
+// From every page of a list.
+fn all_items(crew: Crew, path: Str) -> List<json.Doc> {
+  var found = List<json.Doc>(), after = ""
+  loop {
+    page = crew.yields.get("{path}&after={after}")
+    for item in json.parse(page.body).at("items").items() { found.push(json.parse(item.json())) }
     if not page.contains(`"next"`) { return found }
     after = page.text_at("next")
   }
@@ -214,6 +336,8 @@ fn any_settings(edit rng: random.Rng) -> Settings {
     margins: [any_margin(edit rng), any_margin(edit rng)],
     per_wafer: [rng.below(3), rng.below(3)],
     per_amp_hour: [rng.below(3), rng.below(3)],
+    act_at_tenths: 1 + rng.below(10),
+    max_drain_percent: rng.below(100),
   }
 }
 
