@@ -6,6 +6,7 @@
 -- server/db_rules sends a query for each changed row, which would about double a long replay's
 -- time. So these triggers note which period of each tank has changed, and check it in one pass.
 -- They raise the code that db_rules does, so the request gets 500 and the log names the rule.
+-- The functions' settings have their queries planned once, and by index however small a table is.
 
 -- It only has rows during a transaction.
 create table unchecked_period (
@@ -14,7 +15,8 @@ create table unchecked_period (
   last_at timestamptz not null);
 
 create function note_unchecked_periods() returns trigger language plpgsql
-set search_path from current set enable_seqscan = off set jit = off as $$
+set search_path from current set enable_seqscan = off set jit = off
+set plan_cache_mode = force_generic_plan as $$
 begin
   -- The server has taken its turn already. Any other writer waits for one here.
   perform from plant for update;
@@ -57,7 +59,8 @@ language sql immutable as $$
 $$;
 
 create function check_unchecked_periods() returns trigger language plpgsql
-set search_path from current set enable_seqscan = off set jit = off as $$
+set search_path from current set enable_seqscan = off set jit = off
+set plan_cache_mode = force_generic_plan as $$
 declare
   no_liquid constant jsonb := '{"ml": 0, "ng": {}}';
   period unchecked_period;
