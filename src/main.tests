@@ -148,6 +148,28 @@ test "a retry doesn't top up twice, even if a reply is lost" {
   })
 }
 
+test "every other kind of record is made once too, however often it's sent" {
+  with_server(() => {
+    crew = open_plant()
+    crew.fill_tanks()
+    for (path, sent) in [
+      ("/tanks/plate/drains", "<'ml': 100>"),
+      ("/tanks/plate/recipes", "<'recipe': {plating_recipe}>"),
+      (
+        "/tanks/plate/measurements",
+        "<'mg_per_l': <'copper': 1>, 'sampled_at': '{scenes.at("09:00")}'>",
+      ),
+      ("/batches", "<'name': 'lot 1', 'wafers': 25, 'steps': [<'tank': 'plate', 'amp_hours': 0>]>"),
+    ] {
+      client = admin().with_header("idempotency-key", path)
+      first = client.post(path, body(sent)).int_at("id")
+      expect client.post(path, body(sent)).int_at("id") == first
+    }
+
+    expect crew.yields.get("/tanks/plate/entries").int_at("items.size") == 5
+  })
+}
+
 // ## Measurements
 
 test "a late result applies from its sample on, until the next sample" {
@@ -480,6 +502,24 @@ test "so do late records that several people send at once" {
     for record in records { twins.records.push(record) }
     twins.compare()
     twins.compare_reports()
+  })
+}
+
+test "and voids that race with each other and with a late result" {
+  with_server(() => {
+    var twins = Twins()
+    twins.act(:record(:batch(25, [visit(:a, 2), visit(:b, 3)])))
+    twins.act(:record(:batch(25, [visit(:b, 4), visit(:c, 5)])))
+    late: model.Record = :sample(:a, 1, :copper, 28, none)
+    statuses = tasks.map_index(3, i => {
+      if i == 1 { return model_scene.send(twins.crew, 5, late).0.status() }
+      twins.crew.operator.post("{twins.paths[3]}/void", "").status()
+    })
+
+    expect statuses.sorted() == [201, 204, 409]
+    twins.records[3] = none
+    twins.records.push(late)
+    twins.compare()
   })
 }
 
