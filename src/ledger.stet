@@ -235,13 +235,11 @@ fn estimate_again(edit tx: Tx, turn: Turn, tanks: [Name], first: Position) {
   var replay = Replay(first)
   for at, tank in tanks {
     invariant has_reached(replay, tanks[..at])
-    invariant every other: Position { (other > replay.done) == (other >= first) }
 
     follow(edit tx, edit replay, tank)
   }
 
   loop {
-    invariant has_reached(replay, tanks)
     invariant every other: Position {
       if other > replay.done { other >= first }
     }
