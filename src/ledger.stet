@@ -219,7 +219,11 @@ fn estimate_again(edit tx: Tx, turn: Turn, tanks: [Name], first: Position) {
     every at in 0..outcomes.size { at < page.size and page[at].position >= first }
   }
 
-  // It saves what the replay came to, and goes on from there only once it has.
+  // It replays each page that it reads, saves what that came to, and only then reads another.
+  claim before Replay.run(_, page) {
+    last next_page(_, _) returned read_last and identical(read_last, page)
+  }
+
   claim before save(_, _, page, outcomes) {
     last Replay.run(_, given) returned found
       and identical(given, page)
