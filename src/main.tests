@@ -377,6 +377,25 @@ test "a void entry stays in the ledger, and no longer counts" {
   })
 }
 
+test "a void recipe gives way to the one before it, for batches that are recorded later too" {
+  with_server(() => {
+    crew = open_plant()
+    crew.fill_tanks()
+    slip = crew.set_recipe("plate", plating_recipe.replace(": 400}", ": 0}"), "07:00").int_at("id")
+    _ = crew.run("before", [("plate", "08:00")])
+    expect crew.look("plate") == "99900 mL at 40000.000"
+
+    expect crew.engineer.post("/recipes/{slip}/void", "").status() == 204
+    expect crew.look("plate") == "99900 mL at 39900.000"
+    expect crew.yields.get("/tanks/plate").json_at("recipe.consumption.copper.mg_per_wafer")
+      == "400.000"
+
+    id = crew.run("after", [("plate", "09:00")]).int_at("id")
+    expect crew.yields.get("/batches/{id}").json_at("steps.0.estimate.consumed_mg.copper")
+      == "10000.000000"
+  })
+}
+
 test "a void batch leaves no trace in any of its tanks, and can be recorded again" {
   with_server(() => {
     crew = open_plant()
