@@ -89,25 +89,70 @@ A recipe has these fields, and needs only the first two.
 | `max_drain_percent` | The most that a partial replacement drains. The default is 50 |
 
 Writes take turns. One that's dated far back holds up the rest while the later entries are worked
-out again, at roughly 15,000 a second, and is given up after ten minutes.
+out again, at roughly 11,000 a second, and is given up after ten minutes.
 
 ## What's proved, and what's tested
 
-**Proved** of the arithmetic, for every bath and event:
+A proof covers the calls that return, and can't see what a SQL statement does. So the arithmetic is
+proved, the database checks what's stored, and tests cover the way between them.
+
+### Proved
+
+**Of one event,** in any bath:
+- A top-up adds just its pours. A drain takes what it asks for, and a batch drags out and consumes
+  what the rates say, or else all that there is. Only a new recipe changes the recipe.
 - What a tank held plus what entered equals what remains, left and spilled, in whole milliliters,
   and no more remains than fits. Each ingredient balances to the nanogram too, counting what was
   consumed, unless the event is a measurement.
-- Liquid leaves with the bath's concentrations, to the nanogram below. While entries are replayed,
-  a batch brings exactly that liquid into its next tank, whatever happens in between.
+- Liquid leaves and spills with the bath's concentrations, to the nanogram below.
 - A measurement sets the concentrations that it gives, and changes no other, nor the volume.
-- A batch's step is marked exactly when the estimate was out of range as it arrived, once its
+- A batch's step names just the ways in which the estimate was out of range as it arrived, once its
   liquid had mixed in, or when it had consumed its share.
-- A bath that's out of range is never told to do nothing.
 
-**Checked on every call:** a recommendation is only given if it passes an exact check. That check
-is proved to pass only plans that fit in the tank and end with every ingredient in range.
+**Of working the estimates out again,** given the entries and baths that the database returns:
+- Entries compare by their time, and at one instant by their kind, as NOTES.md lists them.
+- Each estimate follows from what last remained in its tank, the latest recipe, and exactly the
+  liquid that its batch last carried out.
+- Every estimate that differs is passed on to be saved, and none from before the changed entry is.
+- It takes in each tank that a batch goes on to, and ends only when it's given no more entries.
 
-**Only tested:** that a plan is found, and drains little; how much a batch consumes and drags out;
-and everything that involves the database or HTTP. That includes putting late records in their
-place, reaching the tanks downstream, the list of batches, roles, retries, crashes and people
-recording at once. The server is compared with a plain model on records sent in any order.
+**Of a recommendation,** for any bath:
+- It's to do nothing exactly when the bath isn't due, and so never when it's out of range.
+- Otherwise its plan fits in the tank, pours only the supplies, and leaves everything in range and
+  nothing due. The solver isn't proved: this holds because an exact check of its answer, which is
+  proved, runs on every call.
+- A dose drains nothing, a partial replacement no more than `max_drain_percent`, and a fresh fill
+  everything. The solver had no plan for any of the smaller drains that are tried.
+- If a fresh fill is found for a recipe, there's a recommendation whatever the tank comes to hold,
+  and both routes that save a recipe look for one first. This is about one build and the same recipe
+  and solutions. That a recipe still has its fill once it's read back is only tested, and a change
+  to the solver could lose it.
+
+**Of roles:** a recipe entry is only recorded with an engineer's role, a top-up, drain or batch with
+an operator's, and a result with the laboratory's. The admin has them all. Finding a token's role,
+and who may void or set things up, are only tested.
+
+### Checked at run time
+
+The database refuses any commit, from this service or another program, unless:
+- Just the entries that aren't void have an estimate.
+- Each estimate starts from what remained after the one before it in its tank, or from what was
+  measured, and balances in milliliters and in each ingredient's nanograms.
+- Each step of a batch brings in just what the step before it carried out, and the first nothing.
+- A batch's steps lead to each other in order of time, and are void together or not at all.
+- Each entry sorts by its own kind, and isn't dated after it was recorded.
+- An entry or a batch changes only by being voided, and only once. Ingredients, solutions and tanks
+  never change, and none of these or an account is deleted.
+
+Those checks don't know the rates or the ranges, so they'd pass an estimate that balances but used
+the wrong recipe. A replay also checks that the entries reach it in order, and fails otherwise.
+
+### Only tested
+
+- That the solver finds a plan where there is one, and so drains little.
+- That the queries return the right entries, bath and recipe, that a change is replayed from the
+  right place, and that the replies show what's stored. For these the server is compared with a
+  plain model of three tanks and two ingredients, on records and voids sent in any order. That
+  covers every entry's estimate, each tank at past times, the search for batches with its filters,
+  and each recommendation, which is carried out in the model.
+- Retries, crashes and people recording at once.
