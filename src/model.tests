@@ -1,8 +1,6 @@
 // A slow, plain model of three tanks and two ingredients. It's written from the spec and README.md,
 // and uses none of the service's code. For each question it starts again from empty tanks.
 
-import arrays
-
 pub type Tank = a | b | c
 pub type Minute = Int where 0 <= it <= 9  // So few that records often tie.
 pub type Deciliters = Int where 1 <= it <= 8
@@ -82,7 +80,9 @@ pub fn Held.take_out(edit self, wanted_ml: Int) -> Held {
 }
 
 pub fn Solution.poured(self, ml: Int) -> Held {
-  Held { ml, ng: arrays.map([0, 1], i => @strengths[i] * Ingredient.all[i].ng_per_ml * ml) }
+  var held = Held { ml }
+  for i, ingredient in Ingredient.all { held.ng[i] = @strengths[i] * ingredient.ng_per_ml * ml }
+  held
 }
 
 pub fn Pour.ml(self) -> Int { @measures * @solution.measure_ml }

@@ -1,5 +1,4 @@
 // Makes the same records in the server and in the model, and compares what they come to.
-import arrays
 import json
 import random
 import server/scenarios { Reply }
@@ -305,7 +304,7 @@ type Milligrams = Decimal(6)
 
 fn nanograms_in(shown: json.Node) -> [Int; 2] {
   mg = shown.decode<Map<Text, Milligrams>>()
-  arrays.map([0, 1], i => mg.get(Ingredient.all[i].name)?.units else 0)
+  [mg.get("copper")?.units else 0, mg.get("brightener")?.units else 0]
 }
 
 fn problems_in(shown: json.Node) -> Set<Text> {
