@@ -542,6 +542,55 @@ test "and voids that race with each other and with a late result" {
   })
 }
 
+// ## Waiting for a turn
+
+// Only a long snapshot may sleep, and it can only select. So it has a function take the lock.
+fn hold_the_turn(time: Duration) {
+  var no_output = ()
+  with db.Pool = db.new_pool(), db.Db = test_db.of_scene() {
+    _ = db.execute("""
+      create or replace function lock_plant() returns int language sql
+      as 'lock table plant in exclusive mode; select 1'
+      """)
+
+    db.long_snapshot(edit no_output, (tx, _) => {
+      _ = tx.one<Int>("select lock_plant()")
+      _ = tasks.sleep(time)
+    })
+  }
+}
+
+// Runs `meanwhile` while another writer has the turn for a minute, as a long replay might, and
+// more writes to `path` are waiting than the server has connections. Returns their statuses.
+fn behind_a_long_write(path: Str, sent: Str, meanwhile: concurrent fn()) -> List<Int> {
+  (_, statuses, _) = tasks.all(
+    () => hold_the_turn(1m),
+    () => {
+      _ = tasks.sleep(1s)
+      tasks.map_index(20, _ => admin().post(path, sent).status())
+    },
+    () => {
+      _ = tasks.sleep(2s)
+      meanwhile()
+    },
+  )
+
+  statuses
+}
+
+test "a tank can be read while writers wait for their turn" {
+  with_server(() => {
+    crew = open_plant()
+    crew.fill_tanks()
+    statuses = behind_a_long_write("/tanks/rinse/drains", `{"ml":1}`, () => {
+      expect crew.yields.with_timeout(5s).get("/tanks/rinse").int_at("ml") == 9900
+    })
+
+    expect statuses.all(status => status == 201)
+    expect crew.yields.get("/tanks/rinse").int_at("ml") == 9880
+  })
+}
+
 // ## Roles and faults
 
 test "each write is for one role" {
