@@ -14,6 +14,30 @@ with Keys, KeyChecks = scenes.fake_keys()
 
 fn with_server(scene: fn()) { test_db.run(main, database.Migrations.steps, scene) }
 
+// Each route that writes, and the role that it's for.
+const writes: List<(Text, Text)> = [
+  ("/accounts", "admin"),
+  ("/accounts/2/token", "admin"),
+  ("/ingredients", "engineer"),
+  ("/solutions", "engineer"),
+  ("/tanks", "engineer"),
+  ("/tanks/plate/recipes", "engineer"),
+  ("/recipes/1/void", "engineer"),
+  ("/tanks/plate/top-ups", "operator"),
+  ("/top-ups/1/void", "operator"),
+  ("/tanks/plate/drains", "operator"),
+  ("/drains/1/void", "operator"),
+  ("/batches", "operator"),
+  ("/batches/1/void", "operator"),
+  ("/tanks/plate/measurements", "lab"),
+  ("/measurements/1/void", "lab"),
+]
+
+const reads: List<Text> = [
+  "/ingredients", "/solutions", "/tanks", "/tanks/plate", "/tanks/plate/entries",
+  "/tanks/plate/recommendation", "/entries/1", "/batches", "/batches/1",
+]
+
 test "only the admin hands out tokens, and a new token ends the last one" {
   with_server(() => {
     eve = hire("eve", "engineer")
@@ -591,6 +615,26 @@ test "a tank can be read while writers wait for their turn" {
   })
 }
 
+test "whichever writes are waiting, each gets its turn, and all that needs no turn goes on" {
+  set_time_limit(120s)
+  with_server(() => {
+    crew = open_plant()
+    _ = crew.run("lot 1", [("plate", "08:00")])
+    for (path, role) in writes {
+      if role == "admin" { continue }
+
+      // These are refused, but not before their turn.
+      statuses = behind_a_long_write(path.replace("/1/", "/99/"), `{}`, () => {
+        hurried = admin().with_timeout(5s)
+        for read_path in reads { expect hurried.get(read_path).status() == 200 }
+        expect hurried.post("/accounts/2/token", "").status() == 201
+      })
+
+      expect statuses.all(status => status == if path.ends_with("/void") { 404 } else { 400 })
+    }
+  })
+}
+
 // ## Roles and faults
 
 test "each write is for one role" {
@@ -602,23 +646,7 @@ test "each write is for one role" {
       ("lab", crew.lab),
       ("yields", crew.yields),
     ]
-    for (path, allowed) in [
-      ("/accounts", "admin"),
-      ("/accounts/2/token", "admin"),
-      ("/ingredients", "engineer"),
-      ("/solutions", "engineer"),
-      ("/tanks", "engineer"),
-      ("/tanks/plate/recipes", "engineer"),
-      ("/recipes/1/void", "engineer"),
-      ("/tanks/plate/top-ups", "operator"),
-      ("/top-ups/1/void", "operator"),
-      ("/tanks/plate/drains", "operator"),
-      ("/drains/1/void", "operator"),
-      ("/batches", "operator"),
-      ("/batches/1/void", "operator"),
-      ("/tanks/plate/measurements", "lab"),
-      ("/measurements/1/void", "lab"),
-    ] {
+    for (path, allowed) in writes {
       expect anonymous().post(path, `{}`).status() == 401
       for (role, person) in people {
         expect (person.post(path, `{}`).status() == 403) == (role != allowed)
@@ -660,10 +688,7 @@ test "nobody reads without signing in" {
   with_server(() => {
     crew = open_plant()
     _ = crew.run("lot 1", [("plate", "08:00")])
-    for path in [
-      "/ingredients", "/solutions", "/tanks", "/tanks/plate", "/tanks/plate/entries",
-      "/tanks/plate/recommendation", "/entries/1", "/batches", "/batches/1",
-    ] {
+    for path in reads {
       expect anonymous().get(path).status() == 401 and crew.yields.get(path).status() == 200
     }
   })
