@@ -35,6 +35,8 @@
   Within each of those, the order is that of recording. A tank's first recipe has no start.
 - A time in the future is refused. So is a top-up that wouldn't have fitted at its time, a drain of
   more than there was, and a sample from an empty tank. No state of a bath refuses a batch.
+- An `at` that's left out is when the server begins on the write. If many writes are waiting behind
+  one from far back, that can be minutes after it was sent.
 - If a late record or a void makes a later entry impossible, that entry stands, and shows the
   difference as `spilled` or `short_ml`.
 - A void entry stays in the ledger and counts for nothing. A batch is voided whole. Batches that

@@ -89,7 +89,9 @@ A recipe has these fields, and needs only the first two.
 | `max_drain_percent` | The most that a partial replacement drains. The default is 50 |
 
 Writes take turns. One that's dated far back holds up the rest while the later entries are worked
-out again, at roughly 11,000 a second, and is given up after ten minutes.
+out again, and is given up after ten minutes. That goes at roughly 11,000 entries a second with five
+ingredients, and 700 with a hundred. Reads and the routes for accounts go on meanwhile, as long as
+`SQL_POOL`, the number of connections to the database, is at least 4. The default is 16.
 
 ## What's proved, and what's tested
 
@@ -155,4 +157,4 @@ the wrong recipe. A replay also checks that the entries reach it in order, and f
   plain model of three tanks and two ingredients, on records and voids sent in any order. That
   covers every entry's estimate, each tank at past times, the search for batches with its filters,
   and each recommendation, which is carried out in the model.
-- Retries, crashes and people recording at once.
+- Retries, crashes, people recording at once, and reading while writes wait.

@@ -11,10 +11,13 @@ import server/verbs { Verbs }
 import ./access { Engineer }
 import ./units { Concentrations, Name }
 
-pub fn add_routes(edit router: http.Router<Text>) {
+pub fn add_reads(edit router: http.Router<Text>) {
   router.read("GET /ingredients", list_ingredients)
-  router.change("POST /ingredients", add_ingredient)
   router.read("GET /solutions", list_solutions)
+}
+
+pub fn add_writes(edit router: http.Router<Text>) {
+  router.change("POST /ingredients", add_ingredient)
   router.change("POST /solutions", add_solution)
 }
 

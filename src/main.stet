@@ -8,6 +8,7 @@ import system
 import server/config
 import server/db { Db, Tx }
 import server/http
+import server/slots { SlotTable, Slots }
 import ./access { Role }
 import ./accounts
 import ./catalog
@@ -18,16 +19,20 @@ import ./reports
 import ./batches
 import ./batch_search
 import ./voids
+import ./write_queue { WriteQueue }
 
 fn add_routes(edit router: http.Router<Text>) {
   accounts.add_routes(edit router)
-  catalog.add_routes(edit router)
+  catalog.add_reads(edit router)
   reports.add_routes(edit router)
   batch_search.add_routes(edit router)
+  router.with(http.Options { cpu: 1s }, group => tanks.add_reads(edit group))
 
-  // An entry that's dated long ago has all of the later ones to work out again.
-  router.with(http.Options { time_limit: 10m, cpu: 1s }, group => {
-    tanks.add_routes(edit group)
+  // Routes with a time limit share a number of slots, which waiting writes can fill. So no read
+  // goes in this group.
+  router.with(http.Options { time_limit: write_queue.time_limit, cpu: 1s }, group => {
+    catalog.add_writes(edit group)
+    tanks.add_writes(edit group)
     entries.add_routes(edit group)
     batches.add_routes(edit group)
     voids.add_routes(edit group)
@@ -46,7 +51,12 @@ fn main() {
     fail config.invalid("ADMIN_TOKEN", "it's under 16 bytes, so it could be guessed")
   }
 
-  http_config = http.Config { max_body: 65_536, staff_role: Int(Role.admin) }
+  queue = WriteQueue.from_settings()
+  http_config = http.Config {
+    max_body: write_queue.max_body,
+    staff_role: Int(Role.admin),
+    time_limit: write_queue.time_limit,  // A route's own doesn't cover the wait in the queue.
+  }
 
   // Check the settings first, since a migration can't be undone.
   http_config.validate(host)
@@ -59,8 +69,8 @@ fn main() {
   // Up to four cores serve requests. They share what's created above, and the database's
   // connections. Each has its own copy of anything that's created inside this call
   // (`stet doc SERVICE.cores`).
-  cores.each(config.core_count(port), _ => {
-    with Db = opened {
+  with Db = opened, Slots = SlotTable.new() {
+    cores.each(config.core_count(port), _ => {
       http.serve(
         host,
         port,
@@ -68,7 +78,8 @@ fn main() {
         request => access.sign_in(request, admin_token),
         http.json_errors,
         add_routes,
+        order: queue,
       )
-    }
-  })
+    })
+  }
 }

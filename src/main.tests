@@ -615,6 +615,22 @@ test "a tank can be read while writers wait for their turn" {
   })
 }
 
+test "clients who are slow to send their writes hold nobody up" {
+  with_server(() => {
+    crew = open_plant()
+    crew.fill_tanks()
+    (path, sent) = ("/tanks/rinse/drains", `{"ml":1}`)
+    slow = each(anonymous(), crew.operator).with_slow_body(20s)
+    _ = tasks.all(
+      () => tasks.map_index(40, _ => slow.post(path, sent).status()),
+      () => {
+        _ = tasks.sleep(1s)
+        expect crew.operator.with_timeout(5s).post(path, sent).status() == 201
+      },
+    )
+  })
+}
+
 test "whichever writes are waiting, each gets its turn, and all that needs no turn goes on" {
   set_time_limit(120s)
   with_server(() => {

@@ -14,11 +14,14 @@ import ./order
 import ./recipe { Breach, Recipe }
 import ./units { Concentrations, Milliliters, Name, Volume }
 
-pub fn add_routes(edit router: http.Router<Text>) {
+pub fn add_reads(edit router: http.Router<Text>) {
   router.read("GET /tanks", list_tanks)
-  router.change("POST /tanks", add_tank)
   router.query("GET /tanks/:tank", show_tank)
   router.query("GET /tanks/:tank/recommendation", recommend)
+}
+
+pub fn add_writes(edit router: http.Router<Text>) {
+  router.change("POST /tanks", add_tank)
   router.change("POST /tanks/:tank/recipes", change_recipe)
 }
 
