@@ -82,6 +82,27 @@ test "nor by rounding the drain up to a whole milliliter" {
   expect summary(bath).starts_with("partial_replacement: drain {most_ml},")
 }
 
+test "nothing is drained if a dose only just fits" {
+  expect summary(bath_of(91_000, 34_000, 9000)).starts_with("dose: drain 0,")
+}
+
+// 1 mL of "shine" is 5 mg, so this bath needs just 2 mL, and then at least 158 mL of water.
+test "a small bath isn't thrown away because a milliliter of a supply is coarse" {
+  supplies: List<Supply> = [
+    Supply { name: "water", mg_per_l: Map() },
+    Supply { name: "shine", mg_per_l: mix([("brightener", 5000)]) },
+  ]
+
+  recipe = Recipe {
+    level: Level { low_ml: 300, target_ml: 800 },
+    drag_out_ml_per_wafer: 0,
+    ranges: Map.of_pairs([("brightener", Range { low: 8, target: 10, high: 12 })]),
+  }
+
+  bath = Bath { capacity_ml: 1000, recipe, liquid: Liquid { ml: 750 } }
+  expect expect_advice_to_work(bath, supplies) == :dose
+}
+
 test "supplies that can't make up the bath give no plan" {
   expect advise(bath_of(0, 0, 0), stock[..2]) is none
 }
