@@ -1,5 +1,5 @@
 import random
-import ./bath { Drain, TopUp }
+import ./bath { Drain, TopUp, all_together }
 import ./recipe { Level }
 import ./units { Concentration }
 
@@ -226,4 +226,115 @@ test "a small tank has a fresh fill even if a milliliter of one supply is too co
 fn around(target: Int, fortieths: Int) -> Range {
   margin = target * fortieths / 40
   Range { low: units(target - margin), target: units(target), high: units(target + margin) }
+}
+
+// ## No more is drained than has to be
+
+fn with_water(take supplies: List<Supply>) -> List<Supply> {
+  supplies + [Supply { name: "water", mg_per_l: Map() }]
+}
+
+fn pour_of(supply: Supply, ml: Int) -> List<Pour> {
+  if ml == 0 {
+    []
+  } else {
+    [Pour { solution: supply.name, mg_per_l: supply.mg_per_l, ml }]
+  }
+}
+
+type CupFill = Int where 0 <= it <= 100
+type Level20 = Int where 0 <= it <= 20
+type Strength = Int where 10 <= it <= 1000
+type Fortieths = Int where 1 <= it <= 20
+
+// This tries every drain that NOTES.md lists, and after each, every pair of pours that fits.
+test "the drain is the first after which any pours would do" (
+  ml: CupFill,
+  held: Level20,
+  strength: Strength,
+  margin: Fortieths,
+) {
+  supplies =
+    with_water([Supply { name: "shine", mg_per_l: mix([("shine", units(1000 * strength))]) }])
+  recipe = Recipe {
+    level: Level { low_ml: 60, target_ml: 80 },
+    drag_out_ml_per_wafer: 0,
+    ranges: Map.of_pairs([("shine", around(10_000, margin))]),
+  }
+
+  bath = Bath {
+    capacity_ml: 100,
+    recipe,
+    liquid: Liquid.of(ml, mix([("shine", units(1000 * held))])),
+  }
+
+  drains = List.filled_by(11, step => min((ml * step).ceil_div(20), ml / 2)) + [ml]
+  least = drains.first_where(drain_ml => {
+    room_ml = 100 - ml + drain_ml
+    for shine_ml in 0..=room_ml {
+      for water_ml in 0..=room_ml - shine_ml {
+        add = pour_of(supplies[0], shine_ml) + pour_of(supplies[1], water_ml)
+        if Plan { drain_ml, add }.settles(bath) { return true }
+      }
+    }
+
+    false
+  })
+
+  expect advise(bath, supplies)?.plan.drain_ml == least
+}
+
+// Draws a bath and a plan, and then a recipe and a tank that the plan just suits. The tank holds
+// from 100 mL to 100,000 liters, and one in four is empty, so that its plan is a fresh fill.
+fn bath_with_a_plan(seed: Int) -> (Bath, List<Supply>, Plan) {
+  var rng = random.new(u64(seed))
+  size_ml = 5 * 10.pow(1 + rng.below(7))
+  usual = List.filled_by(1 + rng.below(6), _ => (10 + rng.below(90)) * 10.pow(2 + rng.below(3)))
+
+  var levels: Concentrations = Map(), supplies = with_water([])
+  var plan = Plan { add: pour_of(supplies[0], size_ml / 10 + rng.below(size_ml / 5)) }
+  for i, level in usual {
+    (name, other) = ("part-{i}", rng.below(usual.size))
+    levels[name] = units(level * (50 + rng.below(100)) / 100)
+    if rng.below(6) == 0 { continue }  // It's a contaminant.
+
+    times = 5 + rng.below(10.pow(1 + rng.below(3)))
+    mg_per_l = mix([("part-{other}", units(usual[other])), (name, units(level * times))])
+    supply = Supply { name, mg_per_l }
+    plan.add += pour_of(supply, rng.below(2 + size_ml / 2 / times))
+    supplies.push(supply)
+  }
+
+  liquid = if rng.below(4) == 0 { Liquid {} } else { Liquid.of(size_ml, levels) }
+  if rng.below(2) == 0 { plan.drain_ml = (liquid.ml * rng.below(11)).ceil_div(20) }
+  var after = copy liquid
+  _ = after.draw(plan.drain_ml)
+  after.mix_in(all_together(plan.add))
+
+  // Each ingredient ends anywhere short of being due, and as often as not within a tenth of that.
+  var ranges = Map<Name, Range>()
+  for name in levels.keys() {
+    ends_at = after.amount(name) / after.ml
+    leeway = ends_at * (1 + rng.below(10)) / 100
+    percent = if rng.below(2) == 0 { 90 + rng.below(10) } else { rng.below(100) }
+    target = ends_at + (2 * rng.below(2) - 1) * leeway * percent / 100
+    ranges[name] = Range {
+      low: units(target - 2 * leeway),
+      target: units(target),
+      high: units(target + 2 * leeway + 2),
+    }
+  }
+
+  capacity_ml = max(liquid.ml, after.ml + rng.below(2) * rng.below(after.ml / 10 + 1))
+  level = Level { low_ml: after.ml * 8 / 10, target_ml: after.ml }
+  recipe = Recipe { level, drag_out_ml_per_wafer: 0, ranges }
+  (Bath { capacity_ml, recipe, liquid }, supplies, plan)
+}
+
+test "the advice drains no more than a plan that's known to work" {
+  for seed in 0..3000 {
+    (worn, supplies, known) = bath_with_a_plan(seed)
+    expect known.settles(worn)
+    expect advise(worn, supplies) is some(advice) and advice.plan.drain_ml <= known.drain_ml
+  }
 }
