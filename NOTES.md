@@ -42,8 +42,8 @@
 - A void entry stays in the ledger and counts for nothing. A batch is voided whole. Batches that
   aren't void have different names, so a lot that's run again needs a new one.
 - A recommendation is one whole: it's safe once the drain and all of its pours are done, and the
-  bath is then no longer due. The drain is the first that works of none, 5%, 10% and so on,
-  rounded up to a milliliter but never past `max_drain_percent`.
+  bath is then no longer due. The drain is the first that's found to work of none, 5%, 10% and so
+  on, rounded up to a milliliter but never past `max_drain_percent`.
 - A recipe is refused unless a fresh fill can be found for it from its supplies.
 - Ingredients, solutions and a tank's capacity never change, and nothing is deleted.
 - A plant has at most 100 ingredients, a tank 100,000 liters, a recipe 20 ranges and 20 supplies, a

@@ -151,7 +151,10 @@ the wrong recipe. A replay also checks that the entries reach it in order, and f
 
 ### Only tested
 
-- That the solver finds a plan where there is one, and so drains little.
+- That the solver finds a plan where there is one, and so drains little. It's compared with every
+  possible plan for a small tank, and with known plans for up to six ingredients in tanks of any
+  size. Its search has a limited number of tries, so with many ingredients in a tank of a few liters,
+  or with very narrow ranges, it can still drain more than it has to, or refuse a recipe.
 - That the queries return the right entries, bath and recipe, that a change is replayed from the
   right place, and that the replies show what's stored. For these the server is compared with a
   plain model of three tanks and two ingredients, on records and voids sent in any order. That

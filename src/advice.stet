@@ -5,7 +5,7 @@ import ./bath { Bath, Pour }
 import ./goals { Goal }
 import ./liquid { Liquid, has_no_residue }
 import ./plan { Plan, is_safe, leaves_nothing_due }
-import ./recipe { Range, Recipe, is_in_range, is_near_targets }
+import ./recipe { Level, Range, Recipe, is_in_range, is_near_targets }
 import ./units { Concentrations, Milliliters, Name, Volume }
 
 pub data Supply { name: Name, mg_per_l: Concentrations }
@@ -106,62 +106,30 @@ pub fn advise(bath: Bath, supplies: [Supply]) -> Advice? {
   if plan.settles(bath) { Advice { action: :fresh_fill, plan } } else { none }
 }
 
-// What to pour into an empty tank. A recipe is refused without this, so it has a second try.
+// What to pour into an empty tank. A search can run out of tries, and a stored recipe may have been
+// accepted for a fill that only `one_at_a_time` finds.
 pub fn fresh_fill(capacity_ml: Volume, recipe: Recipe, supplies: [Supply]) -> List<Pour>? {
   empty = Bath { capacity_ml, recipe, liquid: Liquid {} }
-  (plan_for(empty, supplies, 0) else plan_for(empty, supplies, 0, :one_at_a_time))?.add
+  (plan_for(empty, supplies, 0) else plan_by(:one_at_a_time, empty, supplies, 0))?.add
 }
 
-fn plan_for(
-  bath: Bath,
-  supplies: [Supply],
-  drain_ml: Milliliters,
-  rounding: Rounding = :all_at_once,
-) -> Plan? {
+fn plan_for(bath: Bath, supplies: [Supply], drain_ml: Milliliters) -> Plan? {
+  plan_by(:all_at_once, bath, supplies, drain_ml) else plan_by(:search, bath, supplies, drain_ml)
+}
+
+fn plan_by(method: Method, bath: Bath, supplies: [Supply], drain_ml: Milliliters) -> Plan? {
   claim if result is some(plan) { is_safe(plan, bath) and plan.drain_ml == drain_ml }
   claim if result is some(plan) {
     leaves_nothing_due(plan, bath) and is_from_supplies(plan.add, supplies)
   }
 
-  plan = Plan { drain_ml, add: propose(bath, supplies, drain_ml, rounding) }
+  plan = Plan { drain_ml, add: pours_of(try propose(method, bath, supplies, drain_ml), supplies) }
   if plan.settles(bath) { plan } else { none }
 }
 
-// ## Proposing
-
-// How the pours are brought to whole milliliters.
-type Rounding = all_at_once | one_at_a_time
-
-// The solver aims at the targets, but gives any of that up to stay within the limits.
-const cost_past_limit = 10_000.0
-
-// The other limits have some room behind them, and the brim has none.
-const cost_past_brim = 100.0 * cost_past_limit
-
-// The solver's limits are a little inside those at which a bath is due, to leave room for rounding.
-fn inside(limit: Int, target: Int) -> F64 { F64(target) + 0.9 * F64(limit - target) }
-
-fn propose(
-  bath: Bath,
-  supplies: [Supply],
-  drain_ml: Milliliters,
-  rounding: Rounding,
-) -> List<Pour> {
+fn pours_of(amounts: [Int], supplies: [Supply]) -> List<Pour> {
+  require amounts.size == supplies.size
   claim is_from_supplies(result, supplies)
-
-  var kept = bath.liquid
-  _ = kept.draw(drain_ml)
-
-  // The names are sorted, so that the order in which a recipe lists them can't change the answer.
-  var wanted = level_goals(bath, kept.ml, supplies.size)
-  for name in bath.recipe.ranges.keys().sorted() {
-    wanted += ingredient_goals(bath.recipe, name, kept, supplies)
-  }
-
-  amounts = match rounding {
-    :all_at_once => goals.best_amounts(wanted, supplies.size, bath.capacity_ml)
-    :one_at_a_time => goals.amounts_one_at_a_time(wanted, supplies.size, bath.capacity_ml)
-  }
 
   var pours = List<Pour>()
   for i, amount in amounts {
@@ -172,25 +140,83 @@ fn propose(
   pours
 }
 
+// ## Proposing
+
+// How the pours are brought to whole milliliters. The first is quick, and nearly always enough.
+type Method = all_at_once | one_at_a_time | search
+
+// The solver aims at the targets, but gives any of that up to stay within the limits.
+const cost_past_limit = 10_000.0
+
+// The other limits have some room behind them, and the brim has none.
+const cost_past_brim = 100.0 * cost_past_limit
+
+// A search may give up all of that, to keep to the exact limits at which a bath is due.
+const cost_when_due = 100.0 * cost_past_brim
+
+// The solver's other limits are a little inside those, to leave room for rounding.
+fn inside(limit: Int, target: Int) -> F64 { F64(target) + 0.9 * F64(limit - target) }
+
+// The milliliters of each supply.
+fn propose(method: Method, bath: Bath, supplies: [Supply], drain_ml: Milliliters) -> List<Int>? {
+  var kept = bath.liquid
+  _ = kept.draw(drain_ml)
+
+  // The names are sorted, so that the order in which a recipe lists them can't change the answer.
+  (count, most) = (supplies.size, bath.capacity_ml)
+  var wanted = level_goals(bath, kept.ml, count), limits = level_limits(bath, kept.ml, count)
+  for name in bath.recipe.ranges.keys().sorted() {
+    wanted += ingredient_goals(bath.recipe, name, kept, supplies)
+    limits += ingredient_limits(bath.recipe, name, kept, supplies)
+  }
+
+  match method {
+    :all_at_once => goals.best_amounts(wanted, count, most)
+    :one_at_a_time => goals.amounts_one_at_a_time(wanted, count, most)
+    :search => goals.search(wanted, limits, count, most, amounts => {
+      Plan { drain_ml, add: pours_of(amounts, supplies) }.settles(bath)
+    })
+  }
+}
+
 // Being a tenth under the target level costs 1. Being over it costs much less, so that a dose uses
 // the tank's spare room to bring the ingredients nearer to their targets.
 fn level_goals(bath: Bath, kept_ml: Milliliters, count: Size) -> List<Goal> {
   level = bath.recipe.level.narrowed(bath.recipe.act_at_percent)
-  scale = F64(level.target_ml) / 10.0
-  weights = List.filled(count, 1.0 / scale)
-  least_to_add = inside(level.low_ml, level.target_ml) - F64(kept_ml)
+  least_ml = inside(level.low_ml, level.target_ml)
   [
-    Goal { weights, aim: F64(level.target_ml - kept_ml) / scale, cost_under: 1.0, cost_over: 0.1 },
-    Goal { weights, aim: least_to_add / scale, cost_under: cost_past_limit },
-    Goal { weights, aim: F64(bath.capacity_ml - kept_ml) / scale, cost_over: cost_past_brim },
+    Goal {
+      ..to_fill(F64(level.target_ml), level, kept_ml, count),
+      cost_under: 1.0,
+      cost_over: 0.1,
+    },
+    Goal { ..to_fill(least_ml, level, kept_ml, count), cost_under: cost_past_limit },
+    Goal { ..to_fill(F64(bath.capacity_ml), level, kept_ml, count), cost_over: cost_past_brim },
   ]
 }
 
+fn level_limits(bath: Bath, kept_ml: Milliliters, count: Size) -> List<Goal> {
+  level = bath.recipe.level.narrowed(bath.recipe.act_at_percent)
+  [
+    Goal { ..to_fill(F64(level.low_ml), level, kept_ml, count), cost_under: cost_when_due },
+    Goal { ..to_fill(F64(bath.capacity_ml), level, kept_ml, count), cost_over: cost_when_due },
+  ]
+}
+
+fn to_fill(ml: F64, level: Level, kept_ml: Milliliters, count: Size) -> Goal {
+  scale = F64(level.target_ml) / 10.0
+  Goal { weights: List.filled(count, 1.0 / scale), aim: (ml - F64(kept_ml)) / scale }
+}
+
 // Missing the target by the width of the narrowed range costs 1.
+fn scale_of(range: Range, level: Level) -> F64 {
+  F64(max(range.high.units - range.low.units, 1)) * F64(level.target_ml)
+}
+
 fn ingredient_goals(recipe: Recipe, name: Name, kept: Liquid, supplies: [Supply]) -> List<Goal> {
   range = recipe.ranges[name].narrowed(recipe.act_at_percent)
   (low, target, high) = (range.low.units, range.target.units, range.high.units)
-  scale = F64(max(high - low, 1)) * F64(recipe.level.target_ml)
+  scale = scale_of(range, recipe.level)
   [
     Goal {
       ..to_reach(aim_within(range), name, kept, supplies, scale),
@@ -205,6 +231,16 @@ fn ingredient_goals(recipe: Recipe, name: Name, kept: Liquid, supplies: [Supply]
       ..to_reach(inside(high, target), name, kept, supplies, scale),
       cost_over: cost_past_limit,
     },
+  ]
+}
+
+fn ingredient_limits(recipe: Recipe, name: Name, kept: Liquid, supplies: [Supply]) -> List<Goal> {
+  range = recipe.ranges[name].narrowed(recipe.act_at_percent)
+  (low, high) = (range.low.units, range.high.units)
+  scale = scale_of(range, recipe.level)
+  [
+    Goal { ..to_reach(F64(low), name, kept, supplies, scale), cost_under: cost_when_due },
+    Goal { ..to_reach(F64(high), name, kept, supplies, scale), cost_over: cost_when_due },
   ]
 }
 

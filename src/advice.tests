@@ -86,7 +86,7 @@ test "nothing is drained if a dose only just fits" {
   expect summary(bath_of(91_000, 34_000, 9000)).starts_with("dose: drain 0,")
 }
 
-// 1 mL of "shine" is 5 mg, so this bath needs just 2 mL, and then at least 158 mL of water.
+// 1 mL of "shine" is 5 mg, so this bath needs 2 mL of it, and then at least 158 mL of water.
 test "a small bath isn't thrown away because a milliliter of a supply is coarse" {
   supplies: List<Supply> = [
     Supply { name: "water", mg_per_l: Map() },

@@ -1,5 +1,5 @@
 // Chooses whole amounts that come closest to several linear goals at once, by the simplex method.
-// It works in floats and then rounds, so its answer is only a proposal.
+// It works in floats, so its answer is only a proposal.
 
 // The weighted sum of the amounts should be `aim`. Each unit under or over that has a cost.
 pub data Goal { weights: List<F64>, aim: F64, cost_under: F64 = 0.0, cost_over: F64 = 0.0 }
@@ -27,6 +27,72 @@ pub fn amounts_one_at_a_time(goals: [Goal], count: Size, most: Size) -> List<Int
 
   mend_rounding(goals, edit amounts, most)
   amounts
+}
+
+// Looks for amounts that `is_good` accepts, among those that miss none of the limits. It chooses
+// one at a time, as near to the aims as it can, and goes back on a choice that leads nowhere.
+// Missing a limit has to cost far more than missing an aim.
+pub fn search(
+  aims: [Goal],
+  limits: [Goal],
+  count: Size,
+  most: Size,
+  is_good: fn([Int]) -> Bool,
+) -> List<Int>? {
+  require not limits.is_empty()
+
+  // The strong ones come first, so that the weak ones can make up for their rounding.
+  order = List.filled_by(count, i => i).sorted_by(i => -largest_weight(limits, i))
+  rest = Rest(copy aims + copy limits, count)
+  var state = Search {
+    amounts: List.filled(count, 0),
+    first_limit: aims.size,
+    most,
+    tries_left: search_effort / rest.goals.size.pow(2),
+  }
+
+  if state.can_finish(rest) and state.finish(rest, order, is_good) { state.amounts } else { none }
+}
+
+// A try takes time by the square of the number of goals. This allows about 70 for the largest
+// recipe, and over a thousand for one with four ranges.
+const search_effort = 800_000
+
+type Search { amounts: List<Int>, first_limit: Size, most: Size, tries_left: Int }
+
+// Whether it could keep to the limits, if the amounts that are left didn't have to be whole. A miss
+// that costs less than 1 may only be rounding error.
+fn Search.can_finish(self, rest: Rest) -> Bool {
+  cost_of(rest.goals[@first_limit..], i => rest.amounts[i]) < 1.0
+}
+
+// Chooses the amounts that are still open, in that order, and returns whether they came out good.
+fn Search.finish(edit self, rest: Rest, open: [Int], is_good: fn([Int]) -> Bool) -> Bool {
+  decreases open.size
+
+  i = open.first() else return is_good(@amounts)
+
+  // The values that can work lie together around the best one. So it steps outward on each side in
+  // turn, and stops on a side at the first that can't.
+  nearest = rest.amounts[i].round().to_int_clamped(0, @most)
+  toward = if F64(nearest) < rest.amounts[i] { 1 } else { -1 }
+  var sides = Deque<(Int, Int)>()
+  sides.push_back((nearest, -toward))
+  sides.push_back((nearest + toward, toward))
+  while @tries_left > 0 and sides.pop_front() is some((amount, step)) {
+    if amount < 0 or amount > @most { continue }
+    @tries_left -= 1
+    chosen = rest.once_chosen(i, amount)
+    if not @can_finish(chosen) { continue }
+
+    @amounts[i] = amount
+
+    // allow(deep-input): there's a level for each supply, and a recipe has at most 20.
+    if @finish(chosen, open[1..], is_good) { return true }
+    sides.push_back((amount + step, step))
+  }
+
+  false
 }
 
 // The goals that are left once some amounts have been chosen, and the best of the other amounts.
@@ -63,6 +129,12 @@ fn cost_of(goals: [Goal], amount: fn(Int) -> F64) -> F64 {
   }
 
   cost
+}
+
+fn largest_weight(goals: [Goal], i: Int) -> F64 {
+  var largest = noise
+  for goal in goals { largest = max(largest, goal.weights[i].abs()) }
+  largest
 }
 
 // Rounding can cross a costly limit, so this moves amounts by one for as long as that helps. The
@@ -109,12 +181,7 @@ type Tableau {
 
 // It starts with no amounts, and so with each goal missed by the whole of its aim.
 fn Tableau.new(goals: [Goal], count: Size) -> Tableau {
-  scales = List.filled_by(count, i => {
-    var largest = noise
-    for goal in goals { largest = max(largest, goal.weights[i].abs()) }
-    largest
-  })
-
+  scales = List.filled_by(count, i => largest_weight(goals, i))
   width = count + 2 * goals.size + 1
   var tableau = Tableau { rows: [], basic: [], reduced_costs: List.filled(width, 0.0), scales }
   for at, goal in goals {

@@ -65,7 +65,7 @@ data Recommendation is Json {
   add: List<Addition>,
 }
 
-fn recommend(_: SignedIn<Text>, edit tx: Tx, tank: Name) -> Recommendation {
+fn recommend(_: SignedIn<Text>, edit tx: Tx, tank: Name, request: http.Request) -> Recommendation {
   // What's sent is what was checked.
   claim if succeeds {
     any advice.advise(_, _) returned found {
@@ -79,7 +79,10 @@ fn recommend(_: SignedIn<Text>, edit tx: Tx, tank: Name) -> Recommendation {
 
   now = ledger.now(edit tx)
   bath = error.found(ledger.bath_at(edit tx, tank, order.end_of(now)))
-  advised = advice.advise(bath, supplies_of(edit tx, bath.recipe))
+  supplies = supplies_of(edit tx, bath.recipe)
+
+  // The hardest recipes take about a second, so other requests get their turns meanwhile.
+  advised = request.compute(() => advice.advise(bath, supplies))
     else panic("check_recipe found a fresh fill")
 
   Recommendation {

@@ -3,6 +3,7 @@
 import http.client
 import json
 import os
+import random
 import subprocess
 import time
 from concurrent.futures import ThreadPoolExecutor
@@ -63,7 +64,7 @@ def largest_values():
     }
     timed("largest recipe", "/tanks", {"name": "vat", "capacity_ml": 100_000_000, "recipe": recipe})
 
-    # Ten milliliters can't hold some of each supply, so both ways of rounding are tried in full.
+    # Ten milliliters can't hold some of each supply, so every way of rounding is tried.
     tiny = {**recipe, "level": {"low_ml": 1, "target_ml": 10}}
     refused = timed("hardest recipe", "/tanks", {"name": "cup", "capacity_ml": 10, "recipe": tiny}, 422)
     assert refused["code"] == "no_fresh_fill"
@@ -83,7 +84,29 @@ def largest_values():
     check_carry_over(timed("largest batch shown", f"/batches/{batch['id']}"))
     assert len(timed("largest page", "/tanks/vat/entries")["items"]) == 100
     assert timed("hardest recommendation", "/tanks/vat/recommendation")["action"] != "nothing"
-    return names[:5]
+    return names
+
+
+def longest_search(names):
+    """With ranges this narrow, the solver uses up its tries at most sizes of drain."""
+    rng = random.Random(1)
+    targets = {name: rng.randrange(10, 100) * 10 ** rng.randrange(3) for name in names}
+    call("/solutions", {"name": "exact", "mg_per_l": targets})
+    for n, name in enumerate(names):
+        call("/solutions", {"name": f"strong-{n}", "mg_per_l": {name: targets[name] * rng.randrange(20, 200)}})
+
+    recipe = {
+        "level": {"low_ml": 50_000, "target_ml": 90_000},
+        "drag_out_ml_per_wafer": 0,
+        "ranges": {name: {"low": round(t - 0.002, 3), "target": t, "high": round(t + 0.002, 3)} for name, t in targets.items()},
+        "supplies": ["exact", "water"] + [f"strong-{n}" for n in range(len(names))],
+        "max_drain_percent": 99,
+    }
+    call("/tanks", {"name": "fussy", "capacity_ml": 100_000, "recipe": recipe})
+    call("/tanks/fussy/top-ups", {"add": [{"solution": "exact", "ml": 50_000}], "at": at(0)})
+    worn = {name: t * rng.randrange(90, 100) / 100 for name, t in targets.items()}
+    call("/tanks/fussy/measurements", {"mg_per_l": worn, "sampled_at": at(1)})
+    assert timed("longest search", "/tanks/fussy/recommendation")["action"] == "fresh_fill"
 
 
 def long_history(names):
@@ -131,7 +154,9 @@ with open("server.log", "w") as log:
     server = subprocess.Popen([os.environ["PROGRAM"]], env={**os.environ, "ADMIN_TOKEN": TOKEN}, stderr=log)
     try:
         wait_until_healthy()
-        long_history(largest_values())
+        ingredients = largest_values()
+        longest_search(ingredients[:18])
+        long_history(ingredients[:5])
     except BaseException:
         print("".join(open("server.log").readlines()[-10:]))
         raise
