@@ -118,7 +118,7 @@ proved, the database checks what's stored, and tests cover the way between them.
 - Every estimate that differs is passed on to be saved, and none from before the changed entry is.
 - It takes in each tank that a batch goes on to, and ends only when it's given no more entries.
 
-**Of a recommendation,** for any bath:
+**Of a recommendation,** for the bath and the supplies that the database returns for the tank:
 - It's to do nothing exactly when the bath isn't due, and so never when it's out of range.
 - Otherwise its plan fits in the tank, pours only the supplies, and leaves everything in range and
   nothing due. The solver isn't proved: this holds because an exact check of its answer, which is
@@ -126,9 +126,9 @@ proved, the database checks what's stored, and tests cover the way between them.
 - A dose drains nothing, a partial replacement no more than `max_drain_percent`, and a fresh fill
   everything. The solver had no plan for any of the smaller drains that are tried.
 - If a fresh fill is found for a recipe, there's a recommendation whatever the tank comes to hold,
-  and both routes that save a recipe look for one first. This is about one build and the same recipe
-  and solutions. That a recipe still has its fill once it's read back is only tested, and a change
-  to the solver could lose it.
+  and both routes that save a recipe first look for one that fits its tank. This is about one build
+  and the same recipe and solutions. That a recipe still has its fill once it's read back is only
+  tested, and a change to the solver could lose it.
 
 **Of roles:** a recipe entry is only recorded with an engineer's role, a top-up, drain or batch with
 an operator's, and a result with the laboratory's. The admin has them all. Finding a token's role,

@@ -261,6 +261,10 @@ fn estimate_again(edit tx: Tx, turn: Turn, tanks: [Name], first: Position) {
 // The change hasn't reached this tank yet, so its estimates so far still hold.
 fn follow(edit tx: Tx, edit replay: Replay, tank: Name) {
   claim before bath_at(_, asked, position) { asked == tank and position == old replay.done }
+  claim if succeeds {
+    last bath_at(_, _, _) returned found and identical(replay.baths.get(tank), found)
+  }
+
   claim replay.done == old replay.done
   claim if succeeds {
     every each: Name {
@@ -313,6 +317,16 @@ fn changes(page: [Entry], outcomes: [Outcome]) -> List<Estimate> {
 }
 
 fn save(edit tx: Tx, turn: Turn, page: [Entry], outcomes: [Outcome]) {
+  claim if succeeds {
+    any changes(of_page, of_outcomes) returned changed {
+      identical(of_page, page)
+        and identical(of_outcomes, outcomes)
+        and any Tx.insert_all<access.Estimates, sql.Everyone, Estimate>(_, _, items) returned _ {
+          identical(items, changed)
+        }
+    }
+  }
+
   _ = tx.insert_all(
     access.estimates_in_turn(turn),
     changes(page, outcomes),

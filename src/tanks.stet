@@ -66,6 +66,19 @@ data Recommendation is Json {
 }
 
 fn recommend(_: SignedIn<Text>, edit tx: Tx, tank: Name, request: http.Request) -> Recommendation {
+  // The advice is for this tank's bath, and from its recipe's supplies.
+  claim before advice.advise(bath, _) {
+    any ledger.bath_at(_, asked, _) returned found {
+      asked == tank and identical(found, some(bath))
+    }
+  }
+
+  claim before advice.advise(bath, supplies) {
+    any supplies_of(_, recipe) returned found {
+      identical(recipe, bath.recipe) and identical(found, supplies)
+    }
+  }
+
   // What's sent is what was checked.
   claim if succeeds {
     any advice.advise(_, _) returned found {
@@ -119,14 +132,20 @@ data NewRecipe is Json { recipe: Recipe, at: Moment? }
 
 // Earlier batches keep the rates and ranges of their own time.
 fn change_recipe(engineer: Engineer, edit tx: Tx, tank: Name, new: NewRecipe) -> Created<Recorded> {
-  claim before ledger.record(_, _, _, _, event) {
-    any check_recipe(_, checked, _) returned _ { identical(event, :recipe(checked)) }
+  claim before ledger.record(_, _, saved_for, _, event) {
+    any check_recipe(_, checked, capacity_ml) returned _ {
+      identical(event, :recipe(checked))
+        and any capacity_of(_, asked) returned found { asked == saved_for and found == capacity_ml }
+    }
   }
 
-  capacity_ml =
-    error.found(tx.one<Volume>("select capacity_ml from {access.tanks()} where name = {tank}"))
+  capacity_ml = capacity_of(edit tx, tank)
   check_recipe(edit tx, new.recipe, capacity_ml)
   Created(Recorded { id: ledger.record(edit tx, engineer.turn, tank, new.at, :recipe(new.recipe)) })
+}
+
+fn capacity_of(edit tx: Tx, tank: Name) -> Volume {
+  error.found(tx.one<Volume>("select capacity_ml from {access.tanks()} where name = {tank}"))
 }
 
 fn check_recipe(edit tx: Tx, recipe: Recipe, capacity_ml: Volume) {
