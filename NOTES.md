@@ -6,7 +6,13 @@
   result applies from the moment it was sampled, so earlier batches are judged by the estimate of
   their own time and aren't listed. A search by tank and time finds those before a sample.
 - **Do baths change while they stand?** The spec names only batches, top-ups and drains, so there's
-  no evaporation or ageing. A test corrects concentrations, and never the volume.
+  no evaporation or ageing. A test corrects concentrations, and never the volume. So water that
+  makes up for evaporation dilutes the estimate, and is refused once the estimated tank is full. A
+  reading of the level would mend that.
+- **Should `out_of_range=false` list only the batches that were clean throughout?** It lists those
+  with at least one step in range, so a batch that met one bad bath is on both lists.
+- **Should the accounts be listed?** Entries show only an account's id, and ending someone's access
+  takes that id too. It's given once, when the account is made.
 
 ## Rules that must always hold
 
@@ -45,6 +51,7 @@
   bath is then no longer due. The drain is the first that's found to work of none, 5%, 10% and so
   on, rounded up to a milliliter but never past `max_drain_percent`.
 - A recipe is refused unless a fresh fill can be found for it from its supplies.
+- Replacing a token doesn't stop a write that the server has already begun on.
 - Ingredients, solutions and a tank's capacity never change, and nothing is deleted.
 - A plant has at most 100 ingredients, a tank 100,000 liters, a recipe 20 ranges and 20 supplies, a
   top-up 20 pours, and a batch 10,000 wafers and 50 steps.
