@@ -56,9 +56,18 @@ pub fn new_tank(name: Str, capacity_ml: Int, recipe: Str) -> Text {
 
 pub data Crew { engineer: TestClient, operator: TestClient, lab: TestClient, yields: TestClient }
 
+pub fn hire_crew() -> Crew {
+  Crew {
+    engineer: hire("eve", "engineer"),
+    operator: hire("otto", "operator"),
+    lab: hire("lee", "laboratory"),
+    yields: hire("yan", "yield_engineer"),
+  }
+}
+
 // Sets up two empty tanks: "plate", of 100 liters, and "rinse", of 10.
 pub fn open_plant() -> Crew {
-  engineer = hire("eve", "engineer")
+  crew = hire_crew()
   for (path, sent) in [
     ("/ingredients", body("<'name': 'copper'>")),
     ("/ingredients", body("<'name': 'brightener'>")),
@@ -68,15 +77,10 @@ pub fn open_plant() -> Crew {
     ("/tanks", new_tank("plate", 100_000, plating_recipe)),
     ("/tanks", new_tank("rinse", 10_000, rinse_recipe)),
   ] {
-    expect engineer.post(path, sent).status() == 204
+    expect crew.engineer.post(path, sent).status() == 204
   }
 
-  Crew {
-    engineer,
-    operator: hire("otto", "operator"),
-    lab: hire("lee", "laboratory"),
-    yields: hire("yan", "yield_engineer"),
-  }
+  crew
 }
 
 // A time on the day before the scene's clock starts, from one such as "08:30".
