@@ -131,6 +131,8 @@ pub data Line {
   estimate: Estimate = Estimate {},
 }
 
+pub fn Line.is_suspect(self) -> Bool { not @estimate.problems.is_empty() }
+
 fn lines_of(index: Int, record: Record) -> List<Line> {
   match record {
     :recipe(tank, minute, _) => [Line { minute, rank: 0, index, tank }]

@@ -139,7 +139,7 @@ fn Twins.record(edit self, record: Record) {
 
 // ## Comparing
 
-// Every entry of every tank has to have the model's estimate, and the same batches are suspect.
+// Every entry of every tank has to have the model's estimate, and each batch has to be on its list.
 pub fn Twins.compare(self) {
   lines = model.plant_after(@records).lines
   for tank in Tank.all {
@@ -154,6 +154,7 @@ pub fn Twins.compare(self) {
   }
 
   @compare_search(lines, Search { is_suspect: true })
+  @compare_search(lines, Search { is_suspect: false })
 }
 
 // All else that people read has to agree with the model too.
@@ -164,19 +165,40 @@ pub fn Twins.compare_reports(self) {
   for tank in Tank.all {
     @check_advice(tank, plant.held[Int(tank)], plant.settings[Int(tank)])
     @compare_search(plant.lines, Search { tank, is_suspect: true })
+    @compare_search(plant.lines, Search { tank, is_suspect: false })
   }
 
   for search in [
     Search {},
-    Search { is_suspect: false },
     Search { from: 5 },
+    Search { from: 5, is_suspect: false },
     Search { to: 5, is_suspect: true },
     Search { tank: :a, from: 2, to: 7 },
     Search { tank: :b, from: 1, to: 9, is_suspect: true },
+    Search { tank: :c, from: 2, to: 7, is_suspect: false },
     Search { index: @records.size - 1, is_suspect: true },
+    Search { index: @records.size - 1, is_suspect: false },
   ] {
     @compare_search(plant.lines, search)
   }
+
+  @check_lists()
+}
+
+// Whatever the model says, each batch is either held or released, and no batch that's released
+// shows anything wrong.
+fn Twins.check_lists(self) {
+  held = all_items(@crew, "/batches?out_of_range=true")
+  released = all_items(@crew, "/batches?out_of_range=false")
+  expect (ids_of(held) + ids_of(released)).sorted() == ids_of(all_items(@crew, "/batches?"))
+  expect held.all(batch => shows_a_problem(batch))
+  expect not released.any(batch => shows_a_problem(batch))
+}
+
+fn ids_of(batches: [json.Doc]) -> List<Int> { batches.map(batch => batch.at("id").int()) }
+
+fn shows_a_problem(batch: json.Doc) -> Bool {
+  batch.at("steps").items().any(step => step.at("out_of_range").items().count() > 0)
 }
 
 fn Twins.compare_tanks(self, minute: Int) {
@@ -243,18 +265,22 @@ fn Search.query(self) -> Text {
   parts.join("&")
 }
 
-fn Search.finds(self, step: Line) -> Bool {
-  is_suspect = not step.estimate.problems.is_empty()
+// Whether this step gets its batch listed. `steps` are those of every batch.
+fn Search.finds(self, step: Line, steps: [Line]) -> Bool {
   (@index else step.index) == step.index
     and (@tank else step.tank) == step.tank
     and (@from else 0) <= step.minute < (@to else 10)
-    and (@is_suspect else is_suspect) == is_suspect
+    and match @is_suspect {
+      none => true
+      some(true) => step.is_suspect()
+      some(false) => not steps.any(other => other.index == step.index and other.is_suspect())
+    }
 }
 
 // A batch that's found is listed once, with all of its steps and what was wrong at each.
 fn Twins.compare_search(self, lines: [Line], search: Search) {
   steps = lines.filter(line => @records[line.index] is some(:batch(_, _)))
-  var wanted = Set.of(steps.filter(step => search.finds(step)).map(step => step.index))
+  var wanted = Set.of(steps.filter(step => search.finds(step, steps)).map(step => step.index))
 
   listed = all_items(@crew, "/batches?{search.query()}")
   expect listed.size == wanted.size
