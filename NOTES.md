@@ -9,8 +9,6 @@
   no evaporation or ageing. A test corrects concentrations, and never the volume. So water that
   makes up for evaporation dilutes the estimate, and is refused once the estimated tank is full. A
   reading of the level would mend that.
-- **Should `out_of_range=false` list only the batches that were clean throughout?** It lists those
-  with at least one step in range, so a batch that met one bad bath is on both lists.
 - **Should the accounts be listed?** Entries show only an account's id, and ending someone's access
   takes that id too. It's given once, when the account is made.
 
@@ -21,8 +19,8 @@
 3. A recommended dose never overfills a bath or pushes another ingredient out of range.
 4. A late test result applies from the moment it was sampled, in that tank and all those downstream,
    just as if it had been entered on time. Nothing earlier changes.
-5. A batch is listed for the yield engineers exactly when a bath was estimated to be out of range
-   while the batch was in it.
+5. Every batch that isn't void is on exactly one of the lists `out_of_range=true` and
+   `out_of_range=false`. It's on the first just when one of its steps is out of range.
 6. Nothing that was recorded is lost or counted twice, even when people record at once or retry.
 7. Only engineers set rates, only operators record work, and only the laboratory enters results.
 8. Just the entries that aren't void have an estimate, and each starts from the one before it in its

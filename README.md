@@ -73,7 +73,7 @@ that's repeated with the same `Idempotency-Key` header within a day is done once
 | `/tanks/:tank?at=` | The estimated bath, what's out of range, and the recipe in force |
 | `/tanks/:tank/recommendation` | An `action` (`nothing`, `dose`, `partial_replacement` or `fresh_fill`), its `reasons`, the `drain_ml`, and then what to `add` |
 | `/tanks/:tank/entries?from=&to=`, `/entries/:id` | The ledger, with what entered, was consumed, left, spilled and remained |
-| `/batches?out_of_range=true&tank=&from=&to=&name=` | The batches that have a step which fits. Each filter is optional. With `false`, another step may still be out of range |
+| `/batches?out_of_range=true&tank=&from=&to=&name=` | The batches that have a step which fits. Each filter is optional. With `false`, only those with no step out of range, in any tank or at any time |
 | `/batches/:id` | What a batch consumed and carried in each tank |
 
 A recipe has these fields, and needs only the first two.

@@ -12,7 +12,8 @@ import ./units { Name, Wafers }
 
 pub fn add_routes(edit router: http.Router<Text>) { router.query("GET /batches", list_batches) }
 
-// A batch is listed if one of its steps meets all of the conditions after `name`.
+// A batch is listed if one of its steps meets all of the conditions after `name`. But if
+// `out_of_range` is false, that has to hold of all of its steps, whatever the others are.
 data Search {
   name: Text? = none,
   tank: Name? = none,
@@ -43,17 +44,14 @@ fn all_steps() -> sql.Rows<StepRow> {
     """
 }
 
+// One of these puts its batch on the list to hold, and keeps it off the list to release.
+fn suspect_steps() -> sql.Rows<StepRow> { all_steps().where("is_out_of_range") }
+
 fn matching_steps(search: Search) -> sql.Rows<StepRow> {
-  var steps = all_steps()
+  var steps = if search.out_of_range == true { suspect_steps() } else { all_steps() }
   if search.tank is some(tank) { steps = steps.where("tank = {tank}") }
   if search.from is some(from) { steps = steps.where("at >= {from}") }
   if search.to is some(to) { steps = steps.where("at < {to}") }
-
-  // The partial index is only sure to be used if the value is written out.
-  if search.out_of_range is some(wanted) {
-    steps = steps.where(if wanted { "is_out_of_range" } else { "not is_out_of_range" })
-  }
-
   steps
 }
 
@@ -65,6 +63,13 @@ fn list_batches(_: SignedIn<Text>, edit tx: Tx, search: Search, paging: Paging) 
     where not is_void and id in (select step.batch_id from {matching_steps(search)} as step)
     """
   if search.name is some(name) { batches = batches.where("name = {name}") }
+  if search.out_of_range == false {
+    batches = """
+      select * from {batches} as batch
+      where not exists (select from {suspect_steps()} as step where step.batch_id = batch.id)
+      """
+  }
+
   page = tx.page<BatchRow>(batches, "id", paging.page())
 
   ids = page.items.map(batch => batch.id)
