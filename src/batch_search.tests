@@ -1,4 +1,5 @@
 // The lists that lots are held and released by, in the plant of README.md's example.
+import json
 import keys
 import server/db { Schema }
 import server/scenarios
@@ -30,14 +31,13 @@ fn Crew.fill_plate(self, time: Str) {
   expect @operator.post("/tanks/plate/top-ups", sent).status() == 201
 }
 
-// Returns the batch's id.
-fn Crew.run_lot(self, name: Str, plated: Str, rinsed: Str) -> Int {
+fn Crew.run_lot(self, name: Str, plated: Str, rinsed: Str) {
   sent = body("""
     <'name': '{name}', 'wafers': 25, 'steps': [
       <'tank': 'plate', 'amp_hours': 12.5, 'at': '{at(plated)}'>,
       <'tank': 'rinse', 'amp_hours': 0, 'at': '{at(rinsed)}'>]>
     """)
-  @operator.post("/batches", sent).int_at("id")
+  expect @operator.post("/batches", sent).status() == 201
 }
 
 // The ids of two results for copper in "plate".
@@ -59,10 +59,10 @@ fn with_four_lots(scene: fn(Crew, Results)) {
 
     crew.fill_plate("06:00")
     expect crew.top_up("rinse", "water", 18_000, "06:00").status() == 201
-    _ = crew.run_lot("A", "08:00", "08:10")
-    _ = crew.run_lot("B", "10:00", "10:10")
-    _ = crew.run_lot("C", "11:59", "12:09")
-    _ = crew.run_lot("D", "12:00", "12:10")
+    crew.run_lot("A", "08:00", "08:10")
+    crew.run_lot("B", "10:00", "10:10")
+    crew.run_lot("C", "11:59", "12:09")
+    crew.run_lot("D", "12:00", "12:10")
     passed = crew.measure("plate", 39_800, "09:00").int_at("id")
     failed = crew.measure("plate", 30_000, "12:00").int_at("id")
     scene(crew, Results { passed, failed })
@@ -77,5 +77,127 @@ test "a lot that met a bad bath isn't released because its rinse was fine" {
     }
 
     expect crew.search("out_of_range=false&tank=rinse&to={at("09:00")}") == ["A"]
+  })
+}
+
+// ## Doubt
+
+// The lots to hold and those to release, such as "BCD / A".
+fn Crew.lists(self, filter: Str = "") -> Text {
+  held = @search("out_of_range=true&{filter}")
+  released = @search("out_of_range=false&{filter}")
+  "{held.join("")} / {released.join("")}"
+}
+
+// What's wrong with a step, such as "too_low copper, copper in doubt from 12".
+fn findings_in(shown: json.Node) -> Text {
+  breaches = shown.at("out_of_range").items().map(item => {
+    "{item.at("problem").text()} {item.at("ingredient").opt_text() else "bath"}"
+  })
+
+  doubts = shown.at("in_doubt").items().map(item => {
+    "{item.at("ingredient").text()} in doubt from {item.at("measurement").int()}"
+  })
+
+  (breaches + doubts).join(", ")
+}
+
+// The same for a lot's step in a tank. Each route that shows the step has to agree.
+fn Crew.findings(self, lot: Str, tank: Str = "plate") -> Text {
+  found = json.parse(@yields.get("/batches?name={lot}").body)
+  batch = found.at("items").item(0)
+  place = if tank == "plate" { 0 } else { 1 }
+  step = batch.at("steps").item(place)
+  (id, findings) = (step.at("id").int(), findings_in(step))
+
+  whole = json.parse(@yields.get("/batches/{batch.at("id").int()}").body)
+  expect findings_in(whole.at("steps").item(place).at("estimate")) == findings
+  expect findings_in(json.parse(@yields.get("/entries/{id}").body).at("estimate")) == findings
+
+  ledger = json.parse(@yields.get("/tanks/{tank}/entries").body)
+  listed = ledger.at("items").items().filter(entry => entry.at("id").int() == id)
+  expect listed.map(entry => findings_in(entry.at("estimate"))) == [findings]
+  findings
+}
+
+fn copper_doubt(result: Int) -> Text { "copper in doubt from {result}" }
+
+test "a failed test puts the lots since the last one in doubt" {
+  with_four_lots((crew, results) => {
+    expect crew.lists() == "BCD / A"
+    expect crew.lists("tank=rinse") == " / A"
+    expect crew.lists("to={at("11:00")}") == "B / A"
+
+    expect crew.findings("A") == ""
+    expect crew.findings("B") == copper_doubt(results.failed)
+    expect crew.findings("C") == copper_doubt(results.failed)
+    expect crew.findings("D") == "too_low copper"
+    for lot in ["A", "B", "C", "D"] { expect crew.findings(lot, "rinse") == "" }
+
+    expect crew.yields.get("/batches?name=B").json_at("items.0.steps.0.in_doubt")
+      == body("[<'ingredient':'copper','measurement':{results.failed}>]")
+  })
+}
+
+test "a late result on a limit clears the lots before it" {
+  with_four_lots((crew, results) => {
+    expect crew.measure("plate", 36_000, "11:00").status() == 201
+    expect crew.lists() == "CD / AB"
+    expect crew.findings("C") == "too_low copper, {copper_doubt(results.failed)}"
+  })
+}
+
+test "a result for another ingredient, which has no range, clears none and doubts none" {
+  with_four_lots((crew, results) => {
+    expect crew.engineer.post("/ingredients", `{"name":"acid"}`).status() == 204
+    sent = body("<'mg_per_l': <'acid': 36000>, 'sampled_at': '{at("11:00")}'>")
+    expect crew.lab.post("/tanks/plate/measurements", sent).status() == 201
+    expect crew.lists() == "BCD / A"
+    for lot in ["B", "C"] { expect crew.findings(lot) == copper_doubt(results.failed) }
+  })
+}
+
+test "a void result casts no doubt" {
+  with_four_lots((crew, results) => {
+    expect crew.lab.post("/measurements/{results.failed}/void", "").status() == 204
+    expect crew.lists() == " / ABCD"
+  })
+}
+
+test "and doesn't stop doubt from going further back" {
+  with_four_lots((crew, results) => {
+    expect crew.lab.post("/measurements/{results.passed}/void", "").status() == 204
+    expect crew.lists() == "ABCD / "
+    for lot in ["A", "B", "C"] { expect crew.findings(lot) == copper_doubt(results.failed) }
+  })
+}
+
+test "doubt doesn't reach the bath from before the tank was emptied" {
+  with_four_lots((crew, _) => {
+    sent = body("<'all': true, 'at': '{at("11:00")}'>")
+    expect crew.operator.post("/tanks/plate/drains", sent).status() == 201
+    crew.fill_plate("11:00")
+    expect crew.lists() == "CD / AB"
+  })
+}
+
+test "a result is judged by the range in force when it was sampled" {
+  with_four_lots((crew, _) => {
+    expect crew.set_recipe("plate", plate_recipe.replace("36000", "30000"), "12:00").status() == 201
+    expect crew.lists() == "D / ABC"
+    expect crew.findings("D") == "too_low copper"
+  })
+}
+
+test "a late lot is in doubt too, and from each result of one instant" {
+  with_four_lots((crew, results) => {
+    crew.run_lot("E", "09:00", "09:10")
+    second = crew.measure("plate", 45_000, "12:00").int_at("id")
+    for lot in ["E", "B", "C"] {
+      expect crew.findings(lot) == "{copper_doubt(results.failed)}, {copper_doubt(second)}"
+    }
+
+    expect crew.findings("D") == "too_high copper"
+    expect crew.lists() == "BCDE / A"
   })
 }
