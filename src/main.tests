@@ -522,6 +522,20 @@ test "so does a history that's longer than a replay's page" {
   })
 }
 
+test "so do many results that fail, with the records and voids that move their doubt" {
+  set_time_limit(120s)
+  var rng = random.new(u64(each(0..12)))
+  with_server(() => {
+    var twins = Twins()
+    for _ in 0..30 {
+      twins.act(model_scene.any_action_around_tests(edit rng))
+      twins.compare()
+    }
+
+    twins.compare_reports()
+  })
+}
+
 fn visit(tank: model.Tank, minute: model.Minute) -> model.Step { model.Step { tank, minute } }
 
 // No two of these tie or can be refused, so the order in which they're saved mustn't matter.
@@ -536,13 +550,16 @@ test "so do late records that several people send at once" {
       :recipe(:c, 1, model.Settings { drag_out: 60 }),
       :sample(:b, 5, :copper, 45, 30),
     ]
-    statuses = tasks.map_index(records.size, i => {
-      model_scene.send(twins.crew, twins.records.size + i, records[i]).0.status()
+    replies = tasks.map_index(records.size, i => {
+      model_scene.send(twins.crew, twins.records.size + i, records[i]).0
     })
 
-    expect statuses.all(status => status == 201)
+    for i, record in records {
+      expect replies[i].status() == 201
+      twins.ids[twins.records.size] = replies[i].int_at("id")
+      twins.records.push(record)
+    }
 
-    for record in records { twins.records.push(record) }
     twins.compare()
     twins.compare_reports()
   })

@@ -121,6 +121,9 @@ pub data Estimate {
   problems: Set<Text> = Set(),
 }
 
+// `index` is the position of the failed result's record.
+pub data Doubt { ingredient: Ingredient, index: Int }
+
 // One line of a tank's ledger. `index` is the position of its record.
 pub data Line {
   minute: Int,
@@ -129,9 +132,11 @@ pub data Line {
   step: Int = 0,
   tank: Tank,
   estimate: Estimate = Estimate {},
+  tested: List<Ingredient> = [],  // Those that a sample gives.
+  doubts: List<Doubt> = [],
 }
 
-pub fn Line.is_suspect(self) -> Bool { not @estimate.problems.is_empty() }
+pub fn Line.is_suspect(self) -> Bool { not (@estimate.problems.is_empty() and @doubts.is_empty()) }
 
 fn lines_of(index: Int, record: Record) -> List<Line> {
   match record {
@@ -162,7 +167,7 @@ pub fn plant_after(records: [Record?], last_minute: Int = 9) -> Plant {
   for line in all.sorted_by(one => (one.minute, one.rank, one.index, one.step)) {
     if line.minute > last_minute { break }
     tank = Int(line.tank)
-    var held = plant.held[tank], estimate = Estimate {}
+    var held = plant.held[tank], estimate = Estimate {}, tested = List<Ingredient>()
     match records[line.index] else panic("it happened") {
       :recipe(_, _, settings) => plant.settings[tank] = settings
       :top_up(_, _, first, second) => {
@@ -178,9 +183,13 @@ pub fn plant_after(records: [Record?], last_minute: Int = 9) -> Plant {
         if estimate.short_ml > 0 { plant.impossible.add(line.index) }
       }
       :sample(_, _, ingredient, strength, of_other) => {
-        held.ng[Int(ingredient)] = strength * ingredient.ng_per_ml * held.ml
-        if of_other is some(found) {
-          held.ng[Int(ingredient.other())] = found * ingredient.other().ng_per_ml * held.ml
+        for (measured, given) in [(ingredient, some(strength)), (ingredient.other(), of_other)] {
+          found = given else continue
+          held.ng[Int(measured)] = found * measured.ng_per_ml * held.ml
+          tested.push(measured)
+
+          margin = plant.settings[tank].margins[Int(measured)] else continue
+          if (found - target).abs() > margin { cast_doubt(edit plant.lines, line, measured) }
         }
 
         if held.ml == 0 { plant.impossible.add(line.index) }
@@ -195,10 +204,21 @@ pub fn plant_after(records: [Record?], last_minute: Int = 9) -> Plant {
     if held.ml > capacity_ml { estimate.spilled = held.take_out(held.ml - capacity_ml) }
     estimate.remaining = held
     plant.held[tank] = held
-    plant.lines.push(Line { ..line, estimate })
+    plant.lines.push(Line { ..line, estimate, tested })
   }
 
   plant
+}
+
+// Goes back through the lines before a sample that failed for this ingredient.
+fn cast_doubt(edit earlier: List<Line>, sample: Line, ingredient: Ingredient) {
+  for at in reverse 0..earlier.size {
+    edit line = earlier[at]
+    if line.tank != sample.tank { continue }
+    if line.tested.has(ingredient) and line.minute < sample.minute { return }
+    if line.estimate.remaining.ml == 0 { return }
+    if line.rank == 3 { line.doubts.push(Doubt { ingredient, index: sample.index }) }
+  }
 }
 
 fn dip(edit held: Held, settings: Settings, wafers: Int, step: Step, brought: Held) -> Estimate {

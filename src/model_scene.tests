@@ -93,7 +93,12 @@ pub fn send(crew: Crew, index: Int, record: Record) -> (Reply, Text) {
   }
 }
 
-pub data Twins { crew: Crew, records: List<Record?> = [], paths: List<Text> = [] }
+pub data Twins {
+  crew: Crew,
+  records: List<Record?> = [],
+  paths: List<Text> = [],
+  ids: Map<Int, Int> = Map(),  // What the server calls the record at each position.
+}
 
 pub fn Twins.new() -> Twins {
   var twins = Twins { crew: scenes.open_plant() }
@@ -133,13 +138,20 @@ fn Twins.record(edit self, record: Record) {
     @records[index] = none
     @paths.push("")
   } else {
-    @paths.push("/{kind}/{reply.int_at("id")}")
+    @ids[index] = reply.int_at("id")
+    @paths.push("/{kind}/{@ids[index]}")
   }
 }
 
 // ## Comparing
 
-// Every entry of every tank has to have the model's estimate, and each batch has to be on its list.
+// Each ingredient and result's id, in the order that they're shown.
+fn Twins.doubts_of(self, line: Line) -> List<(Text, Int)> {
+  line.doubts.map(doubt => (copy doubt.ingredient.name, @ids[doubt.index])).sorted()
+}
+
+// Every entry of every tank has to have the model's estimate and doubts, and each batch has to be
+// on its list.
 pub fn Twins.compare(self) {
   lines = model.plant_after(@records).lines
   for tank in Tank.all {
@@ -150,6 +162,7 @@ pub fn Twins.compare(self) {
     for i, line in wanted {
       expect shown[i].at("at").text() == time(line.minute)
       expect estimate_in(shown[i].at("estimate")) == line.estimate
+      expect doubts_in(shown[i].at("estimate")) == @doubts_of(line)
     }
   }
 
@@ -198,7 +211,9 @@ fn Twins.check_lists(self) {
 fn ids_of(batches: [json.Doc]) -> List<Int> { batches.map(batch => batch.at("id").int()) }
 
 fn shows_a_problem(batch: json.Doc) -> Bool {
-  batch.at("steps").items().any(step => step.at("out_of_range").items().count() > 0)
+  batch.at("steps").items().any(step => {
+    step.at("out_of_range").items().count() + step.at("in_doubt").items().count() > 0
+  })
 }
 
 fn Twins.compare_tanks(self, minute: Int) {
@@ -288,11 +303,12 @@ fn Twins.compare_search(self, lines: [Line], search: Search) {
     index = batch.at("name").text().to_int() else panic("it's named for its position")
     expect wanted.swap_remove(index)
     shown = batch.at("steps").items().map(step => {
-      (step.at("tank").text(), step.at("at").text(), problems_in(step.at("out_of_range")))
+      problems = problems_in(step.at("out_of_range"))
+      (step.at("tank").text(), step.at("at").text(), problems, doubts_in(step))
     })
 
     expect shown == steps.filter(step => step.index == index).map(step => {
-      (copy step.tank.name, time(step.minute), step.estimate.problems)
+      (copy step.tank.name, time(step.minute), step.estimate.problems, @doubts_of(step))
     })
   }
 }
@@ -344,6 +360,12 @@ fn problems_in(shown: json.Node) -> Set<Text> {
   found
 }
 
+fn doubts_in(shown: json.Node) -> List<(Text, Int)> {
+  shown.at("in_doubt").items().map(item => {
+    (item.at("ingredient").text(), item.at("measurement").int())
+  })
+}
+
 // ## A busy plant
 
 fn any_step(edit rng: random.Rng) -> Step {
@@ -388,5 +410,29 @@ pub fn any_action(edit rng: random.Rng) -> Action {
       for _ in 0..rng.below(4) { route.push(any_step(edit rng)) }
       :record(:batch(1 + rng.below(25), route))
     }
+  }
+}
+
+// ## A busy laboratory
+
+// Half are on a limit of the first recipe, or just past one.
+fn strength_near_a_limit(edit rng: random.Rng) -> model.Strength {
+  [29, 30, 50, 51, 20, 40, 40, 60][rng.below(8)]
+}
+
+// In two tanks, results fail and tie, ranges change, and a drain or a batch empties a bath.
+pub fn any_action_around_tests(edit rng: random.Rng) -> Action {
+  (tank, minute, is_rare) = (Tank.all[rng.below(2)], rng.below(10), rng.below(3) == 0)
+  match rng.below(14) {
+    0 | 1 => :void(u8(rng.below(256)))
+    2 => :record(:drain(tank, minute, if is_rare { none } else { 7 }))
+    3 => :record(:top_up(tank, minute, Pour { solution: :makeup, measures: 7 }, none))
+    4 => :record(:recipe(tank, minute, any_settings(edit rng)))
+    5..=9 => {
+      (ingredient, strength) = (Ingredient.all[rng.below(2)], strength_near_a_limit(edit rng))
+      of_other: model.Strength? = if is_rare { strength_near_a_limit(edit rng) } else { none }
+      :record(:sample(tank, minute, ingredient, strength, of_other))
+    }
+    else => :record(:batch(1 + rng.below(25), [Step { tank, minute }, any_step(edit rng)]))
   }
 }
