@@ -2,9 +2,9 @@
 
 ## Open questions about the spec
 
-- **Should a failed test cast doubt on the batches just before its sample?** The spec says that a
-  result applies from the moment it was sampled, so earlier batches are judged by the estimate of
-  their own time and aren't listed. A search by tank and time finds those before a sample.
+- **Is a step in doubt if it's the one that emptied the tank?** Doubt goes "back to" the last entry
+  that left the tank empty, and that can be a batch which carried out all that there was. It isn't
+  put in doubt, since none of the bath that it met was in the sample.
 - **Do baths change while they stand?** The spec names only batches, top-ups and drains, so there's
   no evaporation or ageing. A test corrects concentrations, and never the volume. So water that
   makes up for evaporation dilutes the estimate, and is refused once the estimated tank is full. A
@@ -18,15 +18,17 @@
 2. Volumes balance in whole milliliters, and no metal or additive appears or vanishes unaccounted.
 3. A recommended dose never overfills a bath or pushes another ingredient out of range.
 4. A late test result applies from the moment it was sampled, in that tank and all those downstream,
-   just as if it had been entered on time. Nothing earlier changes.
+   just as if it had been entered on time. It changes no estimate from before its sample.
 5. Every batch that isn't void is on exactly one of the lists `out_of_range=true` and
-   `out_of_range=false`. It's on the first just when one of its steps is out of range.
+   `out_of_range=false`. It's on the first just when one of its steps is out of range or in doubt.
 6. Nothing that was recorded is lost or counted twice, even when people record at once or retry.
 7. Only engineers set rates, only operators record work, and only the laboratory enters results.
 8. Just the entries that aren't void have an estimate, and each starts from the one before it in its
    tank.
 9. A recipe that was accepted always has a recommendation. So a change to the solver has to keep
    every fresh fill that it found before.
+10. What's in doubt follows the ledger as it now stands, and doesn't depend on how late anything was
+    recorded.
 
 ## Other rules
 
@@ -43,6 +45,7 @@
   one from far back, that can be minutes after it was sent.
 - If a late record or a void makes a later entry impossible, that entry stands, and shows the
   difference as `spilled` or `short_ml`.
+- An entry that isn't a step has an empty `in_doubt`, as it has an empty `out_of_range`.
 - A void entry stays in the ledger and counts for nothing. A batch is voided whole. Batches that
   aren't void have different names, so a lot that's run again needs a new one.
 - A recommendation is one whole: it's safe once the drain and all of its pours are done, and the

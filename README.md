@@ -3,8 +3,9 @@
 An HTTP service that tracks metal and additives through a chip plant's plating baths. Operators
 record batches, top-ups and drains, and the laboratory enters measurements. From the engineers'
 rates it estimates every bath, recommends a dose, a partial replacement or a fresh fill, and lists
-the batches that probably met a bath while it was out of range. Anything can be recorded late, and
-the estimates from then on are worked out again, in the tanks downstream too.
+the batches that probably met a bath while it was out of range, or that a failed test puts in doubt.
+Anything can be recorded late, and the estimates from then on are worked out again, in the tanks
+downstream too.
 
 ## Running it
 
@@ -73,7 +74,7 @@ that's repeated with the same `Idempotency-Key` header within a day is done once
 | `/tanks/:tank?at=` | The estimated bath, what's out of range, and the recipe in force |
 | `/tanks/:tank/recommendation` | An `action` (`nothing`, `dose`, `partial_replacement` or `fresh_fill`), its `reasons`, the `drain_ml`, and then what to `add` |
 | `/tanks/:tank/entries?from=&to=`, `/entries/:id` | The ledger, with what entered, was consumed, left, spilled and remained |
-| `/batches?out_of_range=true&tank=&from=&to=&name=` | The batches that have a step which fits. Each filter is optional. With `false`, only those with no step out of range, in any tank or at any time |
+| `/batches?out_of_range=true&tank=&from=&to=&name=` | The batches that have a step which fits. Each filter is optional. See "Holding and releasing lots" |
 | `/batches/:id` | What a batch consumed and carried in each tank |
 
 A recipe has these fields, and needs only the first two.
@@ -92,6 +93,31 @@ Writes take turns. One that's dated far back holds up the rest while the later e
 out again, and is given up after ten minutes. That goes at roughly 11,000 entries a second with five
 ingredients, and 700 with a hundred. Reads and the routes for accounts go on meanwhile, as long as
 `SQL_POOL`, the number of connections to the database, is at least 4. The default is 16.
+
+## Holding and releasing lots
+
+Each step of a batch shows `out_of_range`, which comes from the estimate of its own time, and
+`in_doubt`, which comes from the tests after it. That's a list such as
+`[{"ingredient": "copper", "measurement": 17}]`, sorted by ingredient and then by the result's id.
+A step can have both.
+
+- A result *fails* for each ingredient that it gives outside the range in force in its tank when it
+  was sampled. A value on a limit, or with no range, doesn't fail.
+- That puts *in doubt* every step in that tank before the sample, back to whichever is later: the
+  last result there that gave that ingredient and was sampled at an earlier time, or the last entry
+  that left the tank empty. With neither, it goes back to the start.
+- Doubt stays in that tank, and changes no estimate or recommendation. It follows late records and
+  voids.
+
+`/batches?out_of_range=true` lists the batches with a step that's out of range or in doubt, and
+`tank`, `from` and `to` are then about that step. `false` lists those with no such step, in any tank
+or at any time, and the other filters choose among them as they do with no `out_of_range`.
+
+The lists have limits:
+- Doubt takes in good lots too, since a test doesn't say when the bath went bad.
+- It misses a bath that went bad and recovered between two tests.
+- A later result can move a lot to the other list, and so can a late record or a void. A lot that
+  has run since its bath's last test is on the `false` list before any test has vouched for it.
 
 ## What's proved, and what's tested
 
@@ -160,4 +186,6 @@ the wrong recipe. A replay also checks that the entries reach it in order, and f
   plain model of three tanks and two ingredients, on records and voids sent in any order. That
   covers every entry's estimate, each tank at past times, the search for batches with its filters,
   and each recommendation, which is carried out in the model.
+- Which steps are in doubt, and that each batch is on just the right one of the two lists. Both are
+  worked out in SQL, and are compared with that model too.
 - Retries, crashes, people recording at once, and reading while writes wait.

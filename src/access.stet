@@ -136,6 +136,12 @@ pub fn estimates() -> sql.Rows<Estimates> { Estimates.rows().read_only() }
 
 pub fn estimates_in_turn(_: Turn) -> sql.Writable<Estimates, sql.Everyone> { Estimates.rows() }
 
+// Only the database writes to it.
+pub type Doubts {}
+Doubts is tables.Shared { name = "doubt" }
+
+pub fn doubts() -> sql.Rows<Doubts> { Doubts.rows().read_only() }
+
 pub type Batches {}
 Batches is tables.Shared { name = "batch" }
 

@@ -1,11 +1,12 @@
-// The route that finds batches, and above all those that met a bath while it was out of range.
+// The route that finds batches, and above all those to hold and those to release.
 import json { Json }
 import sql { Row }
 import server/db { Page, Tx }
 import server/http { SignedIn }
 import server/verbs { Verbs }
-import ./access
+import ./access { Batches }
 import ./catalog { Paging }
+import ./doubt { Doubt }
 import ./recipe { Breach }
 import ./reports { BatchRow }
 import ./units { Name, Wafers }
@@ -31,47 +32,71 @@ data StepRow is Row {
   at: Moment,
   is_out_of_range: Bool,
   breaches: json.AsText<List<Breach>>,
+  doubts: json.AsText<List<Doubt>>?,
 }
 
-data FoundStep { id: Int, tank: Name, at: Moment, out_of_range: List<Breach> }
+data FoundStep {
+  id: Int,
+  tank: Name,
+  at: Moment,
+  out_of_range: List<Breach>,
+  in_doubt: List<Doubt>,
+}
+
 data Found is Json { id: Int, name: Text, wafers: Wafers, steps: List<FoundStep> }
 
 fn all_steps() -> sql.Rows<StepRow> {
   """
-    select id, batch_id, tank, at, is_out_of_range, outcome -> 'breaches' as breaches
+    select id, batch_id, tank, at, is_out_of_range, outcome -> 'breaches' as breaches,
+      (select doubts from {doubt.by_step()} as step where step_id = entry.id) as doubts
     from {access.entries()} join {access.estimates()} on entry_id = id
     where batch_id is not null
     """
 }
 
-// One of these puts its batch on the list to hold, and keeps it off the list to release.
-fn suspect_steps() -> sql.Rows<StepRow> { all_steps().where("is_out_of_range") }
-
 fn matching_steps(search: Search) -> sql.Rows<StepRow> {
-  var steps = if search.out_of_range == true { suspect_steps() } else { all_steps() }
+  var steps = all_steps()
   if search.tank is some(tank) { steps = steps.where("tank = {tank}") }
   if search.from is some(from) { steps = steps.where("at >= {from}") }
   if search.to is some(to) { steps = steps.where("at < {to}") }
   steps
 }
 
+// A step of either kind puts its batch on the list to hold, and keeps it off the list to release.
+// They're kept apart so that each is found by its own index.
+fn suspects_among(steps: sql.Rows<StepRow>) -> List<sql.Rows<StepRow>> {
+  [
+    steps.where("is_out_of_range"),
+    steps.where("id in (select doubt.step_id from {access.doubts()})"),
+  ]
+}
+
+fn has_one_of(steps: sql.Rows<StepRow>) -> sql.Where<Batches> {
+  "exists (select from {steps} as step where step.batch_id = batch.id)"
+}
+
+fn matching_batches(search: Search) -> sql.Rows<Batches> {
+  var batches = access.batches().where("not is_void")
+  if search.name is some(name) { batches = batches.where("name = {name}") }
+
+  steps = matching_steps(search)
+  if search.out_of_range == true {
+    return batches.where_any(suspects_among(steps).map(suspects => has_one_of(suspects)))
+  }
+
+  if search.out_of_range == false {
+    for suspects in suspects_among(all_steps()) {
+      batches = batches.where("not {has_one_of(suspects)}")
+    }
+  }
+
+  batches.where(has_one_of(steps))
+}
+
 fn list_batches(_: SignedIn<Text>, edit tx: Tx, search: Search, paging: Paging) -> Page<Found> {
   if search.tank is some(tank) { reports.require_tank(edit tx, tank) }
 
-  var batches: sql.Rows<BatchRow> = """
-    select id, name, wafers from {access.batches()}
-    where not is_void and id in (select step.batch_id from {matching_steps(search)} as step)
-    """
-  if search.name is some(name) { batches = batches.where("name = {name}") }
-  if search.out_of_range == false {
-    batches = """
-      select * from {batches} as batch
-      where not exists (select from {suspect_steps()} as step where step.batch_id = batch.id)
-      """
-  }
-
-  page = tx.page<BatchRow>(batches, "id", paging.page())
-
+  page = tx.page<BatchRow>(matching_batches(search), "id", paging.page())
   ids = page.items.map(batch => batch.id)
   steps =
     tx.all<StepRow>("select * from {all_steps()} as step where batch_id = any({ids}) order by id")
@@ -80,7 +105,13 @@ fn list_batches(_: SignedIn<Text>, edit tx: Tx, search: Search, paging: Paging) 
 
 fn with_its_steps(batch: BatchRow, steps: [StepRow]) -> Found {
   own = steps.filter(step => step.batch_id == batch.id).map(step => {
-    FoundStep { id: step.id, tank: step.tank, at: step.at, out_of_range: step.breaches.value }
+    FoundStep {
+      id: step.id,
+      tank: step.tank,
+      at: step.at,
+      out_of_range: step.breaches.value,
+      in_doubt: step.doubts?.value else [],
+    }
   })
 
   Found { id: batch.id, name: batch.name, wafers: batch.wafers, steps: own }

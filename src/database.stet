@@ -5,6 +5,7 @@ import server/db_rules
 import server/idempotency_sql
 
 const check_estimates: Sql = embed "check_estimates.sql"
+const cast_doubt: Sql = embed "cast_doubt.sql"
 
 pub type Migrations {}
 
@@ -175,5 +176,8 @@ pub Migrations is db.Schema {
     ),
     db_rules.on_update("estimate_keeps_its_entry", "estimate", "new.entry_id = old.entry_id"),
     db.step("check_estimates", check_estimates),
+
+    // ## Doubt
+    db.step("cast_doubt", cast_doubt),
   ]
 }

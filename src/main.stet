@@ -25,8 +25,10 @@ fn add_routes(edit router: http.Router<Text>) {
   accounts.add_routes(edit router)
   catalog.add_reads(edit router)
   reports.add_routes(edit router)
-  batch_search.add_routes(edit router)
-  router.with(http.Options { cpu: 1s }, group => tanks.add_reads(edit group))
+  router.with(http.Options { cpu: 1s }, group => {
+    batch_search.add_routes(edit group)
+    tanks.add_reads(edit group)
+  })
 
   // Routes with a time limit share a number of slots, which waiting writes can fill. So no read
   // goes in this group.

@@ -330,10 +330,12 @@ test "a late result puts the batches after its sample on the list, and a later o
     expect crew.search("out_of_range=true").is_empty()
 
     _ = crew.measure("plate", 35_000, "07:30")
-    expect crew.search("out_of_range=true") == ["08", "09", "10"]
+    expect crew.search("out_of_range=true") == ["07", "08", "09", "10"]
     _ = crew.measure("plate", 39_000, "09:30")
-    expect crew.search("out_of_range=true") == ["08", "09"]
+    expect crew.search("out_of_range=true") == ["07", "08", "09"]
 
+    // The one before the sample is only in doubt.
+    expect crew.yields.get("/batches?name=07").json_at("items.0.steps.0.out_of_range") == "[]"
     step = crew.yields.get("/batches?name=08").json_at("items.0.steps.0.out_of_range")
     expect step == `[{"problem":"too_low","ingredient":"copper"}]`
   })

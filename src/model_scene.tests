@@ -361,9 +361,9 @@ fn problems_in(shown: json.Node) -> Set<Text> {
 }
 
 fn doubts_in(shown: json.Node) -> List<(Text, Int)> {
-  shown.at("in_doubt").items().map(item => {
-    (item.at("ingredient").text(), item.at("measurement").int())
-  })
+  shown.at("in_doubt")
+    .items()
+    .map(item => { (item.at("ingredient").text(), item.at("measurement").int()) })
 }
 
 // ## A busy plant

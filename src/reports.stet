@@ -8,6 +8,7 @@ import server/verbs { Verbs }
 import ./access
 import ./bath { Event, Outcome }
 import ./catalog { Paging }
+import ./doubt { Doubt }
 import ./liquid { Liquid }
 import ./recipe { Breach }
 import ./units { Amounts, Concentrations, Milliliters, Name, Wafers }
@@ -42,9 +43,10 @@ data EstimateView {
   remaining: LiquidView,
   mg_per_l: Concentrations,
   out_of_range: List<Breach>,
+  in_doubt: List<Doubt>,
 }
 
-fn estimate_view(outcome: Outcome) -> EstimateView {
+fn estimate_view(outcome: Outcome, in_doubt: [Doubt]) -> EstimateView {
   EstimateView {
     entered: liquid_view(outcome.entered),
     consumed_mg: in_milligrams(outcome.consumed),
@@ -54,6 +56,7 @@ fn estimate_view(outcome: Outcome) -> EstimateView {
     remaining: liquid_view(outcome.remaining),
     mg_per_l: outcome.remaining.mg_per_l(),
     out_of_range: outcome.breaches,
+    in_doubt,
   }
 }
 
@@ -69,6 +72,7 @@ data EntryRow is Row {
   voided_by: Int?,
   voided_at: Moment?,
   outcome: json.AsText<Outcome>?,
+  doubts: json.AsText<List<Doubt>>?,
 }
 
 data EntryView is Json {
@@ -95,14 +99,15 @@ fn EntryRow.view(self) -> EntryView {
     recorded_at: @recorded_at,
     voided_by: @voided_by,
     voided_at: @voided_at,
-    estimate: @outcome.map(outcome => estimate_view(outcome.value)),
+    estimate: @outcome.map(outcome => estimate_view(outcome.value, @doubts?.value else [])),
   }
 }
 
 fn entry_rows() -> sql.Rows<EntryRow> {
   """
     select id, tank, at, precedence, event, batch_id, recorded_by, recorded_at, voided_by, voided_at,
-      (select outcome from {access.estimates()} where entry_id = entry.id) as outcome
+      (select outcome from {access.estimates()} where entry_id = entry.id) as outcome,
+      (select doubts from {doubt.by_step()} as step where step_id = entry.id) as doubts
     from {access.entries()}
     """
 }
