@@ -201,3 +201,76 @@ test "a late lot is in doubt too, and from each result of one instant" {
     expect crew.lists() == "BCDE / A"
   })
 }
+
+test "a sample a millisecond after a lot doubts it, if it's past a limit by the least amount" {
+  with_four_lots((crew, _) => {
+    crew.run_lot("E", "13:00", "13:10")
+    sampled_at = at("13:00").replace("Z", ".001Z")
+    (copper, fails_it) = each(("35999.999", true), ("44000", false), ("44000.001", true))
+    sent = body("<'mg_per_l': <'copper': {copper}>, 'sampled_at': '{sampled_at}'>")
+    id = crew.lab.post("/tanks/plate/measurements", sent).int_at("id")
+    expect crew.findings("E").ends_with(copper_doubt(id)) == fails_it
+  })
+}
+
+test "doubt stops at a lot that emptied the tank, for as long as it did" {
+  with_four_lots((crew, _) => {
+    ranged = rinse_recipe.replace(
+      "4}",
+      body("4, 'ranges': <'copper': <'low': 0, 'target': 0, 'high': 2000>>>"),
+    )
+
+    // With these rates, lot B carries out all of the rinse.
+    expect crew.set_recipe("rinse", ranged.replace(": 4,", ": 1000,"), "10:00").status() == 201
+    expect crew.set_recipe("rinse", ranged, "11:00").status() == 201
+    expect crew.top_up("rinse", "water", 10_000, "11:00").status() == 201
+    doubt = copper_doubt(crew.measure("rinse", 2001, "13:00").int_at("id"))
+    expect ["A", "B", "C"].map(lot => crew.findings(lot, "rinse")) == ["", "", doubt]
+
+    // A change upstream has it bring in more than it takes out.
+    expect crew.set_recipe("plate", plate_recipe.replace(": 4,", ": 300,"), "09:30").status() == 201
+    expect crew.findings("A", "rinse") == doubt
+    expect crew.findings("B", "rinse") == "too_high copper, {doubt}"
+  })
+}
+
+// As the build before doubt left them: a fill, lot A, a void result, lot B and a result that fails.
+// There's no drag-out or consumption, and the range is from 0 to 1 mg/L.
+const old_rows: Sql = `
+  do $$ begin
+  insert into ingredient values ('copper');
+  insert into tank values ('plate', 1000, '{"level": {"low_ml": 1, "target_ml": 1000},
+    "drag_out_ml_per_wafer": 0, "ranges": {"copper": {"low": 0, "target": 0, "high": 1}}}');
+  insert into batch (name, wafers) values ('A', 25), ('B', 25);
+  insert into entry (tank, at, precedence, batch_id, event, voided_at, recorded_by, recorded_at)
+  select 'plate', now() - hours * interval '1 hour', precedence, batch_id, event::jsonb,
+    case when is_void then now() end, 1, now()
+  from (values
+    (5, 1, null, false, '{"kind": "top_up", "add": [{"solution": "water", "mg_per_l": {}, "ml": 1000}]}'),
+    (4, 3, 1, false, '{"kind": "batch", "wafers": 25, "amp_hours": 0}'),
+    (3, 2, null, true, '{"kind": "measurement", "mg_per_l": {"copper": 9}}'),
+    (2, 3, 2, false, '{"kind": "batch", "wafers": 25, "amp_hours": 0}'),
+    (1, 2, null, false, '{"kind": "measurement", "mg_per_l": {"copper": 2}}')
+  ) as given (hours, precedence, batch_id, is_void, event);
+  insert into estimate
+  select id, '{"entered": {"ml": 0, "ng": {}}, "left": {"ml": 0, "ng": {}},
+    "spilled": {"ml": 0, "ng": {}}, "remaining": {"ml": 1000, "ng": {}},
+    "consumed": {}, "short_ml": 0, "breaches": []}'::jsonb || differences::jsonb
+  from (values
+    (1, '{"entered": {"ml": 1000, "ng": {}}}'), (2, '{}'), (4, '{}'),
+    (5, '{"remaining": {"ml": 1000, "ng": {"copper": 2000000}}}')
+  ) as given (id, differences);
+  end $$
+  `
+
+test "a result that was stored before there was any doubt casts it too" {
+  old_steps = database.Migrations.steps[..29]  // The last of these is "check_estimates".
+  test_db.run(main.main, old_steps, inserts: [old_rows], () => {
+    crew = scenes.hire_crew()
+    expect crew.lists() == "AB / "
+    expect crew.findings("A") == copper_doubt(5) and crew.findings("B") == copper_doubt(5)
+
+    expect crew.lab.post("/measurements/5/void", "").status() == 204
+    expect crew.lists() == " / AB"
+  })
+}

@@ -109,6 +109,33 @@ def longest_search(names):
     assert timed("longest search", "/tanks/fussy/recommendation")["action"] == "fresh_fill"
 
 
+def most_doubt(names):
+    """A page of the largest batches, with every ingredient in doubt at each step."""
+    def recipe(ranged):
+        ranges = {name: {"low": 0, "target": 0, "high": 1} for name in ranged}
+        return {"level": {"low_ml": 1, "target_ml": 1000}, "drag_out_ml_per_wafer": 0, "ranges": ranges}
+
+    call("/tanks", {"name": "sink", "capacity_ml": 1000, "recipe": recipe([])})
+    call("/tanks/sink/top-ups", {"add": [{"solution": "water", "ml": 1000}], "at": at(-200)})
+    for n in range(100):
+        steps = [{"tank": "sink", "amp_hours": 0, "at": at(n - 199)}] * 50
+        call("/batches", {"name": f"doubted {n}", "wafers": 1, "steps": steps})
+    assert len(timed("largest page to release", "/batches?out_of_range=false&tank=sink")["items"]) == 100
+
+    # A recipe has 20 ranges at most, so it takes five.
+    doubts = []
+    for n in range(5):
+        ranged = names[20 * n : 20 * n + 20]
+        call("/tanks/sink/recipes", {"recipe": recipe(ranged), "at": at(n - 10)})
+        results = {"mg_per_l": {name: 2 for name in ranged}, "sampled_at": at(n - 10)}
+        result = timed("result that doubts 5000 steps", "/tanks/sink/measurements", results)
+        doubts += [{"ingredient": name, "measurement": result["id"]} for name in ranged]
+
+    held = timed("largest page to hold", "/batches?out_of_range=true&tank=sink")["items"]
+    assert [step["in_doubt"] for batch in held for step in batch["steps"]] == [doubts] * 5000
+    assert call("/batches?out_of_range=false&tank=sink")["items"] == []
+
+
 def long_history(names):
     call("/solutions", {"name": "makeup", "mg_per_l": {name: 1000 for name in names}})
     recipe = {
@@ -157,6 +184,7 @@ with open("server.log", "w") as log:
         ingredients = largest_values()
         longest_search(ingredients[:18])
         long_history(ingredients[:5])
+        most_doubt(ingredients)
     except BaseException:
         print("".join(open("server.log").readlines()[-10:]))
         raise
