@@ -9,8 +9,6 @@
   no evaporation or ageing. A test corrects concentrations, and never the volume. So water that
   makes up for evaporation dilutes the estimate, and is refused once the estimated tank is full. A
   reading of the level would mend that.
-- **Should the accounts be listed?** Entries show only an account's id, and ending someone's access
-  takes that id too. It's given once, when the account is made.
 
 ## Rules that must always hold
 
@@ -29,6 +27,7 @@
    every fresh fill that it found before.
 10. What's in doubt follows the ledger as it now stands, and doesn't depend on how late anything was
     recorded.
+11. Only the admin can list the accounts, and no list shows a token.
 
 ## Other rules
 

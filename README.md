@@ -49,10 +49,10 @@ api /tanks/plate/recommendation    # a dose of copper-80, as much as there's roo
 
 ## The API
 
-Everyone who's signed in can read everything. Volumes are whole milliliters, concentrations are
-mg/L with up to three decimals, and times are RFC 3339. An `at` that's left out means now. A write
-that's repeated with the same `Idempotency-Key` header within a day is done once. Lists take `limit`
-(up to 100) and `after`, which is the last page's `next`.
+Everyone who's signed in can read everything but the accounts. Volumes are whole milliliters,
+concentrations are mg/L with up to three decimals, and times are RFC 3339. An `at` that's left out
+means now. A write that's repeated with the same `Idempotency-Key` header within a day is done once.
+Lists take `limit` (up to 100) and `after`, which is the last page's `next`.
 
 | POST | Role | Body |
 |-|-|-|
@@ -70,6 +70,7 @@ that's repeated with the same `Idempotency-Key` header within a day is done once
 
 | GET | Shows |
 |-|-|
+| `/accounts` | Each account's `id`, `name` and `role`, in order of id. It's for the admin alone |
 | `/ingredients`, `/solutions`, `/tanks` | What the engineers have set up |
 | `/tanks/:tank?at=` | The estimated bath, what's out of range, and the recipe in force |
 | `/tanks/:tank/recommendation` | An `action` (`nothing`, `dose`, `partial_replacement` or `fresh_fill`), its `reasons`, the `drain_ml`, and then what to `add` |
@@ -158,7 +159,7 @@ proved, the database checks what's stored, and tests cover the way between them.
 
 **Of roles:** a recipe entry is only recorded with an engineer's role, a top-up, drain or batch with
 an operator's, and a result with the laboratory's. The admin has them all. Finding a token's role,
-and who may void or set things up, are only tested.
+and who may void, set things up or list the accounts, are only tested.
 
 ### Checked at run time
 

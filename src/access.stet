@@ -1,5 +1,5 @@
 // Who is calling, and which tables they may write to. Everyone who's signed in works for the one
-// plant, and may read all of its records.
+// plant, and may read all of its records but the accounts.
 
 import error
 import json { Json }

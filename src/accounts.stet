@@ -1,14 +1,16 @@
-// The admin adds accounts, and hands out their tokens.
+// The admin adds accounts, lists them, and hands out their tokens.
 import json { Json }
 import sql { Row }
 import server/auth
-import server/db { Tx }
+import server/db { Page, Tx }
 import server/http { Created, Staff }
 import server/row
 import server/verbs { Verbs }
 import ./access { Role }
+import ./catalog { Paging }
 
 pub fn add_routes(edit router: http.Router<Text>) {
+  router.read("GET /accounts", list_accounts)
   router.change("POST /accounts", add_account)
 
   // A token is never stored, so a retry can't be sent the same one. It gets a new one.
@@ -16,6 +18,12 @@ pub fn add_routes(edit router: http.Router<Text>) {
 }
 
 type Name = Text where 1 <= it.char_count() <= 100
+
+data Listed is Json, Row { id: Int, name: Text, role: Role }
+
+fn list_accounts(staff: Staff<Text>, paging: Paging) -> Page<Listed> {
+  db.page<Listed>(access.accounts_for_staff(staff), "id", paging.page())
+}
 
 data NewAccount is Json { name: Name, role: Role }
 data Added is Json, Row { id: Int }

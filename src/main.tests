@@ -33,7 +33,9 @@ const writes: List<(Text, Text)> = [
   ("/measurements/1/void", "lab"),
 ]
 
+// Each route that reads. All but the first are for every role.
 const reads: List<Text> = [
+  "/accounts",
   "/ingredients", "/solutions", "/tanks", "/tanks/plate", "/tanks/plate/entries",
   "/tanks/plate/recommendation", "/entries/1", "/batches", "/batches/1",
 ]
@@ -46,6 +48,24 @@ test "only the admin hands out tokens, and a new token ends the last one" {
     expect eve.post("/accounts/2/token", "").status() == 403
     expect admin().post("/accounts/2/token", "").status() == 201
     expect eve.post("/ingredients", `{"name":"tin"}`).status() == 401
+  })
+}
+
+test "the admin lists each account's id, name and role, and nothing else" {
+  with_server(() => {
+    _ = hire("night shift", "operator")
+    _ = hire("lab", "laboratory")
+    accounts = [
+      `{"id":1,"name":"admin","role":"admin"}`,
+      `{"id":2,"name":"night shift","role":"operator"}`,
+      `{"id":3,"name":"lab","role":"laboratory"}`,
+    ]
+    expect admin().get("/accounts").body == body("<'items':[{accounts.join(",")}]>")
+
+    first = admin().get("/accounts?limit=2")
+    expect first.json_at("items") == "[{accounts[..2].join(",")}]"
+    expect admin().get("/accounts?limit=2&after={first.text_at("next")}").body
+      == body("<'items':[{accounts[2]}]>")
   })
 }
 
@@ -719,12 +739,26 @@ test "a route voids only its own kind of record" {
   })
 }
 
-test "nobody reads without signing in" {
+test "nobody reads without signing in, and only the admin reads the accounts" {
   with_server(() => {
     crew = open_plant()
     _ = crew.run("lot 1", [("plate", "08:00")])
     for path in reads {
-      expect anonymous().get(path).status() == 401 and crew.yields.get(path).status() == 200
+      expect anonymous().get(path).status() == 401 and admin().get(path).status() == 200
+      for person in [crew.engineer, crew.operator, crew.lab, crew.yields] {
+        expect person.get(path).status() == if path == "/accounts" { 403 } else { 200 }
+      }
+    }
+  })
+}
+
+test "no read shows a token" {
+  with_server(() => {
+    _ = open_plant().run("lot 1", [("plate", "08:00")])
+    token = admin().post("/accounts/3/token", "").text_at("token")
+    for path in reads {
+      shown = admin().get(path)
+      expect not shown.contains(token) and not shown.contains("token")
     }
   })
 }
