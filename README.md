@@ -156,6 +156,7 @@ proved, the database checks what's stored, and tests cover the way between them.
   and both routes that save a recipe first look for one that fits its tank. This is about one build
   and the same recipe and solutions. That a recipe still has its fill once it's read back is only
   tested, and a change to the solver could lose it.
+- A fresh fill is found whenever any of the solver's three methods finds one that passes the check.
 
 **Of roles:** a recipe entry is only recorded with an engineer's role, a top-up, drain or batch with
 an operator's, and a result with the laboratory's. The admin has them all. Finding a token's role,
@@ -182,6 +183,8 @@ the wrong recipe. A replay also checks that the entries reach it in order, and f
   possible plan for a small tank, and with known plans for up to six ingredients in tanks of any
   size. Its search has a limited number of tries, so with many ingredients in a tank of a few liters,
   or with very narrow ranges, it can still drain more than it has to, or refuse a recipe.
+- That recipes which are accepted today keep their fresh fill. The tests have drawn ones, and some
+  that only one of the solver's methods can fill.
 - That the queries return the right entries, bath and recipe, that a change is replayed from the
   right place, and that the replies show what's stored. For these the server is compared with a
   plain model of three tanks and two ingredients, on records and voids sent in any order. That

@@ -109,6 +109,12 @@ pub fn advise(bath: Bath, supplies: [Supply]) -> Advice? {
 // What to pour into an empty tank. A search can run out of tries, and a stored recipe may have been
 // accepted for a fill that only `one_at_a_time` finds.
 pub fn fresh_fill(capacity_ml: Volume, recipe: Recipe, supplies: [Supply]) -> List<Pour>? {
+  // No fill is missed that any of the methods would find.
+  claim every method: Method {
+    found = plan_by(method, Bath { capacity_ml, recipe, liquid: Liquid {} }, supplies, 0)
+    if found is not none { result is not none }
+  }
+
   empty = Bath { capacity_ml, recipe, liquid: Liquid {} }
   (plan_for(empty, supplies, 0) else plan_by(:one_at_a_time, empty, supplies, 0))?.add
 }

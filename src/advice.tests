@@ -228,6 +228,60 @@ fn around(target: Int, fortieths: Int) -> Range {
   Range { low: units(target - margin), target: units(target), high: units(target + margin) }
 }
 
+// ## A recipe that was accepted keeps its fresh fill
+// Each of these recipes is accepted, so a plant may have it stored, and it can never be dropped.
+
+const letters: List<Name> = ["a", "b", "c", "d", "e", "f"]
+
+// Every target is 100 mg/L. For each ingredient, `parts` has how far its limits are from that, and
+// the strength of its stock. The last supply is a weak solution of "b".
+fn expect_a_fresh_fill(capacity_ml: Volume, parts: [(Int, Int)], weak_mg_per_l: Int) {
+  var ranges = Map<Name, Range>(), supplies = with_water([])
+  for i, (margin, strength) in parts {
+    (low, high) = (units(1000 * (100 - margin)), units(1000 * (100 + margin)))
+    ranges[letters[i]] = Range { low, target: 100, high }
+    mg_per_l = mix([(letters[i], units(1000 * strength))])
+    supplies.push(Supply { name: "{letters[i]}-stock", mg_per_l })
+  }
+
+  supplies.push(Supply { name: "b-weak", mg_per_l: mix([("b", units(1000 * weak_mg_per_l))]) })
+  level = Level { low_ml: capacity_ml * 7 / 10, target_ml: capacity_ml * 9 / 10 }
+  recipe = Recipe { level, drag_out_ml_per_wafer: 0, ranges }
+  expect fresh_fill(capacity_ml, recipe, supplies) is not none
+  expect expect_advice_to_work(Bath { capacity_ml, recipe, liquid: Liquid {} }, supplies)
+    == :fresh_fill
+}
+
+// For each of these, rounding all at once misses a range, and the search runs out of tries.
+test "a recipe has its fill even if only rounding one amount at a time finds it" {
+  expect_a_fresh_fill(3000, [(13, 50_000), (5, 10_000), (2, 15_000)], 50)
+  expect_a_fresh_fill(1500, [(2, 15_000), (18, 10_000), (13, 25_000)], 80)
+  expect_a_fresh_fill(3000, [(2, 15_000), (15, 50_000), (14, 35_000), (13, 50_000)], 30)
+  expect_a_fresh_fill(3000, [(1, 50_000), (6, 10_000), (7, 20_000), (11, 5000)], 60)
+  expect_a_fresh_fill(3000, [(15, 50_000), (4, 25_000), (1, 50_000), (3, 15_000)], 70)
+  expect_a_fresh_fill(3000, [(7, 20_000), (3, 20_000), (1, 50_000), (12, 20_000)], 30)
+  expect_a_fresh_fill(
+    7000,
+    [(2, 30_000), (17, 20_000), (13, 50_000), (14, 70_000), (9, 20_000), (20, 140_000)],
+    190,
+  )
+}
+
+// Such recipes are rare among drawn ones, so these keep the "a" and "c" that make the first one
+// hard. About a tenth of them need that way of rounding too.
+test "so do others like them, in tanks of other sizes and with more ingredients" {
+  for seed in 0..100 {
+    var rng = random.new(u64(seed))
+    size = 1 + rng.below(20)
+    var parts = List.filled_by(3 + rng.below(4), _ => {
+      (5 + rng.below(16), 1000 * size * (1 + rng.below(6)))
+    })
+
+    (parts[0], parts[2]) = ((13, 25_000 * size), (2, 7500 * size))
+    expect_a_fresh_fill(1500 * size, parts, 10 * (1 + rng.below(20)))
+  }
+}
+
 // ## No more is drained than has to be
 
 fn with_water(take supplies: List<Supply>) -> List<Supply> {

@@ -508,6 +508,40 @@ test "a recipe is refused if its supplies can't make up a fresh bath" {
   })
 }
 
+test "a recipe that's hard to fill is accepted, and has a recommendation" {
+  with_server(() => {
+    eve = hire("eve", "engineer")
+    for name in ["a", "b", "c"] {
+      expect eve.post("/ingredients", body("<'name': '{name}'>")).status() == 204
+    }
+
+    for (name, of, mg_per_l) in [
+      ("a-stock", "a", 50_000),
+      ("b-stock", "b", 10_000),
+      ("c-stock", "c", 15_000),
+      ("b-weak", "b", 50),
+    ] {
+      sent = body("<'name': '{name}', 'mg_per_l': <'{of}': {mg_per_l}>>")
+      expect eve.post("/solutions", sent).status() == 204
+    }
+
+    recipe = body("""
+      <
+        'level': <'low_ml': 2100, 'target_ml': 2700>,
+        'drag_out_ml_per_wafer': 0,
+        'ranges': <
+          'a': <'low': 87, 'target': 100, 'high': 113>,
+          'b': <'low': 95, 'target': 100, 'high': 105>,
+          'c': <'low': 98, 'target': 100, 'high': 102>
+        >,
+        'supplies': ['water', 'a-stock', 'b-stock', 'c-stock', 'b-weak']
+      >
+      """)
+    expect eve.post("/tanks", new_tank("cell", 3000, recipe)).status() == 204
+    expect eve.get("/tanks/cell/recommendation").text_at("action") == "fresh_fill"
+  })
+}
+
 // ## Against the model
 
 type Actions = List<Action> where it.size <= 12
