@@ -6,7 +6,7 @@ import server/http { SignedIn }
 import server/verbs { Verbs }
 import ./access { Batches }
 import ./catalog { Paging }
-import ./doubt { Doubt }
+import ./doubt { Doubt, Doubts }
 import ./recipe { Breach }
 import ./reports { BatchRow }
 import ./units { Name, Wafers }
@@ -32,7 +32,6 @@ data StepRow is Row {
   at: Moment,
   is_out_of_range: Bool,
   breaches: json.AsText<List<Breach>>,
-  doubts: json.AsText<List<Doubt>>?,
 }
 
 data FoundStep {
@@ -47,8 +46,7 @@ data Found is Json { id: Int, name: Text, wafers: Wafers, steps: List<FoundStep>
 
 fn all_steps() -> sql.Rows<StepRow> {
   """
-    select id, batch_id, tank, at, is_out_of_range, outcome -> 'breaches' as breaches,
-      (select doubts from {doubt.by_step()} as step where step_id = entry.id) as doubts
+    select id, batch_id, tank, at, is_out_of_range, outcome -> 'breaches' as breaches
     from {access.entries()} join {access.estimates()} on entry_id = id
     where batch_id is not null
     """
@@ -100,17 +98,18 @@ fn list_batches(_: SignedIn<Text>, edit tx: Tx, search: Search, paging: Paging) 
   ids = page.items.map(batch => batch.id)
   steps =
     tx.all<StepRow>("select * from {all_steps()} as step where batch_id = any({ids}) order by id")
-  Page { items: page.items.map(batch => with_its_steps(batch, steps)), next: page.next }
+  doubts = doubt.about(edit tx, steps.map(step => step.id))
+  Page { items: page.items.map(batch => with_its_steps(batch, steps, doubts)), next: page.next }
 }
 
-fn with_its_steps(batch: BatchRow, steps: [StepRow]) -> Found {
+fn with_its_steps(batch: BatchRow, steps: [StepRow], doubts: Doubts) -> Found {
   own = steps.filter(step => step.batch_id == batch.id).map(step => {
     FoundStep {
       id: step.id,
       tank: step.tank,
       at: step.at,
       out_of_range: step.breaches.value,
-      in_doubt: step.doubts?.value else [],
+      in_doubt: doubts.of(step.id),
     }
   })
 

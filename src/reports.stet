@@ -8,7 +8,7 @@ import server/verbs { Verbs }
 import ./access
 import ./bath { Event, Outcome }
 import ./catalog { Paging }
-import ./doubt { Doubt }
+import ./doubt { Doubt, Doubts }
 import ./liquid { Liquid }
 import ./recipe { Breach }
 import ./units { Amounts, Concentrations, Milliliters, Name, Wafers }
@@ -72,7 +72,6 @@ data EntryRow is Row {
   voided_by: Int?,
   voided_at: Moment?,
   outcome: json.AsText<Outcome>?,
-  doubts: json.AsText<List<Doubt>>?,
 }
 
 data EntryView is Json {
@@ -88,7 +87,7 @@ data EntryView is Json {
   estimate: EstimateView?,  // A void entry has none.
 }
 
-fn EntryRow.view(self) -> EntryView {
+fn EntryRow.view(self, doubts: Doubts) -> EntryView {
   EntryView {
     id: @id,
     tank: @tank,
@@ -99,15 +98,14 @@ fn EntryRow.view(self) -> EntryView {
     recorded_at: @recorded_at,
     voided_by: @voided_by,
     voided_at: @voided_at,
-    estimate: @outcome.map(outcome => estimate_view(outcome.value, @doubts?.value else [])),
+    estimate: @outcome.map(outcome => estimate_view(outcome.value, doubts.of(@id))),
   }
 }
 
 fn entry_rows() -> sql.Rows<EntryRow> {
   """
     select id, tank, at, precedence, event, batch_id, recorded_by, recorded_at, voided_by, voided_at,
-      (select outcome from {access.estimates()} where entry_id = entry.id) as outcome,
-      (select doubts from {doubt.by_step()} as step where step_id = entry.id) as doubts
+      (select outcome from {access.estimates()} where entry_id = entry.id) as outcome
     from {access.entries()}
     """
 }
@@ -134,11 +132,12 @@ fn list_entries(
   if period.to is some(to) { rows = rows.where("at < {to}") }
 
   page = tx.page<EntryRow>(rows, "at, precedence, id", paging.page())
-  Page { items: page.items.map(entry => entry.view()), next: page.next }
+  doubts = doubt.about(edit tx, page.items.map(entry => entry.id))
+  Page { items: page.items.map(entry => entry.view(doubts)), next: page.next }
 }
 
 fn show_entry(_: SignedIn<Text>, edit tx: Tx, id: Int) -> EntryView {
-  error.found(tx.find<EntryRow>(entry_rows(), id)).view()
+  error.found(tx.find<EntryRow>(entry_rows(), id)).view(doubt.about(edit tx, [id]))
 }
 
 pub data BatchRow is Row { id: Int, name: Text, wafers: Wafers }
@@ -147,5 +146,7 @@ data BatchView is Json { id: Int, name: Text, wafers: Wafers, steps: List<EntryV
 fn show_batch(_: SignedIn<Text>, edit tx: Tx, id: Int) -> BatchView {
   batch = error.found(tx.find<BatchRow>(access.batches(), id))
   steps = tx.all<EntryRow>("select * from {entry_rows()} as step where batch_id = {id} order by id")
-  BatchView { id, name: batch.name, wafers: batch.wafers, steps: steps.map(step => step.view()) }
+  doubts = doubt.about(edit tx, steps.map(step => step.id))
+  shown = steps.map(step => step.view(doubts))
+  BatchView { id, name: batch.name, wafers: batch.wafers, steps: shown }
 }
