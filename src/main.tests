@@ -605,6 +605,8 @@ test "so do late records that several people send at once" {
       :drain(:b, 4, 2),
       :recipe(:c, 1, model.Settings { drag_out: 60 }),
       :sample(:b, 5, :copper, 45, 30),
+      :sample(:c, 8, :copper, 20, 55),
+      :sample(:c, 4, :brightener, 40, none),
     ]
     replies = tasks.map_index(records.size, i => {
       model_scene.send(twins.crew, twins.records.size + i, records[i]).0
