@@ -5,10 +5,6 @@
 - **Is a step in doubt if it's the one that emptied the tank?** Doubt goes "back to" the last entry
   that left the tank empty, and that can be a batch which carried out all that there was. It isn't
   put in doubt, since none of the bath that it met was in the sample.
-- **Do baths change while they stand?** The spec names only batches, top-ups and drains, so there's
-  no evaporation or ageing. A test corrects concentrations, and never the volume. So water that
-  makes up for evaporation dilutes the estimate, and is refused once the estimated tank is full. A
-  reading of the level would mend that.
 
 ## Rules that must always hold
 
@@ -33,6 +29,8 @@
 
 - In each tank a batch mixes in what it brought, consumes, and then drags out. Whatever is then over
   the capacity spills. It brings nothing into its first tank, and what leaves its last is gone.
+- Nothing evaporates, and a test never corrects the volume, so make-up water is refused once the
+  estimated tank is full. Evaporation and readings of the level are to have a ticket of their own.
 - Drag-out is rounded once for each step, to the nearest milliliter, with halves going up. A batch
   can't consume or carry out more than the bath holds.
 - A value on a limit is in range. A low or empty tank is out of range.
@@ -50,7 +48,10 @@
 - A recommendation is one whole: it's safe once the drain and all of its pours are done, and the
   bath is then no longer due. The drain is the first that's found to work of none, 5%, 10% and so
   on, rounded up to a milliliter but never past `max_drain_percent`.
-- A recipe is refused unless a fresh fill can be found for it from its supplies.
+- A recipe is refused unless a fresh fill can be found for it from its supplies. That fill isn't
+  saved, and is worked out again for each recommendation.
+- Any number of results can share an instant, and each casts its own doubt. A page of batches with
+  more than about a million doubts in all is refused, and needs a smaller `limit`.
 - Replacing a token doesn't stop a write that the server has already begun on.
 - Ingredients, solutions and a tank's capacity never change, and nothing is deleted.
 - A plant has at most 100 ingredients, a tank 100,000 liters, a recipe 20 ranges and 20 supplies, a
