@@ -2,9 +2,9 @@
 
 ## Open questions about the spec
 
-- **Is a step in doubt if it's the one that emptied the tank?** Doubt goes "back to" the last entry
-  that left the tank empty, and that can be a batch which carried out all that there was. It isn't
-  put in doubt, since none of the bath that it met was in the sample.
+- **Does the part of a milliliter go on counting while evaporation is stopped?** It does here, since
+  the total is "since the tank was last empty or read". Only the whole milliliters that couldn't be
+  taken are dropped. The other reading would move an estimate by 1 mL at most for each stop.
 
 ## Rules that must always hold
 
@@ -24,30 +24,43 @@
 10. What's in doubt follows the ledger as it now stands, and doesn't depend on how late anything was
     recorded.
 11. Only the admin can list the accounts, and no list shows a token.
+12. Evaporation and readings move only water, and every milliliter is accounted for. What last
+    remained, less what evaporated, plus what entered and was corrected, equals what remains, left
+    and spilled.
+13. How much evaporates doesn't depend on how many entries divide the time, or on how late anything
+    was recorded.
+14. Evaporation and readings never empty a tank, or raise an ingredient past 2,000,000 mg/L.
+15. In a plant with no evaporation and no readings, time alone changes no bath, and every
+    `evaporated_ml` and `corrected_ml` is 0.
 
 ## Other rules
 
 - In each tank a batch mixes in what it brought, consumes, and then drags out. Whatever is then over
   the capacity spills. It brings nothing into its first tank, and what leaves its last is gone.
-- Nothing evaporates, and a test never corrects the volume, so make-up water is refused once the
-  estimated tank is full. Evaporation and readings of the level are to have a ticket of their own.
+- Every entry, refusal, tank and recommendation meets the bath as evaporation has left it at its own
+  time. An `at` in the future shows the bath as it would be if nothing more were recorded.
+- A test never corrects the volume. Only a reading does.
 - Drag-out is rounded once for each step, to the nearest milliliter, with halves going up. A batch
   can't consume or carry out more than the bath holds.
 - A value on a limit is in range. A low or empty tank is out of range.
-- At one instant, recipes come first, then top-ups and drains, then samples, and then batches.
-  Within each of those, the order is that of recording. A tank's first recipe has no start.
+- At one instant, recipes come first, then top-ups, drains and readings, then samples, and then
+  batches. Within each of those, the order is that of recording. A tank's first recipe has no start.
 - A time in the future is refused. So is a top-up that wouldn't have fitted at its time, a drain of
   more than there was, and a sample from an empty tank. No state of a bath refuses a batch.
 - An `at` that's left out is when the server begins on the write. If many writes are waiting behind
   one from far back, that can be minutes after it was sent.
 - If a late record or a void makes a later entry impossible, that entry stands, and shows the
-  difference as `spilled` or `short_ml`.
+  difference as `spilled` or `short_ml`. A reading of a tank that turns out to have been empty puts
+  that much water in it, and one that would be too concentrated stops where evaporation would.
+- A step that emptied its tank isn't put in doubt by a later result or reading.
+- The volume that a step arrived to, by which a reading doubts it, is after evaporation and before
+  the liquid that its batch brought.
 - An entry that isn't a step has an empty `in_doubt`, as it has an empty `out_of_range`.
 - A void entry stays in the ledger and counts for nothing. A batch is voided whole. Batches that
   aren't void have different names, so a lot that's run again needs a new one.
-- A recommendation is one whole: it's safe once the drain and all of its pours are done, and the
-  bath is then no longer due. The drain is the first that's found to work of none, 5%, 10% and so
-  on, rounded up to a milliliter but never past `max_drain_percent`.
+- A recommendation is one whole, and is for the bath at its `at`: it's safe once the drain and all
+  of its pours are done, and the bath is then no longer due. The drain is the first that's found to
+  work of none, 5%, 10% and so on, rounded up to a milliliter but never past `max_drain_percent`.
 - A recipe is refused unless a fresh fill can be found for it from its supplies. That fill isn't
   saved, and is worked out again for each recommendation.
 - Any number of results can share an instant, and each casts its own doubt. A page of batches with
