@@ -41,7 +41,9 @@ pub type Event =
 pub Event is Json { tag = :member("kind") }
 
 pub data Outcome is Json {
-  entered: Liquid = Liquid {},  // Poured in, or carried in by a batch.
+  evaporated_ml: Milliliters = 0,  // Since the tank's previous entry.
+  entered: Liquid = Liquid {},     // Poured in, or carried in by a batch.
+  corrected_ml: Int = 0,           // The water that a reading added. It's negative if it took some.
   consumed: Amounts = Map(),
   left: Liquid = Liquid {},   // Drained, or carried out by a batch.
   short_ml: Milliliters = 0,  // How much more would have left, if the bath had held it.
@@ -53,7 +55,8 @@ pub data Outcome is Json {
 pub data Bath { capacity_ml: Volume, recipe: Recipe, liquid: Liquid }
 
 pub spec fn balances_volume(before: Liquid, outcome: Outcome) -> Bool {
-  before.ml + outcome.entered.ml == outcome.remaining.ml + outcome.left.ml + outcome.spilled.ml
+  before.ml - outcome.evaporated_ml + outcome.entered.ml + outcome.corrected_ml
+    == outcome.remaining.ml + outcome.left.ml + outcome.spilled.ml
 }
 
 spec fn balances_amount(before: Liquid, outcome: Outcome, name: Name) -> Bool {

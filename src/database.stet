@@ -6,6 +6,7 @@ import server/idempotency_sql
 
 const check_estimates: Sql = embed "check_estimates.sql"
 const cast_doubt: Sql = embed "cast_doubt.sql"
+const check_water: Sql = embed "check_water.sql"
 
 pub type Migrations {}
 
@@ -179,5 +180,8 @@ pub Migrations is db.Schema {
 
     // ## Doubt
     db.step("cast_doubt", cast_doubt),
+
+    // ## Evaporation and readings
+    db.step("check_water", check_water),
   ]
 }

@@ -186,11 +186,32 @@ test "no estimate can gain or lose a milliliter or a nanogram" {
         }
       }
 
-      expect_refusal("estimates_follow_on", [add_to(id, "consumed.copper", 1)])
+      for path in ["consumed.copper", "evaporated_ml", "corrected_ml"] {
+        expect_refusal("estimates_follow_on", [add_to(id, path, 1)])
+      }
     }
 
     expect_refusal("estimates_follow_on", [
       "update estimate set outcome = outcome #- '\{remaining,ng,copper}' where entry_id = 6",
+    ])
+  })
+}
+
+// Each of these balances.
+test "evaporation brings no water, and only a reading corrects any" {
+  with_history(_ => {
+    for (path, ml) in [("evaporated_ml", -1), ("corrected_ml", 1)] {
+      expect_refusal("estimates_follow_on", [add_to(6, path, ml), add_to(6, "remaining.ml", 1)])
+    }
+  })
+}
+
+test "a result's concentrations are of the volume that evaporation had left" {
+  with_history(_ => {
+    expect_refusal("estimates_follow_on", [
+      add_to(5, "evaporated_ml", 1),
+      add_to(5, "remaining.ml", -1),
+      add_to(6, "remaining.ml", -1),
     ])
   })
 }

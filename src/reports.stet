@@ -35,7 +35,9 @@ fn liquid_view(liquid: Liquid) -> LiquidView {
 }
 
 data EstimateView {
+  evaporated_ml: Milliliters,
   entered: LiquidView,
+  corrected_ml: Int,
   consumed_mg: Map<Name, Milligrams>,
   left: LiquidView,
   short_ml: Milliliters,
@@ -48,7 +50,9 @@ data EstimateView {
 
 fn estimate_view(outcome: Outcome, in_doubt: [Doubt]) -> EstimateView {
   EstimateView {
+    evaporated_ml: outcome.evaporated_ml,
     entered: liquid_view(outcome.entered),
+    corrected_ml: outcome.corrected_ml,
     consumed_mg: in_milligrams(outcome.consumed),
     left: liquid_view(outcome.left),
     short_ml: outcome.short_ml,
