@@ -1,44 +1,15 @@
 // The lists that lots are held and released by, in the plant of README.md's example.
-import json
 import keys
 import server/db { Schema }
 import server/scenarios
 import server/test_db
 import ./database
 import ./main
-import ./scenes { Crew, at, body, new_tank }
+import ./scenes { Crew, at, body, example_plate, example_rinse }
 
 with scenarios
 
 with Keys, keys.KeyChecks = scenes.fake_keys()
-
-const plate_recipe = body("""
-  <
-    'level': <'low_ml': 80000, 'target_ml': 90000>,
-    'drag_out_ml_per_wafer': 4,
-    'ranges': <'copper': <'low': 36000, 'target': 40000, 'high': 44000>>,
-    'consumption': <'copper': <'mg_per_wafer': 5, 'mg_per_amp_hour': 1185>>,
-    'supplies': ['water', 'copper-80']
-  >
-  """)
-
-const rinse_recipe =
-  body("<'level': <'low_ml': 10000, 'target_ml': 18000>, 'drag_out_ml_per_wafer': 4>")
-
-fn Crew.fill_plate(self, time: Str) {
-  pours = "<'solution': 'water', 'ml': 45000>, <'solution': 'copper-80', 'ml': 45000>"
-  sent = body("<'add': [{pours}], 'at': '{at(time)}'>")
-  expect @operator.post("/tanks/plate/top-ups", sent).status() == 201
-}
-
-fn Crew.run_lot(self, name: Str, plated: Str, rinsed: Str) {
-  sent = body("""
-    <'name': '{name}', 'wafers': 25, 'steps': [
-      <'tank': 'plate', 'amp_hours': 12.5, 'at': '{at(plated)}'>,
-      <'tank': 'rinse', 'amp_hours': 0, 'at': '{at(rinsed)}'>]>
-    """)
-  expect @operator.post("/batches", sent).status() == 201
-}
 
 // The ids of two results for copper in "plate".
 data Results { passed: Int, failed: Int }
@@ -47,18 +18,7 @@ data Results { passed: Int, failed: Int }
 // at 12:00.
 fn with_four_lots(scene: fn(Crew, Results)) {
   test_db.run(main.main, database.Migrations.steps, () => {
-    crew = scenes.hire_crew()
-    for (path, sent) in [
-      ("/ingredients", body("<'name': 'copper'>")),
-      ("/solutions", body("<'name': 'copper-80', 'mg_per_l': <'copper': 80000>>")),
-      ("/tanks", new_tank("plate", 100_000, plate_recipe)),
-      ("/tanks", new_tank("rinse", 20_000, rinse_recipe)),
-    ] {
-      expect crew.engineer.post(path, sent).status() == 204
-    }
-
-    crew.fill_plate("06:00")
-    expect crew.top_up("rinse", "water", 18_000, "06:00").status() == 201
+    crew = scenes.open_example()
     crew.run_lot("A", "08:00", "08:10")
     crew.run_lot("B", "10:00", "10:10")
     crew.run_lot("C", "11:59", "12:09")
@@ -81,44 +41,6 @@ test "a lot that met a bad bath isn't released because its rinse was fine" {
 }
 
 // ## Doubt
-
-// The lots to hold and those to release, such as "BCD / A".
-fn Crew.lists(self, filter: Str = "") -> Text {
-  held = @search("out_of_range=true&{filter}")
-  released = @search("out_of_range=false&{filter}")
-  "{held.join("")} / {released.join("")}"
-}
-
-// What's wrong with a step, such as "too_low copper, copper in doubt from 12".
-fn findings_in(shown: json.Node) -> Text {
-  breaches = shown.at("out_of_range").items().map(item => {
-    "{item.at("problem").text()} {item.at("ingredient").opt_text() else "bath"}"
-  })
-
-  doubts = shown.at("in_doubt").items().map(item => {
-    "{item.at("ingredient").text()} in doubt from {item.at("measurement").int()}"
-  })
-
-  (breaches + doubts).join(", ")
-}
-
-// The same for a lot's step in a tank. Each route that shows the step has to agree.
-fn Crew.findings(self, lot: Str, tank: Str = "plate") -> Text {
-  found = json.parse(@yields.get("/batches?name={lot}").body)
-  batch = found.at("items").item(0)
-  place = if tank == "plate" { 0 } else { 1 }
-  step = batch.at("steps").item(place)
-  (id, findings) = (step.at("id").int(), findings_in(step))
-
-  whole = json.parse(@yields.get("/batches/{batch.at("id").int()}").body)
-  expect findings_in(whole.at("steps").item(place).at("estimate")) == findings
-  expect findings_in(json.parse(@yields.get("/entries/{id}").body).at("estimate")) == findings
-
-  ledger = json.parse(@yields.get("/tanks/{tank}/entries").body)
-  listed = ledger.at("items").items().filter(entry => entry.at("id").int() == id)
-  expect listed.map(entry => findings_in(entry.at("estimate"))) == [findings]
-  findings
-}
 
 fn copper_doubt(result: Int) -> Text { "copper in doubt from {result}" }
 
@@ -183,7 +105,8 @@ test "doubt doesn't reach the bath from before the tank was emptied" {
 
 test "a result is judged by the range in force when it was sampled" {
   with_four_lots((crew, _) => {
-    expect crew.set_recipe("plate", plate_recipe.replace("36000", "30000"), "12:00").status() == 201
+    expect crew.set_recipe("plate", example_plate.replace("36000", "30000"), "12:00").status()
+      == 201
     expect crew.lists() == "D / ABC"
     expect crew.findings("D") == "too_low copper"
   })
@@ -215,7 +138,7 @@ test "a sample a millisecond after a lot doubts it, if it's past a limit by the 
 
 test "doubt stops at a lot that emptied the tank, for as long as it did" {
   with_four_lots((crew, _) => {
-    ranged = rinse_recipe.replace(
+    ranged = example_rinse.replace(
       "4}",
       body("4, 'ranges': <'copper': <'low': 0, 'target': 0, 'high': 2000>>>"),
     )
@@ -228,7 +151,8 @@ test "doubt stops at a lot that emptied the tank, for as long as it did" {
     expect ["A", "B", "C"].map(lot => crew.findings(lot, "rinse")) == ["", "", doubt]
 
     // A change upstream has it bring in more than it takes out.
-    expect crew.set_recipe("plate", plate_recipe.replace(": 4,", ": 300,"), "09:30").status() == 201
+    expect crew.set_recipe("plate", example_plate.replace(": 4,", ": 300,"), "09:30").status()
+      == 201
     expect crew.findings("A", "rinse") == doubt
     expect crew.findings("B", "rinse") == "too_high copper, {doubt}"
   })

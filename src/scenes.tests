@@ -146,3 +146,88 @@ pub fn Crew.search(self, query: Str) -> List<Text> {
   found = @yields.get("/batches?{query}")
   List.filled_by(found.int_at("items.size"), i => found.text_at("items.{i}.name"))
 }
+
+// ## The plant of README.md's example, which the tickets' cases start from
+
+pub const example_plate = body("""
+  <
+    'level': <'low_ml': 80000, 'target_ml': 90000>,
+    'drag_out_ml_per_wafer': 4,
+    'ranges': <'copper': <'low': 36000, 'target': 40000, 'high': 44000>>,
+    'consumption': <'copper': <'mg_per_wafer': 5, 'mg_per_amp_hour': 1185>>,
+    'supplies': ['water', 'copper-80']
+  >
+  """)
+
+pub const example_rinse =
+  body("<'level': <'low_ml': 10000, 'target_ml': 18000>, 'drag_out_ml_per_wafer': 4>")
+
+pub fn Crew.fill_plate(self, time: Str) {
+  pours = "<'solution': 'water', 'ml': 45000>, <'solution': 'copper-80', 'ml': 45000>"
+  sent = body("<'add': [{pours}], 'at': '{at(time)}'>")
+  expect @operator.post("/tanks/plate/top-ups", sent).status() == 201
+}
+
+pub fn Crew.run_lot(self, name: Str, plated: Str, rinsed: Str) {
+  sent = body("""
+    <'name': '{name}', 'wafers': 25, 'steps': [
+      <'tank': 'plate', 'amp_hours': 12.5, 'at': '{at(plated)}'>,
+      <'tank': 'rinse', 'amp_hours': 0, 'at': '{at(rinsed)}'>]>
+    """)
+  expect @operator.post("/batches", sent).status() == 201
+}
+
+// As far as the two top-ups at 06:00.
+pub fn open_example() -> Crew {
+  crew = hire_crew()
+  for (path, sent) in [
+    ("/ingredients", body("<'name': 'copper'>")),
+    ("/solutions", body("<'name': 'copper-80', 'mg_per_l': <'copper': 80000>>")),
+    ("/tanks", new_tank("plate", 100_000, example_plate)),
+    ("/tanks", new_tank("rinse", 20_000, example_rinse)),
+  ] {
+    expect crew.engineer.post(path, sent).status() == 204
+  }
+
+  crew.fill_plate("06:00")
+  expect crew.top_up("rinse", "water", 18_000, "06:00").status() == 201
+  crew
+}
+
+// The lots to hold and those to release, such as "BCD / A".
+pub fn Crew.lists(self, filter: Str = "") -> Text {
+  held = @search("out_of_range=true&{filter}")
+  released = @search("out_of_range=false&{filter}")
+  "{held.join("")} / {released.join("")}"
+}
+
+// What's wrong with a step, such as "too_low copper, copper in doubt from 12".
+fn findings_in(shown: json.Node) -> Text {
+  breaches = shown.at("out_of_range").items().map(item => {
+    "{item.at("problem").text()} {item.at("ingredient").opt_text() else "bath"}"
+  })
+
+  doubts = shown.at("in_doubt").items().map(item => {
+    "{item.at("ingredient").text()} in doubt from {item.at("measurement").int()}"
+  })
+
+  (breaches + doubts).join(", ")
+}
+
+// The same for a lot's step in a tank. Each route that shows the step has to agree.
+pub fn Crew.findings(self, lot: Str, tank: Str = "plate") -> Text {
+  found = json.parse(@yields.get("/batches?name={lot}").body)
+  batch = found.at("items").item(0)
+  place = if tank == "plate" { 0 } else { 1 }
+  step = batch.at("steps").item(place)
+  (id, findings) = (step.at("id").int(), findings_in(step))
+
+  whole = json.parse(@yields.get("/batches/{batch.at("id").int()}").body)
+  expect findings_in(whole.at("steps").item(place).at("estimate")) == findings
+  expect findings_in(json.parse(@yields.get("/entries/{id}").body).at("estimate")) == findings
+
+  ledger = json.parse(@yields.get("/tanks/{tank}/entries").body)
+  listed = ledger.at("items").items().filter(entry => entry.at("id").int() == id)
+  expect listed.map(entry => findings_in(entry.at("estimate"))) == [findings]
+  findings
+}
