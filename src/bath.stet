@@ -6,7 +6,7 @@
 import json { Json }
 import ./liquid { Liquid, amount_in, has_no_residue, is_share }
 import ./recipe { Breach, Recipe, Work, demanded_ng, is_breach, is_drag_out, is_in_range }
-import ./units { Amounts, Concentrations, Milliliters, Name, Volume }
+import ./units { Amounts, Concentrations, Milliliters, Name, Vapor, Volume }
 
 pub data Pour { solution: Name, mg_per_l: Concentrations, ml: Volume }
 pub data TopUp { add: List<Pour> }
@@ -49,6 +49,7 @@ pub data Outcome is Json {
   short_ml: Milliliters = 0,  // How much more would have left, if the bath had held it.
   spilled: Liquid = Liquid {},
   remaining: Liquid = Liquid {},
+  vapor: Vapor = 0,  // It's stored so that the next entry's evaporation can go on from it.
   breaches: List<Breach> = [],  // What was out of range while a batch was in the bath.
 }
 

@@ -8,6 +8,7 @@ import server/db { Tx }
 import server/row
 import ./access { Entries, Role, Turn }
 import ./bath { Bath, Event, Outcome }
+import ./evaporation { DatedBath }
 import ./liquid { Liquid }
 import ./order { Position }
 import ./recipe { Recipe, Work }
@@ -27,15 +28,24 @@ pub fn now(edit tx: Tx) -> Moment {
 // ## Reading
 
 data TankRow is Row { capacity_ml: Volume, first_recipe: json.AsText<Recipe> }
+data LastEstimate is Row { at: Moment, outcome: json.AsText<Outcome> }
 
-// The tank's bath after the entries up to `position`, or none if there's no such tank.
-pub fn bath_at(edit tx: Tx, tank: Name, position: Position) -> Bath? {
+// The tank's bath at a moment, or none if there's no such tank.
+pub fn bath_at(edit tx: Tx, tank: Name, at: Moment) -> Bath? {
+  var dated = try bath_after(edit tx, tank, order.end_of(at))
+  _ = dated.evaporate(at)
+  dated.bath
+}
+
+// The bath as the last of the tank's entries up to `position` left it. Nothing has evaporated
+// since, because that belongs in the next entry's estimate.
+fn bath_after(edit tx: Tx, tank: Name, position: Position) -> DatedBath? {
   found = try tx.one<TankRow>(
     "select capacity_ml, first_recipe from {access.tanks()} where name = {tank}"
   )
 
-  last = tx.one<json.AsText<Outcome>>("""
-    select outcome from {access.entries()} join {access.estimates()} on entry_id = id
+  last = tx.one<LastEstimate>("""
+    select at, outcome from {access.entries()} join {access.estimates()} on entry_id = id
     where tank = {tank}
       and (at, precedence, id) <= ({position.at}, {position.precedence}, {position.id})
     order by at desc, precedence desc, id desc limit 1
@@ -54,8 +64,14 @@ pub fn bath_at(edit tx: Tx, tank: Name, position: Position) -> Bath? {
     some(_) => panic("only a recipe has precedence 0")
   }
 
-  liquid = if last is some(outcome) { outcome.value.remaining } else { Liquid {} }
-  Bath { capacity_ml: found.capacity_ml, recipe, liquid }
+  (at, outcome) = if last is some(stored) {
+    (stored.at, stored.outcome.value)
+  } else {
+    (position.at, Outcome {})
+  }
+
+  bath = Bath { capacity_ml: found.capacity_ml, recipe, liquid: outcome.remaining }
+  DatedBath { bath, at, vapor: outcome.vapor }
 }
 
 // ## Recording
@@ -83,8 +99,8 @@ pub fn record(edit tx: Tx, turn: Turn, tank: Name, given: Moment?, event: Event)
   recorded_at = now(edit tx)
   at = time_of(given, recorded_at)
 
-  var bath = error.found(bath_at(edit tx, tank, order.last_of_its_kind(event, at)))
-  refuse_if_impossible(event, bath.undergo(event, Liquid {}))
+  var bath = error.found(bath_after(edit tx, tank, order.last_of_its_kind(event, at)))
+  refuse_if_impossible(event, bath.undergo(at, event, Liquid {}))
 
   position = insert(edit tx, turn, NewEntry { tank, at, event }, recorded_at)
   estimate_again(edit tx, turn, [tank], position)
@@ -260,9 +276,9 @@ fn estimate_again(edit tx: Tx, turn: Turn, tanks: [Name], first: Position) {
 
 // The change hasn't reached this tank yet, so its estimates so far still hold.
 fn follow(edit tx: Tx, edit replay: Replay, tank: Name) {
-  claim before bath_at(_, asked, position) { asked == tank and position == old replay.done }
+  claim before bath_after(_, asked, position) { asked == tank and position == old replay.done }
   claim if succeeds {
-    last bath_at(_, _, _) returned found and identical(replay.baths.get(tank), found)
+    last bath_after(_, _, _) returned found and identical(replay.baths.get(tank), found)
   }
 
   claim replay.done == old replay.done
@@ -272,7 +288,7 @@ fn follow(edit tx: Tx, edit replay: Replay, tank: Name) {
     }
   }
 
-  replay.follow(tank, bath_at(edit tx, tank, replay.done) else panic("an entry's tank exists"))
+  replay.follow(tank, bath_after(edit tx, tank, replay.done) else panic("an entry's tank exists"))
 }
 
 fn next_page(edit tx: Tx, replay: Replay) -> List<Entry> {

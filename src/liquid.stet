@@ -1,7 +1,9 @@
 // A volume of well-mixed liquid. It holds amounts and not concentrations, so that rounding can move
 // a nanogram from one share to another, but never create or lose one.
 import json { Json }
-import ./units { Amounts, Concentration, Concentrations, Milliliters, Name, Nanograms }
+import ./units {
+  Amounts, Concentration, Concentrations, Milliliters, Name, Nanograms, max_ng_per_ml,
+}
 
 pub data Liquid is Json { ml: Milliliters = 0, ng: Amounts = Map() }
 
@@ -116,4 +118,17 @@ pub fn Liquid.use_up(edit self, wanted: Amounts) -> Amounts {
   }
 
   used
+}
+
+// Takes out up to `wanted_ml` of water alone, and returns how much it took. It stops rather than
+// take the last milliliter, or leave an ingredient stronger than any solution can be.
+pub fn Liquid.lose_water(edit self, wanted_ml: Milliliters) -> Milliliters {
+  if wanted_ml == 0 { return 0 }
+
+  var least_ml = 1
+  for _, ng in @ng { least_ml = max(least_ml, ng.ceil_div(max_ng_per_ml)) }
+
+  lost_ml = min(wanted_ml, max(@ml - least_ml, 0))
+  @ml -= lost_ml
+  lost_ml
 }

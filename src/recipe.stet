@@ -17,6 +17,7 @@ pub type Ranges = Map<Name, Range> where it.size <= 20, "must have at most 20 in
 pub type Rate = Thousandths where 0 <= it <= 1_000_000
 pub data Consumption { mg_per_wafer: Rate = 0, mg_per_amp_hour: Rate = 0 }
 pub type DragOut = Thousandths where 0 <= it <= 1000
+pub type Evaporation = Thousandths where 0 <= it <= 100_000
 
 // One top-up can record a pour of each.
 pub type Supplies = List<Name> where 1 <= it.size <= max_pours, "must have 1 to 20 items"
@@ -27,6 +28,7 @@ pub type DrainPercent = Int where 0 <= it <= 99
 pub data Recipe is Json {
   level: Level,
   drag_out_ml_per_wafer: DragOut,
+  evaporation_ml_per_hour: Evaporation = 0,
   ranges: Ranges = Map(),
   consumption: Map<Name, Consumption> = Map(),
   // The solutions that may be recommended.

@@ -2,6 +2,7 @@
 // between them. A replay starts partway through history, with just the tanks that a change has
 // reached so far.
 import ./bath { Bath, Event, Outcome, balances_volume }
+import ./evaporation { DatedBath }
 import ./liquid { Liquid }
 import ./order { Position }
 import ./recipe { Recipe }
@@ -25,7 +26,7 @@ pub data Entry {
 
 pub type Replay {
   pub readonly done: Position,  // The estimates are right up to here.
-  pub readonly baths: Map<Name, Bath> = Map(),
+  pub readonly baths: Map<Name, DatedBath> = Map(),
   pub readonly in_transit: Map<Int, Liquid> = Map(),  // By batch.
 }
 
@@ -35,7 +36,7 @@ pub fn Replay.new(first: Position) -> Replay {
   Replay { done: first.just_before() }
 }
 
-pub fn Replay.follow(edit self, tank: Name, take bath: Bath) {
+pub fn Replay.follow(edit self, tank: Name, take bath: DatedBath) {
   require not @baths.has(tank)
   claim identical(@in_transit, old @in_transit) and @done == old @done
   claim identical(@baths.get(tank), some(old bath))
@@ -79,16 +80,22 @@ spec fn last_recipe(entries: [Entry], tank: Name) -> Recipe? {
   last_recipe(entries[..entries.size - 1], tank)
 }
 
-// A tank has the latest recipe, and holds what remained after its latest entry.
-spec fn bath_after(start: Bath, tank: Name, entries: [Entry], outcomes: [Outcome]) -> Bath {
-  Bath {
-    capacity_ml: start.capacity_ml,
-    recipe: last_recipe(entries, tank) else start.recipe,
-    liquid: if last_in_tank(entries, tank) is some(at) and outcomes.get(at) is some(outcome) {
-      outcome.remaining
-    } else {
-      start.liquid
-    },
+// A tank has the latest recipe, and stands as its latest entry left it.
+spec fn bath_after(
+  start: DatedBath,
+  tank: Name,
+  entries: [Entry],
+  outcomes: [Outcome],
+) -> DatedBath {
+  bath = Bath { ..start.bath, recipe: last_recipe(entries, tank) else start.bath.recipe }
+  if last_in_tank(entries, tank) is some(at) and outcomes.get(at) is some(outcome) {
+    DatedBath {
+      bath: Bath { ..bath, liquid: outcome.remaining },
+      at: entries[at].position.at,
+      vapor: outcome.vapor,
+    }
+  } else {
+    DatedBath { ..start, bath }
   }
 }
 
@@ -123,9 +130,9 @@ spec fn Replay.is_after(self, start: Replay, entries: [Entry], outcomes: [Outcom
 }
 
 // This is for claims, which can't call a function that edits.
-fn outcome_of(bath: Bath, event: Event, carried_in: Liquid) -> Outcome {
+fn outcome_of(bath: DatedBath, entry: Entry, carried_in: Liquid) -> Outcome {
   var after = bath
-  after.undergo(event, carried_in)
+  after.undergo(entry.position.at, entry.event, carried_in)
 }
 
 // Returns the outcomes of the entries that come next in the tanks that are followed. It stops at a
@@ -143,7 +150,7 @@ pub fn Replay.run(edit self, page: [Entry]) -> List<Outcome> {
   claim every at, outcome in result {
     (entry, earlier) = (page[at], page[..at])
     bath = bath_after((old @baths)[entry.tank], entry.tank, earlier, result)
-    identical(outcome, outcome_of(bath, entry.event, brought(old self, entry, earlier, result)))
+    identical(outcome, outcome_of(bath, entry, brought(old self, entry, earlier, result)))
   }
 
   claim @is_after(old self, page[..result.size], result)
@@ -163,13 +170,13 @@ pub fn Replay.run(edit self, page: [Entry]) -> List<Outcome> {
           outcome,
           outcome_of(
             bath_after(start, each.tank, earlier, outcomes),
-            each.event,
+            each,
             brought(old self, each, earlier, outcomes),
           ),
         )
     }
 
-    outcomes.push(@apply(entry.tank, entry.event, entry.passage))
+    outcomes.push(@apply(entry.tank, entry.position.at, entry.event, entry.passage))
     @done = entry.position
     if @newly_reached(entry) is not none { break }
   }
@@ -179,7 +186,7 @@ pub fn Replay.run(edit self, page: [Entry]) -> List<Outcome> {
 
 // ## One entry
 
-fn Replay.apply(edit self, tank: Name, event: Event, passage: Passage?) -> Outcome {
+fn Replay.apply(edit self, tank: Name, at: Moment, event: Event, passage: Passage?) -> Outcome {
   require @baths.has(tank)
   require (event is :batch(_)) == (passage is not none)
 
@@ -197,15 +204,15 @@ fn Replay.apply(edit self, tank: Name, event: Event, passage: Passage?) -> Outco
   }
 
   // The outcome accounts for all of the change in its own tank, and no other tank changes.
-  claim balances_volume((old @baths)[tank].liquid, result)
-  claim identical(@baths[tank].liquid, result.remaining)
+  claim balances_volume((old @baths)[tank].bath.liquid, result)
+  claim identical(@baths[tank].bath.liquid, result.remaining)
   claim every other: Name {
     other == tank or identical(@baths.get(other), (old @baths).get(other))
   }
 
-  own = passage else return @baths[tank].undergo(event, Liquid {})
+  own = passage else return @baths[tank].undergo(at, event, Liquid {})
   carried_in = @in_transit.swap_remove(own.batch_id) else own.carried_in
-  outcome = @baths[tank].undergo(event, carried_in)
+  outcome = @baths[tank].undergo(at, event, carried_in)
   if own.next_tank is not none { @in_transit[own.batch_id] = outcome.left }
   outcome
 }

@@ -11,15 +11,21 @@ fn place(id: Int) -> Position { Position { at: Moment.epoch(), precedence: 3, id
 fn line() -> Replay {
   recipe = Recipe { level: Level { low_ml: 1, target_ml: 1000 }, drag_out_ml_per_wafer: 100 }
   var replay = Replay(place(1))
-  replay.follow("weak", Bath { capacity_ml: 2000, recipe, liquid: copper(1000, 10) })
-  replay.follow("strong", Bath { capacity_ml: 2000, recipe, liquid: copper(1000, 90) })
-  replay.follow("rinse", Bath { capacity_ml: 2000, recipe, liquid: copper(1000, 0) })
+  for (tank, liquid) in [
+    ("weak", copper(1000, 10)),
+    ("strong", copper(1000, 90)),
+    ("rinse", copper(1000, 0)),
+  ] {
+    bath = Bath { capacity_ml: 2000, recipe, liquid }
+    replay.follow(tank, DatedBath { bath, at: Moment.epoch() })
+  }
+
   replay
 }
 
 fn Replay.dip(edit self, batch_id: Int, tank: Name, next_tank: Name?) -> Outcome {
   passage = Passage { batch_id, next_tank, carried_in: copper(7, 7) }
-  @apply(tank, :batch(Work { wafers: 1, amp_hours: 0 }), passage)
+  @apply(tank, Moment.epoch(), :batch(Work { wafers: 1, amp_hours: 0 }), passage)
 }
 
 test "batches that overtake each other keep their own liquid" {

@@ -177,14 +177,18 @@ pub fn Crew.run_lot(self, name: Str, plated: Str, rinsed: Str) {
   expect @operator.post("/batches", sent).status() == 201
 }
 
+pub fn evaporating(recipe: Str, ml_per_hour: Str) -> Text {
+  recipe.replace(`"level"`, body("'evaporation_ml_per_hour': {ml_per_hour}, 'level'"))
+}
+
 // As far as the two top-ups at 06:00.
-pub fn open_example() -> Crew {
+pub fn open_example(plate: Str = example_plate, rinse: Str = example_rinse) -> Crew {
   crew = hire_crew()
   for (path, sent) in [
     ("/ingredients", body("<'name': 'copper'>")),
     ("/solutions", body("<'name': 'copper-80', 'mg_per_l': <'copper': 80000>>")),
-    ("/tanks", new_tank("plate", 100_000, example_plate)),
-    ("/tanks", new_tank("rinse", 20_000, example_rinse)),
+    ("/tanks", new_tank("plate", 100_000, plate)),
+    ("/tanks", new_tank("rinse", 20_000, rinse)),
   ] {
     expect crew.engineer.post(path, sent).status() == 204
   }

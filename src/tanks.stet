@@ -10,7 +10,6 @@ import ./advice { Action, Supply }
 import ./catalog { Paging }
 import ./entries { Addition, Recorded }
 import ./ledger
-import ./order
 import ./recipe { Breach, Recipe }
 import ./units { Concentrations, Milliliters, Name, Volume }
 
@@ -45,7 +44,7 @@ data TankView is Json {
 
 fn show_tank(_: SignedIn<Text>, edit tx: Tx, tank: Name, as_of: AsOf) -> TankView {
   at = as_of.at else ledger.now(edit tx)
-  bath = error.found(ledger.bath_at(edit tx, tank, order.end_of(at)))
+  bath = error.found(ledger.bath_at(edit tx, tank, at))
   TankView {
     name: tank,
     at,
@@ -91,7 +90,7 @@ fn recommend(_: SignedIn<Text>, edit tx: Tx, tank: Name, request: http.Request) 
   }
 
   now = ledger.now(edit tx)
-  bath = error.found(ledger.bath_at(edit tx, tank, order.end_of(now)))
+  bath = error.found(ledger.bath_at(edit tx, tank, now))
   supplies = supplies_of(edit tx, bath.recipe)
 
   // The hardest recipes take about a second, so other requests get their turns meanwhile.

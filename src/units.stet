@@ -17,6 +17,7 @@ pub type Thousandths = Decimal(3)
 
 // In milligrams per liter. No solution holds more than 2 kg of an ingredient in a liter.
 pub type Concentration = Thousandths where 0 <= it <= 2_000_000
+pub const max_ng_per_ml = 2_000_000 * 1000
 pub type Concentrations = Map<Name, Concentration>
 
 pub type Milliliters = Int where it >= 0
@@ -27,6 +28,11 @@ pub type Amounts = Map<Name, Nanograms>
 // with room to spare.
 pub const max_ml = 100_000_000
 pub type Volume = Int where 1 <= it <= max_ml
+
+// The part of a milliliter that has evaporated, but isn't taken from the bath until it's whole. Its
+// unit is what a microliter an hour takes in a microsecond, so it's exact.
+pub const vapor_per_ml = 1000 * 3_600_000_000
+pub type Vapor = Int where 0 <= it < vapor_per_ml
 
 pub type Wafers = Int where 1 <= it <= 10_000
 pub type AmpHours = Thousandths where 0 <= it <= 1_000_000

@@ -1,0 +1,102 @@
+// Evaporation, in the plant of README.md's example.
+import keys
+import server/db { Schema }
+import server/scenarios { Reply }
+import server/test_db
+import ./database
+import ./main
+import ./scenes { Crew, at, evaporating, example_plate, example_rinse }
+
+with scenarios
+
+with Keys, keys.KeyChecks = scenes.fake_keys()
+
+fn with_rates(plate: Str, rinse: Str = "0", scene: fn(Crew)) {
+  test_db.run(main.main, database.Migrations.steps, () => {
+    scene(scenes.open_example(evaporating(example_plate, plate), evaporating(example_rinse, rinse)))
+  })
+}
+
+fn Crew.evaporated_ml(self, entry: Reply) -> Int {
+  @yields.get("/entries/{entry.int_at("id")}").int_at("estimate.evaporated_ml")
+}
+
+test "a lot meets the bath as evaporation has left it, however the time is divided" {
+  with_rates("100.5", scene: crew => {
+    expect crew.look("plate", "07:00") == "89900 mL at 40044.494"
+
+    crew.run_lot("A", "08:00", "08:10")
+    lot = crew.yields.get("/batches/1")
+    expect lot.int_at("steps.0.estimate.evaporated_ml") == 201
+    expect lot.int_at("steps.0.estimate.remaining.ml") == 89_699
+    expect lot.json_at("steps.0.estimate.left") == `{"ml":100,"mg":{"copper":3992.318956}}`
+    expect lot.json_at("steps.1.estimate.entered") == lot.json_at("steps.0.estimate.left")
+
+    again = crew.set_recipe("plate", evaporating(example_plate, "100.5"), "07:00")
+    expect crew.evaporated_ml(again) == 100
+    expect crew.yields.get("/batches/1").body
+      == lot.body.replace(`"evaporated_ml":201`, `"evaporated_ml":101`)
+  })
+}
+
+test "each rate applies while its recipe is in force" {
+  with_rates("100.5", scene: crew => {
+    crew.run_lot("A", "08:00", "08:10")
+    slower = crew.set_recipe("plate", evaporating(example_plate, "0.5"), "07:00")
+    expect crew.evaporated_ml(slower) == 100
+    expect crew.yields.get("/batches/1").int_at("steps.0.estimate.evaporated_ml") == 1
+  })
+}
+
+test "the tank and each refusal go by the level at their own time" {
+  with_rates("1000", scene: crew => {
+    expect crew.look("plate", "10:00").starts_with("86000 mL")
+    expect crew.look("plate", "16:00") == "80000 mL at 45000.000"
+    expect crew.yields.get("/tanks/plate?at={at("16:00")}").json_at("out_of_range")
+      == `[{"problem":"too_high","ingredient":"copper"}]`
+
+    expect crew.drain("plate", 80_001, "16:00").text_at("code") == "not_enough_liquid"
+    expect crew.top_up("plate", "water", 20_001, "16:00").text_at("code") == "overfill"
+    expect crew.top_up("plate", "water", 20_000, "16:00").status() == 201
+  })
+}
+
+test "a lot is listed if evaporation had taken its bath out of range" {
+  with_rates("1000", scene: crew => {
+    crew.run_lot("A", "14:00", "14:10")
+    crew.run_lot("B", "17:00", "17:10")
+    expect crew.findings("A") == "" and crew.findings("B") == "low_level bath, too_high copper"
+    expect crew.lists() == "B / A"
+  })
+}
+
+test "a result is of the volume that evaporation had left" {
+  with_rates("1000", scene: crew => {
+    expect crew.evaporated_ml(crew.measure("plate", 40_000, "08:00")) == 2000
+    expect crew.look("plate", "08:00") == "88000 mL at 40000.000"
+    expect crew.look("plate", "16:00") == "80000 mL at 44000.000"
+  })
+}
+
+test "evaporation stops short of a dry tank, and isn't owed afterward" {
+  with_rates("100000", "100000", crew => {
+    expect crew.look("plate", "07:00") == "1800 mL at 2000000.000"
+    expect crew.look("rinse", "07:00") == "1 mL at 0.000"
+
+    expect crew.evaporated_ml(crew.top_up("plate", "water", 88_200, "08:00")) == 88_200
+    expect crew.look("plate", "08:00") == "90000 mL at 40000.000"
+    expect crew.look("plate", "08:03").starts_with("85000 mL")
+    expect crew.yields.get("/tanks/plate?at=9999-12-31T23:59:59Z").int_at("ml") == 1800
+    expect crew.yields.get("/tanks/plate?at=0000-01-01T00:00:00Z").int_at("ml") == 0
+  })
+}
+
+test "a rate is from 0 to 100,000, with three decimals at most" {
+  with_rates("0", scene: crew => {
+    for rate in ["100000.001", "-1", "0.0001"] {
+      recipe = evaporating(example_plate, rate)
+      expect crew.set_recipe("plate", recipe, "07:00").status() == 400
+      expect crew.engineer.post("/tanks", scenes.new_tank("b", 100_000, recipe)).status() == 400
+    }
+  })
+}
