@@ -56,15 +56,23 @@ fn show_tank(_: SignedIn<Text>, edit tx: Tx, tank: Name, as_of: AsOf) -> TankVie
   }
 }
 
-// `drain_ml` and `add` can be sent back as a drain and a top-up, once they've been done.
+// `drain_ml` and `add` can be sent back as a drain and a top-up, once they've been done. A fresh
+// fill's drain is better sent as `all`, since the level may have fallen by then.
 data Recommendation is Json {
+  at: Moment,
   action: Action,
   reasons: List<Breach>,
   drain_ml: Milliliters,
   add: List<Addition>,
 }
 
-fn recommend(_: SignedIn<Text>, edit tx: Tx, tank: Name, request: http.Request) -> Recommendation {
+fn recommend(
+  _: SignedIn<Text>,
+  edit tx: Tx,
+  tank: Name,
+  as_of: AsOf,
+  request: http.Request,
+) -> Recommendation {
   // The advice is for this tank's bath, and from its recipe's supplies.
   claim before advice.advise(bath, _) {
     any ledger.bath_at(_, asked, _) returned found {
@@ -78,6 +86,12 @@ fn recommend(_: SignedIn<Text>, edit tx: Tx, tank: Name, request: http.Request) 
     }
   }
 
+  // It's for the moment that it shows, which is the one that was asked for.
+  claim if succeeds {
+    (as_of.at else result.at) == result.at
+      and every ledger.bath_at(_, _, at) returned _ { at == result.at }
+  }
+
   // What's sent is what was checked.
   claim if succeeds {
     any advice.advise(_, _) returned found {
@@ -89,8 +103,8 @@ fn recommend(_: SignedIn<Text>, edit tx: Tx, tank: Name, request: http.Request) 
     }
   }
 
-  now = ledger.now(edit tx)
-  bath = error.found(ledger.bath_at(edit tx, tank, now))
+  at = as_of.at else ledger.now(edit tx)
+  bath = error.found(ledger.bath_at(edit tx, tank, at))
   supplies = supplies_of(edit tx, bath.recipe)
 
   // The hardest recipes take about a second, so other requests get their turns meanwhile.
@@ -98,6 +112,7 @@ fn recommend(_: SignedIn<Text>, edit tx: Tx, tank: Name, request: http.Request) 
     else panic("check_recipe found a fresh fill")
 
   Recommendation {
+    at,
     action: advised.action,
     reasons: bath.recipe.drifts(bath.liquid),
     drain_ml: advised.plan.drain_ml,

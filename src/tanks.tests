@@ -100,3 +100,45 @@ test "a rate is from 0 to 100,000, with three decimals at most" {
     }
   })
 }
+
+// ## Recommendations
+
+fn Crew.advice(self, tank: Str, time: Str) -> Reply {
+  @operator.get("/tanks/{tank}/recommendation?at={at(time)}")
+}
+
+test "a recommendation is for the bath at the moment that it shows" {
+  with_rates("1000", scene: crew => {
+    expect crew.advice("plate", "10:00").text_at("action") == "nothing"
+
+    advised = crew.advice("plate", "16:00")
+    expect advised.text_at("at") == at("16:00").replace("Z", ".000Z")
+    expect advised.text_at("action") == "dose"
+    expect advised.json_at("reasons")
+      == `[{"problem":"low_level"},{"problem":"too_high","ingredient":"copper"}]`
+
+    sent = scenes.body("<'add': {advised.json_at("add")}, 'at': '{at("16:00")}'>")
+    expect crew.operator.post("/tanks/plate/top-ups", sent).status() == 201
+    expect crew.advice("plate", "16:00").text_at("action") == "nothing"
+  })
+}
+
+test "with no time given, that's now" {
+  with_rates("1000", scene: crew => {
+    advised = crew.operator.get("/tanks/plate/recommendation")
+    expect advised.text_at("at").starts_with("2027-03-01T09:0")
+    expect advised.text_at("action") == "dose"
+    expect crew.operator.get("/tanks/plate/recommendation?at={advised.text_at("at")}").body
+      == advised.body
+
+    expect crew.operator.get("/tanks/plate/recommendation?at=noon").status() == 400
+  })
+}
+
+test "a bath that's as dry as it can get has one too" {
+  with_rates("100000", "100000", crew => {
+    for tank in ["plate", "rinse"] {
+      expect crew.advice(tank, "07:00").text_at("action") == "dose"
+    }
+  })
+}
