@@ -29,12 +29,16 @@ pub fn all_together(pours: [Pour]) -> Liquid {
 // With no `ml`, it empties the tank.
 pub data Drain { ml: Volume? }
 
+// The volume that an operator found in the tank.
+pub data Reading { ml: Volume }
+
 pub data Measurement { mg_per_l: Concentrations }
 
 pub type Event =
   | recipe(Recipe)
   | top_up(TopUp)
   | drain(Drain)
+  | reading(Reading)
   | measurement(Measurement)
   | batch(Work)
 
@@ -46,7 +50,7 @@ pub data Outcome is Json {
   corrected_ml: Int = 0,           // The water that a reading added. It's negative if it took some.
   consumed: Amounts = Map(),
   left: Liquid = Liquid {},   // Drained, or carried out by a batch.
-  short_ml: Milliliters = 0,  // How much more would have left, if the bath had held it.
+  short_ml: Milliliters = 0,  // How much more would have left, if the bath could have given it.
   spilled: Liquid = Liquid {},
   remaining: Liquid = Liquid {},
   vapor: Vapor = 0,  // It's stored so that the next entry's evaporation can go on from it.
@@ -86,17 +90,18 @@ spec fn brings_in(event: Event, carried_in: Liquid, entered: Liquid) -> Bool {
     :top_up(top_up) => entered.ml == top_up.add.sum(pour => pour.ml) and every name: Name {
       entered.amount(name) == top_up.add.sum(pour => poured_ng(pour, name))
     }
-    :recipe(_) | :drain(_) | :measurement(_) => entered.ml == 0 and entered.ng.is_empty()
+    :recipe(_) | :drain(_) | :reading(_) | :measurement(_) =>
+      entered.ml == 0 and entered.ng.is_empty()
   }
 }
 
 // The volume that the event asks for leaves, and falls short only if that empties the tank.
 spec fn takes_out(event: Event, before: Bath, outcome: Outcome) -> Bool {
-  asked_ml = outcome.left.ml + outcome.short_ml
+  asked_ml = outcome.left.ml + if event is :reading(_) { 0 } else { outcome.short_ml }
   outcome.left.ml == min(asked_ml, before.liquid.ml + outcome.entered.ml) and match event {
     :drain(drain) => asked_ml == (drain.ml else before.liquid.ml)
     :batch(work) => is_drag_out(asked_ml, before.recipe, work)
-    :recipe(_) | :top_up(_) | :measurement(_) => asked_ml == 0
+    :recipe(_) | :top_up(_) | :reading(_) | :measurement(_) => asked_ml == 0
   }
 }
 
@@ -182,6 +187,7 @@ pub fn Bath.undergo(edit self, event: Event, carried_in: Liquid) -> Outcome {
       @liquid.mix_in(outcome.entered)
     }
     :drain(drain) => (outcome.left, outcome.short_ml) = @take_out(drain.ml else @liquid.ml)
+    :reading(reading) => (outcome.corrected_ml, outcome.short_ml) = @set_level(reading.ml)
     :measurement(measured) => @liquid.correct(measured.mg_per_l)
     :batch(work) => outcome = @treat(work, carried_in)
   }
@@ -211,6 +217,13 @@ fn Bath.treat(edit self, work: Work, carried_in: Liquid) -> Outcome {
 fn Bath.take_out(edit self, wanted_ml: Milliliters) -> (Liquid, Milliliters) {
   ml = min(wanted_ml, @liquid.ml)
   (@liquid.draw(ml), wanted_ml - ml)
+}
+
+// Returns the water that it added, and how far short it fell of taking enough.
+fn Bath.set_level(edit self, ml: Volume) -> (Int, Milliliters) {
+  held_ml = @liquid.ml
+  if ml >= held_ml { @liquid.ml = ml } else { _ = @liquid.lose_water(held_ml - ml) }
+  (@liquid.ml - held_ml, @liquid.ml - ml)
 }
 
 fn without_repeats(breaches: [Breach]) -> List<Breach> {

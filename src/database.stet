@@ -183,5 +183,17 @@ pub Migrations is db.Schema {
 
     // ## Evaporation and readings
     db.step("check_water", check_water),
+    db_rules.always(
+      "entry_suits_its_kind",
+      "entry",
+      """
+        precedence = case event ->> 'kind'
+            when 'recipe' then 0 when 'top_up' then 1 when 'drain' then 1 when 'reading' then 1
+            when 'measurement' then 2 when 'batch' then 3 end
+          and (event ->> 'kind' = 'batch') = (batch_id is not null)
+          and (next_tank is null or batch_id is not null)
+        """,
+    ),
+    db_rules.drop("entry_fits_its_kind"),
   ]
 }

@@ -129,10 +129,15 @@ fn copy_of(id: Int, links: sql.Fragment<Links>, is_void: Bool = false) -> sql.St
 }
 
 test "an entry sorts by its kind, and only a step has a batch or a next tank" {
-  with_history(_ => {
-    rule = "entry_fits_its_kind"
+  with_history(crew => {
+    rule = "entry_suits_its_kind"
+    reading = crew.read_level("plate", 99_000, "11:00").int_at("id")
+    expect_refusal(rule, [copy_of(reading, "2, null, null", is_void: true)])
     expect_refusal(rule, [copy_of(5, "1, null, null", is_void: true)])
-    expect_refusal(rule, [copy_of(5, "2, 1, null", is_void: true)])
+    expect_refusal(rule, [
+      "insert into batch values (2, 'lot 2', 25, true)",
+      copy_of(5, "2, 2, null", is_void: true),
+    ])
     expect_refusal(rule, [copy_of(5, "2, null, 'rinse'", is_void: true)])
     expect_refusal(rule, [copy_of(4, "3, null, null", is_void: true)])
   })

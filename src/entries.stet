@@ -5,7 +5,7 @@ import server/db { Tx }
 import server/http { Created }
 import server/verbs { Verbs }
 import ./access { Laboratory, Operator }
-import ./bath { Drain, Measurement, Pour, TopUp }
+import ./bath { Drain, Measurement, Pour, Reading, TopUp }
 import ./catalog
 import ./ledger
 import ./units { Concentrations, Name, Volume, max_pours }
@@ -13,6 +13,7 @@ import ./units { Concentrations, Name, Volume, max_pours }
 pub fn add_routes(edit router: http.Router<Text>) {
   router.change("POST /tanks/:tank/top-ups", top_up)
   router.change("POST /tanks/:tank/drains", drain)
+  router.change("POST /tanks/:tank/readings", read_level)
   router.change("POST /tanks/:tank/measurements", measure)
 }
 
@@ -38,6 +39,13 @@ fn drain(operator: Operator, edit tx: Tx, tank: Name, new: NewDrain) -> Created<
   error.check(new.all == (new.ml is none), `send either "ml" or "all": true`)
   event = Drain { ml: new.ml }
   Created(Recorded { id: ledger.record(edit tx, operator.turn, tank, new.at, :drain(event)) })
+}
+
+data NewReading is Json { ml: Volume, at: Moment? }
+
+fn read_level(operator: Operator, edit tx: Tx, tank: Name, new: NewReading) -> Created<Recorded> {
+  event = Reading { ml: new.ml }
+  Created(Recorded { id: ledger.record(edit tx, operator.turn, tank, new.at, :reading(event)) })
 }
 
 type Results = Concentrations where not it.is_empty(), "can't be empty"

@@ -23,6 +23,6 @@ pub fn DatedBath.evaporate(edit self, at: Moment) -> Milliliters {
 pub fn DatedBath.undergo(edit self, at: Moment, event: Event, carried_in: Liquid) -> Outcome {
   evaporated_ml = @evaporate(at)
   outcome = @bath.undergo(event, carried_in)
-  if @bath.liquid.ml == 0 { @vapor = 0 }
+  if @bath.liquid.ml == 0 or event is :reading(_) { @vapor = 0 }
   Outcome { ..outcome, evaporated_ml, vapor: @vapor }
 }

@@ -87,7 +87,7 @@ data NewEntry {
 spec fn role_for(event: Event) -> Role {
   match event {
     :recipe(_) => :engineer
-    :top_up(_) | :drain(_) | :batch(_) => :operator
+    :top_up(_) | :drain(_) | :reading(_) | :batch(_) => :operator
     :measurement(_) => :laboratory
   }
 }
@@ -148,12 +148,20 @@ fn refuse_if_impossible(event: Event, outcome: Outcome) {
     fail error.conflict("that's {outcome.spilled.ml} mL more than fits", code: "overfill")
   }
 
-  if outcome.short_ml > 0 {
-    fail error.conflict("the bath held only {outcome.left.ml} mL", code: "not_enough_liquid")
+  // All that remains after either is what the tank held, and the water that a reading added.
+  if event is :measurement(_) | :reading(_) and outcome.remaining.ml == outcome.corrected_ml {
+    fail error.conflict("the tank was empty at that time", code: "empty_tank")
   }
 
-  if event is :measurement(_) and outcome.remaining.ml == 0 {
-    fail error.conflict("the tank was empty at that time", code: "empty_tank")
+  if event is :reading(_) and outcome.short_ml > 0 {
+    fail error.conflict(
+      "what's in the bath needs at least {outcome.remaining.ml} mL",
+      code: "too_concentrated",
+    )
+  }
+
+  if outcome.short_ml > 0 {
+    fail error.conflict("the bath held only {outcome.left.ml} mL", code: "not_enough_liquid")
   }
 }
 

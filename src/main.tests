@@ -27,6 +27,8 @@ const writes: List<(Text, Text)> = [
   ("/top-ups/1/void", "operator"),
   ("/tanks/plate/drains", "operator"),
   ("/drains/1/void", "operator"),
+  ("/tanks/plate/readings", "operator"),
+  ("/readings/1/void", "operator"),
   ("/batches", "operator"),
   ("/batches/1/void", "operator"),
   ("/tanks/plate/measurements", "lab"),
@@ -198,6 +200,7 @@ test "every other kind of record is made once too, however often it's sent" {
     crew.fill_tanks()
     for (path, sent) in [
       ("/tanks/plate/drains", "<'ml': 100>"),
+      ("/tanks/plate/readings", "<'ml': 99000>"),
       ("/tanks/plate/recipes", "<'recipe': {plating_recipe}>"),
       (
         "/tanks/plate/measurements",
@@ -210,7 +213,7 @@ test "every other kind of record is made once too, however often it's sent" {
       expect client.post(path, body(sent)).int_at("id") == first
     }
 
-    expect crew.yields.get("/tanks/plate/entries").int_at("items.size") == 5
+    expect crew.yields.get("/tanks/plate/entries").int_at("items.size") == 6
   })
 }
 
@@ -754,6 +757,7 @@ test "a route voids only its own kind of record" {
       ("recipes", crew.set_recipe("plate", plating_recipe, "07:00").int_at("id")),
       ("top-ups", crew.top_up("rinse", "water", 1, "07:00").int_at("id")),
       ("drains", crew.drain("plate", 1, "07:00").int_at("id")),
+      ("readings", crew.read_level("plate", 99_000, "07:00").int_at("id")),
       ("measurements", crew.measure("plate", 39_000, "07:00").int_at("id")),
     ]
     step = crew.yields.get("/batches/{crew.run("lot 1", [("plate", "08:00")]).int_at("id")}")

@@ -9,10 +9,10 @@ pub Position is Ordered
 
 // These numbers are stored, so changing one takes a migration.
 pub table precedence(event: Event) -> Int {
-  :recipe(_)              => 0
-  :top_up(_) or :drain(_) => 1
-  :measurement(_)         => 2
-  :batch(_)               => 3
+  :recipe(_)                             => 0
+  :top_up(_) or :drain(_) or :reading(_) => 1
+  :measurement(_)                        => 2
+  :batch(_)                              => 3
 }
 
 // An entry comes after all that happened earlier and before all that happened later, however late
@@ -22,15 +22,17 @@ pub proof fn time_comes_first(one: Position, other: Position) {
 }
 
 // At one instant, a batch meets the rates, the liquid and the test results of that instant, and a
-// sample is of the bath that has been topped up or drained. Those two go in order of recording.
+// sample is of the bath that has been topped up, drained or read. Those go in order of recording.
 pub proof fn kind_comes_next(one: Event, other: Event) {
   claim if one is :recipe(_) and other is not :recipe(_) { precedence(one) < precedence(other) }
   claim if one is not :batch(_) and other is :batch(_) { precedence(one) < precedence(other) }
-  claim if one is :top_up(_) | :drain(_) and other is :measurement(_) {
+  claim if one is :top_up(_) | :drain(_) | :reading(_) and other is :measurement(_) {
     precedence(one) < precedence(other)
   }
 
-  claim if one is :top_up(_) and other is :drain(_) { precedence(one) == precedence(other) }
+  claim if one is :top_up(_) and other is :drain(_) | :reading(_) {
+    precedence(one) == precedence(other)
+  }
 }
 
 pub fn Position.just_before(self) -> Position {

@@ -95,6 +95,10 @@ pub fn Crew.drain(self, tank: Str, ml: Int, time: Str) -> Reply {
   @operator.post("/tanks/{tank}/drains", body("<'ml': {ml}, 'at': '{at(time)}'>"))
 }
 
+pub fn Crew.read_level(self, tank: Str, ml: Int, time: Str) -> Reply {
+  @operator.post("/tanks/{tank}/readings", body("<'ml': {ml}, 'at': '{at(time)}'>"))
+}
+
 pub fn Crew.measure(self, tank: Str, copper: Int, time: Str) -> Reply {
   sent = body("<'mg_per_l': <'copper': {copper}>, 'sampled_at': '{at(time)}'>")
   @lab.post("/tanks/{tank}/measurements", sent)

@@ -9,6 +9,7 @@ pub fn add_routes(edit router: http.Router<Text>) {
   router.change("POST /recipes/:id/void", void_recipe)
   router.change("POST /top-ups/:id/void", void_top_up)
   router.change("POST /drains/:id/void", void_drain)
+  router.change("POST /readings/:id/void", void_reading)
   router.change("POST /measurements/:id/void", void_measurement)
   router.change("POST /batches/:id/void", void_batch)
 }
@@ -23,6 +24,10 @@ fn void_top_up(operator: Operator, edit tx: Tx, id: Int) {
 
 fn void_drain(operator: Operator, edit tx: Tx, id: Int) {
   ledger.void(edit tx, operator.turn, "id = {id} and event ->> 'kind' = 'drain'")
+}
+
+fn void_reading(operator: Operator, edit tx: Tx, id: Int) {
+  ledger.void(edit tx, operator.turn, "id = {id} and event ->> 'kind' = 'reading'")
 }
 
 fn void_measurement(lab: Laboratory, edit tx: Tx, id: Int) {
