@@ -136,11 +136,16 @@ pub fn estimates() -> sql.Rows<Estimates> { Estimates.rows().read_only() }
 
 pub fn estimates_in_turn(_: Turn) -> sql.Writable<Estimates, sql.Everyone> { Estimates.rows() }
 
-// Only the database writes to it.
+// Only the database writes to these two.
 pub type Doubts {}
 Doubts is tables.Shared { name = "doubt" }
 
 pub fn doubts() -> sql.Rows<Doubts> { Doubts.rows().read_only() }
+
+pub type LevelDoubts {}
+LevelDoubts is tables.Shared { name = "level_doubt" }
+
+pub fn level_doubts() -> sql.Rows<LevelDoubts> { LevelDoubts.rows().read_only() }
 
 pub type Batches {}
 Batches is tables.Shared { name = "batch" }

@@ -60,12 +60,13 @@ fn matching_steps(search: Search) -> sql.Rows<StepRow> {
   steps
 }
 
-// A step of either kind puts its batch on the list to hold, and keeps it off the list to release.
-// They're kept apart so that each is found by its own index.
+// A step of any of these kinds puts its batch on the list to hold, and keeps it off the list to
+// release. They're kept apart so that each is found by its own index.
 fn suspects_among(steps: sql.Rows<StepRow>) -> List<sql.Rows<StepRow>> {
   [
     steps.where("is_out_of_range"),
     steps.where("id in (select doubt.step_id from {access.doubts()})"),
+    steps.where("id in (select level_doubt.step_id from {access.level_doubts()})"),
   ]
 }
 

@@ -158,6 +158,104 @@ test "doubt stops at a lot that emptied the tank, for as long as it did" {
   })
 }
 
+// ## Doubt from a reading
+
+// Lots A, B and C are plated at 08:00, 09:00 and 10:00, and arrive to 90,000, 89,900 and 89,800 mL.
+fn with_three_lots(scene: fn(Crew)) {
+  test_db.run(main.main, database.Migrations.steps, () => {
+    crew = scenes.open_example()
+    crew.run_lot("A", "08:00", "08:10")
+    crew.run_lot("B", "09:00", "09:10")
+    crew.run_lot("C", "10:00", "10:10")
+    scene(crew)
+  })
+}
+
+fn level_doubt(reading: Int) -> Text { "level in doubt from {reading}" }
+
+fn Crew.corrected_ml(self, reading: Int) -> Int {
+  @yields.get("/entries/{reading}").int_at("estimate.corrected_ml")
+}
+
+test "a reading doubts the lots that would have been low without the water that's missing" {
+  with_three_lots(crew => {
+    id = crew.read_level("plate", 79_800, "11:00").int_at("id")
+    expect crew.corrected_ml(id) == -9900
+    expect ["A", "B", "C"].map(lot => crew.findings(lot)) == ["", "", level_doubt(id)]
+    expect crew.yields.get("/batches?name=C").json_at("items.0.steps.0.in_doubt")
+      == body("[<'reading':{id}>]")
+    expect crew.lists() == "C / AB" and crew.lists("tank=rinse") == " / AB"
+
+    expect crew.operator.post("/readings/{id}/void", "").status() == 204
+    expect crew.lists() == " / ABC"
+  })
+}
+
+test "readings and results don't end each other's doubt, and a reading's comes last" {
+  with_three_lots(crew => {
+    reading = level_doubt(crew.read_level("plate", 79_000, "11:00").int_at("id"))
+    for lot in ["A", "B", "C"] { expect crew.findings(lot) == reading }
+
+    result = copper_doubt(crew.measure("plate", 30_000, "10:30").int_at("id"))
+    both = "{result}, {reading}"
+    for lot in ["A", "B", "C"] { expect crew.findings(lot) == both }
+
+    expect crew.read_level("plate", 89_900, "09:00").status() == 201
+    expect ["A", "B", "C"].map(lot => crew.findings(lot)) == [result, both, both]
+  })
+}
+
+test "a level that's low because of a recorded drain doubts no lot before it" {
+  with_three_lots(crew => {
+    expect crew.drain("plate", 40_000, "10:30").status() == 201
+    expect crew.corrected_ml(crew.read_level("plate", 49_000, "11:00").int_at("id")) == -700
+    expect crew.lists() == " / ABC"
+  })
+}
+
+test "a lot's doubt passes to a late reading, and back when that's voided" {
+  with_three_lots(crew => {
+    last = level_doubt(crew.read_level("plate", 79_000, "11:00").int_at("id"))
+    late = crew.read_level("plate", 79_200, "08:30").int_at("id")
+    expect crew.findings("A") == level_doubt(late)
+
+    expect crew.operator.post("/readings/{late}/void", "").status() == 204
+    expect crew.findings("A") == last
+  })
+}
+
+test "each lot is judged by the low level of its own time" {
+  with_three_lots(crew => {
+    expect crew.read_level("plate", 79_000, "11:00").status() == 201
+    expect crew.set_recipe("plate", example_plate.replace("80000", "79200"), "09:00").status()
+      == 201
+    expect crew.lists() == "AC / B"
+
+    expect crew.set_recipe("plate", example_plate.replace("80000", "1"), "10:30").status() == 201
+    expect crew.lists() == "AC / B"
+  })
+}
+
+test "and by the volume before the liquid that it brought" {
+  with_three_lots(crew => {
+    (ml, lists) = each((10_000, " / ABC"), (9999, "ABC / "))
+    expect crew.read_level("rinse", ml, "11:00").status() == 201
+    expect crew.lists() == lists
+  })
+}
+
+test "a reading doesn't look back past an empty tank" {
+  with_three_lots(crew => {
+    expect crew.read_level("plate", 79_000, "11:00").status() == 201
+    sent = body("<'all': true, 'at': '{at("09:30")}'>")
+    expect crew.operator.post("/tanks/plate/drains", sent).status() == 201
+    crew.fill_plate("09:30")
+    expect crew.lists() == "C / AB"
+  })
+}
+
+// ## Old rows
+
 // As the build before doubt left them: a fill, lot A, a void result, lot B and a result that fails.
 // There's no drag-out or consumption, and the range is from 0 to 1 mg/L.
 const old_rows: Sql = `

@@ -7,6 +7,7 @@ import server/idempotency_sql
 const check_estimates: Sql = embed "check_estimates.sql"
 const cast_doubt: Sql = embed "cast_doubt.sql"
 const check_water: Sql = embed "check_water.sql"
+const cast_level_doubt: Sql = embed "cast_level_doubt.sql"
 
 pub type Migrations {}
 
@@ -195,5 +196,6 @@ pub Migrations is db.Schema {
         """,
     ),
     db_rules.drop("entry_fits_its_kind"),
+    db.step("cast_level_doubt", cast_level_doubt),
   ]
 }

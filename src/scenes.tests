@@ -216,6 +216,7 @@ fn findings_in(shown: json.Node) -> Text {
   })
 
   doubts = shown.at("in_doubt").items().map(item => {
+    if item.at("reading").opt_int() is some(id) { return "level in doubt from {id}" }
     "{item.at("ingredient").text()} in doubt from {item.at("measurement").int()}"
   })
 
