@@ -595,6 +595,36 @@ test "so do many results that fail, with the records and voids that move their d
   })
 }
 
+test "so do evaporation and readings, with the records and voids that move them" {
+  set_time_limit(120s)
+  var rng = random.new(u64(each(0..12)))
+  with_server(() => {
+    var twins = Twins()
+    for _ in 0..40 {
+      twins.act(model_scene.any_action_around_levels(edit rng))
+      twins.compare()
+    }
+
+    twins.compare_reports()
+  })
+}
+
+test "and a long history of them, with the part of a milliliter kept from page to page" {
+  set_time_limit(120s)
+  with_server(() => {
+    var twins = Twins(), rng = random.new(1)
+    for count in 1..=300 {
+      twins.act(model_scene.any_action_around_levels(edit rng))
+      if count % 50 == 0 { twins.compare() }
+    }
+
+    expect test_db.rows("select id from entry where voided_at is null").size > 250
+    twins.act(:void(0))
+    twins.compare()
+    twins.compare_reports()
+  })
+}
+
 fn visit(tank: model.Tank, minute: model.Minute) -> model.Step { model.Step { tank, minute } }
 
 // No two of these tie or can be refused, so the order in which they're saved mustn't matter.
@@ -607,6 +637,9 @@ test "so do late records that several people send at once" {
       :batch(25, [visit(:c, 2), visit(:a, 3)]),
       :drain(:b, 4, 2),
       :recipe(:c, 1, model.Settings { drag_out: 60 }),
+      :recipe(:a, 2, model.Settings { warmth: 3 }),
+      :reading(:a, 4, 250),
+      :reading(:a, 7, 100),
       :sample(:b, 5, :copper, 45, 30),
       :sample(:c, 8, :copper, 20, 55),
       :sample(:c, 4, :brightener, 40, none),

@@ -29,9 +29,14 @@ pub type Rate = Int where 0 <= it <= 2
 pub type LowLevel = Int where 3 <= it <= 7
 pub type ActAt = Int where 1 <= it <= 10
 pub type MaxDrain = Int where 0 <= it <= 99
+pub type Warmth = Int where 0 <= it <= 60
+
+// What evaporates in a minute for each degree of warmth. That's 100.5 mL an hour.
+pub const microliters_a_minute = 1675
 
 pub data Settings {
   drag_out: Tenths = 30,  // Of a milliliter, for each wafer.
+  warmth: Warmth = 0,
   low_dl: LowLevel = 3,
   // How far each ingredient may be from its target, if it has a range.
   margins: [Margin?; 2] = [10, 10],
@@ -45,10 +50,12 @@ pub data Settings {
 pub type Wafers = Int where 1 <= it <= 25
 pub data Step { tank: Tank, minute: Minute, tenth_amp_hours: Tenths = 20 }
 pub type Route = List<Step>
+pub type Gauge = Int where 1 <= it <= 1050
 
 pub type Record =
   | top_up(Tank, Minute, Pour, Pour?)
   | drain(Tank, Minute, Deciliters?)  // With no volume, it's of all that there is.
+  | reading(Tank, Minute, Gauge)
   | sample(Tank, Minute, Ingredient, Strength, Strength?)  // It may measure the other one too.
   | recipe(Tank, Minute, Settings)
   | batch(Wafers, Route)
@@ -77,6 +84,16 @@ pub fn Held.take_out(edit self, wanted_ml: Int) -> Held {
 
   @ml -= wanted_ml
   part
+}
+
+// Takes water a milliliter at a time, for as long as it may, and returns how much.
+fn Held.dry(edit self, wanted_ml: Int) -> Int {
+  for taken in 0..wanted_ml {
+    if @ml <= 1 or @ng.any(ng => ng > 2_000_000_000 * (@ml - 1)) { return taken }
+    @ml -= 1
+  }
+
+  wanted_ml
 }
 
 pub fn Solution.poured(self, ml: Int) -> Held {
@@ -112,7 +129,9 @@ pub fn Held.reasons_to_act(self, settings: Settings) -> Set<Text> {
 // ## History
 
 pub data Estimate {
+  evaporated_ml: Int = 0,
   entered: Held = Held {},
+  corrected_ml: Int = 0,
   consumed: [Int; 2] = [0, 0],
   left: Held = Held {},
   short_ml: Int = 0,
@@ -134,14 +153,20 @@ pub data Line {
   estimate: Estimate = Estimate {},
   tested: List<Ingredient> = [],  // Those that a sample gives.
   doubts: List<Doubt> = [],
+  spare_ml: Int = 0,              // How far the volume that it arrived to was above the low level.
+  doubting_reading: Int? = none,  // The position of its record.
 }
 
-pub fn Line.is_suspect(self) -> Bool { not (@estimate.problems.is_empty() and @doubts.is_empty()) }
+pub fn Line.is_suspect(self) -> Bool {
+  not (@estimate.problems.is_empty() and @doubts.is_empty() and @doubting_reading is none)
+}
 
 fn lines_of(index: Int, record: Record) -> List<Line> {
   match record {
     :recipe(tank, minute, _) => [Line { minute, rank: 0, index, tank }]
-    :top_up(tank, minute, _, _) | :drain(tank, minute, _) => [Line { minute, rank: 1, index, tank }]
+    :top_up(tank, minute, _, _) | :drain(tank, minute, _) | :reading(tank, minute, _) => [
+      Line { minute, rank: 1, index, tank },
+    ]
     :sample(tank, minute, _, _, _) => [Line { minute, rank: 2, index, tank }]
     :batch(_, route) => List.filled_by(route.size, step => {
       Line { minute: route[step].minute, rank: 3, index, step, tank: route[step].tank }
@@ -153,7 +178,22 @@ pub data Plant {
   held: [Held; 3] = [Held {}; 3],
   settings: [Settings; 3] = [Settings {}; 3],
   lines: List<Line> = [],
-  impossible: Set<Int> = Set(),  // The positions of records.
+  impossible: Map<Int, Text> = Map(),  // The code that would refuse the record at each position.
+  minute: Int = 0,
+  exact_microliters: [Int; 3] = [0; 3],  // Since each tank was last empty or read.
+  evaporated_ml: [Int; 3] = [0; 3],      // Since each tank's last line.
+}
+
+fn Plant.wait_until(edit self, minute: Int) {
+  while @minute < minute {
+    @minute += 1
+    for tank in 0..3 {
+      if @held[tank].ml == 0 { continue }
+      counted_ml = @exact_microliters[tank] / 1000
+      @exact_microliters[tank] += microliters_a_minute * @settings[tank].warmth
+      @evaporated_ml[tank] += @held[tank].dry(@exact_microliters[tank] / 1000 - counted_ml)
+    }
+  }
 }
 
 // A record that's none was refused or voided.
@@ -166,7 +206,9 @@ pub fn plant_after(records: [Record?], last_minute: Int = 9) -> Plant {
   var plant = Plant {}, carried = Map<Int, Held>()
   for line in all.sorted_by(one => (one.minute, one.rank, one.index, one.step)) {
     if line.minute > last_minute { break }
+    plant.wait_until(line.minute)
     tank = Int(line.tank)
+    spare_ml = plant.held[tank].ml - 100 * plant.settings[tank].low_dl
     var held = plant.held[tank], estimate = Estimate {}, tested = List<Ingredient>()
     match records[line.index] else panic("it happened") {
       :recipe(_, _, settings) => plant.settings[tank] = settings
@@ -174,13 +216,33 @@ pub fn plant_after(records: [Record?], last_minute: Int = 9) -> Plant {
         estimate.entered = first.solution.poured(first.ml())
         if second is some(pour) { estimate.entered.add(pour.solution.poured(pour.ml())) }
         held.add(estimate.entered)
-        if held.ml > capacity_ml { plant.impossible.add(line.index) }
+        if held.ml > capacity_ml { plant.impossible[line.index] = "overfill" }
       }
       :drain(_, _, dl) => {
         wanted_ml = if dl is some(given) { 100 * given } else { held.ml }
         estimate.left = held.take_out(wanted_ml)
         estimate.short_ml = wanted_ml - estimate.left.ml
-        if estimate.short_ml > 0 { plant.impossible.add(line.index) }
+        if estimate.short_ml > 0 { plant.impossible[line.index] = "not_enough_liquid" }
+      }
+      :reading(_, _, ml) => {
+        was_empty = held.ml == 0
+        if ml < held.ml {
+          estimate.corrected_ml = -held.dry(held.ml - ml)
+          estimate.short_ml = held.ml - ml
+          cast_level_doubt(edit plant.lines, records, line, estimate.corrected_ml)
+        } else {
+          estimate.corrected_ml = ml - held.ml
+          held.ml = ml
+        }
+
+        plant.exact_microliters[tank] = 0
+        if ml > capacity_ml {
+          plant.impossible[line.index] = "overfill"
+        } else if was_empty {
+          plant.impossible[line.index] = "empty_tank"
+        } else if estimate.short_ml > 0 {
+          plant.impossible[line.index] = "too_concentrated"
+        }
       }
       :sample(_, _, ingredient, strength, of_other) => {
         for (measured, given) in [(ingredient, some(strength)), (ingredient.other(), of_other)] {
@@ -192,7 +254,7 @@ pub fn plant_after(records: [Record?], last_minute: Int = 9) -> Plant {
           if (found - target).abs() > margin { cast_doubt(edit plant.lines, line, measured) }
         }
 
-        if held.ml == 0 { plant.impossible.add(line.index) }
+        if held.ml == 0 { plant.impossible[line.index] = "empty_tank" }
       }
       :batch(wafers, route) => {
         brought = carried.get(line.index) else Held {}
@@ -202,11 +264,14 @@ pub fn plant_after(records: [Record?], last_minute: Int = 9) -> Plant {
     }
 
     if held.ml > capacity_ml { estimate.spilled = held.take_out(held.ml - capacity_ml) }
+    if held.ml == 0 { plant.exact_microliters[tank] = 0 }
+    estimate.evaporated_ml = replace(edit plant.evaporated_ml[tank], 0)
     estimate.remaining = held
     plant.held[tank] = held
-    plant.lines.push(Line { ..line, estimate, tested })
+    plant.lines.push(Line { ..line, estimate, tested, spare_ml })
   }
 
+  plant.wait_until(last_minute)
   plant
 }
 
@@ -218,6 +283,22 @@ fn cast_doubt(edit earlier: List<Line>, sample: Line, ingredient: Ingredient) {
     if line.tested.has(ingredient) and line.minute < sample.minute { return }
     if line.estimate.remaining.ml == 0 { return }
     if line.rank == 3 { line.doubts.push(Doubt { ingredient, index: sample.index }) }
+  }
+}
+
+// Goes back through the lines before a reading.
+fn cast_level_doubt(
+  edit earlier: List<Line>,
+  records: [Record?],
+  reading: Line,
+  corrected_ml: Int,
+) {
+  if corrected_ml == 0 { return }
+  for at in reverse 0..earlier.size {
+    edit line = earlier[at]
+    if line.tank != reading.tank { continue }
+    if records[line.index] is some(:reading(_, _, _)) or line.estimate.remaining.ml == 0 { return }
+    if line.rank == 3 and line.spare_ml + corrected_ml < 0 { line.doubting_reading = reading.index }
   }
 }
 

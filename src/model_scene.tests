@@ -39,6 +39,7 @@ fn recipe(settings: Settings) -> Text {
     <
       'level': <'low_ml': {100 * settings.low_dl}, 'target_ml': {model.target_ml}>,
       'drag_out_ml_per_wafer': {Thousandths.units(100 * settings.drag_out)},
+      'evaporation_ml_per_hour': {Thousandths.units(60 * model.microliters_a_minute * settings.warmth)},
       'ranges': <{ranges.join(",")}>,
       'consumption': <{rates.join(",")}>,
       'act_at_percent': {10 * settings.act_at_tenths},
@@ -67,6 +68,10 @@ pub fn send(crew: Crew, index: Int, record: Record) -> (Reply, Text) {
       amount = if dl is some(given) { "'ml': {100 * given}" } else { "'all': true" }
       sent = body("<{amount}, 'at': '{time(minute)}'>")
       (crew.operator.post("/tanks/{tank.name}/drains", sent), "drains")
+    }
+    :reading(tank, minute, ml) => {
+      sent = body("<'ml': {ml}, 'at': '{time(minute)}'>")
+      (crew.operator.post("/tanks/{tank.name}/readings", sent), "readings")
     }
     :sample(tank, minute, one, strength, of_other) => {
       var results = "'{one.name}': {mg_per_l(one, strength)}"
@@ -133,8 +138,8 @@ fn Twins.record(edit self, record: Record) {
   index = @records.size
   @records.push(record)
   (reply, kind) = send(@crew, index, record)
-  if model.plant_after(@records).impossible.has(index) {
-    expect reply.status() == 409
+  if model.plant_after(@records).impossible.get(index) is some(code) {
+    expect reply.status() == 409 and reply.text_at("code") == code
     @records[index] = none
     @paths.push("")
   } else {
@@ -145,9 +150,11 @@ fn Twins.record(edit self, record: Record) {
 
 // ## Comparing
 
-// Each ingredient and result's id, in the order that they're shown.
+// Each ingredient and result's id, and then any reading's, in the order that they're shown.
 fn Twins.doubts_of(self, line: Line) -> List<(Text, Int)> {
-  line.doubts.map(doubt => (copy doubt.ingredient.name, @ids[doubt.index])).sorted()
+  var shown = line.doubts.map(doubt => (copy doubt.ingredient.name, @ids[doubt.index])).sorted()
+  if line.doubting_reading is some(index) { shown.push(("reading", @ids[index])) }
+  shown
 }
 
 // Every entry of every tank has to have the model's estimate and doubts, and each batch has to be
@@ -174,9 +181,11 @@ pub fn Twins.compare(self) {
 pub fn Twins.compare_reports(self) {
   for minute in -1..=9 { @compare_tanks(minute) }
 
-  plant = model.plant_after(@records)
+  // It's now over a day later, by when a bath that evaporates at all has stopped.
+  (plant, midway) = (model.plant_after(@records, 24 * 60), model.plant_after(@records, 5))
   for tank in Tank.all {
-    @check_advice(tank, plant.held[Int(tank)], plant.settings[Int(tank)])
+    @check_advice(tank, "", plant)
+    @check_advice(tank, "at={time(5)}", midway)
     @compare_search(plant.lines, Search { tank, is_suspect: true })
     @compare_search(plant.lines, Search { tank, is_suspect: false })
   }
@@ -235,8 +244,9 @@ fn Twins.compare_tanks(self, minute: Int) {
 }
 
 // Any plan will do if it settles the model's bath, within the limits of the tank and the recipe.
-fn Twins.check_advice(self, tank: Tank, held: Held, settings: Settings) {
-  shown = json.parse(@crew.operator.get("/tanks/{tank.name}/recommendation").body)
+fn Twins.check_advice(self, tank: Tank, query: Str, plant: model.Plant) {
+  (held, settings) = (plant.held[Int(tank)], plant.settings[Int(tank)])
+  shown = json.parse(@crew.operator.get("/tanks/{tank.name}/recommendation?{query}").body)
   (action, drain_ml) = (shown.at("action").text(), shown.at("drain_ml").int())
   reasons = held.reasons_to_act(settings)
   expect problems_in(shown.at("reasons")) == reasons
@@ -328,7 +338,9 @@ fn all_items(crew: Crew, path: Str) -> List<json.Doc> {
 
 fn estimate_in(shown: json.Node) -> Estimate {
   Estimate {
+    evaporated_ml: shown.at("evaporated_ml").int(),
     entered: held_in(shown.at("entered")),
+    corrected_ml: shown.at("corrected_ml").int(),
     consumed: nanograms_in(shown.at("consumed_mg")),
     left: held_in(shown.at("left")),
     short_ml: shown.at("short_ml").int(),
@@ -361,9 +373,10 @@ fn problems_in(shown: json.Node) -> Set<Text> {
 }
 
 fn doubts_in(shown: json.Node) -> List<(Text, Int)> {
-  shown.at("in_doubt")
-    .items()
-    .map(item => { (item.at("ingredient").text(), item.at("measurement").int()) })
+  shown.at("in_doubt").items().map(item => {
+    if item.at("reading").opt_int() is some(id) { return (copy "reading", id) }
+    (item.at("ingredient").text(), item.at("measurement").int())
+  })
 }
 
 // ## A busy plant
@@ -434,5 +447,21 @@ pub fn any_action_around_tests(edit rng: random.Rng) -> Action {
       :record(:sample(tank, minute, ingredient, strength, of_other))
     }
     else => :record(:batch(1 + rng.below(25), [Step { tank, minute }, any_step(edit rng)]))
+  }
+}
+
+// ## A warm plant
+
+// Baths evaporate, and some dry up. Readings find them near their low levels, or nearly dry.
+pub fn any_action_around_levels(edit rng: random.Rng) -> Action {
+  (tank, minute, is_rare) = (Tank.all[rng.below(2)], rng.below(10), rng.below(4) == 0)
+  match rng.below(10) {
+    0 | 1 => {
+      warmth = if is_rare { 60 } else { rng.below(10) }
+      :record(:recipe(tank, minute, Settings { ..any_settings(edit rng), warmth }))
+    }
+    2..=4 => :record(:reading(tank, minute, 1 + rng.below(if is_rare { 40 } else { 1050 })))
+    5 => any_action(edit rng)
+    else => any_action_around_tests(edit rng)
   }
 }
