@@ -263,3 +263,82 @@ test "a step brings in just what the step before it carried out" {
     }
   })
 }
+
+// ## Old rows
+
+// README.md's example, as the build before evaporation stored it.
+const rows_before_evaporation: Sql = `
+  do $$ begin
+  insert into ingredient values ('copper');
+  insert into solution values ('copper-80', '{"copper": 80000.000}');
+  insert into tank values
+    ('plate', 100000, '{"level": {"low_ml": 80000, "target_ml": 90000},
+      "ranges": {"copper": {"low": 36000.000, "high": 44000.000, "target": 40000.000}},
+      "consumption": {"copper": {"mg_per_wafer": 5.000, "mg_per_amp_hour": 1185.000}},
+      "supplies": ["water", "copper-80"], "act_at_percent": 50, "max_drain_percent": 50,
+      "drag_out_ml_per_wafer": 4.000}'),
+    ('rinse', 20000, '{"level": {"low_ml": 10000, "target_ml": 18000}, "ranges": {},
+      "consumption": {}, "supplies": ["water"], "act_at_percent": 50, "max_drain_percent": 50,
+      "drag_out_ml_per_wafer": 4.000}');
+  insert into batch (name, wafers) values ('lot 1', 25);
+  insert into entry (tank, at, precedence, batch_id, next_tank, recorded_by, recorded_at, event) values
+    ('plate', '2026-12-01 06:00Z', 1, null, null, 1, now(), '{"kind": "top_up", "add": [
+      {"ml": 45000, "mg_per_l": {}, "solution": "water"},
+      {"ml": 45000, "mg_per_l": {"copper": 80000.000}, "solution": "copper-80"}]}'),
+    ('rinse', '2026-12-01 06:00Z', 1, null, null, 1, now(),
+      '{"kind": "top_up", "add": [{"ml": 18000, "mg_per_l": {}, "solution": "water"}]}'),
+    ('plate', '2026-12-01 08:00Z', 3, 1, 'rinse', 1, now(),
+      '{"kind": "batch", "wafers": 25, "amp_hours": 12.500}'),
+    ('rinse', '2026-12-01 08:10Z', 3, 1, null, 1, now(),
+      '{"kind": "batch", "wafers": 25, "amp_hours": 0.000}'),
+    ('plate', '2026-12-01 07:30Z', 2, null, null, 1, now(),
+      '{"kind": "measurement", "mg_per_l": {"copper": 35000.000}}');
+  insert into estimate
+  select id, '{"entered": {"ml": 0, "ng": {}}, "left": {"ml": 0, "ng": {}},
+    "spilled": {"ml": 0, "ng": {}}, "consumed": {}, "short_ml": 0, "breaches": []}'::jsonb
+      || differences::jsonb
+  from (values
+    (1, '{"entered": {"ml": 90000, "ng": {"copper": 3600000000000}},
+      "remaining": {"ml": 90000, "ng": {"copper": 3600000000000}}}'),
+    (2, '{"entered": {"ml": 18000, "ng": {}}, "remaining": {"ml": 18000, "ng": {}}}'),
+    (3, '{"left": {"ml": 100, "ng": {"copper": 3483402777}}, "consumed": {"copper": 14937500000},
+      "breaches": [{"problem": "too_low", "ingredient": "copper"}],
+      "remaining": {"ml": 89900, "ng": {"copper": 3131579097223}}}'),
+    (4, '{"entered": {"ml": 100, "ng": {"copper": 3483402777}},
+      "left": {"ml": 100, "ng": {"copper": 19245319}},
+      "remaining": {"ml": 18000, "ng": {"copper": 3464157458}}}'),
+    (5, '{"remaining": {"ml": 90000, "ng": {"copper": 3150000000000}}}')
+  ) as given (id, differences);
+  end $$
+  `
+
+test "what was stored before evaporation has none, and can be given a late reading" {
+  old_steps = Migrations.steps[..30]  // The last of these is "cast_doubt".
+  test_db.run(main.main, old_steps, inserts: [rows_before_evaporation], () => {
+    crew = scenes.hire_crew()
+    for tank in ["plate", "rinse"] {
+      expect crew.yields.get("/tanks/{tank}").json_at("recipe.evaporation_ml_per_hour") == "0.000"
+    }
+
+    for id in 1..=5 {
+      shown = crew.yields.get("/entries/{id}")
+      expect shown.int_at("estimate.evaporated_ml") == 0
+        and shown.int_at("estimate.corrected_ml") == 0
+    }
+
+    // These are that build's answers.
+    expect crew.look("plate") == "89900 mL at 34834.028"
+    expect crew.look("rinse") == "18000 mL at 192.453"
+    expect crew.lists() == "lot 1 / " and crew.findings("lot%201") == "too_low copper"
+    expect crew.yields.get("/tanks/plate/recommendation").json_at("add")
+      == `[{"solution":"copper-80","ml":10100}]`
+
+    late = `{"ml": 89000, "at": "2026-12-01T07:30:00Z"}`
+    id = crew.operator.post("/tanks/plate/readings", late).int_at("id")
+    ledger = crew.yields.get("/tanks/plate/entries")
+    expect List.filled_by(4, i => ledger.int_at("items.{i}.id")) == [1, id, 5, 3]
+    expect ledger.json_at("items.2.estimate.remaining")
+      == `{"ml":89000,"mg":{"copper":3115000.000000}}`
+    expect ledger.int_at("items.3.estimate.remaining.ml") == 88_900
+  })
+}
