@@ -7,6 +7,10 @@ create table level_doubt (
   reading_id bigint not null references entry);
 create index level_doubt_by_reading on level_doubt (reading_id);
 
+-- Postgres guesses that a new table has many rows, and never looks at one that stays empty. That
+-- would slow the search for batches in a plant that takes no readings.
+analyze level_doubt;
+
 -- Goes back from a reading that found water missing, as far as the previous reading or an entry
 -- that left the tank empty. A step is in doubt if it would have been low without that water.
 -- It mustn't sort, since that would read the tank's whole history before the first row.
