@@ -4,7 +4,7 @@
 // before it. Liquid that doesn't fit is then counted as spilled, and liquid that wasn't there to
 // take as short.
 import json { Json }
-import ./liquid { Liquid, amount_in, has_no_residue, is_share }
+import ./liquid { Liquid, amount_in, has_no_residue, is_share, is_water_loss }
 import ./recipe { Breach, Recipe, Work, demanded_ng, is_breach, is_drag_out, is_in_range }
 import ./units { Amounts, Concentrations, Milliliters, Name, Vapor, Volume }
 
@@ -64,7 +64,7 @@ pub spec fn balances_volume(before: Liquid, outcome: Outcome) -> Bool {
     == outcome.remaining.ml + outcome.left.ml + outcome.spilled.ml
 }
 
-spec fn balances_amount(before: Liquid, outcome: Outcome, name: Name) -> Bool {
+pub spec fn balances_amount(before: Liquid, outcome: Outcome, name: Name) -> Bool {
   before.amount(name) + outcome.entered.amount(name)
     == outcome.remaining.amount(name)
       + outcome.left.amount(name)
@@ -105,6 +105,17 @@ spec fn takes_out(event: Event, before: Bath, outcome: Outcome) -> Bool {
   }
 }
 
+// Only a reading corrects. It adds water up to its volume, or takes it as evaporation would.
+spec fn corrects(event: Event, before: Liquid, outcome: Outcome) -> Bool {
+  :reading(reading) = event else return outcome.corrected_ml == 0
+  before.ml + outcome.corrected_ml == reading.ml + outcome.short_ml
+    and if reading.ml >= before.ml {
+      outcome.short_ml == 0
+    } else {
+      is_water_loss(before, before.ml - reading.ml, -outcome.corrected_ml)
+    }
+}
+
 // Only a batch consumes. It takes what the rates say, or else all that there is.
 spec fn consumes(event: Event, before: Bath, outcome: Outcome, name: Name) -> Bool {
   demanded = if event is :batch(work) { demanded_ng(before.recipe, work, name) } else { 0 }
@@ -141,7 +152,8 @@ spec fn met(breach: Breach, before: Bath, outcome: Outcome) -> Bool {
     )
 }
 
-// `carried_in` is what a batch brings from its last tank. Other events ignore it.
+// This takes no time, so nothing evaporates. `carried_in` is what a batch brings from its last
+// tank. Other events ignore it.
 pub fn Bath.undergo(edit self, event: Event, carried_in: Liquid) -> Outcome {
   claim identical(result.remaining, @liquid)
   claim @capacity_ml == old @capacity_ml and @liquid.ml <= @capacity_ml
@@ -159,6 +171,12 @@ pub fn Bath.undergo(edit self, event: Event, carried_in: Liquid) -> Outcome {
     }
   }
 
+  // A reading that fits in the tank moves only water.
+  claim if event is :reading(reading) and max(reading.ml, old @liquid.ml) <= @capacity_ml {
+    @liquid.ml == reading.ml + result.short_ml
+      and every name: Name { @liquid.amount(name) == (old @liquid).amount(name) }
+  }
+
   claim every name: Name { left_as_it_was_in_the_bath(result, name) }
   claim every name: Name { spilled_as_it_was_in_the_bath(result, name) }
   claim has_no_residue(result.left)
@@ -168,6 +186,7 @@ pub fn Bath.undergo(edit self, event: Event, carried_in: Liquid) -> Outcome {
   claim identical(@recipe, if event is :recipe(new) { new } else { old @recipe })
   claim brings_in(event, carried_in, result.entered)
   claim takes_out(event, old self, result)
+  claim corrects(event, old @liquid, result) and result.evaporated_ml == 0
   claim every name: Name { consumes(event, old self, result, name) }
   claim if event is not :batch(_) { result.breaches.is_empty() }
 

@@ -32,6 +32,14 @@ data LastEstimate is Row { at: Moment, outcome: json.AsText<Outcome> }
 
 // The tank's bath at a moment, or none if there's no such tank.
 pub fn bath_at(edit tx: Tx, tank: Name, at: Moment) -> Bath? {
+  claim before bath_after(_, asked, position) { asked == tank and position == order.end_of(at) }
+  claim if succeeds {
+    last bath_after(_, _, _) returned found and match found {
+      none => result is none
+      some(dated) => identical(result, some(evaporation.left_until(dated, at).bath))
+    }
+  }
+
   var dated = try bath_after(edit tx, tank, order.end_of(at))
   _ = dated.evaporate(at)
   dated.bath

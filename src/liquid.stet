@@ -120,13 +120,33 @@ pub fn Liquid.use_up(edit self, wanted: Amounts) -> Amounts {
   used
 }
 
-// Takes out up to `wanted_ml` of water alone, and returns how much it took. It stops rather than
-// take the last milliliter, or leave an ingredient stronger than any solution can be.
+// Whether these amounts would be at no more than 2,000,000 mg/L in that volume, and it isn't 0.
+pub spec fn is_enough_water(liquid: Liquid, ml: Int) -> Bool {
+  ml >= 1 and every name: Name { liquid.amount(name) <= 2_000_000_000 * ml }
+}
+
+// All that's wanted is lost, unless one more milliliter wouldn't leave enough.
+pub spec fn is_water_loss(before: Liquid, wanted_ml: Int, lost_ml: Int) -> Bool {
+  0 <= lost_ml <= wanted_ml
+    and (lost_ml == 0 or is_enough_water(before, before.ml - lost_ml))
+    and (lost_ml == wanted_ml or not is_enough_water(before, before.ml - lost_ml - 1))
+}
+
+// Takes out up to `wanted_ml` of water alone, and returns how much it took.
 pub fn Liquid.lose_water(edit self, wanted_ml: Milliliters) -> Milliliters {
+  claim @ml == old @ml - result and identical(@ng, old @ng)
+  claim is_water_loss(old self, wanted_ml, result)
+
   if wanted_ml == 0 { return 0 }
 
   var least_ml = 1
-  for _, ng in @ng { least_ml = max(least_ml, ng.ceil_div(max_ng_per_ml)) }
+  for name, ng in @ng {
+    invariant least_ml >= 1 and not is_enough_water(self, least_ml - 1)
+    invariant every each: Name { _rest.has(each) or @amount(each) <= max_ng_per_ml * least_ml }
+
+    prove ng == @amount(name)
+    least_ml = max(least_ml, ng.ceil_div(max_ng_per_ml))
+  }
 
   lost_ml = min(wanted_ml, max(@ml - least_ml, 0))
   @ml -= lost_ml
