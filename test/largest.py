@@ -84,6 +84,16 @@ def largest_values():
     check_carry_over(timed("largest batch shown", f"/batches/{batch['id']}"))
     assert len(timed("largest page", "/tanks/vat/entries")["items"]) == 100
     assert timed("hardest recommendation", "/tanks/vat/recommendation")["action"] != "nothing"
+
+    # The result at minute 20 has every ingredient at its limit, so just the reading's water can go.
+    left_ml = call("/tanks/vat")["ml"]
+    timed("largest reading", "/tanks/vat/readings", {"ml": 100_000_000, "at": at(30)})
+    fastest = {**recipe, "evaporation_ml_per_hour": 100_000}
+    timed("fastest rate", "/tanks/vat/recipes", {"recipe": fastest, "at": at(30)})
+    assert call("/tanks/vat?at=2020-01-01T01:30:00Z")["ml"] == 99_900_000
+    assert timed("longest wait", "/tanks/vat?at=9999-12-31T23:59:59Z")["ml"] == left_ml
+    advice = timed("recommendation after it", "/tanks/vat/recommendation?at=9999-12-31T23:59:59Z")
+    assert advice["action"] != "nothing"
     return names
 
 
@@ -110,10 +120,10 @@ def longest_search(names):
 
 
 def most_doubt(names):
-    """A page of the largest batches, with every ingredient in doubt at each step."""
+    """A page of the largest batches, with every ingredient and the level in doubt at each step."""
     def recipe(ranged):
         ranges = {name: {"low": 0, "target": 0, "high": 1} for name in ranged}
-        return {"level": {"low_ml": 1, "target_ml": 1000}, "drag_out_ml_per_wafer": 0, "ranges": ranges}
+        return {"level": {"low_ml": 1000, "target_ml": 1000}, "drag_out_ml_per_wafer": 0, "ranges": ranges}
 
     call("/tanks", {"name": "sink", "capacity_ml": 1000, "recipe": recipe([])})
     call("/tanks/sink/top-ups", {"add": [{"solution": "water", "ml": 1000}], "at": at(-200)})
@@ -130,6 +140,9 @@ def most_doubt(names):
         results = {"mg_per_l": {name: 2 for name in ranged}, "sampled_at": at(n - 10)}
         result = timed("result that doubts 5000 steps", "/tanks/sink/measurements", results)
         doubts += [{"ingredient": name, "measurement": result["id"]} for name in ranged]
+
+    reading = timed("reading that doubts 5000 steps", "/tanks/sink/readings", {"ml": 999, "at": at(0)})
+    doubts.append({"reading": reading["id"]})
 
     held = timed("largest page to hold", "/batches?out_of_range=true&tank=sink")["items"]
     assert [step["in_doubt"] for batch in held for step in batch["steps"]] == [doubts] * 5000
@@ -166,6 +179,12 @@ def long_history(names):
     assert [found["id"] for found in timed("search", suspects)["items"]] == sorted(ids)[:100]
     check_carry_over(call(f"/batches/{ids[-1]}"))
     assert timed("tank", "/tanks/line-0")["ml"] == 100_000_000 - 100 * BATCHES
+
+    warm = {"recipe": {**recipe, "evaporation_ml_per_hour": 100.5}, "at": at(0)}
+    timed(f"rate from before {10 * BATCHES} entries", "/tanks/line-0/recipes", warm)
+    hours = BATCHES  # By then they've all been run.
+    reading = call("/tanks/line-0/readings", {"ml": 100_000_000, "at": at(60 * hours)})
+    assert call(f"/entries/{reading['id']}")["estimate"]["corrected_ml"] == 100 * BATCHES + 1005 * hours // 10
 
 
 def wait_until_healthy():
