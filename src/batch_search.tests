@@ -236,8 +236,33 @@ test "each lot is judged by the low level of its own time" {
   })
 }
 
-test "and by the volume before the liquid that it brought" {
+test "but not by that of a void recipe" {
   with_three_lots(crew => {
+    expect crew.read_level("plate", 79_000, "11:00").status() == 201
+    slip = crew.set_recipe("plate", example_plate.replace("80000", "1"), "07:00").int_at("id")
+    expect crew.lists() == " / ABC"
+    expect crew.engineer.post("/recipes/{slip}/void", "").status() == 204
+    expect crew.lists() == "ABC / "
+  })
+}
+
+test "a reading that finds no water missing doubts no lot, even one that was low" {
+  with_three_lots(crew => {
+    expect crew.drain("plate", 20_000, "07:00").status() == 201
+    expect crew.corrected_ml(crew.read_level("plate", 69_700, "11:00").int_at("id")) == 0
+    expect crew.findings("A") == "low_level bath"
+  })
+}
+
+test "a lot arrives to the volume from before the liquid that it brought, spilled or not" {
+  with_three_lots(crew => {
+    if each(false, true) {
+      expect crew.set_recipe("rinse", example_rinse.replace(": 4}", ": 0}"), "07:00").status()
+        == 201
+      expect crew.top_up("rinse", "water", 2000, "07:00").status() == 201
+      expect crew.yields.get("/batches/1").int_at("steps.1.estimate.spilled.ml") == 100
+    }
+
     (ml, lists) = each((10_000, " / ABC"), (9999, "ABC / "))
     expect crew.read_level("rinse", ml, "11:00").status() == 201
     expect crew.lists() == lists
