@@ -4,7 +4,7 @@
 
 - **Does the part of a milliliter go on counting while evaporation is stopped?** It does here, since
   the total is "since the tank was last empty or read". Only the whole milliliters that couldn't be
-  taken are dropped. The other reading would move an estimate by 1 mL at most for each stop.
+  taken are dropped. Dropping the part too would move an estimate by about 1 mL for each stop.
 
 ## Rules that must always hold
 

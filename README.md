@@ -1,16 +1,18 @@
 # What the Wafers Carry Over
 
 An HTTP service that tracks metal and additives through a chip plant's plating baths. Operators
-record batches, top-ups and drains, and the laboratory enters measurements. From the engineers'
-rates it estimates every bath, recommends a dose, a partial replacement or a fresh fill, and lists
-the batches that probably met a bath while it was out of range, or that a failed test puts in doubt.
-Anything can be recorded late, and the estimates from then on are worked out again, in the tanks
-downstream too.
+record batches, top-ups, drains and readings of the level, and the laboratory enters measurements.
+From the engineers' rates it estimates every bath, recommends a dose, a partial replacement or a
+fresh fill, and lists the batches that probably met a bath while it was out of range, or that a
+failed test or a low reading puts in doubt. Anything can be recorded late, and the estimates from
+then on are worked out again, in the tanks downstream too.
 
 ## Running it
 
 It needs an empty database on Postgres 14 or later, named by `DATABASE_URL`, and creates its own
 tables. It listens on `HOST` and `PORT`, or 127.0.0.1:8080. Several copies can share the database.
+Stop any that are from before evaporation before you set a rate or record a reading, since they'd
+ignore the one and fail on the other.
 
 ```sh
 stet build
@@ -64,17 +66,18 @@ Lists take `limit` (up to 100) and `after`, which is the last page's `next`.
 | `/tanks/:tank/recipes` | `engineer` | `recipe`, `at` |
 | `/tanks/:tank/top-ups` | `operator` | `add` (a list of `solution` and `ml`), `at` |
 | `/tanks/:tank/drains` | `operator` | `ml` or `"all": true`, `at` |
+| `/tanks/:tank/readings` | `operator` | `ml`, `at`. See "Evaporation and readings" |
 | `/batches` | `operator` | `name`, `wafers`, `steps` (a list of `tank`, `amp_hours` and `at`) |
 | `/tanks/:tank/measurements` | `laboratory` | `mg_per_l`, `sampled_at` |
-| `/KIND/:id/void` | As for KIND | Takes back one of the `recipes`, `top-ups`, `drains`, `batches` or `measurements` |
+| `/KIND/:id/void` | As for KIND | Takes back one of the `recipes`, `top-ups`, `drains`, `readings`, `batches` or `measurements` |
 
 | GET | Shows |
 |-|-|
 | `/accounts` | Each account's `id`, `name` and `role`, in order of id. It's for the admin alone |
 | `/ingredients`, `/solutions`, `/tanks` | What the engineers have set up |
 | `/tanks/:tank?at=` | The estimated bath, what's out of range, and the recipe in force |
-| `/tanks/:tank/recommendation` | An `action` (`nothing`, `dose`, `partial_replacement` or `fresh_fill`), its `reasons`, the `drain_ml`, and then what to `add` |
-| `/tanks/:tank/entries?from=&to=`, `/entries/:id` | The ledger, with what entered, was consumed, left, spilled and remained |
+| `/tanks/:tank/recommendation?at=` | Its `at`, an `action` (`nothing`, `dose`, `partial_replacement` or `fresh_fill`), its `reasons`, the `drain_ml`, and then what to `add` |
+| `/tanks/:tank/entries?from=&to=`, `/entries/:id` | The ledger, with what evaporated, entered, was corrected or consumed, left, spilled and remained |
 | `/batches?out_of_range=true&tank=&from=&to=&name=` | The batches that have a step which fits. Each filter is optional. See "Holding and releasing lots" |
 | `/batches/:id` | What a batch consumed and carried in each tank |
 
@@ -84,6 +87,7 @@ A recipe has these fields, and needs only the first two.
 |-|-|
 | `level` | `target_ml`, and the `low_ml` below which the bath is out of range |
 | `drag_out_ml_per_wafer` | What each wafer carries out |
+| `evaporation_ml_per_hour` | The water that the bath loses, from 0 to 100,000 with up to three decimals. The default is 0 |
 | `ranges` | Each ingredient's `low`, `target` and `high`. A contaminant has a target of 0 |
 | `consumption` | Each ingredient's `mg_per_wafer` and `mg_per_amp_hour` |
 | `supplies` | The solutions that may be recommended. The default is water |
@@ -95,18 +99,40 @@ out again, and is given up after ten minutes. That goes at roughly 11,000 entrie
 ingredients, and 700 with a hundred. Reads and the routes for accounts go on meanwhile, as long as
 `SQL_POOL`, the number of connections to the database, is at least 4. The default is 16.
 
+## Evaporation and readings
+
+Water evaporates at the rate of the recipe in force, so the level falls and concentrations rise. It
+goes in whole milliliters: the exact total since the tank was last empty or read, rounded down. It
+stops rather than take the last milliliter or raise an ingredient past 2,000,000 mg/L, and what it
+couldn't take isn't owed later. Each estimate's `evaporated_ml` is for the time since its tank's
+previous entry.
+
+A reading sets the volume to its `ml`. The difference is taken to be water, and is the estimate's
+`corrected_ml`, which is negative if water was missing. A reading is refused with 409 and the first
+code that applies: `overfill` above the capacity, `empty_tank` if the tank was empty, or
+`too_concentrated` if it would raise an ingredient past 2,000,000 mg/L.
+
+These have limits:
+- A leak looks like evaporation unless it's recorded as a drain.
+- A large correction shifts concentrations that a test had already set, so take a sample with it.
+- Record a fresh fill's drain as `all`, since the level keeps falling.
+
 ## Holding and releasing lots
 
 Each step of a batch shows `out_of_range`, which comes from the estimate of its own time, and
-`in_doubt`, which comes from the tests after it. That's a list such as
-`[{"ingredient": "copper", "measurement": 17}]`, sorted by ingredient and then by the result's id.
-A step can have both.
+`in_doubt`, which comes from the tests and the reading after it. That's a list such as
+`[{"ingredient": "copper", "measurement": 17}, {"reading": 19}]`, sorted by ingredient and then by
+the result's id, with any reading last. A step can have both.
 
 - A result *fails* for each ingredient that it gives outside the range in force in its tank when it
   was sampled. A value on a limit, or with no range, doesn't fail.
 - That puts *in doubt* every step in that tank before the sample, back to whichever is later: the
   last result there that gave that ingredient and was sampled at an earlier time, or the last entry
   that left the tank empty. With neither, it goes back to the start.
+- A reading with a negative `corrected_ml` looks back in its tank to the previous reading, or to the
+  last entry that left the tank empty if that's later. A step between them is in doubt if the volume
+  that it arrived to, plus that `corrected_ml`, is under the `low_ml` of the step's own time.
+- Readings and results don't end each other's doubt.
 - Doubt stays in that tank, and changes no estimate or recommendation. It follows late records and
   voids.
 
@@ -115,10 +141,13 @@ A step can have both.
 or at any time, and the other filters choose among them as they do with no `out_of_range`.
 
 The lists have limits:
-- Doubt takes in good lots too, since a test doesn't say when the bath went bad.
+- Doubt takes in good lots too, since a test or a reading doesn't say when the bath went bad.
 - It misses a bath that went bad and recovered between two tests.
-- A later result can move a lot to the other list, and so can a late record or a void. A lot that
-  has run since its bath's last test is on the `false` list before any test has vouched for it.
+- A reading only doubts the level, and not the concentrations that the missing water would have
+  raised.
+- A later result or reading can move a lot to the other list, and so can a late record or a void. A
+  lot that has run since its bath's last test is on the `false` list before any test has vouched for
+  it.
 
 ## What's proved, and what's tested
 
@@ -130,22 +159,33 @@ proved, the database checks what's stored, and tests cover the way between them.
 **Of one event,** in any bath:
 - A top-up adds just its pours. A drain takes what it asks for, and a batch drags out and consumes
   what the rates say, or else all that there is. Only a new recipe changes the recipe.
-- What a tank held plus what entered equals what remains, left and spilled, in whole milliliters,
-  and no more remains than fits. Each ingredient balances to the nanogram too, counting what was
-  consumed, unless the event is a measurement.
+- What a tank held, less what evaporated, plus what entered and was corrected, equals what remains,
+  left and spilled, in whole milliliters, and no more remains than fits. Each ingredient balances to
+  the nanogram too, counting what was consumed, unless the event is a measurement.
 - Liquid leaves and spills with the bath's concentrations, to the nanogram below.
 - A measurement sets the concentrations that it gives, and changes no other, nor the volume.
+- Only a reading corrects the volume. One that fits in the tank moves only water, and reaches its
+  `ml` unless it has to stop where evaporation would.
 - A batch's step names just the ways in which the estimate was out of range as it arrived, once its
   liquid had mixed in, or when it had consumed its share.
 
+**Of evaporation,** from one moment to a later one:
+- It takes only water: the whole milliliters of the exact total, or as many as it can without taking
+  the last or raising an ingredient past 2,000,000 mg/L. With a rate of 0 it takes none.
+- The part of a milliliter that's left over is kept, until the tank is empty or read. So stopping at
+  any moment on the way leaves the same bath at the end.
+- Each event meets the bath as evaporation has left it at the event's own time.
+
 **Of working the estimates out again,** given the entries and baths that the database returns:
 - Entries compare by their time, and at one instant by their kind, as NOTES.md lists them.
-- Each estimate follows from what last remained in its tank, the latest recipe, and exactly the
-  liquid that its batch last carried out.
+- Each estimate follows from what last remained in its tank and when, the part of a milliliter that
+  was left over, the latest recipe, and exactly the liquid that its batch last carried out.
 - Every estimate that differs is passed on to be saved, and none from before the changed entry is.
 - It takes in each tank that a batch goes on to, and ends only when it's given no more entries.
 
 **Of a recommendation,** for the bath and the supplies that the database returns for the tank:
+- It's for the bath as evaporation has left it at the moment that it shows, which is the one asked
+  for, if any was.
 - It's to do nothing exactly when the bath isn't due, and so never when it's out of range.
 - Otherwise its plan fits in the tank, pours only the supplies, and leaves everything in range and
   nothing due. The solver isn't proved: this holds because an exact check of its answer, which is
@@ -158,16 +198,17 @@ proved, the database checks what's stored, and tests cover the way between them.
   tested, and a change to the solver could lose it.
 - A fresh fill is found whenever any of the solver's three methods finds one that passes the check.
 
-**Of roles:** a recipe entry is only recorded with an engineer's role, a top-up, drain or batch with
-an operator's, and a result with the laboratory's. The admin has them all. Finding a token's role,
-and who may void, set things up or list the accounts, are only tested.
+**Of roles:** a recipe entry is only recorded with an engineer's role, a top-up, drain, reading or
+batch with an operator's, and a result with the laboratory's. The admin has them all. Finding a
+token's role, and who may void, set things up or list the accounts, are only tested.
 
 ### Checked at run time
 
 The database refuses any commit, from this service or another program, unless:
 - Just the entries that aren't void have an estimate.
 - Each estimate starts from what remained after the one before it in its tank, or from what was
-  measured, and balances in milliliters and in each ingredient's nanograms.
+  measured, and balances in milliliters and in each ingredient's nanograms. Evaporation adds no
+  water, and only a reading corrects any.
 - Each step of a batch brings in just what the step before it carried out, and the first nothing.
 - A batch's steps lead to each other in order of time, and are void together or not at all.
 - Each entry sorts by its own kind, and isn't dated after it was recorded.
@@ -175,7 +216,8 @@ The database refuses any commit, from this service or another program, unless:
   never change, and none of these or an account is deleted.
 
 Those checks don't know the rates or the ranges, so they'd pass an estimate that balances but used
-the wrong recipe. A replay also checks that the entries reach it in order, and fails otherwise.
+the wrong recipe or time. A replay also checks that the entries reach it in order, and fails
+otherwise.
 
 ### Only tested
 
@@ -189,7 +231,8 @@ the wrong recipe. A replay also checks that the entries reach it in order, and f
   right place, and that the replies show what's stored. For these the server is compared with a
   plain model of three tanks and two ingredients, on records and voids sent in any order. That
   covers every entry's estimate, each tank at past times, the search for batches with its filters,
-  and each recommendation, which is carried out in the model.
+  each refusal's code, and each recommendation, which is carried out in the model. So that
+  evaporation doesn't depend on how late anything was recorded is tested, and not proved.
 - Which steps are in doubt, and that each batch is on just the right one of the two lists. Both are
   worked out in SQL, and are compared with that model too.
 - Retries, crashes, people recording at once, and reading while writes wait.
