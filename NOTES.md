@@ -2,15 +2,19 @@
 
 ## Open questions about the spec
 
-- **Does the part of a milliliter go on counting while evaporation is stopped?** It does here, since
-  the total is "since the tank was last empty or read". Only the whole milliliters that couldn't be
-  taken are dropped. Dropping the part too would move an estimate by about 1 mL for each stop.
+- **What should be recommended when rounding to the nearest steps isn't safe?** It can overfill the
+  tank, as when a dose already reaches the brim, or leave the bath out of range. Rule 3 forbids
+  that, so there each pour in turn takes its nearest multiple, or else the one on its other side, if
+  the plan then fits and leaves nothing due. A pour for which neither will do isn't rounded.
+- **May rounding leave a bath due?** It may here, so long as the bath ends in range. So if each pour
+  for a bath that's in range is under half of its step, the `dose` has an empty `add`.
 
 ## Rules that must always hold
 
 1. Liquid carried out of one tank enters the next with the same contents.
 2. Volumes balance in whole milliliters, and no metal or additive appears or vanishes unaccounted.
-3. A recommended dose never overfills a bath or pushes another ingredient out of range.
+3. A recommended dose never overfills a bath or pushes another ingredient out of range. This
+   outranks rounding to `pour_step_ml`.
 4. A late test result applies from the moment it was sampled, in that tank and all those downstream,
    just as if it had been entered on time. It changes no estimate from before its sample.
 5. Every batch that isn't void is on exactly one of the lists `out_of_range=true` and
@@ -32,6 +36,9 @@
 14. Evaporation and readings never empty a tank, or raise an ingredient past 2,000,000 mg/L.
 15. In a plant with no evaporation and no readings, time alone changes no bath, and every
     `evaporated_ml` and `corrected_ml` is 0.
+16. A recipe with no `pour_step_ml` gets its recommendations unrounded, as it did before steps.
+17. Pour steps are only for advice. A top-up of any whole number of milliliters can be recorded, and
+    no estimate or list of batches depends on them.
 
 ## Other rules
 
@@ -39,6 +46,7 @@
   the capacity spills. It brings nothing into its first tank, and what leaves its last is gone.
 - Every entry, refusal, tank and recommendation meets the bath as evaporation has left it at its own
   time. An `at` in the future shows the bath as it would be if nothing more were recorded.
+- The part of a milliliter goes on counting while evaporation is stopped.
 - A test never corrects the volume. Only a reading does.
 - Drag-out is rounded once for each step, to the nearest milliliter, with halves going up. A batch
   can't consume or carry out more than the bath holds.
@@ -59,10 +67,13 @@
 - A void entry stays in the ledger and counts for nothing. A batch is voided whole. Batches that
   aren't void have different names, so a lot that's run again needs a new one.
 - A recommendation is one whole, and is for the bath at its `at`: it's safe once the drain and all
-  of its pours are done, and the bath is then no longer due. The drain is the first that's found to
-  work of none, 5%, 10% and so on, rounded up to a milliliter but never past `max_drain_percent`.
-- A recipe is refused unless a fresh fill can be found for it from its supplies. That fill isn't
-  saved, and is worked out again for each recommendation.
+  of its pours are done. The drain is the first of none, 5%, 10% and so on for which unrounded pours
+  are found that leave nothing due, rounded up to a milliliter but never past `max_drain_percent`.
+- Pour steps change only a recommendation's `add`, and never its action or its drain.
+- A recipe is refused unless a fresh fill can be found for it from its supplies, in whole
+  milliliters whatever its pour steps. That fill isn't saved, and is worked out again for each
+  recommendation.
+- A key of `pour_step_ml` that couldn't be any solution's name, such as `Water`, gets 400.
 - Any number of results can share an instant, and each casts its own doubt. A page of batches with
   more than about a million doubts in all is refused, and needs a smaller `limit`.
 - Replacing a token doesn't stop a write that the server has already begun on.
