@@ -342,3 +342,36 @@ test "what was stored before evaporation has none, and can be given a late readi
     expect ledger.int_at("items.3.estimate.remaining.ml") == 88_900
   })
 }
+
+// The build before pour steps stored those rows with these fields too. This adds a later recipe.
+const rows_before_pour_steps: Sql = `
+  do $$ begin
+  update estimate set outcome = outcome || '{"evaporated_ml": 0, "corrected_ml": 0, "vapor": 0}';
+  insert into entry (tank, at, precedence, recorded_by, recorded_at, event)
+  select name, '2026-12-01 09:00Z', 0, 1, now(),
+    first_recipe || '{"kind": "recipe", "evaporation_ml_per_hour": 0.000}'
+  from tank where name = 'rinse';
+  insert into estimate
+  select 6, outcome || '{"entered": {"ml": 0, "ng": {}}, "left": {"ml": 0, "ng": {}}}'
+  from estimate where entry_id = 4;
+  end $$
+  `
+
+test "a recipe that was stored before pour steps has none" {
+  inserts = [rows_before_evaporation, rows_before_pour_steps]
+  test_db.run(main.main, Migrations.steps, inserts: inserts, () => {
+    crew = scenes.hire_crew()
+    for tank in ["plate", "rinse"] {
+      expect crew.yields.get("/tanks/{tank}").json_at("recipe.pour_step_ml") == `{}`
+    }
+
+    expect crew.yields.get("/entries/6").json_at("event.pour_step_ml") == `{}`
+
+    // These are that build's answers.
+    expect crew.look("plate") == "89900 mL at 34834.028"
+    expect crew.look("rinse") == "18000 mL at 192.453"
+    expect crew.lists() == "lot 1 / "
+    expect crew.yields.get("/tanks/plate/recommendation").json_at("add")
+      == `[{"solution":"copper-80","ml":10100}]`
+  })
+}

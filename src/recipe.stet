@@ -22,6 +22,9 @@ pub type Evaporation = Thousandths where 0 <= it <= 100_000
 // One top-up can record a pour of each.
 pub type Supplies = List<Name> where 1 <= it.size <= max_pours, "must have 1 to 20 items"
 
+// What a supply can be measured in, such as the marks on a jug or a pump's stroke.
+pub type PourStep = Int where 1 <= it <= 100_000
+
 pub type Percent = Int where 1 <= it <= 100
 pub type DrainPercent = Int where 0 <= it <= 99
 
@@ -33,6 +36,8 @@ pub data Recipe is Json {
   consumption: Map<Name, Consumption> = Map(),
   // The solutions that may be recommended.
   supplies: Supplies = ["water"],
+  // Recommended pours are rounded to these. A supply that isn't named has a step of 1 mL.
+  pour_step_ml: Map<Name, PourStep> = Map(),
   // A bath is due once anything has gone more than this much of the way from target to limit.
   act_at_percent: Percent = 50,
   // The most that a partial replacement may drain, before a fresh fill is better.

@@ -185,6 +185,11 @@ pub fn evaporating(recipe: Str, ml_per_hour: Str) -> Text {
   recipe.replace(`"level"`, body("'evaporation_ml_per_hour': {ml_per_hour}, 'level'"))
 }
 
+// The steps are such as "'water': 500".
+pub fn with_pour_steps(recipe: Str, steps: Str) -> Text {
+  recipe.replace(`"level"`, body("'pour_step_ml': <{steps}>, 'level'"))
+}
+
 // As far as the two top-ups at 06:00.
 pub fn open_example(plate: Str = example_plate, rinse: Str = example_rinse) -> Crew {
   crew = hire_crew()

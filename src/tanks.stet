@@ -174,6 +174,12 @@ fn check_recipe(edit tx: Tx, recipe: Recipe, capacity_ml: Volume) {
     fail error.new(422, "the target level is more than the tank holds", code: "level_too_high")
   }
 
+  for name, _ in recipe.pour_step_ml {
+    if not recipe.supplies.has(name) {
+      fail error.with_field(error.new(422, "isn't one of the supplies", code: "not_a_supply"), name)
+    }
+  }
+
   // So there's always something safe to recommend, however bad the bath gets.
   if advice.fresh_fill(capacity_ml, recipe, supplies_of(edit tx, recipe)) is none {
     fail error.new(

@@ -1,11 +1,11 @@
-// Evaporation and readings, in the plant of README.md's example.
+// Evaporation, readings and pour steps, in the plant of README.md's example.
 import keys
 import server/db { Schema }
 import server/scenarios { Reply }
 import server/test_db
 import ./database
 import ./main
-import ./scenes { Crew, at, evaporating, example_plate, example_rinse }
+import ./scenes { Crew, at, evaporating, example_plate, example_rinse, with_pour_steps }
 
 with scenarios
 
@@ -228,5 +228,67 @@ test "one that a void leaves with an empty tank gives it that much water" {
     expect crew.operator.post("/top-ups/1/void", "").status() == 204
     expect crew.water(id) == "evaporated 0, corrected 1800, short 0, leaving 1800"
     expect crew.look("plate") == "1800 mL at 0.000"
+  })
+}
+
+// ## Pour steps
+
+const jug_and_pump: Str = "'water': 500, 'copper-80': 100"
+
+fn with_steps(steps: Str, plate: Str = example_plate, scene: fn(Crew)) {
+  test_db.run(main.main, database.Migrations.steps, () => {
+    scene(scenes.open_example(with_pour_steps(plate, steps)))
+  })
+}
+
+test "a recipe shows its pour steps, in its tank and in the ledger" {
+  with_steps(jug_and_pump, scene: crew => {
+    expect crew.yields.get("/tanks/plate").json_at("recipe.pour_step_ml")
+      == `{"water":500,"copper-80":100}`
+    expect crew.yields.get("/tanks/rinse").json_at("recipe.pour_step_ml") == `{}`
+
+    id = crew.set_recipe("plate", with_pour_steps(example_plate, "'water': 7"), "07:00")
+      .int_at("id")
+    for (path, field) in [
+      ("/tanks/plate", "recipe"),
+      ("/entries/{id}", "event"),
+      ("/tanks/plate/entries", "items.1.event"),
+    ] {
+      expect crew.yields.get(path).json_at("{field}.pour_step_ml") == `{"water":7}`
+    }
+  })
+}
+
+// The replies to a recipe for a new tank, and to the same as a later one.
+fn Crew.offer(self, new_name: Str, tank: Str, recipe: Str) -> List<Reply> {
+  [
+    @engineer.post("/tanks", scenes.new_tank(new_name, 100_000, recipe)),
+    @set_recipe(tank, recipe, "07:00"),
+  ]
+}
+
+test "a pour step is a whole number from 1 to 100,000" {
+  with_steps(jug_and_pump, scene: crew => {
+    for step in ["0", "-5", "2.5", "100001", "null"] {
+      replies = crew.offer("b", "plate", with_pour_steps(example_plate, "'water': {step}"))
+      expect replies.map(reply => reply.status()) == [400, 400]
+    }
+
+    replies =
+      crew.offer("b", "plate", with_pour_steps(example_plate, "'water': 1, 'copper-80': 100000"))
+    expect replies.map(reply => reply.status()) == [204, 201]
+  })
+}
+
+test "a pour step is for one of that recipe's supplies" {
+  with_steps(jug_and_pump, scene: crew => {
+    for steps in ["'copper-80': 100", "'polish': 100", "'water': 500, 'copper': 100"] {
+      for refused in crew.offer("b", "rinse", with_pour_steps(example_rinse, steps)) {
+        expect refused.status() == 422 and refused.text_at("code") == "not_a_supply"
+      }
+    }
+
+    misspelled = crew.offer("b", "rinse", with_pour_steps(example_rinse, "'Water': 500"))
+    expect misspelled.map(reply => reply.status()) == [400, 400]
   })
 }
