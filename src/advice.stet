@@ -1,11 +1,13 @@
 // Decides what to do about a bath. The solver proposes what to add after each size of drain, from
-// none upward, and the first plan that passes the exact check is the one recommended.
+// none upward, and the first plan that passes the exact check is the one recommended, with its
+// pours rounded to the recipe's steps.
 import json { Json }
 import ./bath { Bath, Pour }
 import ./goals { Goal }
 import ./liquid { Liquid, has_no_residue }
 import ./plan { Plan, is_safe, leaves_nothing_due }
 import ./recipe { Level, Range, Recipe, is_in_range, is_near_targets }
+import ./rounding { in_steps }
 import ./units { Concentrations, Milliliters, Name, Volume }
 
 pub data Supply { name: Name, mg_per_l: Concentrations }
@@ -71,9 +73,12 @@ pub fn advise(bath: Bath, supplies: [Supply]) -> Advice? {
     == is_near_targets(bath.recipe, bath.liquid.ml, name => bath.liquid.amount(name))
 
   claim if result is some(advice) {
-    is_named_for_its_drain(advice, bath)
-      and is_from_supplies(advice.plan.add, supplies)
-      and (advice.action == :nothing or leaves_nothing_due(advice.plan, bath))
+    is_named_for_its_drain(advice, bath) and is_from_supplies(advice.plan.add, supplies)
+  }
+
+  // Rounding to a step can leave a bath due.
+  claim if result is some(advice) and bath.recipe.pour_step_ml.is_empty() {
+    advice.action == :nothing or leaves_nothing_due(advice.plan, bath)
   }
 
   // No bath is thrown away for which a smaller drain was found to work.
@@ -97,13 +102,14 @@ pub fn advise(bath: Bath, supplies: [Supply]) -> Advice? {
     if drain_ml == bath.liquid.ml { break }
 
     if plan_for(bath, supplies, drain_ml) is some(plan) {
-      return Advice { action: if drain_ml == 0 { :dose } else { :partial_replacement }, plan }
+      action: Action = if drain_ml == 0 { :dose } else { :partial_replacement }
+      return Advice { action, plan: in_steps(plan, bath) }
     }
   }
 
   add = try fresh_fill(bath.capacity_ml, bath.recipe, supplies)
   plan = Plan { drain_ml: bath.liquid.ml, add }
-  if plan.settles(bath) { Advice { action: :fresh_fill, plan } } else { none }
+  if plan.settles(bath) { Advice { action: :fresh_fill, plan: in_steps(plan, bath) } } else { none }
 }
 
 // What to pour into an empty tank. A search can run out of tries, and a stored recipe may have been

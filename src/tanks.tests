@@ -292,3 +292,87 @@ test "a pour step is for one of that recipe's supplies" {
     expect misspelled.map(reply => reply.status()) == [400, 400]
   })
 }
+
+// Such as "dose: drain 0, water 500".
+fn Crew.plan(self, time: Str = "08:00") -> Text {
+  shown = json.parse(@advice("plate", time).body)
+  pours =
+    shown.at("add").items().map(pour => ", {pour.at("solution").text()} {pour.at("ml").int()}")
+  "{shown.at("action").text()}: drain {shown.at("drain_ml").int()}{pours.join("")}"
+}
+
+// Drains at 07:00 and samples at 07:30, and then compares the plans with and without the steps.
+fn expect_plans(drain_ml: Int, copper: Int, rounded: Str, exact: Str, steps: Str = jug_and_pump) {
+  with_steps(steps, scene: crew => {
+    if drain_ml > 0 {
+      expect crew.drain("plate", drain_ml, "07:00").status() == 201
+    }
+
+    expect crew.measure("plate", copper, "07:30").status() == 201
+    expect crew.plan() == rounded
+    expect crew.set_recipe("plate", example_plate, "08:00").status() == 201
+    expect crew.plan() == exact
+  })
+}
+
+test "a dose is rounded to its supply's step" {
+  expect_plans(0, 37_700, "dose: drain 0, copper-80 5200", "dose: drain 0, copper-80 5175")
+}
+
+test "so is the water that makes up for evaporation" {
+  warm = evaporating(example_plate, "1000")
+  with_steps(jug_and_pump, warm, crew => {
+    expect crew.plan("10:00") == "nothing: drain 0"
+    expect crew.plan("12:10") == "dose: drain 0, water 6000"
+    expect crew.set_recipe("plate", warm, "12:00").status() == 201
+    expect crew.plan("12:10") == "dose: drain 0, water 6166"
+  })
+}
+
+test "so is a fresh fill, in just the supplies that have a step" {
+  (steps, pours) = each(
+    ("'water': 2000, 'copper-80': 400", "water 46000, copper-80 45200"),
+    ("'water': 2000", "water 46000, copper-80 45000"),
+    ("", "water 45000, copper-80 45000"),
+  )
+  with_steps(steps, scene: crew => { expect crew.plan("05:00") == "fresh_fill: drain 0, {pours}" })
+}
+
+test "a pour that rounds to 0 is left out" {
+  expect_plans(6000, 42_820, "dose: drain 0, water 6000", "dose: drain 0, water 5961, copper-80 39")
+}
+
+test "a partial replacement's pours are rounded, and its drain isn't" {
+  expect_plans(
+    30,
+    48_000,
+    "partial_replacement: drain 4499, water 14500",
+    "partial_replacement: drain 4499, water 14529",
+  )
+}
+
+test "a dose that reaches the brim isn't rounded up past it" {
+  expect_plans(
+    30,
+    35_000,
+    "dose: drain 0, copper-80 10030",
+    "dose: drain 0, copper-80 10030",
+    steps: "'copper-80': 600",
+  )
+}
+
+test "the steps are those in force at the time, and don't bind a top-up" {
+  with_steps(jug_and_pump, scene: crew => {
+    expect crew.measure("plate", 37_700, "07:30").status() == 201
+    coarser = with_pour_steps(example_plate, "'copper-80': 250")
+    id = crew.set_recipe("plate", coarser, "09:00").int_at("id")
+    expect crew.plan("08:00") == "dose: drain 0, copper-80 5200"
+    expect crew.plan("09:00") == "dose: drain 0, copper-80 5250"
+
+    expect crew.engineer.post("/recipes/{id}/void", "").status() == 204
+    expect crew.plan("09:00") == "dose: drain 0, copper-80 5200"
+
+    expect crew.top_up("plate", "copper-80", 5175, "10:00").status() == 201
+    expect crew.look("plate", "10:00") == "95175 mL at 40000.000"
+  })
+}

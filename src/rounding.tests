@@ -1,0 +1,68 @@
+import ./liquid { Liquid }
+import ./recipe { Level, Range }
+import ./units { Concentration, Name, max_ml }
+
+test "a half goes up, and anything less goes down" {
+  expect [1, 249, 250, 500, 749, 750].map(ml => nearest_multiple(ml, 500))
+    == [0, 0, 500, 500, 500, 1000]
+  expect [2, 3, 7, 8].map(ml => nearest_multiple(ml, 5)) == [0, 5, 5, 10]
+}
+
+// It's in a tank of 10 liters, and is due under 8000 mL, or outside 90 to 110 mg/L of "shine".
+fn bath_of(
+  ml: Milliliters,
+  shine: Concentration,
+  water_step: PourStep,
+  shine_step: PourStep = 1,
+) -> Bath {
+  recipe = Recipe {
+    level: Level { low_ml: 7000, target_ml: 9000 },
+    drag_out_ml_per_wafer: 0,
+    ranges: Map.of_pairs([("shine", Range { low: 80, target: 100, high: 120 })]),
+    pour_step_ml: Map.of_pairs([("water", water_step), ("shine", shine_step)]),
+  }
+
+  Bath { capacity_ml: 10_000, recipe, liquid: Liquid.of(ml, Map.of_pairs([("shine", shine)])) }
+}
+
+// Each milliliter of "shine" is 10 mg.
+fn rounded(bath: Bath, amounts: [(Name, Volume)]) -> Text {
+  add = amounts.map(((solution, ml)) => {
+    strength: Concentration = if solution == "shine" { 10_000 } else { 0 }
+    Pour { solution, mg_per_l: Map.of_pairs([("shine", strength)]), ml }
+  })
+
+  expect Plan { add }.settles(bath)
+  in_steps(Plan { add }, bath).add.map(pour => "{pour.solution} {pour.ml}").join(", ")
+}
+
+test "a pour may round up to the brim, and no further" {
+  expect rounded(bath_of(9000, 115, 500), [("water", 800)]) == "water 1000"
+  expect rounded(bath_of(9001, 115, 1000), [("water", 800)]) == "water 800"
+}
+
+test "nor past the most that any tank holds" {
+  level = Level { low_ml: max_ml, target_ml: max_ml }
+  recipe = Recipe { ..bath_of(0, 0, 60_000).recipe, level, ranges: Map() }
+  bath = Bath { capacity_ml: max_ml, recipe, liquid: Liquid {} }
+  expect rounded(bath, [("water", max_ml)]) == "water {max_ml}"
+}
+
+test "a pour may round to a limit of a range, and no further" {
+  // With 30 mL of "shine", there are 1080 mg in 9000 mL.
+  expect rounded(bath_of(7800, 100, 1, 30), [("water", 1170), ("shine", 15)])
+    == "water 1170, shine 30"
+  expect rounded(bath_of(7800, 100, 1, 30), [("water", 1169), ("shine", 15)])
+    == "water 1169, shine 15"
+}
+
+test "a pour isn't left out if the others would then dilute its ingredient too far" {
+  expect rounded(bath_of(7200, 100, 900, 100), [("water", 1782), ("shine", 18)]) == "water 1800"
+  expect rounded(bath_of(7100, 100, 1900, 100), [("water", 1900), ("shine", 19)])
+    == "water 1900, shine 19"
+}
+
+test "every pour may be left out, unless the bath would stay out of range" {
+  expect rounded(bath_of(7000, 120, 5000), [("water", 1400)]) == ""
+  expect rounded(bath_of(6999, 120, 5000), [("water", 1400)]) == "water 1400"
+}
