@@ -392,3 +392,61 @@ test "the advice drains no more than a plan that's known to work" {
     expect advise(worn, supplies) is some(advice) and advice.plan.drain_ml <= known.drain_ml
   }
 }
+
+// ## Pour steps
+
+// The ticket's rule, in its own words.
+fn to_nearest_steps(plan: Plan, recipe: Recipe) -> Plan {
+  add = plan.add.filter_map(pour => {
+    step = recipe.pour_step_ml.get(pour.solution) else 1
+    over = pour.ml % step
+    ml = if 2 * over >= step { pour.ml - over + step } else { pour.ml - over }
+    if ml == 0 { none } else { some(Pour { ..pour, ml }) }
+  })
+
+  Plan { ..plan, add }
+}
+
+// As the ledger would record it.
+fn ends_in_range_unspilled(plan: Plan, before: Bath) -> Bool {
+  var bath = before
+  if plan.drain_ml > 0 {
+    _ = bath.undergo(:drain(Drain { ml: plan.drain_ml }), Liquid {})
+  }
+
+  bath.undergo(:top_up(TopUp { add: plan.add }), Liquid {}).spilled.ml == 0
+    and bath.recipe.breaches(bath.liquid).is_empty()
+}
+
+test "with any steps, the advice is safe, and is rounded to the nearest whenever that is" {
+  var clashes = 0
+  for seed in 0..3000 {
+    (worn, supplies, _) = bath_with_a_plan(seed)
+    var bath = copy worn, rng = random.new(u64(seed))
+    for supply in supplies {
+      if rng.below(4) == 0 { continue }
+      bath.recipe.pour_step_ml[supply.name] = 1 + rng.below(10.pow(1 + rng.below(5)))
+    }
+
+    exact = advise(worn, supplies) else panic("there's a plan")
+    advice = advise(bath, supplies) else panic("steps don't take it away")
+    expect advice.action == exact.action and advice.plan.drain_ml == exact.plan.drain_ml
+    expect ends_in_range_unspilled(advice.plan, bath)
+
+    nearest = to_nearest_steps(exact.plan, bath.recipe)
+    if ends_in_range_unspilled(nearest, bath) {
+      expect advice.plan == nearest
+      continue
+    }
+
+    clashes += 1
+    expect advice.plan.settles(bath)
+    for pour in exact.plan.add {
+      step = bath.recipe.pour_step_ml.get(pour.solution) else 1
+      ml = advice.plan.add.first_where(each => each.solution == pour.solution)?.ml else 0
+      expect ml == pour.ml or (ml % step == 0 and (ml - pour.ml).abs() < step)
+    }
+  }
+
+  expect 500 < clashes < 2500
+}

@@ -66,3 +66,20 @@ test "every pour may be left out, unless the bath would stay out of range" {
   expect rounded(bath_of(7000, 120, 5000), [("water", 1400)]) == ""
   expect rounded(bath_of(6999, 120, 5000), [("water", 1400)]) == "water 1400"
 }
+
+// ## When the nearest multiples aren't safe
+
+test "a pour that can't go up goes down, and the others still go to their nearest" {
+  expect rounded(bath_of(7100, 100, 1000, 13), [("water", 2870), ("shine", 25)])
+    == "water 2000, shine 26"
+}
+
+test "one that can't go down goes up" {
+  expect rounded(bath_of(7100, 100, 100, 26), [("water", 1860), ("shine", 12)])
+    == "water 1900, shine 26"
+}
+
+test "one that can go neither way stays as it is, and the others are still rounded" {
+  expect rounded(bath_of(7100, 100, 100, 100), [("shine", 19), ("water", 1940)])
+    == "shine 19, water 1900"
+}

@@ -351,11 +351,11 @@ test "a partial replacement's pours are rounded, and its drain isn't" {
   )
 }
 
-test "a dose that reaches the brim isn't rounded up past it" {
+test "a dose that reaches the brim is rounded down, and not up past it" {
   expect_plans(
     30,
     35_000,
-    "dose: drain 0, copper-80 10030",
+    "dose: drain 0, copper-80 9600",
     "dose: drain 0, copper-80 10030",
     steps: "'copper-80': 600",
   )
