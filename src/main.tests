@@ -625,6 +625,17 @@ test "and a long history of them, with the part of a milliliter kept from page t
   })
 }
 
+test "pour steps change no estimate, list or refusal, and leave the advice safe" {
+  set_time_limit(120s)
+  var rng = random.new(u64(each(0..8)))
+  with_server(() => {
+    var twins = Twins()
+    for _ in 0..30 { twins.act(model_scene.any_action_with_pour_steps(edit rng)) }
+    twins.compare()
+    twins.compare_reports()
+  })
+}
+
 fn visit(tank: model.Tank, minute: model.Minute) -> model.Step { model.Step { tank, minute } }
 
 // No two of these tie or can be refused, so the order in which they're saved mustn't matter.

@@ -30,6 +30,7 @@ pub type LowLevel = Int where 3 <= it <= 7
 pub type ActAt = Int where 1 <= it <= 10
 pub type MaxDrain = Int where 0 <= it <= 99
 pub type Warmth = Int where 0 <= it <= 60
+pub type PourStep = Int where 1 <= it <= 300
 
 // What evaporates in a minute for each degree of warmth. That's 100.5 mL an hour.
 pub const microliters_a_minute = 1675
@@ -45,6 +46,8 @@ pub data Settings {
   per_amp_hour: [Rate; 2] = [0, 1],
   act_at_tenths: ActAt = 5,
   max_drain_percent: MaxDrain = 50,
+  // For each solution. They're only for advice, so nothing in this file reads them.
+  pour_steps: [PourStep?; 4] = [none, none, none, none],
 }
 
 pub type Wafers = Int where 1 <= it <= 25

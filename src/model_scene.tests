@@ -35,6 +35,10 @@ fn recipe(settings: Settings) -> Text {
       """)
   }
 
+  pour_steps = Solution.all.filter_map(solution => {
+    settings.pour_steps[Int(solution)].map(ml => "'{solution.label}': {ml}")
+  })
+
   body("""
     <
       'level': <'low_ml': {100 * settings.low_dl}, 'target_ml': {model.target_ml}>,
@@ -44,6 +48,7 @@ fn recipe(settings: Settings) -> Text {
       'consumption': <{rates.join(",")}>,
       'act_at_percent': {10 * settings.act_at_tenths},
       'max_drain_percent': {settings.max_drain_percent},
+      'pour_step_ml': <{pour_steps.join(",")}>,
       'supplies': [{Solution.all.map(solution => "'{solution.label}'").join(",")}]
     >
     """)
@@ -244,6 +249,7 @@ fn Twins.compare_tanks(self, minute: Int) {
 }
 
 // Any plan will do if it settles the model's bath, within the limits of the tank and the recipe.
+// One that's all in steps only has to leave it in range.
 fn Twins.check_advice(self, tank: Tank, query: Str, plant: model.Plant) {
   (held, settings) = (plant.held[Int(tank)], plant.settings[Int(tank)])
   shown = json.parse(@crew.operator.get("/tanks/{tank.name}/recommendation?{query}").body)
@@ -251,16 +257,18 @@ fn Twins.check_advice(self, tank: Tank, query: Str, plant: model.Plant) {
   reasons = held.reasons_to_act(settings)
   expect problems_in(shown.at("reasons")) == reasons
 
-  var after = held
+  var after = held, is_in_steps = settings.pour_steps.any(step => step is not none)
   expect after.take_out(drain_ml).ml == drain_ml
   for pour in shown.at("add").items() {
     label = pour.at("solution").text()
     solution = Solution.all.first_where(each => each.label == label) else panic("it's a supply")
-    after.add(solution.poured(pour.at("ml").int()))
+    ml = pour.at("ml").int()
+    after.add(solution.poured(ml))
+    if ml % (settings.pour_steps[Int(solution)] else 1) != 0 { is_in_steps = false }
   }
 
   expect after.ml <= model.capacity_ml and after.problems(settings).is_empty()
-  expect after.reasons_to_act(settings).is_empty()
+  expect is_in_steps or after.reasons_to_act(settings).is_empty()
 
   if reasons.is_empty() {
     expect action == "nothing" and after == held
@@ -464,4 +472,18 @@ pub fn any_action_around_levels(edit rng: random.Rng) -> Action {
     5 => any_action(edit rng)
     else => any_action_around_tests(edit rng)
   }
+}
+
+// ## A plant with jugs and pumps
+
+fn any_pour_step(edit rng: random.Rng) -> model.PourStep? {
+  if rng.below(4) == 0 { none } else { 1 + rng.below([3, 30, 300][rng.below(3)]) }
+}
+
+pub fn any_action_with_pour_steps(edit rng: random.Rng) -> Action {
+  if rng.below(4) > 0 { return any_action(edit rng) }
+
+  var settings = Settings { ..any_settings(edit rng), warmth: rng.below(3) }
+  for edit step in settings.pour_steps { step = any_pour_step(edit rng) }
+  :record(:recipe(Tank.all[rng.below(3)], rng.below(10), settings))
 }
