@@ -81,6 +81,18 @@ pub fn advise(bath: Bath, supplies: [Supply]) -> Advice? {
     advice.action == :nothing or leaves_nothing_due(advice.plan, bath)
   }
 
+  // The plan is the solver's, in the recipe's steps.
+  claim if result is some(advice) and advice.action != :nothing {
+    drain_ml = advice.plan.drain_ml
+    add = if advice.action == :fresh_fill {
+      fresh_fill(bath.capacity_ml, bath.recipe, supplies)
+    } else {
+      plan_for(bath, supplies, drain_ml)?.add
+    }
+
+    add is some(exact) and identical(advice.plan, in_steps(Plan { drain_ml, add: exact }, bath))
+  }
+
   // No bath is thrown away for which a smaller drain was found to work.
   claim if result is some(advice) {
     every step in 0..=last_step {
