@@ -94,6 +94,20 @@ def largest_values():
     assert timed("longest wait", "/tanks/vat?at=9999-12-31T23:59:59Z")["ml"] == left_ml
     advice = timed("recommendation after it", "/tanks/vat/recommendation?at=9999-12-31T23:59:59Z")
     assert advice["action"] != "nothing"
+
+    # Each of the 20 pours of this fill would round up, and together they would pass the brim.
+    steps = {name: 98_099 for name in ranged}
+    assert all(2 * (pour["ml"] % 98_099) >= 98_099 for pour in fill["add"])
+    stepped = {**recipe, "pour_step_ml": steps}
+    timed("recipe with the most steps", "/tanks", {"name": "vat-2", "capacity_ml": 100_000_000, "recipe": stepped})
+    rounded = timed("most rounding", "/tanks/vat-2/recommendation")
+    assert len(rounded["add"]) == 20 and all(pour["ml"] % 98_099 == 0 for pour in rounded["add"])
+    call("/tanks/vat-2/top-ups", {"add": rounded["add"], "at": at(0)})
+    assert call("/tanks/vat-2")["out_of_range"] == []
+
+    largest = {**recipe, "pour_step_ml": {name: 100_000 for name in ranged}}
+    timed("largest steps", "/tanks/vat/recipes", {"recipe": largest, "at": at(30)})
+    assert timed("hardest recommendation in them", "/tanks/vat/recommendation")["action"] != "nothing"
     return names
 
 
