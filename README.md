@@ -12,7 +12,7 @@ then on are worked out again, in the tanks downstream too.
 It needs an empty database on Postgres 14 or later, named by `DATABASE_URL`, and creates its own
 tables. It listens on `HOST` and `PORT`, or 127.0.0.1:8080. Several copies can share the database.
 Stop any that are from before evaporation before you set a rate or record a reading, since they'd
-ignore the one and fail on the other.
+ignore the one and fail on the other. A copy from before pour steps doesn't show them or round to them.
 
 ```sh
 stet build
@@ -76,7 +76,7 @@ Lists take `limit` (up to 100) and `after`, which is the last page's `next`.
 | `/accounts` | Each account's `id`, `name` and `role`, in order of id. It's for the admin alone |
 | `/ingredients`, `/solutions`, `/tanks` | What the engineers have set up |
 | `/tanks/:tank?at=` | The estimated bath, what's out of range, and the recipe in force |
-| `/tanks/:tank/recommendation?at=` | Its `at`, an `action` (`nothing`, `dose`, `partial_replacement` or `fresh_fill`), its `reasons`, the `drain_ml`, and then what to `add` |
+| `/tanks/:tank/recommendation?at=` | Its `at`, an `action` (`nothing`, `dose`, `partial_replacement` or `fresh_fill`), its `reasons`, the `drain_ml`, and then what to `add`. See "Pours that can be measured" |
 | `/tanks/:tank/entries?from=&to=`, `/entries/:id` | The ledger, with what evaporated, entered, was corrected or consumed, left, spilled and remained |
 | `/batches?out_of_range=true&tank=&from=&to=&name=` | The batches that have a step which fits. Each filter is optional. See "Holding and releasing lots" |
 | `/batches/:id` | What a batch consumed and carried in each tank |
@@ -91,6 +91,7 @@ A recipe has these fields, and needs only the first two.
 | `ranges` | Each ingredient's `low`, `target` and `high`. A contaminant has a target of 0 |
 | `consumption` | Each ingredient's `mg_per_wafer` and `mg_per_amp_hour` |
 | `supplies` | The solutions that may be recommended. The default is water |
+| `pour_step_ml` | For any of the supplies, the step that it's measured in, from 1 to 100,000. The default is `{}` |
 | `act_at_percent` | A bath is due once anything is more than this much of the way from target to limit. The default is 50 |
 | `max_drain_percent` | The most that a partial replacement drains. The default is 50 |
 
@@ -98,6 +99,22 @@ Writes take turns. One that's dated far back holds up the rest while the later e
 out again, and is given up after ten minutes. That goes at roughly 11,000 entries a second with five
 ingredients, and 700 with a hundred. Reads and the routes for accounts go on meanwhile, as long as
 `SQL_POOL`, the number of connections to the database, is at least 4. The default is 16.
+
+## Pours that can be measured
+
+With a `pour_step_ml` of `{"water": 500, "copper-80": 100}`, a recommendation pours water in
+multiples of 500 mL and `copper-80` in multiples of 100. A supply that isn't named has a step of
+1 mL, and a name that isn't one of the recipe's `supplies` is refused with 422 and `not_a_supply`.
+
+Each pour in `add` is rounded to the nearest multiple of its step, with halves going up, and one that
+rounds to 0 is left out. The steps are those of the recipe in force at the recommendation's `at`.
+`drain_ml` isn't rounded, and a top-up of any whole number of milliliters can still be recorded.
+
+Steps have limits:
+- If the nearest multiples would overfill the tank or leave the bath out of range, each pour in turn
+  takes its nearest multiple, or else the one on its other side, if the plan then fits and leaves
+  nothing due. A pour for which neither will do isn't rounded.
+- The nearest multiples can leave a bath in range but still due. If they're all 0, `add` is empty.
 
 ## Evaporation and readings
 
@@ -187,9 +204,12 @@ proved, the database checks what's stored, and tests cover the way between them.
 - It's for the bath as evaporation has left it at the moment that it shows, which is the one asked
   for, if any was.
 - It's to do nothing exactly when the bath isn't due, and so never when it's out of range.
-- Otherwise its plan fits in the tank, pours only the supplies, and leaves everything in range and
-  nothing due. The solver isn't proved: this holds because an exact check of its answer, which is
-  proved, runs on every call.
+- Otherwise its plan fits in the tank, pours only the supplies, and leaves everything in range,
+  whatever the pour steps are. The solver isn't proved: this holds because an exact check, which is
+  proved, runs on every call, on its answer and again on any rounding of that.
+- Its pours are the solver's, each at the nearest multiple of its step and without those of 0,
+  whenever that fits and ends in range. If it doesn't, the plan leaves nothing due. With no steps,
+  the pours are just the solver's, and leave nothing due.
 - A dose drains nothing, a partial replacement no more than `max_drain_percent`, and a fresh fill
   everything. The solver had no plan for any of the smaller drains that are tried.
 - If a fresh fill is found for a recipe, there's a recommendation whatever the tank comes to hold,
@@ -225,6 +245,9 @@ otherwise.
   possible plan for a small tank, and with known plans for up to six ingredients in tanks of any
   size. Its search has a limited number of tries, so with many ingredients in a tank of a few liters,
   or with very narrow ranges, it can still drain more than it has to, or refuse a recipe.
+- Which pours are rounded, and which way, when the nearest multiples aren't safe. They're tried one
+  at a time, so a pour can stay unrounded where moving several together would have worked.
+- That pour steps change no action or drain, and no estimate or list of batches.
 - That recipes which are accepted today keep their fresh fill. The tests have drawn ones, and some
   that only one of the solver's methods can fill.
 - That the queries return the right entries, bath and recipe, that a change is replayed from the
