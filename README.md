@@ -181,16 +181,16 @@ proved, the database checks what's stored, and tests cover the way between them.
   the nanogram too, counting what was consumed, unless the event is a measurement.
 - Liquid leaves and spills with the bath's concentrations, to the nanogram below.
 - A measurement sets the concentrations that it gives, and changes no other, nor the volume.
-- Only a reading corrects the volume. One that fits in the tank moves only water, and reaches its
-  `ml` unless it has to stop where evaporation would.
+- Only a reading corrects the volume. One that fits in the tank moves only water, and sets the volume
+  to its `ml`, but stops short of raising an ingredient past 2,000,000 mg/L.
 - A batch's step names just the ways in which the estimate was out of range as it arrived, once its
   liquid had mixed in, or when it had consumed its share.
 
 **Of evaporation,** from one moment to a later one:
 - It takes only water: the whole milliliters of the exact total, or as many as it can without taking
   the last or raising an ingredient past 2,000,000 mg/L. With a rate of 0 it takes none.
-- The part of a milliliter that's left over is kept, until the tank is empty or read. So stopping at
-  any moment on the way leaves the same bath at the end.
+- The part of a milliliter that's left over is kept, until the tank is empty or read. So working it
+  out in two stretches of time gives the same bath as in one.
 - Each event meets the bath as evaporation has left it at the event's own time.
 
 **Of working the estimates out again,** given the entries and baths that the database returns:
@@ -198,29 +198,33 @@ proved, the database checks what's stored, and tests cover the way between them.
 - Each estimate follows from what last remained in its tank and when, the part of a milliliter that
   was left over, the latest recipe, and exactly the liquid that its batch last carried out.
 - Every estimate that differs is passed on to be saved, and none from before the changed entry is.
-- It takes in each tank that a batch goes on to, and ends only when it's given no more entries.
+- The change is followed into each tank that a batch goes on to, until the database returns no more
+  entries for those tanks.
 
 **Of a recommendation,** for the bath and the supplies that the database returns for the tank:
-- It's for the bath as evaporation has left it at the moment that it shows, which is the one asked
-  for, if any was.
+- It's for the moment that was asked for, or else the one that it shows, and counts evaporation up
+  to then.
 - It's to do nothing exactly when the bath isn't due, and so never when it's out of range.
-- Otherwise its plan fits in the tank, pours only the supplies, and leaves everything in range,
-  whatever the pour steps are. The solver isn't proved: this holds because an exact check, which is
-  proved, runs on every call, on its answer and again on any rounding of that.
-- Its pours are the solver's, each at the nearest multiple of its step and without those of 0,
-  whenever that fits and ends in range. If it doesn't, the plan leaves nothing due. With no steps,
-  the pours are just the solver's, and leave nothing due.
+- Otherwise its plan pours only the supplies, fits in the tank, and ends with the level and every
+  ingredient that has a range in range, whatever the pour steps are.
+- Each pour is rounded to the nearest multiple of its step, and left out if that's 0, whenever the
+  plan then fits and ends in range. Such a plan can leave the bath due. Any other plan, and every
+  plan for a recipe with no steps, leaves nothing due.
 - A dose drains nothing, a partial replacement no more than `max_drain_percent`, and a fresh fill
-  everything. The solver had no plan for any of the smaller drains that are tried.
-- If a fresh fill is found for a recipe, there's a recommendation whatever the tank comes to hold,
-  and both routes that save a recipe first look for one that fits its tank. This is about one build
-  and the same recipe and solutions. That a recipe still has its fill once it's read back is only
-  tested, and a change to the solver could lose it.
-- A fresh fill is found whenever any of the solver's three methods finds one that passes the check.
+  everything. No plan was found for any of the smaller drains that are tried.
+- A recipe is only saved once a fresh fill has been found that fits its tank, and a recipe with a
+  fresh fill has a recommendation whatever the tank comes to hold. That a saved recipe keeps its
+  fill, once it's read back or the program has changed, is only tested.
 
-**Of roles:** a recipe entry is only recorded with an engineer's role, a top-up, drain, reading or
-batch with an operator's, and a result with the laboratory's. The admin has them all. Finding a
-token's role, and who may void, set things up or list the accounts, are only tested.
+The solver, which chooses the pours, isn't proved. Its plans fit and end in range because a proved
+check runs on every call, before and after rounding. That check knows only the recipe's ranges. So
+**nothing limits an ingredient that has no range,** and a supply that contains one can be
+recommended in place of water (see REVIEWS.md). Give a range to every ingredient of every supply.
+
+**Of roles:** apart from the admin, only an engineer can change a recipe, only an operator can record
+a top-up, drain, reading or batch, and only the laboratory can enter a result. That each of them and
+the admin is let in is only tested. So are finding a token's role, and who may void, set things up
+or list the accounts.
 
 ### Checked at run time
 
