@@ -1,5 +1,74 @@
 # Reviews
 
+## 2027-01-09, second review, at f9c506c
+
+One more bug was found, which delays callers but loses nothing. The program hasn't changed since the
+first review, below, so that one's bug is still open, and is the worse of the two. Cases start as
+they do there: README.md's example as far as its top-ups, in `plate`, on 2026-12-01.
+
+### Bug: a token can't be replaced while that account's late record is worked out
+
+**Input.** From 08:00, record 5,000 batches a minute apart, each of 1 wafer with 50 steps in `plate`
+at 0 amp-hours. Follow each with a top-up of 2 mL each of water and `copper-80`, which makes 255,000
+entries. A `laboratory` account enters copper at 39,000, sampled at 07:30, which takes 16 s. A second
+after that's sent, the admin posts to `/accounts/:id/token` for that same account.
+
+**The right answer** is a new token at once, and 401 for the old one from then on. README.md says of
+such a write that "reads and the routes for accounts go on meanwhile, as long as `SQL_POOL` … is at
+least 4". This is also the only way to shut out someone who is entering bad records.
+
+**The program** doesn't answer until the result is saved, 15 s later, and the old token still reads
+the plant's records meanwhile. Such a write may take up to ten minutes. Replacing another account's
+token during a long write took 0.03 s.
+
+Reads can then stop too. With `SQL_POOL=4`, that one call made `GET /tanks/plate` wait 14 s, where
+it takes 0.01 s without it. With the default pool, 13 such calls at once, as retries might be, made it
+wait 13 s.
+
+### For the owner to decide
+
+README.md or NOTES.md allows each of these, but they could hurt a user. A lot is 25 wafers at 12.5
+amp-hours.
+
+1. **Dumping a bath at its failed sample's time releases its lots.** A lot runs at 08:00, and is held
+   by copper at 30,000, sampled at 09:00. A drain of `all` and a fresh fill are then recorded for
+   09:00. The lot moves to the `out_of_range=false` list, and the result is applied to the new bath,
+   which is told to drain 9,000 mL and add 19,000 mL of `copper-80`. With only the drain recorded, the
+   result is refused with `empty_tank` if it comes second, so the lot is never held.
+2. **A change of recipe hides a bad bath.** A lot runs at 08:00. From 08:30 copper's range is 28,000,
+   32,000 and 36,000, and nothing is drained or added. Copper at 30,000 is sampled at 08:35. The lot
+   needed 36,000, but is on the `false` list, since only the new range judges the result. A reading,
+   by contrast, is judged by the `low_ml` of the step's own time.
+3. **Rounding can ask for the same fresh fill again and again.** Let `plate` hold 90,100 mL, with a
+   `max_drain_percent` of 0. Add a range of 4, 5 and 6 for `accel`, and the supply `accel-5`, with
+   5,000 mg/L and a step of 50. The fill is 44,910 mL of water, 45,000 of `copper-80` and 100 of
+   `accel-5`. That's in range but due, so the next advice is to drain all 90,010 mL and pour just the
+   same, and so is the one after. With the default of 50, it's to drain 4,501 mL of the new bath, once.
+4. **A reading just after a test overrules it.** Copper at 40,000 is sampled at 08:00, and a reading
+   at 08:01 finds 80,000 mL. The bath then shows 45,000 and `too_high`, and is told to add 10,000 mL
+   of water. By the test, that takes it to 35,556, which is out of range. README.md says to take a
+   sample with a reading, but one that's taken a minute before it doesn't help.
+5. **A tank that's wrongly estimated to be empty can't be read or tested.** With a drag-out of 400
+   typed for 4, nine lots empty `plate` on paper. A reading of 89,000 mL and a result of 30,000 are
+   then both refused with `empty_tank`, though they're what would show the mistake.
+6. **Advice for a batch's own time can't always be recorded at that time.** Copper at 35,000 is
+   sampled at 07:30, and a lot runs at 08:00. The dose for 08:00 is 10,100 mL of `copper-80`. As a
+   top-up at 08:00, it comes before the lot, and gets `overfill`.
+
+### What was tried, with nothing wrong
+
+- Upgrades from the builds at 1a8aacb, 3209445, e8e811d and 356436f. Each accepted 870 to 1,213 drawn
+  recipes, and all of those still have a recommendation. Tanks' contents and a retry's answer were
+  kept. An old and a new copy then took late records and voids side by side, with no 500.
+- A plant of 14 tanks that grew to 222,000 entries, with evaporation, late results, readings and
+  recipes. Writes took about 10 ms throughout, and the slowest search took 0.5 s.
+- A backup of that plant, restored and given a late result, which answered as the original did. Also
+  losing the database's connection during a replay and retrying, and starting a copy during one.
+- The solver's time, on 1,100 drawn recipes with up to 20 ranges, some of no width, and on supplies
+  with 100 ingredients. The slowest took 1 s. Also a replay through 450 of the largest top-ups.
+- An `Idempotency-Key` reused on another tank, route, body, account and token. Repeated fields and
+  filters, odd numbers and lots' names, and paging one entry at a time from before year 0.
+
 ## 2027-01-09, at 79eb18f
 
 One bug was found. Each case starts from README.md's example, as far as its two top-ups at 06:00.
