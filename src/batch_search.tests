@@ -71,7 +71,6 @@ test "a late result on a limit clears the lots before it" {
 
 test "a result for another ingredient, which has no range, clears none and doubts none" {
   with_four_lots((crew, results) => {
-    expect crew.engineer.post("/ingredients", `{"name":"acid"}`).status() == 204
     sent = body("<'mg_per_l': <'acid': 36000>, 'sampled_at': '{at("11:00")}'>")
     expect crew.lab.post("/tanks/plate/measurements", sent).status() == 201
     expect crew.lists() == "BCD / A"

@@ -190,12 +190,26 @@ pub fn with_pour_steps(recipe: Str, steps: Str) -> Text {
   recipe.replace(`"level"`, body("'pour_step_ml': <{steps}>, 'level'"))
 }
 
-// As far as the two top-ups at 06:00.
+// The supplies are such as "'water', 'acid-98'".
+pub fn with_supplies(recipe: Str, supplies: Str) -> Text {
+  recipe.replace(body("'water', 'copper-80'"), body(supplies))
+}
+
+pub fn with_range(recipe: Str, ingredient: Str, low: Int, target: Int, high: Int) -> Text {
+  range = "'{ingredient}': <'low': {low}, 'target': {target}, 'high': {high}>"
+  recipe.replace(body("'ranges': <"), body("'ranges': <{range}, "))
+}
+
+// As far as the two top-ups at 06:00, and with two more ingredients and a solution of each.
 pub fn open_example(plate: Str = example_plate, rinse: Str = example_rinse) -> Crew {
   crew = hire_crew()
   for (path, sent) in [
     ("/ingredients", body("<'name': 'copper'>")),
+    ("/ingredients", body("<'name': 'acid'>")),
+    ("/ingredients", body("<'name': 'accel'>")),
     ("/solutions", body("<'name': 'copper-80', 'mg_per_l': <'copper': 80000>>")),
+    ("/solutions", body("<'name': 'acid-98', 'mg_per_l': <'acid': 1800000>>")),
+    ("/solutions", body("<'name': 'accel-5', 'mg_per_l': <'accel': 5000>>")),
     ("/tanks", new_tank("plate", 100_000, plate)),
     ("/tanks", new_tank("rinse", 20_000, rinse)),
   ] {

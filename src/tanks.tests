@@ -1,11 +1,14 @@
-// Evaporation, readings and pour steps, in the plant of README.md's example.
+// Evaporation, readings, pour steps and supplies, in the plant of README.md's example.
 import keys
 import server/db { Schema }
 import server/scenarios { Reply }
 import server/test_db
 import ./database
 import ./main
-import ./scenes { Crew, at, evaporating, example_plate, example_rinse, with_pour_steps }
+import ./scenes {
+  Crew, at, body, evaporating, example_plate, example_rinse, with_pour_steps, with_range,
+  with_supplies,
+}
 
 with scenarios
 
@@ -117,7 +120,7 @@ test "a recommendation is for the bath at the moment that it shows" {
     expect advised.json_at("reasons")
       == `[{"problem":"low_level"},{"problem":"too_high","ingredient":"copper"}]`
 
-    sent = scenes.body("<'add': {advised.json_at("add")}, 'at': '{at("16:00")}'>")
+    sent = body("<'add': {advised.json_at("add")}, 'at': '{at("16:00")}'>")
     expect crew.operator.post("/tanks/plate/top-ups", sent).status() == 201
     expect crew.advice("plate", "16:00").text_at("action") == "nothing"
   })
@@ -374,5 +377,67 @@ test "the steps are those in force at the time, and don't bind a top-up" {
 
     expect crew.top_up("plate", "copper-80", 5175, "10:00").status() == 201
     expect crew.look("plate", "10:00") == "95175 mL at 40000.000"
+  })
+}
+
+// ## Supplies
+
+fn with_plate(plate: Str = example_plate, scene: fn(Crew)) {
+  test_db.run(main.main, database.Migrations.steps, () => scene(scenes.open_example(plate)))
+}
+
+fn warm_plate(supplies: Str) -> Text { with_supplies(evaporating(example_plate, "1000"), supplies) }
+
+test "a recipe is refused if a supply holds an ingredient that it gives no range for" {
+  with_plate(scene: crew => {
+    for supplies in [
+      "'acid-98', 'copper-80', 'water'",
+      "'water', 'acid-98', 'copper-80'",
+      "'water', 'copper-80', 'acid-98'",
+      "'acid-98'",  // This has no fresh fill either.
+    ] {
+      recipe = warm_plate(supplies)
+      consumed = recipe.replace(
+        body("'consumption': <"),
+        body("'consumption': <'acid': <'mg_per_wafer': 1>, "),
+      )
+      for refused in crew.offer("b", "plate", recipe) + crew.offer("b", "plate", consumed) {
+        expect refused.status() == 422 and refused.text_at("code") == "no_range"
+      }
+    }
+
+    expect crew.yields.get("/tanks").int_at("items.size") == 2
+    expect crew.yields.get("/tanks/plate/entries").int_at("items.size") == 1
+  })
+}
+
+test "the least trace is enough, and the refusal names the supply and the ingredient" {
+  with_plate(scene: crew => {
+    impure = body("<'name': 'impure', 'mg_per_l': <'copper': 80000, 'accel': 0, 'acid': 0.001>>")
+    expect crew.engineer.post("/solutions", impure).status() == 204
+    for refused in crew.offer("b", "plate", warm_plate("'water', 'impure'")) {
+      expect refused.text_at("code") == "no_range"
+      expect refused.text_at("error").contains("impure")
+        and refused.text_at("error").contains("acid")
+    }
+  })
+}
+
+test "with a range for acid, evaporation is made up with water" {
+  recipe = with_range(warm_plate("'acid-98', 'copper-80', 'water'"), "acid", 0, 0, 1000)
+  with_plate(recipe, crew => {
+    expect crew.set_recipe("plate", recipe, "07:00").status() == 201
+    expect crew.plan("12:10") == "dose: drain 0, water 6166"
+  })
+}
+
+test "a top-up needs no range, and nor does an ingredient that a supply has none of" {
+  with_plate(scene: crew => {
+    expect crew.top_up("plate", "acid-98", 100, "07:00").status() == 201
+
+    pure = body("<'name': 'pure', 'mg_per_l': <'copper': 80000, 'acid': 0>>")
+    expect crew.engineer.post("/solutions", pure).status() == 204
+    replies = crew.offer("b", "plate", with_supplies(example_plate, "'water', 'pure'"))
+    expect replies.map(reply => reply.status()) == [204, 201]
   })
 }
