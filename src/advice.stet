@@ -2,7 +2,7 @@
 // none upward, and the first plan that passes the exact check is the one recommended, with its
 // pours rounded to the recipe's steps.
 import json { Json }
-import ./bath { Bath, Pour }
+import ./bath { Bath, Pour, poured_ng }
 import ./goals { Goal }
 import ./liquid { Liquid, has_no_residue }
 import ./plan { Plan, is_safe, leaves_nothing_due }
@@ -52,6 +52,12 @@ spec fn is_from_supplies(pours: [Pour], supplies: [Supply]) -> Bool {
   }
 }
 
+pub spec fn has_ranges_for(recipe: Recipe, supplies: [Supply]) -> Bool {
+  every supply in supplies {
+    every name, level in supply.mg_per_l { level == 0 or recipe.ranges.has(name) }
+  }
+}
+
 pub fn advise(bath: Bath, supplies: [Supply]) -> Advice? {
   // Whatever the tank holds, there's advice if its recipe has a fresh fill.
   claim if fresh_fill(bath.capacity_ml, bath.recipe, supplies) is not none
@@ -74,6 +80,13 @@ pub fn advise(bath: Bath, supplies: [Supply]) -> Advice? {
 
   claim if result is some(advice) {
     is_named_for_its_drain(advice, bath) and is_from_supplies(advice.plan.add, supplies)
+  }
+
+  // Nothing is poured that no range limits, unless the recipe is from before those were refused.
+  claim if result is some(advice) and has_ranges_for(bath.recipe, supplies) {
+    every pour in advice.plan.add {
+      every name: Name { poured_ng(pour, name) == 0 or bath.recipe.ranges.has(name) }
+    }
   }
 
   // Rounding to a step can leave a bath due.

@@ -46,6 +46,8 @@ pub data Settings {
   per_amp_hour: [Rate; 2] = [0, 1],
   act_at_tenths: ActAt = 5,
   max_drain_percent: MaxDrain = 50,
+  // The supplies are the solutions whose ingredients all have ranges, and this one.
+  extra_supply: Solution = :water,
   // For each solution. They're only for advice, so nothing in this file reads them.
   pour_steps: [PourStep?; 4] = [none, none, none, none],
 }
@@ -67,6 +69,14 @@ pub const capacity_ml = 1000
 pub const target_ml = 800
 
 pub fn Ingredient.other(self) -> Ingredient { Ingredient.all[1 - Int(self)] }
+
+pub fn Settings.has_ranges_for(self, solution: Solution) -> Bool {
+  Ingredient.all.all(each => solution.strengths[Int(each)] == 0 or @margins[Int(each)] is not none)
+}
+
+pub fn Settings.supplies(self) -> List<Solution> {
+  Solution.all.filter(solution => solution == @extra_supply or @has_ranges_for(solution))
+}
 
 // ## Liquid
 
@@ -214,7 +224,10 @@ pub fn plant_after(records: [Record?], last_minute: Int = 9) -> Plant {
     spare_ml = plant.held[tank].ml - 100 * plant.settings[tank].low_dl
     var held = plant.held[tank], estimate = Estimate {}, tested = List<Ingredient>()
     match records[line.index] else panic("it happened") {
-      :recipe(_, _, settings) => plant.settings[tank] = settings
+      :recipe(_, _, settings) => {
+        plant.settings[tank] = settings
+        if not settings.has_ranges_for(settings.extra_supply) { plant.impossible[line.index] = "no_range" }
+      }
       :top_up(_, _, first, second) => {
         estimate.entered = first.solution.poured(first.ml())
         if second is some(pour) { estimate.entered.add(pour.solution.poured(pour.ml())) }

@@ -35,7 +35,7 @@ fn recipe(settings: Settings) -> Text {
       """)
   }
 
-  pour_steps = Solution.all.filter_map(solution => {
+  pour_steps = settings.supplies().filter_map(solution => {
     settings.pour_steps[Int(solution)].map(ml => "'{solution.label}': {ml}")
   })
 
@@ -49,7 +49,7 @@ fn recipe(settings: Settings) -> Text {
       'act_at_percent': {10 * settings.act_at_tenths},
       'max_drain_percent': {settings.max_drain_percent},
       'pour_step_ml': <{pour_steps.join(",")}>,
-      'supplies': [{Solution.all.map(solution => "'{solution.label}'").join(",")}]
+      'supplies': [{settings.supplies().map(solution => "'{solution.label}'").join(",")}]
     >
     """)
 }
@@ -144,7 +144,8 @@ fn Twins.record(edit self, record: Record) {
   @records.push(record)
   (reply, kind) = send(@crew, index, record)
   if model.plant_after(@records).impossible.get(index) is some(code) {
-    expect reply.status() == 409 and reply.text_at("code") == code
+    expect reply.status() == if record is :recipe(_, _, _) { 422 } else { 409 }
+    expect reply.text_at("code") == code
     @records[index] = none
     @paths.push("")
   } else {
@@ -262,6 +263,7 @@ fn Twins.check_advice(self, tank: Tank, query: Str, plant: model.Plant) {
   for pour in shown.at("add").items() {
     label = pour.at("solution").text()
     solution = Solution.all.first_where(each => each.label == label) else panic("it's a supply")
+    expect settings.has_ranges_for(solution)
     ml = pour.at("ml").int()
     after.add(solution.poured(ml))
     if ml % (settings.pour_steps[Int(solution)] else 1) != 0 { is_in_steps = false }
@@ -406,6 +408,7 @@ fn any_settings(edit rng: random.Rng) -> Settings {
     per_amp_hour: [rng.below(3), rng.below(3)],
     act_at_tenths: 1 + rng.below(10),
     max_drain_percent: rng.below(100),
+    extra_supply: Solution.all[rng.below(4)],
   }
 }
 

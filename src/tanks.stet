@@ -165,7 +165,9 @@ fn capacity_of(edit tx: Tx, tank: Name) -> Volume {
 fn check_recipe(edit tx: Tx, recipe: Recipe, capacity_ml: Volume) {
   claim if succeeds {
     any supplies_of(_, asked) returned supplies {
-      identical(asked, recipe) and advice.fresh_fill(capacity_ml, recipe, supplies) is not none
+      identical(asked, recipe)
+        and advice.has_ranges_for(recipe, supplies)
+        and advice.fresh_fill(capacity_ml, recipe, supplies) is not none
     }
   }
 
