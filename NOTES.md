@@ -39,6 +39,7 @@
 16. A recipe with no `pour_step_ml` gets its recommendations unrounded, as it did before steps.
 17. Pour steps are only for advice. A top-up of any whole number of milliliters can be recorded, and
     no estimate or list of batches depends on them.
+18. Under a recipe that's accepted now, a recommendation pours no ingredient that has no range.
 
 ## Other rules
 
@@ -73,6 +74,8 @@
 - A recipe is refused unless a fresh fill can be found for it from its supplies, in whole
   milliliters whatever its pour steps. That fill isn't saved, and is worked out again for each
   recommendation.
+- `no_range` comes after a recipe's other refusals, apart from `no_fresh_fill`. It names one supply
+  and one ingredient, even if several lack a range.
 - A key of `pour_step_ml` that couldn't be any solution's name, such as `Water`, gets 400.
 - Any number of results can share an instant, and each casts its own doubt. A page of batches with
   more than about a million doubts in all is refused, and needs a smaller `limit`.

@@ -90,10 +90,15 @@ A recipe has these fields, and needs only the first two.
 | `evaporation_ml_per_hour` | The water that the bath loses, from 0 to 100,000 with up to three decimals. The default is 0 |
 | `ranges` | Each ingredient's `low`, `target` and `high`. A contaminant has a target of 0 |
 | `consumption` | Each ingredient's `mg_per_wafer` and `mg_per_amp_hour` |
-| `supplies` | The solutions that may be recommended. The default is water |
+| `supplies` | The solutions that may be recommended. All that they hold needs a range. The default is water |
 | `pour_step_ml` | For any of the supplies, the step that it's measured in, from 1 to 100,000. The default is `{}` |
 | `act_at_percent` | A bath is due once anything is more than this much of the way from target to limit. The default is 50 |
 | `max_drain_percent` | The most that a partial replacement drains. The default is 50 |
+
+A recipe is refused with 422 and `no_range` if a supply holds more than 0 mg/L of an ingredient that
+has no range. The reply's `field` names the supply and the ingredient, as in `acid-98.acid`. Any
+solution can still go in a top-up. **If such a recipe is stored from an older build, replace it.** It
+stays in force, and that supply can be recommended in place of water.
 
 Writes take turns. One that's dated far back holds up the rest while the later entries are worked
 out again, and is given up after ten minutes. That goes at roughly 11,000 entries a second with five
@@ -210,6 +215,8 @@ proved, the database checks what's stored, and tests cover the way between them.
 - Each pour is rounded to the nearest multiple of its step, and left out if that's 0, whenever the
   plan then fits and ends in range. Such a plan can leave the bath due. Any other plan, and every
   plan for a recipe with no steps, leaves nothing due.
+- A recipe is only saved if it has a range for every ingredient that its supplies hold, and under
+  such a recipe no plan pours an ingredient that has no range.
 - A dose drains nothing, a partial replacement no more than `max_drain_percent`, and a fresh fill
   everything. No plan was found for any of the smaller drains that are tried.
 - A recipe is only saved once a fresh fill has been found that fits its tank, and a recipe with a
@@ -217,9 +224,7 @@ proved, the database checks what's stored, and tests cover the way between them.
   fill, once it's read back or the program has changed, is only tested.
 
 The solver, which chooses the pours, isn't proved. Its plans fit and end in range because a proved
-check runs on every call, before and after rounding. That check knows only the recipe's ranges. So
-**nothing limits an ingredient that has no range,** and a supply that contains one can be
-recommended in place of water (see REVIEWS.md). Give a range to every ingredient of every supply.
+check runs on every call, before and after rounding.
 
 **Of roles:** apart from the admin, only an engineer can change a recipe, only an operator can record
 a top-up, drain, reading or batch, and only the laboratory can enter a result. That each of them and

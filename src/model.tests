@@ -226,7 +226,9 @@ pub fn plant_after(records: [Record?], last_minute: Int = 9) -> Plant {
     match records[line.index] else panic("it happened") {
       :recipe(_, _, settings) => {
         plant.settings[tank] = settings
-        if not settings.has_ranges_for(settings.extra_supply) { plant.impossible[line.index] = "no_range" }
+        if not settings.has_ranges_for(settings.extra_supply) {
+          plant.impossible[line.index] = "no_range"
+        }
       }
       :top_up(_, _, first, second) => {
         estimate.entered = first.solution.poured(first.ml())

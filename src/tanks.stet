@@ -182,12 +182,30 @@ fn check_recipe(edit tx: Tx, recipe: Recipe, capacity_ml: Volume) {
     }
   }
 
+  supplies = supplies_of(edit tx, recipe)
+  require_ranges(recipe, supplies)
+
   // So there's always something safe to recommend, however bad the bath gets.
-  if advice.fresh_fill(capacity_ml, recipe, supplies_of(edit tx, recipe)) is none {
+  if advice.fresh_fill(capacity_ml, recipe, supplies) is none {
     fail error.new(
       422,
       "no mix of the supplies was found that's near the targets",
       code: "no_fresh_fill",
     )
+  }
+}
+
+// Only the ranges limit what's recommended, so an ingredient with none would be poured like water.
+fn require_ranges(recipe: Recipe, supplies: [Supply]) {
+  claim succeeds == advice.has_ranges_for(recipe, supplies)
+
+  for supply in supplies {
+    for ingredient, level in supply.mg_per_l {
+      if level > 0 and not recipe.ranges.has(ingredient) {
+        refusal =
+          error.new(422, "the supply holds this ingredient, so it needs a range", code: "no_range")
+        fail error.with_field(refusal, "{supply.name}.{ingredient}")
+      }
+    }
   }
 }

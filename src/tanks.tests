@@ -417,8 +417,8 @@ test "the least trace is enough, and the refusal names the supply and the ingred
     expect crew.engineer.post("/solutions", impure).status() == 204
     for refused in crew.offer("b", "plate", warm_plate("'water', 'impure'")) {
       expect refused.text_at("code") == "no_range"
-      expect refused.text_at("error").contains("impure")
-        and refused.text_at("error").contains("acid")
+      expect refused.text_at("field") == "impure.acid"
+      expect refused.text_at("error").starts_with("impure.acid: ")
     }
   })
 }

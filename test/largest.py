@@ -48,11 +48,14 @@ def largest_values():
     for name in names:
         call("/ingredients", {"name": name})
 
-    # Each supply has every ingredient, and as much as it may of one of them.
+    # Each solution has every ingredient, and as much as it may of one of them. A recipe has only 20
+    # ranges, so its supplies are like those but give the other ingredients as 0.
     ranged = names[:20]
+    impure = dict(zip(ranged, names[20:]))
     for own in ranged:
         strengths = {name: 2_000_000 if name == own else 1_000_000 for name in names}
-        call("/solutions", {"name": own, "mg_per_l": strengths})
+        call("/solutions", {"name": impure[own], "mg_per_l": strengths})
+        call("/solutions", {"name": own, "mg_per_l": {**strengths, **dict.fromkeys(names[20:], 0)}})
 
     recipe = {
         "level": {"low_ml": 1, "target_ml": 100_000_000},
@@ -64,6 +67,10 @@ def largest_values():
     }
     timed("largest recipe", "/tanks", {"name": "vat", "capacity_ml": 100_000_000, "recipe": recipe})
 
+    unlimited = {"recipe": {**recipe, "supplies": ranged[:19] + [impure[ranged[19]]]}}
+    refused = timed("largest recipe that lacks a range", "/tanks/vat/recipes", unlimited, 422)
+    assert refused["code"] == "no_range" and refused["field"] in [f"{names[39]}.{name}" for name in names[20:]]
+
     # Ten milliliters can't hold some of each supply, so every way of rounding is tried.
     tiny = {**recipe, "level": {"low_ml": 1, "target_ml": 10}}
     refused = timed("hardest recipe", "/tanks", {"name": "cup", "capacity_ml": 10, "recipe": tiny}, 422)
@@ -71,7 +78,8 @@ def largest_values():
 
     fill = call("/tanks/vat/recommendation")
     assert fill["action"] == "fresh_fill" and len(fill["add"]) == 20
-    timed("largest top-up", "/tanks/vat/top-ups", {"add": fill["add"], "at": at(0)})
+    pours = [{**pour, "solution": impure[pour["solution"]]} for pour in fill["add"]]
+    timed("largest top-up", "/tanks/vat/top-ups", {"add": pours, "at": at(0)})
 
     steps = [{"tank": "vat", "amp_hours": 1_000_000, "at": at(10)}] * 50
     for n in range(5):
