@@ -95,6 +95,10 @@ pub fn Crew.drain(self, tank: Str, ml: Int, time: Str) -> Reply {
   @operator.post("/tanks/{tank}/drains", body("<'ml': {ml}, 'at': '{at(time)}'>"))
 }
 
+pub fn Crew.drain_all(self, tank: Str, time: Str) -> Reply {
+  @operator.post("/tanks/{tank}/drains", body("<'all': true, 'at': '{at(time)}'>"))
+}
+
 pub fn Crew.read_level(self, tank: Str, ml: Int, time: Str) -> Reply {
   @operator.post("/tanks/{tank}/readings", body("<'ml': {ml}, 'at': '{at(time)}'>"))
 }
