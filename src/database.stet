@@ -197,5 +197,21 @@ pub Migrations is db.Schema {
     ),
     db_rules.drop("entry_fits_its_kind"),
     db.step("cast_level_doubt", cast_level_doubt),
+
+    // ## No result shares its tank and instant with a top-up or a drain
+    // It's only about new entries, since ties that were stored before it stay.
+    db_rules.on_insert(
+      "result_is_not_tied",
+      "entry",
+      """
+        new.voided_at is not null
+          or new.event ->> 'kind' not in ('top_up', 'drain', 'measurement')
+          or not exists (
+            select 1 from entry other
+            where other.tank = new.tank and other.at = new.at and other.voided_at is null
+              and other.event ->> 'kind' in ('top_up', 'drain', 'measurement')
+              and other.precedence <> new.precedence)
+        """,
+    ),
   ]
 }

@@ -143,6 +143,33 @@ test "an entry sorts by its kind, and only a step has a batch or a next tank" {
   })
 }
 
+// Adds an entry of that kind at another's instant. It changes nothing, so its estimate balances.
+fn tied_with(id: Int, kind: Str, precedence: Int) -> List<sql.Statement> {
+  [
+    """
+      insert into entry (tank, at, precedence, event, recorded_by, recorded_at)
+      select tank, at, {precedence}, jsonb_build_object('kind', {kind}::text), 1, now()
+      from entry where id = {id}
+      """,
+    """
+      insert into estimate
+      select (select max(id) from entry),
+        outcome || jsonb_build_object('entered', outcome -> 'spilled', 'left', outcome -> 'spilled')
+      from estimate where entry_id = {id}
+      """,
+  ]
+}
+
+test "a result and a top-up or a drain can't be added at each other's instant" {
+  with_history(_ => {
+    for id in [1, 6] {
+      expect_refusal("result_is_not_tied", tied_with(id, "measurement", 2))
+    }
+
+    for kind in ["top_up", "drain"] { expect_refusal("result_is_not_tied", tied_with(5, kind, 1)) }
+  })
+}
+
 test "a batch is void whole or not at all" {
   with_history(_ => {
     expect_refusal("batch_is_whole", ["update batch set is_void = true"])

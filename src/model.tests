@@ -281,6 +281,7 @@ pub fn plant_after(records: [Record?], last_minute: Int = 9) -> Plant {
       }
     }
 
+    if is_tied(line.index, records) { plant.impossible[line.index] = "same_time" }
     if held.ml > capacity_ml { estimate.spilled = held.take_out(held.ml - capacity_ml) }
     if held.ml == 0 { plant.exact_microliters[tank] = 0 }
     estimate.evaporated_ml = replace(edit plant.evaporated_ml[tank], 0)
@@ -291,6 +292,17 @@ pub fn plant_after(records: [Record?], last_minute: Int = 9) -> Plant {
 
   plant.wait_until(last_minute)
   plant
+}
+
+// Whether it's a result with a top-up or a drain in its tank and minute, or the reverse.
+fn is_tied(index: Int, records: [Record?]) -> Bool {
+  records.any(other => is_sample_at(records[index], other) or is_sample_at(other, records[index]))
+}
+
+fn is_sample_at(sample: Record?, work: Record?) -> Bool {
+  sample is some(:sample(sampled, sampled_at, _, _, _))
+    and work is some(:top_up(tank, minute, _, _) | :drain(tank, minute, _))
+    and (sampled, sampled_at) == (tank, minute)
 }
 
 // Goes back through the lines before a sample that failed for this ingredient.
