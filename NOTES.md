@@ -40,6 +40,8 @@
 17. Pour steps are only for advice. A top-up of any whole number of milliliters can be recorded, and
     no estimate or list of batches depends on them.
 18. Under a recipe that's accepted now, a recommendation pours no ingredient that has no range.
+19. No result is accepted at the instant of a top-up or a drain in its tank, nor the reverse, even
+    when people record at once. Void entries don't count.
 
 ## Other rules
 
@@ -54,6 +56,8 @@
 - A value on a limit is in range. A low or empty tank is out of range.
 - At one instant, recipes come first, then top-ups, drains and readings, then samples, and then
   batches. Within each of those, the order is that of recording. A tank's first recipe has no start.
+- Instants are compared to the microsecond. `same_time` comes after a record's refusals with 400, 404
+  and 422, and before its others with 409.
 - A time in the future is refused. So is a top-up that wouldn't have fitted at its time, a drain of
   more than there was, and a sample from an empty tank. No state of a bath refuses a batch.
 - An `at` that's left out is when the server begins on the write. If many writes are waiting behind

@@ -100,6 +100,12 @@ has no range. The reply's `field` names the supply and the ingredient, as in `ac
 solution can still go in a top-up. **If such a recipe is stored from an older build, replace it.** It
 stays in force, and that supply can be recommended in place of water.
 
+A result can't share its tank and instant with a top-up or a drain, since the records couldn't say
+which came first. Whichever is recorded second, however late, is refused with 409 and `same_time`,
+and needs an earlier or later time. Void entries don't count, and all other ties are allowed. A tie
+that an older build stored keeps its order, with the sample last. If the sample really came first,
+void the result and enter it again for an earlier time.
+
 Writes take turns. One that's dated far back holds up the rest while the later entries are worked
 out again, and is given up after ten minutes. That goes at roughly 11,000 entries a second with five
 ingredients, and 700 with a hundred. Reads and the routes for accounts go on meanwhile, as long as
@@ -241,6 +247,7 @@ The database refuses any commit, from this service or another program, unless:
 - Each step of a batch brings in just what the step before it carried out, and the first nothing.
 - A batch's steps lead to each other in order of time, and are void together or not at all.
 - Each entry sorts by its own kind, and isn't dated after it was recorded.
+- No result is added at the instant of a top-up or a drain in its tank, nor the reverse.
 - An entry or a batch changes only by being voided, and only once. Ingredients, solutions and tanks
   never change, and none of these or an account is deleted.
 

@@ -402,3 +402,73 @@ test "a recipe that was stored before pour steps has none" {
       == `[{"solution":"copper-80","ml":10100}]`
   })
 }
+
+// As the build before `no_range` and `same_time` stored them. The recipe has no range for the acid
+// among its supplies, and a result, a drain of all and a refill are all for 09:00.
+const rows_with_a_tie: Sql = `
+  do $$ begin
+  insert into ingredient values ('copper'), ('acid');
+  insert into solution values
+    ('copper-80', '{"copper": 80000.000}'), ('acid-98', '{"acid": 1800000.000}');
+  insert into tank values ('plate', 100000, '{"level": {"low_ml": 80000, "target_ml": 90000},
+    "ranges": {"copper": {"low": 36000.000, "high": 44000.000, "target": 40000.000}},
+    "consumption": {"copper": {"mg_per_wafer": 5.000, "mg_per_amp_hour": 1185.000}},
+    "supplies": ["acid-98", "copper-80", "water"], "pour_step_ml": {}, "act_at_percent": 50,
+    "max_drain_percent": 50, "drag_out_ml_per_wafer": 4.000, "evaporation_ml_per_hour": 1000.000}');
+  insert into batch (name, wafers) values ('A', 25);
+  insert into entry (tank, at, precedence, batch_id, event, recorded_by, recorded_at)
+  select 'plate', date '2027-02-28' + at::timetz, precedence, batch_id, event::jsonb, 1, now()
+  from (values
+    ('06:00Z', 1, null, '{"kind": "top_up", "add": [
+      {"ml": 45000, "mg_per_l": {}, "solution": "water"},
+      {"ml": 45000, "mg_per_l": {"copper": 80000.000}, "solution": "copper-80"}]}'),
+    ('08:00Z', 3, 1, '{"kind": "batch", "wafers": 25, "amp_hours": 12.500}'),
+    ('09:00Z', 2, null, '{"kind": "measurement", "mg_per_l": {"copper": 30000.000}}'),
+    ('09:00Z', 1, null, '{"kind": "drain"}'),
+    ('09:00Z', 1, null, '{"kind": "top_up", "add": [
+      {"ml": 45000, "mg_per_l": {}, "solution": "water"},
+      {"ml": 45000, "mg_per_l": {"copper": 80000.000}, "solution": "copper-80"}]}')
+  ) as given (at, precedence, batch_id, event);
+  insert into estimate
+  select id, '{"entered": {"ml": 0, "ng": {}}, "left": {"ml": 0, "ng": {}},
+    "spilled": {"ml": 0, "ng": {}}, "consumed": {}, "short_ml": 0, "breaches": [],
+    "evaporated_ml": 0, "corrected_ml": 0, "vapor": 0}'::jsonb || differences::jsonb
+  from (values
+    (1, '{"entered": {"ml": 90000, "ng": {"copper": 3600000000000}},
+      "remaining": {"ml": 90000, "ng": {"copper": 3600000000000}}}'),
+    (2, '{"evaporated_ml": 2000, "consumed": {"copper": 14937500000},
+      "left": {"ml": 100, "ng": {"copper": 4073934659}},
+      "remaining": {"ml": 87900, "ng": {"copper": 3580988565341}}}'),
+    (3, '{"remaining": {"ml": 90000, "ng": {"copper": 2700000000000}}}'),
+    (4, '{"evaporated_ml": 1000, "left": {"ml": 86900, "ng": {"copper": 3580988565341}},
+      "remaining": {"ml": 0, "ng": {"copper": 0}}}'),
+    (5, '{"entered": {"ml": 90000, "ng": {"copper": 3600000000000}},
+      "remaining": {"ml": 90000, "ng": {"copper": 3600000000000}}}')
+  ) as given (id, differences);
+  end $$
+  `
+
+test "a stored tie keeps its order, and a stored recipe that lacks a range stays in force" {
+  old_steps = Migrations.steps[..34]  // The last of these is "cast_level_doubt".
+  test_db.run(main.main, old_steps, inserts: [rows_with_a_tie], () => {
+    crew = scenes.hire_crew()
+
+    // These are that build's answers.
+    expect crew.look("plate", "09:00") == "90000 mL at 30000.000"
+    expect crew.lists() == " / A"
+    expect crew.plan("05:00") == "fresh_fill: drain 0, acid-98 45000, copper-80 45000"
+    expect crew.plan("09:00") == "partial_replacement: drain 9000, copper-80 19000"
+
+    // The tie is worked out again, in the same order.
+    expect crew.measure("plate", 35_000, "07:30").status() == 201
+    expect crew.lists() == "A / "
+    expect crew.look("plate", "09:00") == "90000 mL at 30000.000"
+
+    // It can't be added to, but it can be put right.
+    expect crew.measure("plate", 30_000, "09:00").text_at("code") == "same_time"
+    expect crew.top_up("plate", "water", 1, "09:00").text_at("code") == "same_time"
+    expect crew.lab.post("/measurements/3/void", "").status() == 204
+    expect crew.measure("plate", 30_000, "08:59").status() == 201
+    expect crew.look("plate", "09:00") == "90000 mL at 40000.000"
+  })
+}

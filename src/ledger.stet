@@ -108,6 +108,7 @@ pub fn record(edit tx: Tx, turn: Turn, tank: Name, given: Moment?, event: Event)
   at = time_of(given, recorded_at)
 
   var bath = error.found(bath_after(edit tx, tank, order.last_of_its_kind(event, at)))
+  refuse_if_tied(edit tx, tank, at, event)
   refuse_if_impossible(event, bath.undergo(at, event, Liquid {}))
 
   position = insert(edit tx, turn, NewEntry { tank, at, event }, recorded_at)
@@ -147,6 +148,29 @@ fn time_of(given: Moment?, recorded_at: Moment) -> Moment {
   }
 
   at
+}
+
+// The records couldn't say whether a sample was taken before or after a top-up or a drain of its
+// own instant, and either guess could blame the wrong bath.
+fn refuse_if_tied(edit tx: Tx, tank: Name, at: Moment, event: Event) {
+  (kinds, other): (List<Text>, Literal) = match event {
+    :measurement(_) => (["top_up", "drain"], "a top-up or a drain")
+    :top_up(_) | :drain(_) => (["measurement"], "a result")
+    :recipe(_) | :reading(_) | :batch(_) => return
+  }
+
+  tied = tx.one<Int>("""
+    select id from {access.entries()}
+    where tank = {tank} and at = {at} and voided_at is null and event ->> 'kind' = any({kinds})
+    limit 1
+    """)
+
+  if tied is not none {
+    fail error.conflict(
+      "the tank has {other} at that instant, so give an earlier or later time",
+      code: "same_time",
+    )
+  }
 }
 
 // An entry that can't have happened is most likely a slip, so it's refused while whoever made it

@@ -235,16 +235,6 @@ test "a late result applies from its sample on, until the next sample" {
   })
 }
 
-test "a sample comes after a top-up of the same instant, whichever was recorded first" {
-  with_server(() => {
-    crew = open_plant()
-    _ = crew.top_up("plate", "makeup", 50_000, "08:00")
-    _ = crew.measure("plate", 38_000, "09:00")
-    _ = crew.top_up("plate", "water", 1000, "09:00")
-    expect crew.look("plate") == "51000 mL at 38000.000"
-  })
-}
-
 test "a result needs a known ingredient, and a bath to have come from" {
   with_server(() => {
     crew = open_plant()
@@ -613,7 +603,7 @@ test "and a long history of them, with the part of a milliliter kept from page t
   set_time_limit(120s)
   with_server(() => {
     var twins = Twins(), rng = random.new(1)
-    for count in 1..=300 {
+    for count in 1..=350 {
       twins.act(model_scene.any_action_around_levels(edit rng))
       if count % 50 == 0 { twins.compare() }
     }
@@ -802,7 +792,7 @@ test "a route voids only its own kind of record" {
       ("top-ups", crew.top_up("rinse", "water", 1, "07:00").int_at("id")),
       ("drains", crew.drain("plate", 1, "07:00").int_at("id")),
       ("readings", crew.read_level("plate", 99_000, "07:00").int_at("id")),
-      ("measurements", crew.measure("plate", 39_000, "07:00").int_at("id")),
+      ("measurements", crew.measure("plate", 39_000, "07:30").int_at("id")),
     ]
     step = crew.yields.get("/batches/{crew.run("lot 1", [("plate", "08:00")]).int_at("id")}")
       .int_at("steps.0.id")

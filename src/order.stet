@@ -23,6 +23,7 @@ pub proof fn time_comes_first(one: Position, other: Position) {
 
 // At one instant, a batch meets the rates, the liquid and the test results of that instant, and a
 // sample is of the bath that has been topped up, drained or read. Those go in order of recording.
+// Only an older build can have stored a sample at the instant of a top-up or a drain.
 pub proof fn kind_comes_next(one: Event, other: Event) {
   claim if one is :recipe(_) and other is not :recipe(_) { precedence(one) < precedence(other) }
   claim if one is not :batch(_) and other is :batch(_) { precedence(one) < precedence(other) }

@@ -126,6 +126,18 @@ pub fn Crew.set_recipe(self, tank: Str, recipe: Str, time: Str) -> Reply {
   @engineer.post("/tanks/{tank}/recipes", body("<'recipe': {recipe}, 'at': '{at(time)}'>"))
 }
 
+pub fn Crew.advice(self, tank: Str, time: Str) -> Reply {
+  @operator.get("/tanks/{tank}/recommendation?at={at(time)}")
+}
+
+// Such as "dose: drain 0, water 500".
+pub fn Crew.plan(self, time: Str = "08:00") -> Text {
+  shown = json.parse(@advice("plate", time).body)
+  pours =
+    shown.at("add").items().map(pour => ", {pour.at("solution").text()} {pour.at("ml").int()}")
+  "{shown.at("action").text()}: drain {shown.at("drain_ml").int()}{pours.join("")}"
+}
+
 // Records just what's recommended, and returns its action.
 pub fn Crew.follow_advice(self, tank: Str) -> Text {
   advised = @operator.get("/tanks/{tank}/recommendation")

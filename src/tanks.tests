@@ -107,10 +107,6 @@ test "a rate is from 0 to 100,000, with three decimals at most" {
 
 // ## Recommendations
 
-fn Crew.advice(self, tank: Str, time: Str) -> Reply {
-  @operator.get("/tanks/{tank}/recommendation?at={at(time)}")
-}
-
 test "a recommendation is for the bath at the moment that it shows" {
   with_rates("1000", scene: crew => {
     expect crew.advice("plate", "10:00").text_at("action") == "nothing"
@@ -295,14 +291,6 @@ test "a pour step is for one of that recipe's supplies" {
     misspelled = crew.offer("b", "rinse", with_pour_steps(example_rinse, "'Water': 500"))
     expect misspelled.map(reply => reply.status()) == [400, 400]
   })
-}
-
-// Such as "dose: drain 0, water 500".
-fn Crew.plan(self, time: Str = "08:00") -> Text {
-  shown = json.parse(@advice("plate", time).body)
-  pours =
-    shown.at("add").items().map(pour => ", {pour.at("solution").text()} {pour.at("ml").int()}")
-  "{shown.at("action").text()}: drain {shown.at("drain_ml").int()}{pours.join("")}"
 }
 
 // Drains at 07:00 and samples at 07:30, and then compares the plans with and without the steps.
