@@ -131,8 +131,8 @@ pub fn Crew.advice(self, tank: Str, time: Str) -> Reply {
 }
 
 // Such as "dose: drain 0, water 500".
-pub fn Crew.plan(self, time: Str = "08:00") -> Text {
-  shown = json.parse(@advice("plate", time).body)
+pub fn Crew.plan(self, time: Str = "08:00", tank: Str = "plate") -> Text {
+  shown = json.parse(@advice(tank, time).body)
   pours =
     shown.at("add").items().map(pour => ", {pour.at("solution").text()} {pour.at("ml").int()}")
   "{shown.at("action").text()}: drain {shown.at("drain_ml").int()}{pours.join("")}"

@@ -15,6 +15,10 @@ with scenarios
 
 with Keys, keys.KeyChecks = scenes.fake_keys()
 
+fn with_plate(plate: Str = example_plate, scene: fn(Crew)) {
+  test_db.run(main.main, database.Migrations.steps, () => scene(scenes.open_example(plate)))
+}
+
 fn with_rates(plate: Str, rinse: Str = "0", scene: fn(Crew)) {
   test_db.run(main.main, database.Migrations.steps, () => {
     scene(scenes.open_example(evaporating(example_plate, plate), evaporating(example_rinse, rinse)))
@@ -236,9 +240,7 @@ test "one that a void leaves with an empty tank gives it that much water" {
 const jug_and_pump: Str = "'water': 500, 'copper-80': 100"
 
 fn with_steps(steps: Str, plate: Str = example_plate, scene: fn(Crew)) {
-  test_db.run(main.main, database.Migrations.steps, () => {
-    scene(scenes.open_example(with_pour_steps(plate, steps)))
-  })
+  with_plate(with_pour_steps(plate, steps), scene)
 }
 
 test "a recipe shows its pour steps, in its tank and in the ledger" {
@@ -369,11 +371,42 @@ test "the steps are those in force at the time, and don't bind a top-up" {
   })
 }
 
-// ## Supplies
-
-fn with_plate(plate: Str = example_plate, scene: fn(Crew)) {
-  test_db.run(main.main, database.Migrations.steps, () => scene(scenes.open_example(plate)))
+test "a drain isn't left without the pour that does the good" {
+  with_steps("'water': 20000", scene: crew => {
+    expect crew.top_up("plate", "water", 10_000, "07:00").status() == 201
+    expect crew.measure("plate", 42_500, "07:30").status() == 201
+    expect crew.plan() == "partial_replacement: drain 5000, water 5000"
+  })
 }
+
+test "a dose isn't rounded to nothing, but goes up a step or else stays as it is" {
+  (copper, step, rounded, exact) = each((37_000, 20_000, 6750, 6750), (37_900, 9500, 9500, 4725))
+  expect_plans(
+    0,
+    copper,
+    "dose: drain 0, copper-80 {rounded}",
+    "dose: drain 0, copper-80 {exact}",
+    steps: "'copper-80': {step}",
+  )
+}
+
+test "a fresh fill isn't rounded so that it has to be dumped again" {
+  with_plate(scene: crew => {
+    recipe =
+      with_range(with_supplies(example_plate, "'water', 'copper-80', 'accel-5'"), "accel", 4, 5, 6)
+    no_drain = recipe.replace(`"level"`, body("'max_drain_percent': 0, 'level'"))
+    cell = scenes.new_tank("cell", 90_100, with_pour_steps(no_drain, "'accel-5': 50"))
+    expect crew.engineer.post("/tanks", cell).status() == 204
+
+    expect crew.plan("06:00", "cell")
+      == "fresh_fill: drain 0, water 44910, copper-80 45000, accel-5 90"
+    sent = body("<'add': {crew.advice("cell", "06:00").json_at("add")}, 'at': '{at("06:00")}'>")
+    expect crew.operator.post("/tanks/cell/top-ups", sent).status() == 201
+    expect crew.plan("06:10", "cell") == "nothing: drain 0"
+  })
+}
+
+// ## Supplies
 
 fn warm_plate(supplies: Str) -> Text { with_supplies(evaporating(example_plate, "1000"), supplies) }
 
