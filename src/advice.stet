@@ -89,8 +89,8 @@ pub fn advise(bath: Bath, supplies: [Supply]) -> Advice? {
     }
   }
 
-  // Rounding to a step can leave a bath due.
-  claim if result is some(advice) and bath.recipe.pour_step_ml.is_empty() {
+  // Following it leaves nothing due, whatever the pour steps are.
+  claim if result is some(advice) {
     advice.action == :nothing or leaves_nothing_due(advice.plan, bath)
   }
 

@@ -408,7 +408,7 @@ fn to_nearest_steps(plan: Plan, recipe: Recipe) -> Plan {
 }
 
 // As the ledger would record it.
-fn ends_in_range_unspilled(plan: Plan, before: Bath) -> Bool {
+fn fits_and_leaves_nothing_due(plan: Plan, before: Bath) -> Bool {
   var bath = before
   if plan.drain_ml > 0 {
     _ = bath.undergo(:drain(Drain { ml: plan.drain_ml }), Liquid {})
@@ -416,9 +416,10 @@ fn ends_in_range_unspilled(plan: Plan, before: Bath) -> Bool {
 
   bath.undergo(:top_up(TopUp { add: plan.add }), Liquid {}).spilled.ml == 0
     and bath.recipe.breaches(bath.liquid).is_empty()
+    and bath.recipe.drifts(bath.liquid).is_empty()
 }
 
-test "with any steps, the advice is safe, and is rounded to the nearest whenever that is" {
+test "with any steps, the advice settles the bath, and is rounded to the nearest whenever that does" {
   var clashes = 0
   for seed in 0..3000 {
     (worn, supplies, _) = bath_with_a_plan(seed)
@@ -431,10 +432,10 @@ test "with any steps, the advice is safe, and is rounded to the nearest whenever
     exact = advise(worn, supplies) else panic("there's a plan")
     advice = advise(bath, supplies) else panic("steps don't take it away")
     expect advice.action == exact.action and advice.plan.drain_ml == exact.plan.drain_ml
-    expect ends_in_range_unspilled(advice.plan, bath)
+    expect fits_and_leaves_nothing_due(advice.plan, bath)
 
     nearest = to_nearest_steps(exact.plan, bath.recipe)
-    if ends_in_range_unspilled(nearest, bath) {
+    if fits_and_leaves_nothing_due(nearest, bath) {
       expect advice.plan == nearest
       continue
     }

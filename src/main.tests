@@ -615,7 +615,7 @@ test "and a long history of them, with the part of a milliliter kept from page t
   })
 }
 
-test "pour steps change no estimate, list or refusal, and leave the advice safe" {
+test "pour steps change no estimate, list or refusal, and the advice still leaves nothing due" {
   set_time_limit(120s)
   var rng = random.new(u64(each(0..8)))
   with_server(() => {

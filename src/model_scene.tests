@@ -250,7 +250,6 @@ fn Twins.compare_tanks(self, minute: Int) {
 }
 
 // Any plan will do if it settles the model's bath, within the limits of the tank and the recipe.
-// One that's all in steps only has to leave it in range.
 fn Twins.check_advice(self, tank: Tank, query: Str, plant: model.Plant) {
   (held, settings) = (plant.held[Int(tank)], plant.settings[Int(tank)])
   shown = json.parse(@crew.operator.get("/tanks/{tank.name}/recommendation?{query}").body)
@@ -258,19 +257,17 @@ fn Twins.check_advice(self, tank: Tank, query: Str, plant: model.Plant) {
   reasons = held.reasons_to_act(settings)
   expect problems_in(shown.at("reasons")) == reasons
 
-  var after = held, is_in_steps = settings.pour_steps.any(step => step is not none)
+  var after = held
   expect after.take_out(drain_ml).ml == drain_ml
   for pour in shown.at("add").items() {
     label = pour.at("solution").text()
     solution = Solution.all.first_where(each => each.label == label) else panic("it's a supply")
     expect settings.has_ranges_for(solution)
-    ml = pour.at("ml").int()
-    after.add(solution.poured(ml))
-    if ml % (settings.pour_steps[Int(solution)] else 1) != 0 { is_in_steps = false }
+    after.add(solution.poured(pour.at("ml").int()))
   }
 
   expect after.ml <= model.capacity_ml and after.problems(settings).is_empty()
-  expect is_in_steps or after.reasons_to_act(settings).is_empty()
+  expect after.reasons_to_act(settings).is_empty()
 
   if reasons.is_empty() {
     expect action == "nothing" and after == held
