@@ -2,12 +2,7 @@
 
 ## Open questions about the spec
 
-- **What should be recommended when rounding to the nearest steps isn't safe?** It can overfill the
-  tank, as when a dose already reaches the brim, or leave the bath out of range. Rule 3 forbids
-  that, so there each pour in turn takes its nearest multiple, or else the one on its other side, if
-  the plan then fits and leaves nothing due. A pour for which neither will do isn't rounded.
-- **May rounding leave a bath due?** It may here, so long as the bath ends in range. So if each pour
-  for a bath that's in range is under half of its step, the `dose` has an empty `add`.
+None.
 
 ## Rules that must always hold
 
@@ -42,6 +37,7 @@
 18. Under a recipe that's accepted now, a recommendation pours no ingredient that has no range.
 19. No result is accepted at the instant of a top-up or a drain in its tank, nor the reverse, even
     when people record at once. Void entries don't count.
+20. Following a recommendation leaves nothing due, whatever the pour steps are.
 
 ## Other rules
 

@@ -121,11 +121,9 @@ Each pour in `add` is rounded to the nearest multiple of its step, with halves g
 rounds to 0 is left out. The steps are those of the recipe in force at the recommendation's `at`.
 `drain_ml` isn't rounded, and a top-up of any whole number of milliliters can still be recorded.
 
-Steps have limits:
-- If the nearest multiples would overfill the tank or leave the bath out of range, each pour in turn
-  takes its nearest multiple, or else the one on its other side, if the plan then fits and leaves
-  nothing due. A pour for which neither will do isn't rounded.
-- The nearest multiples can leave a bath in range but still due. If they're all 0, `add` is empty.
+Rounding never overfills the tank or leaves the bath due. If the nearest multiples would, each pour
+in turn takes its nearest multiple, or else the one on its other side, if the plan then fits and
+leaves nothing due. A pour for which neither will do isn't rounded.
 
 ## Evaporation and readings
 
@@ -216,11 +214,10 @@ proved, the database checks what's stored, and tests cover the way between them.
 - It's for the moment that was asked for, or else the one that it shows, and counts evaporation up
   to then.
 - It's to do nothing exactly when the bath isn't due, and so never when it's out of range.
-- Otherwise its plan pours only the supplies, fits in the tank, and ends with the level and every
-  ingredient that has a range in range, whatever the pour steps are.
+- Otherwise its plan pours only the supplies, fits in the tank, and leaves the bath in range with
+  nothing due, whatever the pour steps are.
 - Each pour is rounded to the nearest multiple of its step, and left out if that's 0, whenever the
-  plan then fits and ends in range. Such a plan can leave the bath due. Any other plan, and every
-  plan for a recipe with no steps, leaves nothing due.
+  plan then fits and leaves nothing due.
 - A recipe is only saved if it has a range for every ingredient that its supplies hold, and under
   such a recipe no plan pours an ingredient that has no range.
 - A dose drains nothing, a partial replacement no more than `max_drain_percent`, and a fresh fill
@@ -229,8 +226,8 @@ proved, the database checks what's stored, and tests cover the way between them.
   fresh fill has a recommendation whatever the tank comes to hold. That a saved recipe keeps its
   fill, once it's read back or the program has changed, is only tested.
 
-The solver, which chooses the pours, isn't proved. Its plans fit and end in range because a proved
-check runs on every call, before and after rounding.
+The solver, which chooses the pours, isn't proved. Its plans fit and leave nothing due because a
+proved check runs on every call, before and after rounding.
 
 **Of roles:** apart from the admin, only an engineer can change a recipe, only an operator can record
 a top-up, drain, reading or batch, and only the laboratory can enter a result. That each of them and
@@ -261,7 +258,7 @@ otherwise.
   possible plan for a small tank, and with known plans for up to six ingredients in tanks of any
   size. Its search has a limited number of tries, so with many ingredients in a tank of a few liters,
   or with very narrow ranges, it can still drain more than it has to, or refuse a recipe.
-- Which pours are rounded, and which way, when the nearest multiples aren't safe. They're tried one
+- Which pours are rounded, and which way, when the nearest multiples won't do. They're tried one
   at a time, so a pour can stay unrounded where moving several together would have worked.
 - That pour steps change no action or drain, and no estimate or list of batches.
 - That recipes which are accepted today keep their fresh fill. The tests have drawn ones, and some

@@ -31,14 +31,6 @@ pub spec fn leaves_nothing_due(plan: Plan, bath: Bath) -> Bool {
   is_near_targets(bath.recipe, ml, name => ng_after(plan, bath.liquid, name))
 }
 
-pub fn Plan.is_safe_for(self, bath: Bath) -> Bool {
-  claim result == is_safe(self, bath)
-
-  if @drain_ml > bath.liquid.ml { return false }
-  after = @followed(bath.liquid)
-  after.ml <= bath.capacity_ml and bath.recipe.breaches(after).is_empty()
-}
-
 // Whether the plan is safe, and does enough that the bath isn't due again at once.
 pub fn Plan.settles(self, bath: Bath) -> Bool {
   claim result == (is_safe(self, bath) and leaves_nothing_due(self, bath))

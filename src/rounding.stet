@@ -5,18 +5,18 @@ import ./plan { Plan, is_safe, leaves_nothing_due }
 import ./recipe { PourStep, Recipe }
 import ./units { Milliliters, Volume, max_ml }
 
-// Each pour goes to the nearest multiple of its step, unless that would be unsafe.
+// Each pour goes to the nearest multiple of its step, unless the plan then wouldn't settle the
+// bath.
 pub fn in_steps(exact: Plan, bath: Bath) -> Plan {
   proved require is_safe(exact, bath) and leaves_nothing_due(exact, bath)
-  claim is_safe(result, bath) and changes_only_amounts(exact, result)
+  claim is_safe(result, bath) and leaves_nothing_due(result, bath)
+  claim changes_only_amounts(exact, result)
   claim if bath.recipe.pour_step_ml.is_empty() { identical(result, exact) }
-  claim if to_nearest(exact, bath.recipe) is some(plan) and is_safe(plan, bath) {
-    identical(result, plan)
-  } else {
-    leaves_nothing_due(result, bath)
+  claim if to_nearest(exact, bath.recipe) is some(plan) {
+    if is_safe(plan, bath) and leaves_nothing_due(plan, bath) { identical(result, plan) }
   }
 
-  if to_nearest(exact, bath.recipe) is some(plan) and plan.is_safe_for(bath) { return plan }
+  if to_nearest(exact, bath.recipe) is some(plan) and plan.settles(bath) { return plan }
   as_far_as_it_settles(exact, bath)
 }
 

@@ -48,26 +48,31 @@ test "nor past the most that any tank holds" {
   expect rounded(bath, [("water", max_ml)]) == "water {max_ml}"
 }
 
-test "a pour may round to a limit of a range, and no further" {
-  // With 30 mL of "shine", there are 1080 mg in 9000 mL.
+test "a pour may round to where the bath is nearly due, and no further" {
+  // With 21 mL of "shine", there are 990 mg in 9000 mL.
+  expect rounded(bath_of(7800, 100, 1, 21), [("water", 1179), ("shine", 15)])
+    == "water 1179, shine 21"
+  expect rounded(bath_of(7800, 100, 1, 21), [("water", 1178), ("shine", 15)])
+    == "water 1178, shine 15"
+
+  // With 30 mL, it would be in range, but only just.
   expect rounded(bath_of(7800, 100, 1, 30), [("water", 1170), ("shine", 15)])
-    == "water 1170, shine 30"
-  expect rounded(bath_of(7800, 100, 1, 30), [("water", 1169), ("shine", 15)])
-    == "water 1169, shine 15"
+    == "water 1170, shine 15"
 }
 
 test "a pour isn't left out if the others would then dilute its ingredient too far" {
-  expect rounded(bath_of(7200, 100, 900, 100), [("water", 1782), ("shine", 18)]) == "water 1800"
+  expect rounded(bath_of(8100, 100, 900, 100), [("water", 891), ("shine", 9)]) == "water 900"
+  expect rounded(bath_of(7200, 100, 900, 100), [("water", 1782), ("shine", 18)])
+    == "water 1800, shine 18"
   expect rounded(bath_of(7100, 100, 1900, 100), [("water", 1900), ("shine", 19)])
     == "water 1900, shine 19"
 }
 
-test "every pour may be left out, unless the bath would stay out of range" {
-  expect rounded(bath_of(7000, 120, 5000), [("water", 1400)]) == ""
-  expect rounded(bath_of(6999, 120, 5000), [("water", 1400)]) == "water 1400"
+test "the only pour isn't left out, even if the bath is in range without it" {
+  expect rounded(bath_of(each(7000, 6999), 120, 5000), [("water", 1400)]) == "water 1400"
 }
 
-// ## When the nearest multiples aren't safe
+// ## When the nearest multiples don't settle the bath
 
 test "a pour that can't go up goes down, and the others still go to their nearest" {
   expect rounded(bath_of(7100, 100, 1000, 13), [("water", 2870), ("shine", 25)])
