@@ -40,6 +40,32 @@ test "a lot that met a bad bath isn't released because its rinse was fine" {
   })
 }
 
+test "a mistyped filter is refused, and doesn't list a held lot as if it were released" {
+  test_db.run(main.main, database.Migrations.steps, () => {
+    crew = scenes.open_example()
+    expect crew.measure("plate", 35_000, "07:30").status() == 201
+    crew.run_lot("A", "08:00", "08:10")
+
+    for (path, name) in [
+      ("/batches?out-of-range=false", "out-of-range"),
+      ("/batches?out_of_range=", "out_of_range"),
+      ("/batches?out_of_range", "out_of_range"),
+      ("/batches?tank=", "tank"),
+      ("/tanks/plate?at=", "at"),
+      ("/tanks/plate/recommendation?time={at("07:00")}", "time"),
+    ] {
+      refused = crew.yields.get(path)
+      expect refused.status() == 400 and refused.text_at("field") == name
+    }
+
+    for query in ["out_of_range=false", "out_of_range=0", "&out%5Fof%5Frange=FALSE&&"] {
+      expect crew.search(query).is_empty()
+    }
+
+    expect crew.search("out_of_range=true&tank=plate&limit=10&after=") == ["A"]
+  })
+}
+
 // ## Doubt
 
 fn copper_doubt(result: Int) -> Text { "copper in doubt from {result}" }
