@@ -2,7 +2,7 @@
 import random
 import tasks
 import server/db { Schema }
-import server/scenarios { anonymous, wait }
+import server/scenarios { Reply, anonymous, wait }
 import server/test_db
 import ./model
 import ./model_scene { Action, Twins }
@@ -35,11 +35,18 @@ const writes: List<(Text, Text)> = [
   ("/measurements/1/void", "lab"),
 ]
 
-// Each route that reads. All but the first are for every role.
-const reads: List<Text> = [
-  "/accounts",
-  "/ingredients", "/solutions", "/tanks", "/tanks/plate", "/tanks/plate/entries",
-  "/tanks/plate/recommendation", "/entries/1", "/batches", "/batches/1",
+// Each route that reads, and the parameters that it takes. All but the first are for every role.
+const reads: List<(Text, List<Text>)> = [
+  ("/accounts", ["limit", "after"]),
+  ("/ingredients", ["limit", "after"]),
+  ("/solutions", ["limit", "after"]),
+  ("/tanks", ["limit", "after"]),
+  ("/tanks/plate", ["at"]),
+  ("/tanks/plate/entries", ["from", "to", "limit", "after"]),
+  ("/tanks/plate/recommendation", ["at"]),
+  ("/entries/1", []),
+  ("/batches", ["name", "tank", "from", "to", "out_of_range", "limit", "after"]),
+  ("/batches/1", []),
 ]
 
 test "only the admin hands out tokens, and a new token ends the last one" {
@@ -754,12 +761,68 @@ test "whichever writes are waiting, each gets its turn, and all that needs no tu
       // These are refused, but not before their turn.
       statuses = behind_a_long_write(path.replace("/1/", "/99/"), `{}`, () => {
         hurried = admin().with_timeout(5s)
-        for read_path in reads { expect hurried.get(read_path).status() == 200 }
+        for (read_path, _) in reads { expect hurried.get(read_path).status() == 200 }
         expect hurried.post("/accounts/2/token", "").status() == 201
       })
 
       expect statuses.all(status => status == if path.ends_with("/void") { 404 } else { 400 })
     }
+  })
+}
+
+// ## Queries
+
+fn is_refused_for(reply: Reply, name: Str) -> Bool {
+  reply.status() == 400 and reply.text_at("field") == name
+}
+
+fn good_value(name: Str) -> Text {
+  match name {
+    "at" | "from" | "to" => scenes.at("09:00")
+    "name" | "tank" => "plate"
+    "after" => ""
+    else => "1"
+  }
+}
+
+test "a read takes just its own parameters, and each but `after` needs a value" {
+  with_server(() => {
+    _ = open_plant().run("lot 1", [("plate", "08:00")])
+    names = Set.of(reads.flat_map(((_, taken)) => taken)).keys()
+    slips = names.flat_map(name => [name.upper_ascii(), "{name}s", "{name}[]", "?{name}"])
+    for (path, taken) in reads {
+      for name in names + slips {
+        given = admin().get("{path}?{name}={good_value(name)}")
+        expect if taken.has(name) { given.status() == 200 } else { is_refused_for(given, name) }
+      }
+
+      // Alone, and after all of the others.
+      for name in names {
+        others = taken.filter(other => other != name).map(other => "{other}={good_value(other)}")
+        for query in [name, "{name}=", (others + ["{name}="]).join("&")] {
+          empty = admin().get("{path}?{query}")
+          is_first_page = name == "after" and taken.has(name)
+          expect if is_first_page { empty.status() == 200 } else { is_refused_for(empty, name) }
+        }
+      }
+
+      expect admin().get("{path}?=1").status() == 400
+    }
+  })
+}
+
+test "a read looks at each parameter that it takes, and at who's calling before that" {
+  with_server(() => {
+    crew = open_plant()
+    _ = crew.run("lot 1", [("plate", "08:00")])
+    for (path, taken) in reads {
+      expect anonymous().get("{path}?slip=1").status() == 401
+      for name in taken {
+        expect admin().get("{path}?{name}=%20").body != admin().get(path).body
+      }
+    }
+
+    expect crew.yields.get("/accounts?slip=1").status() == 403
   })
 }
 
@@ -817,7 +880,7 @@ test "nobody reads without signing in, and only the admin reads the accounts" {
   with_server(() => {
     crew = open_plant()
     _ = crew.run("lot 1", [("plate", "08:00")])
-    for path in reads {
+    for (path, _) in reads {
       expect anonymous().get(path).status() == 401 and admin().get(path).status() == 200
       for person in [crew.engineer, crew.operator, crew.lab, crew.yields] {
         expect person.get(path).status() == if path == "/accounts" { 403 } else { 200 }
@@ -830,7 +893,7 @@ test "no read shows a token" {
   with_server(() => {
     _ = open_plant().run("lot 1", [("plate", "08:00")])
     token = admin().post("/accounts/3/token", "").text_at("token")
-    for path in reads {
+    for (path, _) in reads {
       shown = admin().get(path)
       expect not shown.contains(token) and not shown.contains("token")
     }
