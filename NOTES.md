@@ -38,6 +38,7 @@ None.
 19. No result is accepted at the instant of a top-up or a drain in its tank, nor the reverse, even
     when people record at once. Void entries don't count.
 20. Following a recommendation leaves nothing due, whatever the pour steps are.
+21. No read ignores a parameter of its query.
 
 ## Other rules
 
@@ -79,6 +80,8 @@ None.
 - A key of `pour_step_ml` that couldn't be any solution's name, such as `Water`, gets 400.
 - Any number of results can share an instant, and each casts its own doubt. A page of batches with
   more than about a million doubts in all is refused, and needs a smaller `limit`.
+- A bad query gets its 400 after any 401 or 403, and before the 404 for a tank, an entry or a batch
+  that isn't there. The query of a POST or of `/healthz` isn't looked at.
 - Replacing a token doesn't stop a write that the server has already begun on.
 - Ingredients, solutions and a tank's capacity never change, and nothing is deleted.
 - A plant has at most 100 ingredients, a tank 100,000 liters, a recipe 20 ranges and 20 supplies, a

@@ -81,6 +81,9 @@ Lists take `limit` (up to 100) and `after`, which is the last page's `next`.
 | `/batches?out_of_range=true&tank=&from=&to=&name=` | The batches that have a step which fits. Each filter is optional. See "Holding and releasing lots" |
 | `/batches/:id` | What a batch consumed and carried in each tank |
 
+Each of those answers 400, with the parameter's name as its `field`, if the query has a name that the
+route doesn't take, or a name with no value. An empty `after` is allowed, and means the first page.
+
 A recipe has these fields, and needs only the first two.
 
 | Field | Meaning |
@@ -233,6 +236,9 @@ proved check runs on every call, before and after rounding.
 a top-up, drain, reading or batch, and only the laboratory can enter a result. That each of them and
 the admin is let in is only tested. So are finding a token's role, and who may void, set things up
 or list the accounts.
+
+**Of queries:** no GET in the table succeeds until its query has been checked. Which names and values
+that check refuses is only tested, on every route.
 
 ### Checked at run time
 

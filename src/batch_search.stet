@@ -7,6 +7,7 @@ import server/verbs { Verbs }
 import ./access { Batches }
 import ./catalog { Paging }
 import ./doubt { Doubt, Doubts }
+import ./query
 import ./recipe { Breach }
 import ./reports { BatchRow }
 import ./units { Name, Wafers }
@@ -92,7 +93,14 @@ fn matching_batches(search: Search) -> sql.Rows<Batches> {
   batches.where(has_one_of(steps))
 }
 
-fn list_batches(_: SignedIn<Text>, edit tx: Tx, search: Search, paging: Paging) -> Page<Found> {
+fn list_batches(
+  _: SignedIn<Text>,
+  edit tx: Tx,
+  search: Search,
+  paging: Paging,
+  request: http.Request,
+) -> Page<Found> {
+  query.allow_only(request, ["name", "tank", "from", "to", "out_of_range", "limit", "after"])
   if search.tank is some(tank) { reports.require_tank(edit tx, tank) }
 
   page = tx.page<BatchRow>(matching_batches(search), "id", paging.page())

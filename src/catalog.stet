@@ -9,6 +9,7 @@ import server/owned
 import server/row
 import server/verbs { Verbs }
 import ./access { Engineer }
+import ./query
 import ./units { Concentrations, Name }
 
 pub fn add_reads(edit router: http.Router<Text>) {
@@ -38,7 +39,8 @@ const max_ingredients = 100
 
 data Ingredient is Json, Row { name: Name }
 
-fn list_ingredients(_: SignedIn<Text>, paging: Paging) -> Page<Ingredient> {
+fn list_ingredients(_: SignedIn<Text>, paging: Paging, request: http.Request) -> Page<Ingredient> {
+  query.allow_only(request, ["limit", "after"])
   db.page<Ingredient>(access.ingredients(), "name", paging.page())
 }
 
@@ -66,7 +68,8 @@ pub fn require_ingredients(edit tx: Tx, names: [Name]) {
 
 data SolutionRow is Json, Row { name: Name, mg_per_l: json.AsText<Concentrations> }
 
-fn list_solutions(_: SignedIn<Text>, paging: Paging) -> Page<SolutionRow> {
+fn list_solutions(_: SignedIn<Text>, paging: Paging, request: http.Request) -> Page<SolutionRow> {
+  query.allow_only(request, ["limit", "after"])
   db.page<SolutionRow>(access.solutions(), "name", paging.page())
 }
 

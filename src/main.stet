@@ -13,6 +13,7 @@ import ./access { Role }
 import ./accounts
 import ./catalog
 import ./database
+import ./query
 import ./tanks
 import ./entries
 import ./reports
@@ -20,6 +21,11 @@ import ./batches
 import ./batch_search
 import ./voids
 import ./write_queue { WriteQueue }
+
+// A route that saves nothing only answers once its query has been checked.
+claim before http.route_answers(_, _, answer) inside http.run_route {
+  if answer is :passed(_) { query.allow_only returned _ or db.change called }
+}
 
 fn add_routes(edit router: http.Router<Text>) {
   accounts.add_routes(edit router)

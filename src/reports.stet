@@ -10,6 +10,7 @@ import ./bath { Event, Outcome }
 import ./catalog { Paging }
 import ./doubt { Doubt, Doubts }
 import ./liquid { Liquid }
+import ./query
 import ./recipe { Breach }
 import ./units { Amounts, Concentrations, Milliliters, Name, Wafers }
 
@@ -129,7 +130,9 @@ fn list_entries(
   tank: Name,
   period: Period,
   paging: Paging,
+  request: http.Request,
 ) -> Page<EntryView> {
+  query.allow_only(request, ["from", "to", "limit", "after"])
   require_tank(edit tx, tank)
   var rows = entry_rows().where("tank = {tank}")
   if period.from is some(from) { rows = rows.where("at >= {from}") }
@@ -140,14 +143,16 @@ fn list_entries(
   Page { items: page.items.map(entry => entry.view(doubts)), next: page.next }
 }
 
-fn show_entry(_: SignedIn<Text>, edit tx: Tx, id: Int) -> EntryView {
+fn show_entry(_: SignedIn<Text>, edit tx: Tx, id: Int, request: http.Request) -> EntryView {
+  query.allow_only(request, [])
   error.found(tx.find<EntryRow>(entry_rows(), id)).view(doubt.about(edit tx, [id]))
 }
 
 pub data BatchRow is Row { id: Int, name: Text, wafers: Wafers }
 data BatchView is Json { id: Int, name: Text, wafers: Wafers, steps: List<EntryView> }
 
-fn show_batch(_: SignedIn<Text>, edit tx: Tx, id: Int) -> BatchView {
+fn show_batch(_: SignedIn<Text>, edit tx: Tx, id: Int, request: http.Request) -> BatchView {
+  query.allow_only(request, [])
   batch = error.found(tx.find<BatchRow>(access.batches(), id))
   steps = tx.all<EntryRow>("select * from {entry_rows()} as step where batch_id = {id} order by id")
   doubts = doubt.about(edit tx, steps.map(step => step.id))

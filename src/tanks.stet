@@ -10,6 +10,7 @@ import ./advice { Action, Supply }
 import ./catalog { Paging }
 import ./entries { Addition, Recorded }
 import ./ledger
+import ./query
 import ./recipe { Breach, Recipe }
 import ./units { Concentrations, Milliliters, Name, Volume }
 
@@ -26,7 +27,8 @@ pub fn add_writes(edit router: http.Router<Text>) {
 
 data Listed is Json, Row { name: Name, capacity_ml: Volume }
 
-fn list_tanks(_: SignedIn<Text>, paging: Paging) -> Page<Listed> {
+fn list_tanks(_: SignedIn<Text>, paging: Paging, request: http.Request) -> Page<Listed> {
+  query.allow_only(request, ["limit", "after"])
   db.page<Listed>(access.tanks(), "name", paging.page())
 }
 
@@ -42,7 +44,14 @@ data TankView is Json {
   recipe: Recipe,
 }
 
-fn show_tank(_: SignedIn<Text>, edit tx: Tx, tank: Name, as_of: AsOf) -> TankView {
+fn show_tank(
+  _: SignedIn<Text>,
+  edit tx: Tx,
+  tank: Name,
+  as_of: AsOf,
+  request: http.Request,
+) -> TankView {
+  query.allow_only(request, ["at"])
   at = as_of.at else ledger.now(edit tx)
   bath = error.found(ledger.bath_at(edit tx, tank, at))
   TankView {
@@ -103,6 +112,7 @@ fn recommend(
     }
   }
 
+  query.allow_only(request, ["at"])
   at = as_of.at else ledger.now(edit tx)
   bath = error.found(ledger.bath_at(edit tx, tank, at))
   supplies = supplies_of(edit tx, bath.recipe)
