@@ -12,7 +12,9 @@ with scenarios
 
 with Keys, KeyChecks = scenes.fake_keys()
 
-fn with_server(scene: fn()) { test_db.run(main, database.Migrations.steps, scene) }
+fn with_server(settings: [Str] = [], scene: fn()) {
+  test_db.run(main, database.Migrations.steps, settings: settings, scene: scene)
+}
 
 // Each route that writes, and the role that it's for.
 const writes: List<(Text, Text)> = [
@@ -688,16 +690,16 @@ test "and voids that race with each other and with a late result" {
 // ## Waiting for a turn
 
 // Only a long snapshot may sleep, and it can only select. So it has a function take the lock.
-fn hold_the_turn(time: Duration) {
+fn hold_lock(table_name: Str, time: Duration) {
   var no_output = ()
   with db.Pool = db.new_pool(), db.Db = test_db.of_scene() {
     _ = db.execute("""
-      create or replace function lock_plant() returns int language sql
-      as 'lock table plant in exclusive mode; select 1'
+      create or replace function lock_table(name text) returns int language plpgsql
+      as $$ begin execute format('lock table %I in exclusive mode', name); return 1; end $$
       """)
 
     db.long_snapshot(edit no_output, (tx, _) => {
-      _ = tx.one<Int>("select lock_plant()")
+      _ = tx.one<Int>("select lock_table({table_name})")
       _ = tasks.sleep(time)
     })
   }
@@ -707,7 +709,7 @@ fn hold_the_turn(time: Duration) {
 // more writes to `path` are waiting than the server has connections. Returns their statuses.
 fn behind_a_long_write(path: Str, sent: Str, meanwhile: concurrent fn()) -> List<Int> {
   (_, statuses, _) = tasks.all(
-    () => hold_the_turn(1m),
+    () => hold_lock("plant", 1m),
     () => {
       _ = tasks.sleep(1s)
       tasks.map_index(20, _ => admin().post(path, sent).status())
@@ -767,6 +769,44 @@ test "whichever writes are waiting, each gets its turn, and all that needs no tu
 
       expect statuses.all(status => status == if path.ends_with("/void") { 404 } else { 400 })
     }
+  })
+}
+
+test "an account can be shut out during its own long write, which is still saved" {
+  with_server([each("SQL_POOL=4", "SQL_POOL=16")], () => {
+    crew = open_plant()  // The laboratory's account is 4.
+    crew.fill_tanks()
+    _ = crew.run("lot 1", [("plate", "08:00")])
+
+    // The result's entry is added, and its estimates then have to wait.
+    (_, late, _) = tasks.all(
+      () => hold_lock("estimate", 1m),
+      () => {
+        _ = tasks.sleep(1s)
+        crew.measure("plate", 35_000, "07:30")
+      },
+      () => {
+        _ = tasks.sleep(2s)
+        hurried = admin().with_timeout(5s)
+        replies = tasks.map_index(16, i => {
+          if i < 15 { hurried.post("/accounts/4/token", "") } else { hurried.get("/tanks/plate") }
+        })
+
+        expect replies[..15].all(reply => reply.end is :status(201))
+        expect replies[15].int_at("ml") == 99_900
+        expect crew.lab.get("/tanks/plate").status() == 401
+        expect crew.measure("plate", 36_000, "07:45").status() == 401
+
+        holders = replies[..15].map(reply => scenes.with_token("lee", reply.text_at("token")))
+        expect holders.count(holder => holder.get("/tanks/plate").status() == 200) == 1
+        expect crew.search("out_of_range=true").is_empty()
+      },
+    )
+
+    expect late.status() == 201
+    expect crew.yields.get("/entries/{late.int_at("id")}").int_at("recorded_by") == 4
+    expect crew.yields.get("/tanks/plate/entries").int_at("items.size") == 3
+    expect crew.search("out_of_range=true") == ["lot 1"]
   })
 }
 
