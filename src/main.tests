@@ -1,5 +1,6 @@
 // These tests run the real server beside an empty database, on a simulated network and clock.
 import random
+import sql
 import tasks
 import server/db { Schema }
 import server/scenarios { Reply, anonymous, wait }
@@ -808,6 +809,82 @@ test "an account can be shut out during its own long write, which is still saved
     expect crew.yields.get("/tanks/plate/entries").int_at("items.size") == 3
     expect crew.search("out_of_range=true") == ["lot 1"]
   })
+}
+
+// With this, a write to the plant's records can't commit while the table "gate" is locked. So it
+// waits with every row that it has changed or referred to still locked.
+const gate_at_commit: Sql = `
+  do $$ declare name text; begin
+  create table gate ();
+  create function pass_gate() returns trigger language plpgsql
+    as 'begin lock table gate in row exclusive mode; return null; end';
+  foreach name in array array['ingredient', 'solution', 'tank', 'entry'] loop
+    execute format('create constraint trigger waits_at_gate after insert or update on %I
+      deferrable initially deferred for each row execute function pass_gate()', name);
+  end loop;
+  end $$
+  `
+
+fn good_body(path: Str) -> Text {
+  body(match path {
+    "/ingredients" => "<'name': 'tin'>"
+    "/solutions" => "<'name': 'tin-1', 'mg_per_l': <'tin': 1000>>"
+    "/tanks" => new_tank("spare", 100_000, plating_recipe)
+    "/tanks/plate/recipes" => "<'recipe': {plating_recipe}>"
+    "/tanks/plate/top-ups" => "<'add': [<'solution': 'water', 'ml': 1>]>"
+    "/tanks/plate/drains" | "/tanks/plate/readings" => "<'ml': 90000>"
+    "/batches" => "<'name': 'lot 2', 'wafers': 25, 'steps': [<'tank': 'plate', 'amp_hours': 0>]>"
+    "/tanks/plate/measurements" =>
+      "<'mg_per_l': <'copper': 1>, 'sampled_at': '{scenes.at("09:00")}'>"
+    else => ""
+  })
+}
+
+test "no write delays a read or a route for accounts, whatever it has locked" {
+  set_time_limit(120s)
+  test_db.run(
+    main,
+    database.Migrations.steps,
+    settings: ["SQL_POOL=4"],
+    inserts: [gate_at_commit],
+    () => {
+      crew = open_plant()
+      crew.fill_tanks()
+      _ = crew.run("lot 1", [("plate", "08:00")])
+
+      // Each void takes back the write before it.
+      var last_id = 0
+      for (listed, role) in writes {
+        if role == "admin" { continue }
+
+        path = listed.replace("/1/", "/{last_id}/")
+        writer = admin().with_header("idempotency-key", path)
+        (_, replies, _) = tasks.all(
+          () => hold_lock("gate", 1m),
+          () => {
+            _ = tasks.sleep(1s)
+            tasks.map_index(5, _ => writer.post(path, good_body(path)))
+          },
+          () => {
+            _ = tasks.sleep(2s)
+            hurried = admin().with_timeout(5s)
+            for id in 1..=5 {
+              expect hurried.post("/accounts/{id}/token", "").end is :status(201)
+            }
+
+            expect hurried.post("/accounts", `{"name":"new","role":"operator"}`).status() == 201
+            for (read_path, _) in reads { expect hurried.get(read_path).status() == 200 }
+            expect test_db.rows(
+              "select 1 from pg_locks where relation = 'gate'::regclass and not granted"
+            ).size == 1
+          },
+        )
+
+        expect replies.all(reply => reply.status() is 201 | 204)
+        if replies[0].status() == 201 { last_id = replies[0].int_at("id") }
+      }
+    },
+  )
 }
 
 // ## Queries
