@@ -39,6 +39,7 @@ None.
     when people record at once. Void entries don't count.
 20. Following a recommendation leaves nothing due, whatever the pour steps are.
 21. No read ignores a parameter of its query.
+22. With `SQL_POOL` at 4 or more, no long write delays a read or a new token, even its own account's.
 
 ## Other rules
 
@@ -82,7 +83,8 @@ None.
   more than about a million doubts in all is refused, and needs a smaller `limit`.
 - A bad query gets its 400 after any 401 or 403, and before the 404 for a tank, an entry or a batch
   that isn't there. The query of a POST or of `/healthz` isn't looked at.
-- Replacing a token doesn't stop a write that the server has already begun on.
+- Replacing a token doesn't stop a write that the server has already begun on, which can include a
+  few that are next in line for their turn. One that's further back gets 503, and isn't saved.
 - Ingredients, solutions and a tank's capacity never change, and nothing is deleted.
 - A plant has at most 100 ingredients, a tank 100,000 liters, a recipe 20 ranges and 20 supplies, a
   top-up 20 pours, and a batch 10,000 wafers and 50 steps.

@@ -112,7 +112,9 @@ void the result and enter it again for an earlier time.
 Writes take turns. One that's dated far back holds up the rest while the later entries are worked
 out again, and is given up after ten minutes. That goes at roughly 11,000 entries a second with five
 ingredients, and 700 with a hundred. Reads and the routes for accounts go on meanwhile, as long as
-`SQL_POOL`, the number of connections to the database, is at least 4. The default is 16.
+`SQL_POOL`, the number of connections to the database, is at least 4. The default is 16. So an
+account can be shut out during its own write: its old token gets 401 as soon as it's replaced, and
+the write that had begun is still saved as that account's.
 
 ## Pours that can be measured
 
@@ -277,4 +279,5 @@ otherwise.
   evaporation doesn't depend on how late anything was recorded is tested, and not proved.
 - Which steps are in doubt, and that each batch is on just the right one of the two lists. Both are
   worked out in SQL, and are compared with that model too.
-- Retries, crashes, people recording at once, and reading while writes wait.
+- Retries, crashes, and people recording at once.
+- That no write delays a read or a new token. Each kind is held at its commit while those are called.

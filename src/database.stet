@@ -213,5 +213,17 @@ pub Migrations is db.Schema {
               and other.precedence <> new.precedence)
         """,
     ),
+
+    // ## A token can be replaced during its account's write
+    // Until it commits, a write locks the keys of the account that its entries refer to. Postgres
+    // counts a unique column as a key, unless its index is partial.
+    db.step(
+      "make_token_no_key",
+      """
+        alter table account drop constraint account_token_hash_key;
+        create unique index account_token_hash_key on account (token_hash)
+          where token_hash is not null
+        """,
+    ),
   ]
 }

@@ -1,5 +1,6 @@
 // No route should be able to break the database's rules, so these tests send it statements of their
 // own, as a faulty route or another program might.
+import error
 import keys
 import sql
 import server/scenarios
@@ -101,6 +102,16 @@ test "nothing is deleted" {
 }
 
 // ## The rows agree with each other
+
+test "no two accounts have the same token" {
+  with_history(_ => {
+    with db.Pool = db.new_pool(), db.Db = test_db.of_scene() {
+      expect db.execute(
+        "update account set token_hash = 'same' where id in (2, 3)"
+      ) fails error.Error { cause: :duplicate(_), .. }
+    }
+  })
+}
 
 test "an entry has an estimate exactly when it isn't void" {
   with_history(crew => {
