@@ -13,6 +13,8 @@ It needs an empty database on Postgres 14 or later, named by `DATABASE_URL`, and
 tables. It listens on `HOST` and `PORT`, or 127.0.0.1:8080. Several copies can share the database.
 Stop any that are from before evaporation before you set a rate or record a reading, since they'd
 ignore the one and fail on the other. A copy from before pour steps doesn't show them or round to them.
+One from before `no_range` and `same_time` accepts a recipe that lacks a range, and gives 500 for a
+result that ties with a top-up or a drain.
 
 ```sh
 stet build
