@@ -199,6 +199,8 @@ def long_history(names):
     late = {"mg_per_l": {names[0]: 500}, "sampled_at": at(1)}
     timed(f"result from before {10 * BATCHES} entries", "/tanks/line-0/measurements", late)
     assert [found["id"] for found in timed("search", suspects)["items"]] == sorted(ids)[:100]
+    assert timed("tied drain", "/tanks/line-0/drains", {"all": True, "at": at(1)}, 409)["code"] == "same_time"
+    assert timed("longest query", suspects + "&a" * 15_000, refusal=400)["field"] == "a"
     check_carry_over(call(f"/batches/{ids[-1]}"))
     assert timed("tank", "/tanks/line-0")["ml"] == 100_000_000 - 100 * BATCHES
 
