@@ -825,6 +825,14 @@ const gate_at_commit: Sql = `
   end $$
   `
 
+// Other tests' databases share the list of locks.
+fn writes_at_gate() -> Int {
+  test_db.rows("""
+    select 1 from pg_locks join pg_database on pg_database.oid = database
+    where datname = current_database() and relation = 'gate'::regclass and not granted
+    """).size
+}
+
 fn good_body(path: Str) -> Text {
   body(match path {
     "/ingredients" => "<'name': 'tin'>"
@@ -874,9 +882,7 @@ test "no write delays a read or a route for accounts, whatever it has locked" {
 
             expect hurried.post("/accounts", `{"name":"new","role":"operator"}`).status() == 201
             for (read_path, _) in reads { expect hurried.get(read_path).status() == 200 }
-            expect test_db.rows(
-              "select 1 from pg_locks where relation = 'gate'::regclass and not granted"
-            ).size == 1
+            expect writes_at_gate() == 1
           },
         )
 
