@@ -1,45 +1,33 @@
 # Notes
 
-## Open questions about the spec
-
-None.
-
 ## Rules that must always hold
 
 1. Liquid carried out of one tank enters the next with the same contents.
-2. Volumes balance in whole milliliters, and no metal or additive appears or vanishes unaccounted.
-3. A recommended dose never overfills a bath or pushes another ingredient out of range. This
-   outranks rounding to `pour_step_ml`.
+2. No metal or additive appears or vanishes unaccounted, and volumes balance in whole milliliters.
+   What last remained, less what evaporated, plus what entered and was corrected, equals what
+   remains, left and spilled.
+3. Evaporation and readings move only water, and never empty a tank or raise an ingredient past
+   2,000,000 mg/L. How much evaporates doesn't depend on how many entries divide the time.
 4. A late test result applies from the moment it was sampled, in that tank and all those downstream,
-   just as if it had been entered on time. It changes no estimate from before its sample.
-5. Every batch that isn't void is on exactly one of the lists `out_of_range=true` and
-   `out_of_range=false`. It's on the first just when one of its steps is out of range or in doubt.
-6. Nothing that was recorded is lost or counted twice, even when people record at once or retry.
-7. Only engineers set rates, only operators record work, and only the laboratory enters results.
-8. Just the entries that aren't void have an estimate, and each starts from the one before it in its
+   just as if it had been entered on time. It changes no estimate from before its sample. What
+   evaporates and what's in doubt follow the ledger as it now stands, however late anything was
+   recorded.
+5. Just the entries that aren't void have an estimate, and each starts from the one before it in its
    tank.
-9. A recipe that was accepted always has a recommendation. So a change to the solver has to keep
-   every fresh fill that it found before.
-10. What's in doubt follows the ledger as it now stands, and doesn't depend on how late anything was
-    recorded.
-11. Only the admin can list the accounts, and no list shows a token.
-12. Evaporation and readings move only water, and every milliliter is accounted for. What last
-    remained, less what evaporated, plus what entered and was corrected, equals what remains, left
-    and spilled.
-13. How much evaporates doesn't depend on how many entries divide the time, or on how late anything
-    was recorded.
-14. Evaporation and readings never empty a tank, or raise an ingredient past 2,000,000 mg/L.
-15. In a plant with no evaporation and no readings, time alone changes no bath, and every
-    `evaporated_ml` and `corrected_ml` is 0.
-16. A recipe with no `pour_step_ml` gets its recommendations unrounded, as it did before steps.
-17. Pour steps are only for advice. A top-up of any whole number of milliliters can be recorded, and
-    no estimate or list of batches depends on them.
-18. Under a recipe that's accepted now, a recommendation pours no ingredient that has no range.
-19. No result is accepted at the instant of a top-up or a drain in its tank, nor the reverse, even
-    when people record at once. Void entries don't count.
-20. Following a recommendation leaves nothing due, whatever the pour steps are.
-21. No read ignores a parameter of its query.
-22. With `SQL_POOL` at 4 or more, no long write delays a read or a new token, even its own account's.
+6. Nothing that was recorded is lost or counted twice, even when people record at once or retry.
+7. No result is accepted at the instant of a top-up or a drain in its tank, nor the reverse, even
+   when people record at once. Void entries don't count.
+8. Every batch that isn't void is on exactly one of the lists `out_of_range=true` and
+   `out_of_range=false`. It's on the first just when one of its steps is out of range or in doubt.
+9. Following a recommendation never overfills a bath, and leaves nothing out of range or due. This
+   outranks rounding to `pour_step_ml`, which changes nothing but a recommendation's `add`.
+10. A recipe that was accepted always has a recommendation. So a change to the solver has to keep
+    every fresh fill that it found before.
+11. Under a recipe that's accepted now, a recommendation pours no ingredient that has no range.
+12. Only engineers set rates, only operators record work, and only the laboratory enters results.
+13. Only the admin can list the accounts, and no list shows a token.
+14. No read ignores a parameter of its query.
+15. With `SQL_POOL` at 4 or more, no long write delays a read or a new token, even its own account's.
 
 ## Other rules
 
@@ -72,7 +60,6 @@ None.
 - A recommendation is one whole, and is for the bath at its `at`: it's safe once the drain and all
   of its pours are done. The drain is the first of none, 5%, 10% and so on for which unrounded pours
   are found that leave nothing due, rounded up to a milliliter but never past `max_drain_percent`.
-- Pour steps change only a recommendation's `add`, and never its action or its drain.
 - A recipe is refused unless a fresh fill can be found for it from its supplies, in whole
   milliliters whatever its pour steps. That fill isn't saved, and is worked out again for each
   recommendation.
