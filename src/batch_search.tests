@@ -2,10 +2,10 @@
 import keys
 import server/db { Schema }
 import server/scenarios
-import server/test_db
 import ./database
-import ./main
-import ./scenes { Crew, at, body, example_plate, example_rinse }
+import ./server_tests/helpers/scenes {
+  Crew, at, body, example_plate, example_rinse, with_plant, with_server,
+}
 
 with scenarios
 
@@ -17,8 +17,7 @@ data Results { passed: Int, failed: Int }
 // Lots A to D are plated at 08:00, 10:00, 11:59 and 12:00. A sample passes at 09:00, and one fails
 // at 12:00.
 fn with_four_lots(scene: fn(Crew, Results)) {
-  test_db.run(main.main, database.Migrations.steps, () => {
-    crew = scenes.open_example()
+  with_plant(crew => {
     crew.run_lot("A", "08:00", "08:10")
     crew.run_lot("B", "10:00", "10:10")
     crew.run_lot("C", "11:59", "12:09")
@@ -41,8 +40,7 @@ test "a lot that met a bad bath isn't released because its rinse was fine" {
 }
 
 test "a mistyped filter is refused, and doesn't list a held lot as if it were released" {
-  test_db.run(main.main, database.Migrations.steps, () => {
-    crew = scenes.open_example()
+  with_plant(crew => {
     expect crew.measure("plate", 35_000, "07:30").status() == 201
     crew.run_lot("A", "08:00", "08:10")
 
@@ -187,8 +185,7 @@ test "doubt stops at a lot that emptied the tank, for as long as it did" {
 
 // Lots A, B and C are plated at 08:00, 09:00 and 10:00, and arrive to 90,000, 89,900 and 89,800 mL.
 fn with_three_lots(scene: fn(Crew)) {
-  test_db.run(main.main, database.Migrations.steps, () => {
-    crew = scenes.open_example()
+  with_plant(crew => {
     crew.run_lot("A", "08:00", "08:10")
     crew.run_lot("B", "09:00", "09:10")
     crew.run_lot("C", "10:00", "10:10")
@@ -337,7 +334,7 @@ const old_rows: Sql = `
 
 test "a result that was stored before there was any doubt casts it too" {
   old_steps = database.Migrations.steps[..29]  // The last of these is "check_estimates".
-  test_db.run(main.main, old_steps, inserts: [old_rows], () => {
+  with_server(migrations: old_steps, inserts: [old_rows], scene: () => {
     crew = scenes.hire_crew()
     expect crew.lists() == "AB / "
     expect crew.findings("A") == copper_doubt(5) and crew.findings("B") == copper_doubt(5)

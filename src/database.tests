@@ -5,8 +5,7 @@ import keys
 import sql
 import server/scenarios
 import server/test_db
-import ./main
-import ./scenes { Crew }
+import ./server_tests/helpers/scenes { Crew, with_server }
 
 with scenarios
 
@@ -14,7 +13,7 @@ with Keys, keys.KeyChecks = scenes.fake_keys()
 
 // Entries 1 and 2 fill the tanks, 3 and 4 are the steps of batch 1, and 5 and 6 follow in "plate".
 fn with_history(scene: fn(Crew)) {
-  test_db.run(main.main, Migrations.steps, () => {
+  with_server(() => {
     crew = scenes.open_plant()
     crew.fill_tanks()
     expect crew.run("lot 1", [("plate", "08:00"), ("rinse", "08:10")]).status() == 201
@@ -352,7 +351,7 @@ const rows_before_evaporation: Sql = `
 
 test "what was stored before evaporation has none, and can be given a late reading" {
   old_steps = Migrations.steps[..30]  // The last of these is "cast_doubt".
-  test_db.run(main.main, old_steps, inserts: [rows_before_evaporation], () => {
+  with_server(migrations: old_steps, inserts: [rows_before_evaporation], scene: () => {
     crew = scenes.hire_crew()
     for tank in ["plate", "rinse"] {
       expect crew.yields.get("/tanks/{tank}").json_at("recipe.evaporation_ml_per_hour") == "0.000"
@@ -397,7 +396,7 @@ const rows_before_pour_steps: Sql = `
 
 test "a recipe that was stored before pour steps has none" {
   inserts = [rows_before_evaporation, rows_before_pour_steps]
-  test_db.run(main.main, Migrations.steps, inserts: inserts, () => {
+  with_server(inserts: inserts, scene: () => {
     crew = scenes.hire_crew()
     for tank in ["plate", "rinse"] {
       expect crew.yields.get("/tanks/{tank}").json_at("recipe.pour_step_ml") == `{}`
@@ -461,7 +460,7 @@ const rows_with_a_tie: Sql = `
 
 test "a stored tie keeps its order, and a stored recipe that lacks a range stays in force" {
   old_steps = Migrations.steps[..34]  // The last of these is "cast_level_doubt".
-  test_db.run(main.main, old_steps, inserts: [rows_with_a_tie], () => {
+  with_server(migrations: old_steps, inserts: [rows_with_a_tie], scene: () => {
     crew = scenes.hire_crew()
 
     // These are that build's answers.

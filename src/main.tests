@@ -2,20 +2,17 @@
 import random
 import sql
 import tasks
-import server/db { Schema }
 import server/scenarios { Reply, anonymous, wait }
 import server/test_db
-import ./model
-import ./model_scene { Action, Twins }
-import ./scenes { admin, body, hire, new_tank, open_plant, plating_recipe }
+import ./server_tests/helpers/model
+import ./server_tests/helpers/model_scene { Action, Twins }
+import ./server_tests/helpers/scenes {
+  admin, body, hire, new_tank, open_plant, plating_recipe, with_server,
+}
 
 with scenarios
 
 with Keys, KeyChecks = scenes.fake_keys()
-
-fn with_server(settings: [Str] = [], scene: fn()) {
-  test_db.run(main, database.Migrations.steps, settings: settings, scene: scene)
-}
 
 // Each route that writes, and the role that it's for.
 const writes: List<(Text, Text)> = [
@@ -850,47 +847,41 @@ fn good_body(path: Str) -> Text {
 
 test "no write delays a read or a route for accounts, whatever it has locked" {
   set_time_limit(120s)
-  test_db.run(
-    main,
-    database.Migrations.steps,
-    settings: ["SQL_POOL=4"],
-    inserts: [gate_at_commit],
-    () => {
-      crew = open_plant()
-      crew.fill_tanks()
-      _ = crew.run("lot 1", [("plate", "08:00")])
+  with_server(["SQL_POOL=4"], inserts: [gate_at_commit], scene: () => {
+    crew = open_plant()
+    crew.fill_tanks()
+    _ = crew.run("lot 1", [("plate", "08:00")])
 
-      // Each void takes back the write before it.
-      var last_id = 0
-      for (listed, role) in writes {
-        if role == "admin" { continue }
+    // Each void takes back the write before it.
+    var last_id = 0
+    for (listed, role) in writes {
+      if role == "admin" { continue }
 
-        path = listed.replace("/1/", "/{last_id}/")
-        writer = admin().with_header("idempotency-key", path)
-        (_, replies, _) = tasks.all(
-          () => hold_lock("gate", 1m),
-          () => {
-            _ = tasks.sleep(1s)
-            tasks.map_index(5, _ => writer.post(path, good_body(path)))
-          },
-          () => {
-            _ = tasks.sleep(2s)
-            hurried = admin().with_timeout(5s)
-            for id in 1..=5 {
-              expect hurried.post("/accounts/{id}/token", "").end is :status(201)
-            }
+      path = listed.replace("/1/", "/{last_id}/")
+      writer = admin().with_header("idempotency-key", path)
+      (_, replies, _) = tasks.all(
+        () => hold_lock("gate", 1m),
+        () => {
+          _ = tasks.sleep(1s)
+          tasks.map_index(5, _ => writer.post(path, good_body(path)))
+        },
+        () => {
+          _ = tasks.sleep(2s)
+          hurried = admin().with_timeout(5s)
+          for id in 1..=5 {
+            expect hurried.post("/accounts/{id}/token", "").end is :status(201)
+          }
 
-            expect hurried.post("/accounts", `{"name":"new","role":"operator"}`).status() == 201
-            for (read_path, _) in reads { expect hurried.get(read_path).status() == 200 }
-            expect writes_at_gate() == 1
-          },
-        )
+          expect hurried.post("/accounts", `{"name":"new","role":"operator"}`).status() == 201
+          for (read_path, _) in reads { expect hurried.get(read_path).status() == 200 }
+          expect writes_at_gate() == 1
+        },
+      )
 
-        expect replies.all(reply => reply.status() is 201 | 204)
-        if replies[0].status() == 201 { last_id = replies[0].int_at("id") }
-      }
-    },
-  )
+      expect replies.all(reply => reply.status() is 201 | 204)
+      if replies[0].status() == 201 { last_id = replies[0].int_at("id") }
+    }
+  })
 }
 
 // ## Queries

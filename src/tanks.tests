@@ -1,28 +1,18 @@
 // Evaporation, readings, pour steps, supplies and ties, in the plant of README.md's example.
 import keys
 import tasks
-import server/db { Schema }
 import server/scenarios { Reply }
-import server/test_db
-import ./database
-import ./main
-import ./scenes {
-  Crew, at, body, evaporating, example_plate, example_rinse, with_pour_steps, with_range,
-  with_supplies,
+import ./server_tests/helpers/scenes {
+  Crew, at, body, evaporating, example_plate, example_rinse, with_plant, with_pour_steps,
+  with_range, with_supplies,
 }
 
 with scenarios
 
 with Keys, keys.KeyChecks = scenes.fake_keys()
 
-fn with_plate(plate: Str = example_plate, scene: fn(Crew)) {
-  test_db.run(main.main, database.Migrations.steps, () => scene(scenes.open_example(plate)))
-}
-
 fn with_rates(plate: Str, rinse: Str = "0", scene: fn(Crew)) {
-  test_db.run(main.main, database.Migrations.steps, () => {
-    scene(scenes.open_example(evaporating(example_plate, plate), evaporating(example_rinse, rinse)))
-  })
+  with_plant(evaporating(example_plate, plate), evaporating(example_rinse, rinse), scene)
 }
 
 fn Crew.evaporated_ml(self, entry: Reply) -> Int {
@@ -240,7 +230,7 @@ test "one that a void leaves with an empty tank gives it that much water" {
 const jug_and_pump: Str = "'water': 500, 'copper-80': 100"
 
 fn with_steps(steps: Str, plate: Str = example_plate, scene: fn(Crew)) {
-  with_plate(with_pour_steps(plate, steps), scene)
+  with_plant(with_pour_steps(plate, steps), scene: scene)
 }
 
 test "a recipe shows its pour steps, in its tank and in the ledger" {
@@ -391,7 +381,7 @@ test "a dose isn't rounded to nothing, but goes up a step or else stays as it is
 }
 
 test "a fresh fill isn't rounded so that it has to be dumped again" {
-  with_plate(scene: crew => {
+  with_plant(crew => {
     recipe =
       with_range(with_supplies(example_plate, "'water', 'copper-80', 'accel-5'"), "accel", 4, 5, 6)
     no_drain = recipe.replace(`"level"`, body("'max_drain_percent': 0, 'level'"))
@@ -411,7 +401,7 @@ test "a fresh fill isn't rounded so that it has to be dumped again" {
 fn warm_plate(supplies: Str) -> Text { with_supplies(evaporating(example_plate, "1000"), supplies) }
 
 test "a recipe is refused if a supply holds an ingredient that it gives no range for" {
-  with_plate(scene: crew => {
+  with_plant(crew => {
     for supplies in [
       "'acid-98', 'copper-80', 'water'",
       "'water', 'acid-98', 'copper-80'",
@@ -434,7 +424,7 @@ test "a recipe is refused if a supply holds an ingredient that it gives no range
 }
 
 test "the least trace is enough, and the refusal names the supply and the ingredient" {
-  with_plate(scene: crew => {
+  with_plant(crew => {
     impure = body("<'name': 'impure', 'mg_per_l': <'copper': 80000, 'accel': 0, 'acid': 0.001>>")
     expect crew.engineer.post("/solutions", impure).status() == 204
     for refused in crew.offer("b", "plate", warm_plate("'water', 'impure'")) {
@@ -447,14 +437,14 @@ test "the least trace is enough, and the refusal names the supply and the ingred
 
 test "with a range for acid, evaporation is made up with water" {
   recipe = with_range(warm_plate("'acid-98', 'copper-80', 'water'"), "acid", 0, 0, 1000)
-  with_plate(recipe, crew => {
+  with_plant(recipe, scene: crew => {
     expect crew.set_recipe("plate", recipe, "07:00").status() == 201
     expect crew.plan("12:10") == "dose: drain 0, water 6166"
   })
 }
 
 test "a top-up needs no range, and nor does an ingredient that a supply has none of" {
-  with_plate(scene: crew => {
+  with_plant(crew => {
     expect crew.top_up("plate", "acid-98", 100, "07:00").status() == 201
 
     pure = body("<'name': 'pure', 'mg_per_l': <'copper': 80000, 'acid': 0>>")
@@ -473,7 +463,7 @@ fn is_same_time(reply: Reply) -> Bool {
 }
 
 test "a bath can't be dumped at the instant of its sample, so its lots stay held" {
-  with_plate(scene: crew => {
+  with_plant(crew => {
     crew.run_lot("A", "08:00", "08:10")
     expect crew.measure("plate", 30_000, "09:00").status() == 201
     expect is_same_time(crew.drain_all("plate", "09:00"))
@@ -491,7 +481,7 @@ test "a bath can't be dumped at the instant of its sample, so its lots stay held
 }
 
 test "if the dump is recorded first, it's the result that needs another time" {
-  with_plate(scene: crew => {
+  with_plant(crew => {
     crew.run_lot("A", "08:00", "08:10")
     expect crew.drain_all("plate", "09:00").status() == 201
     expect is_same_time(crew.measure("plate", 30_000, "09:00"))
@@ -501,7 +491,7 @@ test "if the dump is recorded first, it's the result that needs another time" {
 }
 
 test "a dose can't be recorded at the instant of its sample, so it isn't asked for again" {
-  with_plate(scene: crew => {
+  with_plant(crew => {
     expect crew.measure("plate", 37_700, "07:30").status() == 201
     expect is_same_time(crew.top_up("plate", "copper-80", 5175, "07:30"))
     dose = crew.top_up("plate", "copper-80", 5175, "07:31").int_at("id")
@@ -515,7 +505,7 @@ test "a dose can't be recorded at the instant of its sample, so it isn't asked f
 }
 
 test "all else may share a sample's instant, and so may a top-up once the result is void" {
-  with_plate(scene: crew => {
+  with_plant(crew => {
     results = [37_700, 37_800].map(copper => crew.measure("plate", copper, "07:30").int_at("id"))
     expect crew.read_level("plate", 90_000, "07:30").status() == 201
     expect crew.run("A", [("plate", "07:30")]).status() == 201
@@ -532,7 +522,7 @@ test "all else may share a sample's instant, and so may a top-up once the result
 }
 
 test "an instant is the same however it's written, and a microsecond later is another" {
-  with_plate(scene: crew => {
+  with_plant(crew => {
     expect crew.measure("plate", 37_700, "07:30").status() == 201
     for time in ["08:30:00+01:00", "07:30:00.000000Z", "07:30:00.0000001Z"] {
       sent = body("<'ml': 1, 'at': '2027-02-28T{time}'>")
@@ -545,7 +535,7 @@ test "an instant is the same however it's written, and a microsecond later is an
 }
 
 test "of results and top-ups or drains that are sent at once, only one side is accepted" {
-  with_plate(scene: crew => {
+  with_plant(crew => {
     for minute in 0..8 {
       time = "07:0{minute}"
       replies = tasks.map_index(4, i => {

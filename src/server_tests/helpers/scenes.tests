@@ -2,13 +2,29 @@
 // and clock.
 import json
 import keys { FakeKeys }
+import sql
+import server/db { Schema }
 import server/scenarios { Reply, TestClient, as_user }
+import server/test_db
+import /src/database { Migrations }
+import /src/main
 
 const admin_token: Str = "the admin's token for tests"
 
 // The test database accepts any client, so its password is empty.
 pub fn fake_keys() -> FakeKeys {
   FakeKeys.with_keys([("DATABASE_URL", "".bytes), ("ADMIN_TOKEN", admin_token.bytes)])
+}
+
+// Every test starts the server through this. The database begins with `migrations` and then the
+// rows in `inserts`, and the server runs any other migrations itself.
+pub fn with_server(
+  settings: [Str] = [],
+  migrations: [db.Step] = Migrations.steps,
+  inserts: [Sql] = [],
+  scene: fn(),
+) {
+  test_db.run(main.main, migrations, settings: settings, inserts: inserts, scene: scene)
 }
 
 pub fn with_token(name: Str, token: Str) -> TestClient {
@@ -216,8 +232,13 @@ pub fn with_range(recipe: Str, ingredient: Str, low: Int, target: Int, high: Int
   recipe.replace(body("'ranges': <"), body("'ranges': <{range}, "))
 }
 
-// As far as the two top-ups at 06:00, and with two more ingredients and a solution of each.
-pub fn open_example(plate: Str = example_plate, rinse: Str = example_rinse) -> Crew {
+// Runs a scene from the two top-ups at 06:00 on. The tanks may have other first recipes.
+pub fn with_plant(plate: Str = example_plate, rinse: Str = example_rinse, scene: fn(Crew)) {
+  with_server(() => scene(open_example(plate, rinse)))
+}
+
+// It has two more ingredients than the example, and a solution of each.
+fn open_example(plate: Str, rinse: Str) -> Crew {
   crew = hire_crew()
   for (path, sent) in [
     ("/ingredients", body("<'name': 'copper'>")),
