@@ -3,9 +3,8 @@ import keys
 import server/db { Schema }
 import server/scenarios
 import ./database
-import ./server_tests/helpers/scenes {
-  Crew, at, body, example_plate, example_rinse, with_plant, with_server,
-}
+import ./server_tests/helpers/recipes { example_plate, example_rinse }
+import ./server_tests/helpers/scenes { Crew, at, body, with_plant, with_server }
 
 with scenarios
 
@@ -128,8 +127,8 @@ test "doubt doesn't reach the bath from before the tank was emptied" {
 
 test "a result is judged by the range in force when it was sampled" {
   with_four_lots((crew, _) => {
-    expect crew.set_recipe("plate", example_plate.replace("36000", "30000"), "12:00").status()
-      == 201
+    wider = example_plate.with_range("copper", 30_000, 40_000, 44_000)
+    expect crew.set_recipe("plate", wider, "12:00").status() == 201
     expect crew.lists() == "D / ABC"
     expect crew.findings("D") == "too_low copper"
   })
@@ -161,21 +160,17 @@ test "a sample a millisecond after a lot doubts it, if it's past a limit by the 
 
 test "doubt stops at a lot that emptied the tank, for as long as it did" {
   with_four_lots((crew, _) => {
-    ranged = example_rinse.replace(
-      "4}",
-      body("4, 'ranges': <'copper': <'low': 0, 'target': 0, 'high': 2000>>>"),
-    )
+    ranged = example_rinse.with_range("copper", 0, 0, 2000)
 
     // With these rates, lot B carries out all of the rinse.
-    expect crew.set_recipe("rinse", ranged.replace(": 4,", ": 1000,"), "10:00").status() == 201
+    expect crew.set_recipe("rinse", ranged.with_drag_out(1000), "10:00").status() == 201
     expect crew.set_recipe("rinse", ranged, "11:00").status() == 201
     expect crew.top_up("rinse", "water", 10_000, "11:00").status() == 201
     doubt = copper_doubt(crew.measure("rinse", 2001, "13:00").int_at("id"))
     expect ["A", "B", "C"].map(lot => crew.findings(lot, "rinse")) == ["", "", doubt]
 
     // A change upstream has it bring in more than it takes out.
-    expect crew.set_recipe("plate", example_plate.replace(": 4,", ": 300,"), "09:30").status()
-      == 201
+    expect crew.set_recipe("plate", example_plate.with_drag_out(300), "09:30").status() == 201
     expect crew.findings("A", "rinse") == doubt
     expect crew.findings("B", "rinse") == "too_high copper, {doubt}"
   })
@@ -249,11 +244,10 @@ test "a lot's doubt passes to a late reading, and back when that's voided" {
 test "each lot is judged by the low level of its own time" {
   with_three_lots(crew => {
     expect crew.read_level("plate", 79_000, "11:00").status() == 201
-    expect crew.set_recipe("plate", example_plate.replace("80000", "79200"), "09:00").status()
-      == 201
+    expect crew.set_recipe("plate", example_plate.with_low_ml(79_200), "09:00").status() == 201
     expect crew.lists() == "AC / B"
 
-    expect crew.set_recipe("plate", example_plate.replace("80000", "1"), "10:30").status() == 201
+    expect crew.set_recipe("plate", example_plate.with_low_ml(1), "10:30").status() == 201
     expect crew.lists() == "AC / B"
   })
 }
@@ -261,7 +255,7 @@ test "each lot is judged by the low level of its own time" {
 test "but not by that of a void recipe" {
   with_three_lots(crew => {
     expect crew.read_level("plate", 79_000, "11:00").status() == 201
-    slip = crew.set_recipe("plate", example_plate.replace("80000", "1"), "07:00").int_at("id")
+    slip = crew.set_recipe("plate", example_plate.with_low_ml(1), "07:00").int_at("id")
     expect crew.lists() == " / ABC"
     expect crew.engineer.post("/recipes/{slip}/void", "").status() == 204
     expect crew.lists() == "ABC / "
@@ -279,8 +273,7 @@ test "a reading that finds no water missing doubts no lot, even one that was low
 test "a lot arrives to the volume from before the liquid that it brought, spilled or not" {
   with_three_lots(crew => {
     if each(false, true) {
-      expect crew.set_recipe("rinse", example_rinse.replace(": 4}", ": 0}"), "07:00").status()
-        == 201
+      expect crew.set_recipe("rinse", example_rinse.with_drag_out(0), "07:00").status() == 201
       expect crew.top_up("rinse", "water", 2000, "07:00").status() == 201
       expect crew.yields.get("/batches/1").int_at("steps.1.estimate.spilled.ml") == 100
     }

@@ -6,6 +6,7 @@ import server/scenarios { Reply, anonymous, wait }
 import server/test_db
 import ./server_tests/helpers/model
 import ./server_tests/helpers/model_scene { Action, Twins }
+import ./server_tests/helpers/recipes { Level, Rates, SentRecipe }
 import ./server_tests/helpers/scenes {
   admin, body, hire, new_tank, open_plant, plating_recipe, with_server,
 }
@@ -122,12 +123,12 @@ test "a tank's recipe has to make sense" {
     expect eve.post("/tanks", new_tank("b", 89_999, plating_recipe)).text_at("code")
       == "level_too_high"
 
-    for (good, bad, status) in [
-      ("copper", "coper", 422),
-      ("36000", "41000", 400),
-      ("80000", "95000", 400),
+    for (recipe, status) in [
+      (plating_recipe.with_range("coper", 36_000, 40_000, 44_000), 422),
+      (plating_recipe.with_rates("coper", Rates {}), 422),
+      (plating_recipe.with_range("copper", 41_000, 40_000, 44_000), 400),
+      (plating_recipe.with_low_ml(95_000), 400),
     ] {
-      recipe = plating_recipe.replace(good, bad)
       expect eve.post("/tanks", new_tank("b", 100_000, recipe)).status() == status
     }
 
@@ -208,7 +209,7 @@ test "every other kind of record is made once too, however often it's sent" {
     for (path, sent) in [
       ("/tanks/plate/drains", "<'ml': 100>"),
       ("/tanks/plate/readings", "<'ml': 99000>"),
-      ("/tanks/plate/recipes", "<'recipe': {plating_recipe}>"),
+      ("/tanks/plate/recipes", "<'recipe': {plating_recipe.json()}>"),
       (
         "/tanks/plate/measurements",
         "<'mg_per_l': <'copper': 1>, 'sampled_at': '{scenes.at("09:00")}'>",
@@ -387,7 +388,8 @@ test "new rates and ranges apply from their own time on" {
     crew = open_plant()
     crew.fill_tanks()
     _ = crew.run("before", [("plate", "08:00")])
-    stricter = plating_recipe.replace("36000", "39950").replace(": 400}", ": 0}")
+    stricter =
+      plating_recipe.with_range("copper", 39_950, 40_000, 44_000).with_rates("copper", Rates {})
     expect crew.set_recipe("plate", stricter, "09:00").status() == 201
     _ = crew.run("after", [("plate", "10:00")])
     expect crew.look("plate") == "99800 mL at 39900.000"
@@ -427,7 +429,8 @@ test "a void recipe gives way to the one before it, for batches that are recorde
   with_server(() => {
     crew = open_plant()
     crew.fill_tanks()
-    slip = crew.set_recipe("plate", plating_recipe.replace(": 400}", ": 0}"), "07:00").int_at("id")
+    unused = plating_recipe.with_rates("copper", Rates {})
+    slip = crew.set_recipe("plate", unused, "07:00").int_at("id")
     _ = crew.run("before", [("plate", "08:00")])
     expect crew.look("plate") == "99900 mL at 40000.000"
 
@@ -501,7 +504,7 @@ test "a recipe is refused if its supplies can't make up a fresh bath" {
   with_server(() => {
     crew = open_plant()
     for (supply, code) in [("water", "no_fresh_fill"), ("polish", "unknown_solution")] {
-      recipe = plating_recipe.replace("shine", supply)
+      recipe = plating_recipe.with_supplies(["water", "copper-80", supply])
       expect crew.engineer.post("/tanks", new_tank("b", 100_000, recipe)).text_at("code") == code
       expect crew.set_recipe("plate", recipe, "08:00").text_at("code") == code
     }
@@ -525,18 +528,11 @@ test "a recipe that's hard to fill is accepted, and has a recommendation" {
       expect eve.post("/solutions", sent).status() == 204
     }
 
-    recipe = body("""
-      <
-        'level': <'low_ml': 2100, 'target_ml': 2700>,
-        'drag_out_ml_per_wafer': 0,
-        'ranges': <
-          'a': <'low': 87, 'target': 100, 'high': 113>,
-          'b': <'low': 95, 'target': 100, 'high': 105>,
-          'c': <'low': 98, 'target': 100, 'high': 102>
-        >,
-        'supplies': ['water', 'a-stock', 'b-stock', 'c-stock', 'b-weak']
-      >
-      """)
+    recipe = SentRecipe { level: Level { low_ml: 2100, target_ml: 2700 }, drag_out_ml_per_wafer: 0 }
+      .with_range("a", 87, 100, 113)
+      .with_range("b", 95, 100, 105)
+      .with_range("c", 98, 100, 102)
+      .with_supplies(["water", "a-stock", "b-stock", "c-stock", "b-weak"])
     expect eve.post("/tanks", new_tank("cell", 3000, recipe)).status() == 204
     expect eve.get("/tanks/cell/recommendation").text_at("action") == "fresh_fill"
   })
@@ -835,7 +831,7 @@ fn good_body(path: Str) -> Text {
     "/ingredients" => "<'name': 'tin'>"
     "/solutions" => "<'name': 'tin-1', 'mg_per_l': <'tin': 1000>>"
     "/tanks" => new_tank("spare", 100_000, plating_recipe)
-    "/tanks/plate/recipes" => "<'recipe': {plating_recipe}>"
+    "/tanks/plate/recipes" => "<'recipe': {plating_recipe.json()}>"
     "/tanks/plate/top-ups" => "<'add': [<'solution': 'water', 'ml': 1>]>"
     "/tanks/plate/drains" | "/tanks/plate/readings" => "<'ml': 90000>"
     "/batches" => "<'name': 'lot 2', 'wafers': 25, 'steps': [<'tank': 'plate', 'amp_hours': 0>]>"

@@ -2,17 +2,15 @@
 import keys
 import tasks
 import server/scenarios { Reply }
-import ./server_tests/helpers/scenes {
-  Crew, at, body, evaporating, example_plate, example_rinse, with_plant, with_pour_steps,
-  with_range, with_supplies,
-}
+import ./server_tests/helpers/recipes { PourSteps, Rates, SentRecipe, example_plate, example_rinse }
+import ./server_tests/helpers/scenes { Crew, at, body, with_plant }
 
 with scenarios
 
 with Keys, keys.KeyChecks = scenes.fake_keys()
 
-fn with_rates(plate: Str, rinse: Str = "0", scene: fn(Crew)) {
-  with_plant(evaporating(example_plate, plate), evaporating(example_rinse, rinse), scene)
+fn with_evaporation(plate: F64, rinse: F64 = 0.0, scene: fn(Crew)) {
+  with_plant(example_plate.with_evaporation(plate), example_rinse.with_evaporation(rinse), scene)
 }
 
 fn Crew.evaporated_ml(self, entry: Reply) -> Int {
@@ -20,7 +18,7 @@ fn Crew.evaporated_ml(self, entry: Reply) -> Int {
 }
 
 test "a lot meets the bath as evaporation has left it, however the time is divided" {
-  with_rates("100.5", scene: crew => {
+  with_evaporation(100.5, scene: crew => {
     expect crew.look("plate", "07:00") == "89900 mL at 40044.494"
 
     crew.run_lot("A", "08:00", "08:10")
@@ -30,7 +28,7 @@ test "a lot meets the bath as evaporation has left it, however the time is divid
     expect lot.json_at("steps.0.estimate.left") == `{"ml":100,"mg":{"copper":3992.318956}}`
     expect lot.json_at("steps.1.estimate.entered") == lot.json_at("steps.0.estimate.left")
 
-    again = crew.set_recipe("plate", evaporating(example_plate, "100.5"), "07:00")
+    again = crew.set_recipe("plate", example_plate.with_evaporation(100.5), "07:00")
     expect crew.evaporated_ml(again) == 100
     expect crew.yields.get("/batches/1").body
       == lot.body.replace(`"evaporated_ml":201`, `"evaporated_ml":101`)
@@ -38,16 +36,16 @@ test "a lot meets the bath as evaporation has left it, however the time is divid
 }
 
 test "each rate applies while its recipe is in force" {
-  with_rates("100.5", scene: crew => {
+  with_evaporation(100.5, scene: crew => {
     crew.run_lot("A", "08:00", "08:10")
-    slower = crew.set_recipe("plate", evaporating(example_plate, "0.5"), "07:00")
+    slower = crew.set_recipe("plate", example_plate.with_evaporation(0.5), "07:00")
     expect crew.evaporated_ml(slower) == 100
     expect crew.yields.get("/batches/1").int_at("steps.0.estimate.evaporated_ml") == 1
   })
 }
 
 test "the tank and each refusal go by the level at their own time" {
-  with_rates("1000", scene: crew => {
+  with_evaporation(1000.0, scene: crew => {
     expect crew.look("plate", "10:00").starts_with("86000 mL")
     expect crew.look("plate", "16:00") == "80000 mL at 45000.000"
     expect crew.yields.get("/tanks/plate?at={at("16:00")}").json_at("out_of_range")
@@ -60,7 +58,7 @@ test "the tank and each refusal go by the level at their own time" {
 }
 
 test "a lot is listed if evaporation had taken its bath out of range" {
-  with_rates("1000", scene: crew => {
+  with_evaporation(1000.0, scene: crew => {
     crew.run_lot("A", "14:00", "14:10")
     crew.run_lot("B", "17:00", "17:10")
     expect crew.findings("A") == "" and crew.findings("B") == "low_level bath, too_high copper"
@@ -69,7 +67,7 @@ test "a lot is listed if evaporation had taken its bath out of range" {
 }
 
 test "a result is of the volume that evaporation had left" {
-  with_rates("1000", scene: crew => {
+  with_evaporation(1000.0, scene: crew => {
     expect crew.evaporated_ml(crew.measure("plate", 40_000, "08:00")) == 2000
     expect crew.look("plate", "08:00") == "88000 mL at 40000.000"
     expect crew.look("plate", "16:00") == "80000 mL at 44000.000"
@@ -77,7 +75,7 @@ test "a result is of the volume that evaporation had left" {
 }
 
 test "evaporation stops short of a dry tank, and isn't owed afterward" {
-  with_rates("100000", "100000", crew => {
+  with_evaporation(100_000.0, 100_000.0, crew => {
     expect crew.look("plate", "07:00") == "1800 mL at 2000000.000"
     expect crew.look("rinse", "07:00") == "1 mL at 0.000"
 
@@ -90,9 +88,9 @@ test "evaporation stops short of a dry tank, and isn't owed afterward" {
 }
 
 test "a rate is from 0 to 100,000, with three decimals at most" {
-  with_rates("0", scene: crew => {
-    for rate in ["100000.001", "-1", "0.0001"] {
-      recipe = evaporating(example_plate, rate)
+  with_evaporation(0.0, scene: crew => {
+    for rate in [100_000.001, -1.0, 0.0001] {
+      recipe = example_plate.with_evaporation(rate)
       expect crew.set_recipe("plate", recipe, "07:00").status() == 400
       expect crew.engineer.post("/tanks", scenes.new_tank("b", 100_000, recipe)).status() == 400
     }
@@ -102,7 +100,7 @@ test "a rate is from 0 to 100,000, with three decimals at most" {
 // ## Recommendations
 
 test "a recommendation is for the bath at the moment that it shows" {
-  with_rates("1000", scene: crew => {
+  with_evaporation(1000.0, scene: crew => {
     expect crew.advice("plate", "10:00").text_at("action") == "nothing"
 
     advised = crew.advice("plate", "16:00")
@@ -118,7 +116,7 @@ test "a recommendation is for the bath at the moment that it shows" {
 }
 
 test "with no time given, that's now" {
-  with_rates("1000", scene: crew => {
+  with_evaporation(1000.0, scene: crew => {
     advised = crew.operator.get("/tanks/plate/recommendation")
     expect advised.text_at("at").starts_with("2027-03-01T09:0")
     expect advised.text_at("action") == "dose"
@@ -130,7 +128,7 @@ test "with no time given, that's now" {
 }
 
 test "a bath that's as dry as it can get has one too" {
-  with_rates("100000", "100000", crew => {
+  with_evaporation(100_000.0, 100_000.0, crew => {
     for tank in ["plate", "rinse"] {
       expect crew.advice(tank, "07:00").text_at("action") == "dose"
     }
@@ -149,7 +147,7 @@ fn Crew.water(self, id: Int) -> Text {
 }
 
 test "a reading sets the volume, whatever is recorded before it, until it's voided" {
-  with_rates("100.5", scene: crew => {
+  with_evaporation(100.5, scene: crew => {
     id = crew.read_level("plate", 88_000, "07:00").int_at("id")
     expect crew.yields.get("/entries/{id}").json_at("event") == `{"kind":"reading","ml":88000}`
     expect crew.water(id) == "evaporated 100, corrected -1900, short 0, leaving 88000"
@@ -170,7 +168,7 @@ test "a reading sets the volume, whatever is recorded before it, until it's void
 
 test "a sample comes after a reading of the same instant, whichever was recorded first" {
   is_sample_first = each(true, false)
-  with_rates("0", scene: crew => {
+  with_evaporation(0.0, scene: crew => {
     if is_sample_first {
       expect crew.measure("plate", 40_000, "08:00").status() == 201
     }
@@ -187,7 +185,7 @@ test "a sample comes after a reading of the same instant, whichever was recorded
 }
 
 test "a reading that can't be right is refused, with the first code that applies" {
-  with_rates("0", scene: crew => {
+  with_evaporation(0.0, scene: crew => {
     for ml in [0, -1, 100_000_001] { expect crew.read_level("plate", ml, "08:00").status() == 400 }
     expect crew.operator.post("/tanks/plate/readings", `{"all":true}`).status() == 400
     expect crew.read_level("sink", 1, "08:00").status() == 404
@@ -209,7 +207,7 @@ test "a reading that can't be right is refused, with the first code that applies
 }
 
 test "one that a late record makes too concentrated stops where evaporation would" {
-  with_rates("0", scene: crew => {
+  with_evaporation(0.0, scene: crew => {
     id = crew.read_level("plate", 1800, "08:00").int_at("id")
     expect crew.top_up("plate", "copper-80", 1000, "07:00").status() == 201
     expect crew.water(id) == "evaporated 0, corrected -89160, short 40, leaving 1840"
@@ -217,7 +215,7 @@ test "one that a late record makes too concentrated stops where evaporation woul
 }
 
 test "one that a void leaves with an empty tank gives it that much water" {
-  with_rates("0", scene: crew => {
+  with_evaporation(0.0, scene: crew => {
     id = crew.read_level("plate", 1800, "08:00").int_at("id")
     expect crew.operator.post("/top-ups/1/void", "").status() == 204
     expect crew.water(id) == "evaporated 0, corrected 1800, short 0, leaving 1800"
@@ -227,10 +225,10 @@ test "one that a void leaves with an empty tank gives it that much water" {
 
 // ## Pour steps
 
-const jug_and_pump: Str = "'water': 500, 'copper-80': 100"
+const jug_and_pump: PourSteps = [("water", 500), ("copper-80", 100)]
 
-fn with_steps(steps: Str, plate: Str = example_plate, scene: fn(Crew)) {
-  with_plant(with_pour_steps(plate, steps), scene: scene)
+fn with_steps(steps: PourSteps, plate: SentRecipe = example_plate, scene: fn(Crew)) {
+  with_plant(plate.with_pour_steps(steps), scene: scene)
 }
 
 test "a recipe shows its pour steps, in its tank and in the ledger" {
@@ -239,7 +237,7 @@ test "a recipe shows its pour steps, in its tank and in the ledger" {
       == `{"water":500,"copper-80":100}`
     expect crew.yields.get("/tanks/rinse").json_at("recipe.pour_step_ml") == `{}`
 
-    id = crew.set_recipe("plate", with_pour_steps(example_plate, "'water': 7"), "07:00")
+    id = crew.set_recipe("plate", example_plate.with_pour_steps([("water", 7)]), "07:00")
       .int_at("id")
     for (path, field) in [
       ("/tanks/plate", "recipe"),
@@ -252,7 +250,7 @@ test "a recipe shows its pour steps, in its tank and in the ledger" {
 }
 
 // The replies to a recipe for a new tank, and to the same as a later one.
-fn Crew.offer(self, new_name: Str, tank: Str, recipe: Str) -> List<Reply> {
+fn Crew.offer(self, new_name: Str, tank: Str, recipe: SentRecipe) -> List<Reply> {
   [
     @engineer.post("/tanks", scenes.new_tank(new_name, 100_000, recipe)),
     @set_recipe(tank, recipe, "07:00"),
@@ -261,32 +259,46 @@ fn Crew.offer(self, new_name: Str, tank: Str, recipe: Str) -> List<Reply> {
 
 test "a pour step is a whole number from 1 to 100,000" {
   with_steps(jug_and_pump, scene: crew => {
-    for step in ["0", "-5", "2.5", "100001", "null"] {
-      replies = crew.offer("b", "plate", with_pour_steps(example_plate, "'water': {step}"))
+    bad_steps: List<F64?> = [0, -5, 2.5, 100_001, none]
+    for step in bad_steps {
+      replies = crew.offer("b", "plate", example_plate.with_pour_steps([("water", step)]))
       expect replies.map(reply => reply.status()) == [400, 400]
     }
 
-    replies =
-      crew.offer("b", "plate", with_pour_steps(example_plate, "'water': 1, 'copper-80': 100000"))
+    replies = crew.offer("b", "plate", example_plate.with_pour_steps([
+      ("water", 1),
+      ("copper-80", 100_000),
+    ]))
     expect replies.map(reply => reply.status()) == [204, 201]
   })
 }
 
 test "a pour step is for one of that recipe's supplies" {
   with_steps(jug_and_pump, scene: crew => {
-    for steps in ["'copper-80': 100", "'polish': 100", "'water': 500, 'copper': 100"] {
-      for refused in crew.offer("b", "rinse", with_pour_steps(example_rinse, steps)) {
+    strays: List<PourSteps> = [
+      [("copper-80", 100)],
+      [("polish", 100)],
+      [("water", 500), ("copper", 100)],
+    ]
+    for steps in strays {
+      for refused in crew.offer("b", "rinse", example_rinse.with_pour_steps(steps)) {
         expect refused.status() == 422 and refused.text_at("code") == "not_a_supply"
       }
     }
 
-    misspelled = crew.offer("b", "rinse", with_pour_steps(example_rinse, "'Water': 500"))
+    misspelled = crew.offer("b", "rinse", example_rinse.with_pour_steps([("Water", 500)]))
     expect misspelled.map(reply => reply.status()) == [400, 400]
   })
 }
 
 // Drains at 07:00 and samples at 07:30, and then compares the plans with and without the steps.
-fn expect_plans(drain_ml: Int, copper: Int, rounded: Str, exact: Str, steps: Str = jug_and_pump) {
+fn expect_plans(
+  drain_ml: Int,
+  copper: Int,
+  rounded: Str,
+  exact: Str,
+  steps: PourSteps = jug_and_pump,
+) {
   with_steps(steps, scene: crew => {
     if drain_ml > 0 {
       expect crew.drain("plate", drain_ml, "07:00").status() == 201
@@ -304,7 +316,7 @@ test "a dose is rounded to its supply's step" {
 }
 
 test "so is the water that makes up for evaporation" {
-  warm = evaporating(example_plate, "1000")
+  warm = example_plate.with_evaporation(1000.0)
   with_steps(jug_and_pump, warm, crew => {
     expect crew.plan("10:00") == "nothing: drain 0"
     expect crew.plan("12:10") == "dose: drain 0, water 6000"
@@ -314,10 +326,10 @@ test "so is the water that makes up for evaporation" {
 }
 
 test "so is a fresh fill, in just the supplies that have a step" {
-  (steps, pours) = each(
-    ("'water': 2000, 'copper-80': 400", "water 46000, copper-80 45200"),
-    ("'water': 2000", "water 46000, copper-80 45000"),
-    ("", "water 45000, copper-80 45000"),
+  (steps, pours): (PourSteps, Str) = each(
+    ([("water", 2000), ("copper-80", 400)], "water 46000, copper-80 45200"),
+    ([("water", 2000)], "water 46000, copper-80 45000"),
+    ([], "water 45000, copper-80 45000"),
   )
   with_steps(steps, scene: crew => { expect crew.plan("05:00") == "fresh_fill: drain 0, {pours}" })
 }
@@ -341,14 +353,14 @@ test "a dose that reaches the brim is rounded down, and not up past it" {
     35_000,
     "dose: drain 0, copper-80 9600",
     "dose: drain 0, copper-80 10030",
-    steps: "'copper-80': 600",
+    steps: [("copper-80", 600)],
   )
 }
 
 test "the steps are those in force at the time, and don't bind a top-up" {
   with_steps(jug_and_pump, scene: crew => {
     expect crew.measure("plate", 37_700, "07:30").status() == 201
-    coarser = with_pour_steps(example_plate, "'copper-80': 250")
+    coarser = example_plate.with_pour_steps([("copper-80", 250)])
     id = crew.set_recipe("plate", coarser, "09:00").int_at("id")
     expect crew.plan("08:00") == "dose: drain 0, copper-80 5200"
     expect crew.plan("09:00") == "dose: drain 0, copper-80 5250"
@@ -362,7 +374,7 @@ test "the steps are those in force at the time, and don't bind a top-up" {
 }
 
 test "a drain isn't left without the pour that does the good" {
-  with_steps("'water': 20000", scene: crew => {
+  with_steps([("water", 20_000)], scene: crew => {
     expect crew.top_up("plate", "water", 10_000, "07:00").status() == 201
     expect crew.measure("plate", 42_500, "07:30").status() == 201
     expect crew.plan() == "partial_replacement: drain 5000, water 5000"
@@ -376,16 +388,16 @@ test "a dose isn't rounded to nothing, but goes up a step or else stays as it is
     copper,
     "dose: drain 0, copper-80 {rounded}",
     "dose: drain 0, copper-80 {exact}",
-    steps: "'copper-80': {step}",
+    steps: [("copper-80", F64(step))],
   )
 }
 
 test "a fresh fill isn't rounded so that it has to be dumped again" {
   with_plant(crew => {
-    recipe =
-      with_range(with_supplies(example_plate, "'water', 'copper-80', 'accel-5'"), "accel", 4, 5, 6)
-    no_drain = recipe.replace(`"level"`, body("'max_drain_percent': 0, 'level'"))
-    cell = scenes.new_tank("cell", 90_100, with_pour_steps(no_drain, "'accel-5': 50"))
+    recipe = SentRecipe { ..example_plate, max_drain_percent: 0 }.with_range("accel", 4, 5, 6)
+      .with_supplies(["water", "copper-80", "accel-5"])
+      .with_pour_steps([("accel-5", 50)])
+    cell = scenes.new_tank("cell", 90_100, recipe)
     expect crew.engineer.post("/tanks", cell).status() == 204
 
     expect crew.plan("06:00", "cell")
@@ -398,21 +410,19 @@ test "a fresh fill isn't rounded so that it has to be dumped again" {
 
 // ## Supplies
 
-fn warm_plate(supplies: Str) -> Text { with_supplies(evaporating(example_plate, "1000"), supplies) }
+const warm_plate = example_plate.with_evaporation(1000.0)
 
 test "a recipe is refused if a supply holds an ingredient that it gives no range for" {
   with_plant(crew => {
-    for supplies in [
-      "'acid-98', 'copper-80', 'water'",
-      "'water', 'acid-98', 'copper-80'",
-      "'water', 'copper-80', 'acid-98'",
-      "'acid-98'",  // This has no fresh fill either.
-    ] {
-      recipe = warm_plate(supplies)
-      consumed = recipe.replace(
-        body("'consumption': <"),
-        body("'consumption': <'acid': <'mg_per_wafer': 1>, "),
-      )
+    with_acid: List<List<Text>> = [
+      ["acid-98", "copper-80", "water"],
+      ["water", "acid-98", "copper-80"],
+      ["water", "copper-80", "acid-98"],
+      ["acid-98"],  // This has no fresh fill either.
+    ]
+    for supplies in with_acid {
+      recipe = warm_plate.with_supplies(supplies)
+      consumed = recipe.with_rates("acid", Rates { mg_per_wafer: 1 })
       for refused in crew.offer("b", "plate", recipe) + crew.offer("b", "plate", consumed) {
         expect refused.status() == 422 and refused.text_at("code") == "no_range"
       }
@@ -427,7 +437,7 @@ test "the least trace is enough, and the refusal names the supply and the ingred
   with_plant(crew => {
     impure = body("<'name': 'impure', 'mg_per_l': <'copper': 80000, 'accel': 0, 'acid': 0.001>>")
     expect crew.engineer.post("/solutions", impure).status() == 204
-    for refused in crew.offer("b", "plate", warm_plate("'water', 'impure'")) {
+    for refused in crew.offer("b", "plate", warm_plate.with_supplies(["water", "impure"])) {
       expect refused.text_at("code") == "no_range"
       expect refused.text_at("field") == "impure.acid"
       expect refused.text_at("error").starts_with("impure.acid: ")
@@ -436,7 +446,8 @@ test "the least trace is enough, and the refusal names the supply and the ingred
 }
 
 test "with a range for acid, evaporation is made up with water" {
-  recipe = with_range(warm_plate("'acid-98', 'copper-80', 'water'"), "acid", 0, 0, 1000)
+  recipe =
+    warm_plate.with_supplies(["acid-98", "copper-80", "water"]).with_range("acid", 0, 0, 1000)
   with_plant(recipe, scene: crew => {
     expect crew.set_recipe("plate", recipe, "07:00").status() == 201
     expect crew.plan("12:10") == "dose: drain 0, water 6166"
@@ -449,7 +460,7 @@ test "a top-up needs no range, and nor does an ingredient that a supply has none
 
     pure = body("<'name': 'pure', 'mg_per_l': <'copper': 80000, 'acid': 0>>")
     expect crew.engineer.post("/solutions", pure).status() == 204
-    replies = crew.offer("b", "plate", with_supplies(example_plate, "'water', 'pure'"))
+    replies = crew.offer("b", "plate", example_plate.with_supplies(["water", "pure"]))
     expect replies.map(reply => reply.status()) == [204, 201]
   })
 }

@@ -113,7 +113,9 @@ pub data Twins {
 pub fn Twins.new() -> Twins {
   var twins = Twins { crew: scenes.open_plant() }
   for tank in Tank.all {
-    new = scenes.new_tank(tank.name, model.capacity_ml, recipe(Settings {}))
+    new = body("""
+      <'name': '{tank.name}', 'capacity_ml': {model.capacity_ml}, 'recipe': {recipe(Settings {})}>
+      """)
     expect twins.crew.engineer.post("/tanks", new).status() == 204
     twins.act(:record(:top_up(tank, 0, Pour { solution: :makeup, measures: 8 }, none)))
   }

@@ -8,6 +8,7 @@ import server/scenarios { Reply, TestClient, as_user }
 import server/test_db
 import /src/database { Migrations }
 import /src/main
+import ./recipes { Level, Rates, SentRecipe, example_plate, example_rinse }
 
 const admin_token: Str = "the admin's token for tests"
 
@@ -45,29 +46,18 @@ pub fn body(loose: Str) -> Text {
 }
 
 // Each wafer takes 400 mg of copper, and each amp-hour 10 mg of brightener.
-pub const plating_recipe = body("""
-  <
-    'level': <'low_ml': 80000, 'target_ml': 90000>,
-    'drag_out_ml_per_wafer': 4,
-    'ranges': <
-      'copper': <'low': 36000, 'target': 40000, 'high': 44000>,
-      'brightener': <'low': 8, 'target': 10, 'high': 12>
-    >,
-    'supplies': ['water', 'copper-80', 'shine'],
-    'consumption': <'copper': <'mg_per_wafer': 400>, 'brightener': <'mg_per_amp_hour': 10>>
-  >
-  """)
+pub const plating_recipe = example_plate.with_range("brightener", 8, 10, 12)
+  .with_supplies(["water", "copper-80", "shine"])
+  .with_rates("copper", Rates { mg_per_wafer: 400 })
+  .with_rates("brightener", Rates { mg_per_amp_hour: 10 })
 
-const rinse_recipe = body("""
-  <
-    'level': <'low_ml': 5000, 'target_ml': 9900>,
-    'drag_out_ml_per_wafer': 4,
-    'ranges': <'copper': <'low': 0, 'target': 0, 'high': 500>>
-  >
-  """)
+const rinse_recipe = SentRecipe {
+  ..example_rinse,
+  level: Level { low_ml: 5000, target_ml: 9900 },
+}.with_range("copper", 0, 0, 500)
 
-pub fn new_tank(name: Str, capacity_ml: Int, recipe: Str) -> Text {
-  body("<'name': '{name}', 'capacity_ml': {capacity_ml}, 'recipe': {recipe}>")
+pub fn new_tank(name: Str, capacity_ml: Int, recipe: SentRecipe) -> Text {
+  body("<'name': '{name}', 'capacity_ml': {capacity_ml}, 'recipe': {recipe.json()}>")
 }
 
 pub data Crew { engineer: TestClient, operator: TestClient, lab: TestClient, yields: TestClient }
@@ -138,8 +128,8 @@ pub fn Crew.fill_tanks(self) {
   expect @top_up("rinse", "water", 9900, "06:00").status() == 201
 }
 
-pub fn Crew.set_recipe(self, tank: Str, recipe: Str, time: Str) -> Reply {
-  @engineer.post("/tanks/{tank}/recipes", body("<'recipe': {recipe}, 'at': '{at(time)}'>"))
+pub fn Crew.set_recipe(self, tank: Str, recipe: SentRecipe, time: Str) -> Reply {
+  @engineer.post("/tanks/{tank}/recipes", body("<'recipe': {recipe.json()}, 'at': '{at(time)}'>"))
 }
 
 pub fn Crew.advice(self, tank: Str, time: Str) -> Reply {
@@ -185,19 +175,6 @@ pub fn Crew.search(self, query: Str) -> List<Text> {
 
 // ## The plant of README.md's example, which the tickets' cases start from
 
-pub const example_plate = body("""
-  <
-    'level': <'low_ml': 80000, 'target_ml': 90000>,
-    'drag_out_ml_per_wafer': 4,
-    'ranges': <'copper': <'low': 36000, 'target': 40000, 'high': 44000>>,
-    'consumption': <'copper': <'mg_per_wafer': 5, 'mg_per_amp_hour': 1185>>,
-    'supplies': ['water', 'copper-80']
-  >
-  """)
-
-pub const example_rinse =
-  body("<'level': <'low_ml': 10000, 'target_ml': 18000>, 'drag_out_ml_per_wafer': 4>")
-
 pub fn Crew.fill_plate(self, time: Str) {
   pours = "<'solution': 'water', 'ml': 45000>, <'solution': 'copper-80', 'ml': 45000>"
   sent = body("<'add': [{pours}], 'at': '{at(time)}'>")
@@ -213,32 +190,17 @@ pub fn Crew.run_lot(self, name: Str, plated: Str, rinsed: Str) {
   expect @operator.post("/batches", sent).status() == 201
 }
 
-pub fn evaporating(recipe: Str, ml_per_hour: Str) -> Text {
-  recipe.replace(`"level"`, body("'evaporation_ml_per_hour': {ml_per_hour}, 'level'"))
-}
-
-// The steps are such as "'water': 500".
-pub fn with_pour_steps(recipe: Str, steps: Str) -> Text {
-  recipe.replace(`"level"`, body("'pour_step_ml': <{steps}>, 'level'"))
-}
-
-// The supplies are such as "'water', 'acid-98'".
-pub fn with_supplies(recipe: Str, supplies: Str) -> Text {
-  recipe.replace(body("'water', 'copper-80'"), body(supplies))
-}
-
-pub fn with_range(recipe: Str, ingredient: Str, low: Int, target: Int, high: Int) -> Text {
-  range = "'{ingredient}': <'low': {low}, 'target': {target}, 'high': {high}>"
-  recipe.replace(body("'ranges': <"), body("'ranges': <{range}, "))
-}
-
 // Runs a scene from the two top-ups at 06:00 on. The tanks may have other first recipes.
-pub fn with_plant(plate: Str = example_plate, rinse: Str = example_rinse, scene: fn(Crew)) {
+pub fn with_plant(
+  plate: SentRecipe = example_plate,
+  rinse: SentRecipe = example_rinse,
+  scene: fn(Crew),
+) {
   with_server(() => scene(open_example(plate, rinse)))
 }
 
 // It has two more ingredients than the example, and a solution of each.
-fn open_example(plate: Str, rinse: Str) -> Crew {
+fn open_example(plate: SentRecipe, rinse: SentRecipe) -> Crew {
   crew = hire_crew()
   for (path, sent) in [
     ("/ingredients", body("<'name': 'copper'>")),
