@@ -118,8 +118,7 @@ test "and doesn't stop doubt from going further back" {
 
 test "doubt doesn't reach the bath from before the tank was emptied" {
   with_four_lots((crew, _) => {
-    sent = body("<'all': true, 'at': '{at("11:00")}'>")
-    expect crew.operator.post("/tanks/plate/drains", sent).status() == 201
+    expect crew.drain_all("plate", "11:00").status() == 201
     crew.fill_plate("11:00")
     expect crew.lists() == "CD / AB"
   })
@@ -287,8 +286,7 @@ test "a lot arrives to the volume from before the liquid that it brought, spille
 test "a reading doesn't look back past an empty tank" {
   with_three_lots(crew => {
     expect crew.read_level("plate", 79_000, "11:00").status() == 201
-    sent = body("<'all': true, 'at': '{at("09:30")}'>")
-    expect crew.operator.post("/tanks/plate/drains", sent).status() == 201
+    expect crew.drain_all("plate", "09:30").status() == 201
     crew.fill_plate("09:30")
     expect crew.lists() == "C / AB"
   })

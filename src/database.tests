@@ -5,7 +5,8 @@ import keys
 import sql
 import server/scenarios
 import server/test_db
-import ./server_tests/helpers/scenes { Crew, with_server }
+import ./server_tests/helpers/recipes { example_plate }
+import ./server_tests/helpers/scenes { Crew, with_plant, with_server }
 
 with scenarios
 
@@ -13,10 +14,8 @@ with Keys, keys.KeyChecks = scenes.fake_keys()
 
 // Entries 1 and 2 fill the tanks, 3 and 4 are the steps of batch 1, and 5 and 6 follow in "plate".
 fn with_history(scene: fn(Crew)) {
-  with_server(() => {
-    crew = scenes.open_plant()
-    crew.fill_tanks()
-    expect crew.run("lot 1", [("plate", "08:00"), ("rinse", "08:10")]).status() == 201
+  with_plant(crew => {
+    crew.run_lot("lot 1", "08:00", "08:10")
     expect crew.measure("plate", 39_000, "09:00").status() == 201
     expect crew.drain("plate", 900, "10:00").status() == 201
     scene(crew)
@@ -89,7 +88,7 @@ test "ingredients, solutions and tanks never change" {
 
 test "nothing is deleted" {
   with_history(crew => {
-    spare = scenes.new_tank("spare", 100_000, scenes.plating_recipe)
+    spare = scenes.new_tank("spare", 100_000, example_plate)
     expect crew.engineer.post("/tanks", spare).status() == 204
 
     expect_refusal("entry_is_kept", ["delete from estimate", "delete from entry"])

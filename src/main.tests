@@ -6,9 +6,9 @@ import server/scenarios { Reply, anonymous, wait }
 import server/test_db
 import ./server_tests/helpers/model
 import ./server_tests/helpers/model_scene { Action, Twins }
-import ./server_tests/helpers/recipes { Level, Rates, SentRecipe }
+import ./server_tests/helpers/recipes { Level, Rates, SentRecipe, example_plate, example_rinse }
 import ./server_tests/helpers/scenes {
-  admin, body, hire, new_tank, open_plant, plating_recipe, with_server,
+  admin, body, hire, new_tank, with_empty_plant, with_plant, with_server,
 }
 
 with scenarios
@@ -117,17 +117,17 @@ test "a solution holds known ingredients, and water is there from the start" {
 }
 
 test "a tank's recipe has to make sense" {
-  with_server(() => {
-    eve = open_plant().engineer
-    expect eve.post("/tanks", new_tank("plate", 100_000, plating_recipe)).status() == 409
-    expect eve.post("/tanks", new_tank("b", 89_999, plating_recipe)).text_at("code")
+  with_empty_plant(crew => {
+    eve = crew.engineer
+    expect eve.post("/tanks", new_tank("plate", 100_000, example_plate)).status() == 409
+    expect eve.post("/tanks", new_tank("b", 89_999, example_plate)).text_at("code")
       == "level_too_high"
 
     for (recipe, status) in [
-      (plating_recipe.with_range("coper", 36_000, 40_000, 44_000), 422),
-      (plating_recipe.with_rates("coper", Rates {}), 422),
-      (plating_recipe.with_range("copper", 41_000, 40_000, 44_000), 400),
-      (plating_recipe.with_low_ml(95_000), 400),
+      (example_plate.with_range("coper", 36_000, 40_000, 44_000), 422),
+      (example_plate.with_rates("coper", Rates {}), 422),
+      (example_plate.with_range("copper", 41_000, 40_000, 44_000), 400),
+      (example_plate.with_low_ml(95_000), 400),
     ] {
       expect eve.post("/tanks", new_tank("b", 100_000, recipe)).status() == status
     }
@@ -139,8 +139,7 @@ test "a tank's recipe has to make sense" {
 // ## Top-ups and drains
 
 test "top-ups and drains change a bath from their own time on" {
-  with_server(() => {
-    crew = open_plant()
+  with_empty_plant(crew => {
     expect crew.yields.get("/tanks/plate").text_at("out_of_range.0.problem") == "low_level"
     expect crew.top_up("plate", "makeup", 90_000, "08:00").status() == 201
     expect crew.top_up("plate", "water", 10_000, "10:00").status() == 201
@@ -157,11 +156,10 @@ test "top-ups and drains change a bath from their own time on" {
 }
 
 test "an entry that can't have happened is refused" {
-  with_server(() => {
-    crew = open_plant()
-    expect crew.top_up("rinse", "water", 10_001, "08:00").text_at("code") == "overfill"
-    expect crew.top_up("rinse", "water", 10_000, "08:00").status() == 201
-    expect crew.drain("rinse", 10_001, "09:00").text_at("code") == "not_enough_liquid"
+  with_empty_plant(crew => {
+    expect crew.top_up("rinse", "water", 20_001, "08:00").text_at("code") == "overfill"
+    expect crew.top_up("rinse", "water", 20_000, "08:00").status() == 201
+    expect crew.drain("rinse", 20_001, "09:00").text_at("code") == "not_enough_liquid"
     expect crew.drain("rinse", 1, "07:00").text_at("code") == "not_enough_liquid"
     expect crew.top_up("rinse", "wine", 1, "09:00").text_at("code") == "unknown_solution"
     expect crew.drain("sink", 1, "09:00").status() == 404
@@ -178,23 +176,22 @@ test "an entry that can't have happened is refused" {
       expect crew.operator.post("/tanks/rinse/drains", body(sent)).status() == status
     }
 
-    expect crew.yields.get("/tanks/rinse").int_at("ml") == 10_000
+    expect crew.yields.get("/tanks/rinse").int_at("ml") == 20_000
   })
 }
 
 test "operators who top up at once can't overfill a tank between them" {
-  with_server(() => {
-    crew = open_plant()
-    sent = body("<'add': [<'solution': 'water', 'ml': 4000>]>")
+  with_empty_plant(crew => {
+    sent = body("<'add': [<'solution': 'water', 'ml': 8000>]>")
     statuses = tasks.map_index(4, _ => crew.operator.post("/tanks/rinse/top-ups", sent).status())
     expect statuses.sorted() == [201, 201, 409, 409]
-    expect crew.yields.get("/tanks/rinse").int_at("ml") == 8000
+    expect crew.yields.get("/tanks/rinse").int_at("ml") == 16_000
   })
 }
 
 test "a retry doesn't top up twice, even if a reply is lost" {
-  with_server(() => {
-    otto = open_plant().operator.with_header("idempotency-key", "k")
+  with_empty_plant(crew => {
+    otto = crew.operator.with_header("idempotency-key", "k")
     sent = body("<'add': [<'solution': 'water', 'ml': 4000>]>")
     _ = simulate(only: [:lost_reply], () => otto.post("/tanks/rinse/top-ups", sent))
     expect otto.post("/tanks/rinse/top-ups", sent).status() == 201
@@ -203,13 +200,11 @@ test "a retry doesn't top up twice, even if a reply is lost" {
 }
 
 test "every other kind of record is made once too, however often it's sent" {
-  with_server(() => {
-    crew = open_plant()
-    crew.fill_tanks()
+  with_plant(crew => {
     for (path, sent) in [
       ("/tanks/plate/drains", "<'ml': 100>"),
       ("/tanks/plate/readings", "<'ml': 99000>"),
-      ("/tanks/plate/recipes", "<'recipe': {plating_recipe.json()}>"),
+      ("/tanks/plate/recipes", "<'recipe': {example_plate.json()}>"),
       (
         "/tanks/plate/measurements",
         "<'mg_per_l': <'copper': 1>, 'sampled_at': '{scenes.at("09:00")}'>",
@@ -228,8 +223,7 @@ test "every other kind of record is made once too, however often it's sent" {
 // ## Measurements
 
 test "a late result applies from its sample on, until the next sample" {
-  with_server(() => {
-    crew = open_plant()
+  with_empty_plant(crew => {
     _ = crew.top_up("plate", "makeup", 50_000, "08:00")
     _ = crew.top_up("plate", "water", 50_000, "10:00")
     expect crew.measure("plate", 21_000, "11:00").status() == 201
@@ -244,8 +238,7 @@ test "a late result applies from its sample on, until the next sample" {
 }
 
 test "a result needs a known ingredient, and a bath to have come from" {
-  with_server(() => {
-    crew = open_plant()
+  with_empty_plant(crew => {
     _ = crew.top_up("plate", "makeup", 50_000, "08:00")
     expect crew.measure("plate", 38_000, "07:59").text_at("code") == "empty_tank"
 
@@ -259,8 +252,7 @@ test "a result needs a known ingredient, and a bath to have come from" {
 // ## The ledger
 
 test "a tank's entries are listed by when they happened, a page at a time" {
-  with_server(() => {
-    crew = open_plant()
+  with_empty_plant(crew => {
     _ = crew.top_up("plate", "makeup", 50_000, "08:00")
     _ = crew.drain("plate", 1000, "10:00")
     _ = crew.measure("plate", 38_000, "09:00")
@@ -279,11 +271,10 @@ test "a tank's entries are listed by when they happened, a page at a time" {
 }
 
 test "what a late entry makes impossible shows as spilled or short" {
-  with_server(() => {
-    crew = open_plant()
-    _ = crew.top_up("rinse", "water", 5000, "08:00")
-    to_the_brim = crew.top_up("rinse", "water", 5000, "10:00").int_at("id")
-    drained = crew.drain("rinse", 10_000, "12:00").int_at("id")
+  with_empty_plant(crew => {
+    _ = crew.top_up("rinse", "water", 10_000, "08:00")
+    to_the_brim = crew.top_up("rinse", "water", 10_000, "10:00").int_at("id")
+    drained = crew.drain("rinse", 20_000, "12:00").int_at("id")
 
     expect crew.top_up("rinse", "water", 300, "09:00").status() == 201
     expect crew.drain("rinse", 200, "11:00").status() == 201
@@ -295,59 +286,54 @@ test "what a late entry makes impossible shows as spilled or short" {
 // ## Batches
 
 test "a batch consumes some of a bath, and carries some into the next tank" {
-  with_server(() => {
-    crew = open_plant()
-    crew.fill_tanks()
-    id = crew.run("lot 1", [("plate", "08:00"), ("rinse", "08:10")]).int_at("id")
+  recipe = example_plate.with_rates("brightener", Rates { mg_per_amp_hour: 10 })
+  with_empty_plant(recipe, crew => {
+    expect crew.top_up("plate", "makeup", 90_000, "06:00").status() == 201
+    expect crew.top_up("rinse", "water", 18_000, "06:00").status() == 201
+    id = crew.send_lot("lot 1", [("plate", "08:00"), ("rinse", "08:10")]).int_at("id")
 
-    // 10 g of copper from 100 liters is 100 mg/L, and the rinse dilutes 100 mL a hundred times.
-    expect crew.look("plate") == "99900 mL at 39900.000"
-    expect crew.look("rinse", "08:09") == "9900 mL at 0.000"
-    expect crew.look("rinse") == "9900 mL at 399.000"
+    // 14,937.5 mg of copper from 90 liters is 165.972 mg/L, and the rinse dilutes 100 mL 181 times.
+    expect crew.look("plate") == "89900 mL at 39834.028"
+    expect crew.look("rinse", "08:09") == "18000 mL at 0.000"
+    expect crew.look("rinse") == "18000 mL at 220.078"
 
     shown = crew.yields.get("/batches/{id}")
-    expect shown.json_at("steps.0.estimate.consumed_mg.brightener") == "20.000000"
-    expect shown.json_at("steps.0.estimate.left.mg.copper") == "3990.000000"
+    expect shown.json_at("steps.0.estimate.consumed_mg.brightener") == "125.000000"
+    expect shown.json_at("steps.0.estimate.left.mg.copper") == "3983.402777"
     expect shown.json_at("steps.0.estimate.left") == shown.json_at("steps.1.estimate.entered")
   })
 }
 
 test "a late result reaches the tanks downstream, but not liquid that had already left" {
-  with_server(() => {
-    crew = open_plant()
-    crew.fill_tanks()
-    _ = crew.run("lot 1", [("plate", "08:00"), ("rinse", "08:10")])
+  with_plant(crew => {
+    crew.run_lot("lot 1", "08:00", "08:10")
     _ = crew.measure("plate", 30_100, "08:05")
-    expect crew.look("rinse") == "9900 mL at 399.000"
+    expect crew.look("rinse") == "18000 mL at 220.078"
     _ = crew.measure("plate", 20_100, "08:00")
-    expect crew.look("rinse") == "9900 mL at 200.000"
+    expect crew.look("rinse") == "18000 mL at 110.133"
 
     // This replays the rinse alone, with what the batch is known to have brought.
     _ = crew.measure("rinse", 100, "08:05")
-    expect crew.look("rinse") == "9900 mL at 299.000"
+    expect crew.look("rinse") == "18000 mL at 209.580"
   })
 }
 
 test "a batch is recorded whole and once, or not at all" {
-  with_server(() => {
-    crew = open_plant()
-    crew.fill_tanks()
-    expect crew.run("lot 1", [("plate", "08:00"), ("sink", "08:10")]).status() == 422
-    expect crew.run("lot 1", [("plate", "08:10"), ("rinse", "08:00")]).status() == 422
-    expect crew.run("lot 1", []).status() == 400
-    expect crew.look("plate") == "100000 mL at 40000.000"
+  with_plant(crew => {
+    expect crew.send_lot("lot 1", [("plate", "08:00"), ("sink", "08:10")]).status() == 422
+    expect crew.send_lot("lot 1", [("plate", "08:10"), ("rinse", "08:00")]).status() == 422
+    expect crew.send_lot("lot 1", []).status() == 400
+    expect crew.look("plate") == "90000 mL at 40000.000"
 
-    statuses = tasks.map_index(3, _ => crew.run("lot 1", [("plate", "08:00")]).status())
+    statuses = tasks.map_index(3, _ => crew.send_lot("lot 1", [("plate", "08:00")]).status())
     expect statuses.sorted() == [201, 409, 409]
-    expect crew.look("plate") == "99900 mL at 39900.000"
+    expect crew.look("plate") == "89900 mL at 39834.028"
   })
 }
 
 test "a late result puts the batches after its sample on the list, and a later one takes them off" {
-  with_server(() => {
-    crew = open_plant()
-    crew.fill_tanks()
-    for hour in ["07", "08", "09", "10"] { _ = crew.run(hour, [("plate", "{hour}:00")]) }
+  with_plant(crew => {
+    for hour in ["07", "08", "09", "10"] { crew.run_lot(hour, "{hour}:00") }
     expect crew.search("out_of_range=true").is_empty()
 
     _ = crew.measure("plate", 35_000, "07:30")
@@ -363,11 +349,13 @@ test "a late result puts the batches after its sample on the list, and a later o
 }
 
 test "batches can be found by the tank that they fouled, and by time" {
-  with_server(() => {
-    crew = open_plant()
-    crew.fill_tanks()
+  with_plant(rinse: example_rinse.with_range("copper", 0, 0, 300), scene: crew => {
     for hour in ["07", "08", "09"] {
-      _ = crew.run(hour, [("plate", "{hour}:00"), ("rinse", "{hour}:10"), ("rinse", "{hour}:20")])
+      _ = crew.send_lot(hour, [
+        ("plate", "{hour}:00"),
+        ("rinse", "{hour}:10"),
+        ("rinse", "{hour}:20"),
+      ])
     }
 
     expect crew.search("") == ["07", "08", "09"]
@@ -384,20 +372,18 @@ test "batches can be found by the tank that they fouled, and by time" {
 // ## Corrections
 
 test "new rates and ranges apply from their own time on" {
-  with_server(() => {
-    crew = open_plant()
-    crew.fill_tanks()
-    _ = crew.run("before", [("plate", "08:00")])
+  with_plant(crew => {
+    crew.run_lot("before", "08:00")
     stricter =
-      plating_recipe.with_range("copper", 39_950, 40_000, 44_000).with_rates("copper", Rates {})
+      example_plate.with_range("copper", 39_950, 40_000, 44_000).with_rates("copper", Rates {})
     expect crew.set_recipe("plate", stricter, "09:00").status() == 201
-    _ = crew.run("after", [("plate", "10:00")])
-    expect crew.look("plate") == "99800 mL at 39900.000"
+    crew.run_lot("after", "10:00")
+    expect crew.look("plate") == "89800 mL at 39834.028"
     expect crew.search("out_of_range=true") == ["after"]
 
     // Dated before both batches, it corrects what the first was taken to have consumed.
     expect crew.set_recipe("plate", stricter, "07:00").status() == 201
-    expect crew.look("plate") == "99800 mL at 40000.000"
+    expect crew.look("plate") == "89800 mL at 40000.000"
     expect crew.search("out_of_range=true").is_empty()
 
     expect crew.set_recipe("rinse", stricter, "07:00").text_at("code") == "level_too_high"
@@ -406,10 +392,8 @@ test "new rates and ranges apply from their own time on" {
 }
 
 test "a void entry stays in the ledger, and no longer counts" {
-  with_server(() => {
-    crew = open_plant()
-    crew.fill_tanks()
-    _ = crew.run("lot 1", [("plate", "08:00"), ("rinse", "08:10")])
+  with_plant(crew => {
+    crew.run_lot("lot 1", "08:00", "08:10")
     slip = crew.measure("plate", 4000, "07:00").int_at("id")
     expect crew.search("out_of_range=true") == ["lot 1"]
 
@@ -417,7 +401,7 @@ test "a void entry stays in the ledger, and no longer counts" {
     expect crew.lab.post("/measurements/{slip}/void", "").status() == 204
     expect crew.lab.post("/measurements/{slip}/void", "").text_at("code") == "already_void"
     expect crew.search("out_of_range=true").is_empty()
-    expect crew.look("rinse") == "9900 mL at 399.000"
+    expect crew.look("rinse") == "18000 mL at 220.078"
 
     shown = crew.yields.get("/entries/{slip}")
     expect shown.int_at("voided_by") == shown.int_at("recorded_by")
@@ -426,46 +410,43 @@ test "a void entry stays in the ledger, and no longer counts" {
 }
 
 test "a void recipe gives way to the one before it, for batches that are recorded later too" {
-  with_server(() => {
-    crew = open_plant()
-    crew.fill_tanks()
-    unused = plating_recipe.with_rates("copper", Rates {})
+  with_plant(crew => {
+    unused = example_plate.with_rates("copper", Rates {})
     slip = crew.set_recipe("plate", unused, "07:00").int_at("id")
-    _ = crew.run("before", [("plate", "08:00")])
-    expect crew.look("plate") == "99900 mL at 40000.000"
+    crew.run_lot("before", "08:00")
+    expect crew.look("plate") == "89900 mL at 40000.000"
 
     expect crew.engineer.post("/recipes/{slip}/void", "").status() == 204
-    expect crew.look("plate") == "99900 mL at 39900.000"
+    expect crew.look("plate") == "89900 mL at 39834.028"
     expect crew.yields.get("/tanks/plate").json_at("recipe.consumption.copper.mg_per_wafer")
-      == "400.000"
+      == "5.000"
 
-    id = crew.run("after", [("plate", "09:00")]).int_at("id")
+    id = crew.send_lot("after", [("plate", "09:00")]).int_at("id")
     expect crew.yields.get("/batches/{id}").json_at("steps.0.estimate.consumed_mg.copper")
-      == "10000.000000"
+      == "14937.500000"
   })
 }
 
 test "a void batch leaves no trace in any of its tanks, and can be recorded again" {
-  with_server(() => {
-    crew = open_plant()
-    crew.fill_tanks()
+  with_plant(crew => {
     steps: List<(Str, Str)> = [("plate", "08:00"), ("rinse", "08:10")]
-    id = crew.run("lot 1", steps).int_at("id")
+    id = crew.send_lot("lot 1", steps).int_at("id")
     _ = crew.drain("rinse", 900, "09:00")
 
     expect crew.operator.post("/batches/{id}/void", "").status() == 204
-    expect crew.look("plate") == "100000 mL at 40000.000"
-      and crew.look("rinse") == "9000 mL at 0.000"
+    expect crew.look("plate") == "90000 mL at 40000.000"
+      and crew.look("rinse") == "17100 mL at 0.000"
     expect crew.search("").is_empty()
-    expect crew.run("lot 1", steps).status() == 201
+    expect crew.send_lot("lot 1", steps).status() == 201
   })
 }
 
 // ## Recommendations
 
 test "a recommendation can be recorded as it stands, and then nothing more is due" {
-  with_server(() => {
-    crew = open_plant()
+  recipe =
+    example_plate.with_range("brightener", 8, 10, 12).with_supplies(["water", "copper-80", "shine"])
+  with_empty_plant(recipe, crew => {
     expect crew.follow_advice("plate") == "fresh_fill"
     expect crew.yields.get("/tanks/plate").json_at("mg_per_l")
       == `{"brightener":10.000,"copper":40000.000}`
@@ -489,10 +470,8 @@ test "a recommendation can be recorded as it stands, and then nothing more is du
 }
 
 test "a rinse is due once batches have carried enough copper into it" {
-  with_server(() => {
-    crew = open_plant()
-    crew.fill_tanks()
-    _ = crew.run("lot 1", [("plate", "08:00"), ("rinse", "08:10")])
+  with_plant(rinse: example_rinse.with_range("copper", 0, 0, 300), scene: crew => {
+    crew.run_lot("lot 1", "08:00", "08:10")
     reasons = crew.operator.get("/tanks/rinse/recommendation").json_at("reasons")
     expect reasons == `[{"problem":"too_high","ingredient":"copper"}]`
     expect crew.follow_advice("rinse") == "partial_replacement"
@@ -501,10 +480,10 @@ test "a rinse is due once batches have carried enough copper into it" {
 }
 
 test "a recipe is refused if its supplies can't make up a fresh bath" {
-  with_server(() => {
-    crew = open_plant()
+  with_empty_plant(crew => {
     for (supply, code) in [("water", "no_fresh_fill"), ("polish", "unknown_solution")] {
-      recipe = plating_recipe.with_supplies(["water", "copper-80", supply])
+      recipe = example_plate.with_range("brightener", 8, 10, 12)
+        .with_supplies(["water", "copper-80", supply])
       expect crew.engineer.post("/tanks", new_tank("b", 100_000, recipe)).text_at("code") == code
       expect crew.set_recipe("plate", recipe, "08:00").text_at("code") == code
     }
@@ -544,8 +523,8 @@ type Actions = List<Action> where it.size <= 12
 
 test "records in any order come to what the model says" (actions: Actions) {
   set_time_limit(120s)
-  with_server(() => {
-    var twins = Twins()
+  with_empty_plant(crew => {
+    var twins = Twins(crew)
     for action in actions {
       twins.act(action)
       twins.compare()
@@ -557,8 +536,8 @@ test "records in any order come to what the model says" (actions: Actions) {
 
 test "so does a history that's longer than a replay's page" {
   set_time_limit(120s)
-  with_server(() => {
-    var twins = Twins(), rng = random.new(1)
+  with_empty_plant(crew => {
+    var twins = Twins(crew), rng = random.new(1)
     for count in 1..=260 {
       twins.act(model_scene.any_action(edit rng))
       if count % 20 == 0 {
@@ -577,8 +556,8 @@ test "so does a history that's longer than a replay's page" {
 test "so do many results that fail, with the records and voids that move their doubt" {
   set_time_limit(120s)
   var rng = random.new(u64(each(0..12)))
-  with_server(() => {
-    var twins = Twins()
+  with_empty_plant(crew => {
+    var twins = Twins(crew)
     for _ in 0..30 {
       twins.act(model_scene.any_action_around_tests(edit rng))
       twins.compare()
@@ -591,8 +570,8 @@ test "so do many results that fail, with the records and voids that move their d
 test "so do evaporation and readings, with the records and voids that move them" {
   set_time_limit(120s)
   var rng = random.new(u64(each(0..12)))
-  with_server(() => {
-    var twins = Twins()
+  with_empty_plant(crew => {
+    var twins = Twins(crew)
     for _ in 0..40 {
       twins.act(model_scene.any_action_around_levels(edit rng))
       twins.compare()
@@ -604,8 +583,8 @@ test "so do evaporation and readings, with the records and voids that move them"
 
 test "and a long history of them, with the part of a milliliter kept from page to page" {
   set_time_limit(120s)
-  with_server(() => {
-    var twins = Twins(), rng = random.new(1)
+  with_empty_plant(crew => {
+    var twins = Twins(crew), rng = random.new(1)
     for count in 1..=350 {
       twins.act(model_scene.any_action_around_levels(edit rng))
       if count % 50 == 0 { twins.compare() }
@@ -621,8 +600,8 @@ test "and a long history of them, with the part of a milliliter kept from page t
 test "pour steps change no estimate, list or refusal, and the advice still leaves nothing due" {
   set_time_limit(120s)
   var rng = random.new(u64(each(0..8)))
-  with_server(() => {
-    var twins = Twins()
+  with_empty_plant(crew => {
+    var twins = Twins(crew)
     for _ in 0..30 { twins.act(model_scene.any_action_with_pour_steps(edit rng)) }
     twins.compare()
     twins.compare_reports()
@@ -633,8 +612,8 @@ fn visit(tank: model.Tank, minute: model.Minute) -> model.Step { model.Step { ta
 
 // No two of these tie or can be refused, so the order in which they're saved mustn't matter.
 test "so do late records that several people send at once" {
-  with_server(() => {
-    var twins = Twins()
+  with_empty_plant(crew => {
+    var twins = Twins(crew)
     records: List<model.Record> = [
       :batch(25, [visit(:a, 5), visit(:b, 6), visit(:c, 7)]),
       :sample(:a, 1, :copper, 28, none),
@@ -664,8 +643,8 @@ test "so do late records that several people send at once" {
 }
 
 test "and voids that race with each other and with a late result" {
-  with_server(() => {
-    var twins = Twins()
+  with_empty_plant(crew => {
+    var twins = Twins(crew)
     twins.act(:record(:batch(25, [visit(:a, 2), visit(:b, 3)])))
     twins.act(:record(:batch(25, [visit(:b, 4), visit(:c, 5)])))
     late: model.Record = :sample(:a, 1, :copper, 28, none)
@@ -718,22 +697,18 @@ fn behind_a_long_write(path: Str, sent: Str, meanwhile: concurrent fn()) -> List
 }
 
 test "a tank can be read while writers wait for their turn" {
-  with_server(() => {
-    crew = open_plant()
-    crew.fill_tanks()
+  with_plant(crew => {
     statuses = behind_a_long_write("/tanks/rinse/drains", `{"ml":1}`, () => {
-      expect crew.yields.with_timeout(5s).get("/tanks/rinse").int_at("ml") == 9900
+      expect crew.yields.with_timeout(5s).get("/tanks/rinse").int_at("ml") == 18_000
     })
 
     expect statuses.all(status => status == 201)
-    expect crew.yields.get("/tanks/rinse").int_at("ml") == 9880
+    expect crew.yields.get("/tanks/rinse").int_at("ml") == 17_980
   })
 }
 
 test "clients who are slow to send their writes hold nobody up" {
-  with_server(() => {
-    crew = open_plant()
-    crew.fill_tanks()
+  with_plant(crew => {
     (path, sent) = ("/tanks/rinse/drains", `{"ml":1}`)
     slow = each(anonymous(), crew.operator).with_slow_body(20s)
     _ = tasks.all(
@@ -748,9 +723,8 @@ test "clients who are slow to send their writes hold nobody up" {
 
 test "whichever writes are waiting, each gets its turn, and all that needs no turn goes on" {
   set_time_limit(120s)
-  with_server(() => {
-    crew = open_plant()
-    _ = crew.run("lot 1", [("plate", "08:00")])
+  with_empty_plant(crew => {
+    crew.run_lot("lot 1", "08:00")
     for (path, role) in writes {
       if role == "admin" { continue }
 
@@ -767,10 +741,8 @@ test "whichever writes are waiting, each gets its turn, and all that needs no tu
 }
 
 test "an account can be shut out during its own long write, which is still saved" {
-  with_server([each("SQL_POOL=4", "SQL_POOL=16")], () => {
-    crew = open_plant()  // The laboratory's account is 4.
-    crew.fill_tanks()
-    _ = crew.run("lot 1", [("plate", "08:00")])
+  with_plant(settings: [each("SQL_POOL=4", "SQL_POOL=16")], scene: crew => {
+    crew.run_lot("lot 1", "08:00")
 
     // The result's entry is added, and its estimates then have to wait.
     (_, late, _) = tasks.all(
@@ -782,12 +754,14 @@ test "an account can be shut out during its own long write, which is still saved
       () => {
         _ = tasks.sleep(2s)
         hurried = admin().with_timeout(5s)
+
+        // The laboratory's account is 4.
         replies = tasks.map_index(16, i => {
           if i < 15 { hurried.post("/accounts/4/token", "") } else { hurried.get("/tanks/plate") }
         })
 
         expect replies[..15].all(reply => reply.end is :status(201))
-        expect replies[15].int_at("ml") == 99_900
+        expect replies[15].int_at("ml") == 89_900
         expect crew.lab.get("/tanks/plate").status() == 401
         expect crew.measure("plate", 36_000, "07:45").status() == 401
 
@@ -830,10 +804,10 @@ fn good_body(path: Str) -> Text {
   body(match path {
     "/ingredients" => "<'name': 'tin'>"
     "/solutions" => "<'name': 'tin-1', 'mg_per_l': <'tin': 1000>>"
-    "/tanks" => new_tank("spare", 100_000, plating_recipe)
-    "/tanks/plate/recipes" => "<'recipe': {plating_recipe.json()}>"
+    "/tanks" => new_tank("spare", 100_000, example_plate)
+    "/tanks/plate/recipes" => "<'recipe': {example_plate.json()}>"
     "/tanks/plate/top-ups" => "<'add': [<'solution': 'water', 'ml': 1>]>"
-    "/tanks/plate/drains" | "/tanks/plate/readings" => "<'ml': 90000>"
+    "/tanks/plate/drains" | "/tanks/plate/readings" => "<'ml': 80000>"
     "/batches" => "<'name': 'lot 2', 'wafers': 25, 'steps': [<'tank': 'plate', 'amp_hours': 0>]>"
     "/tanks/plate/measurements" =>
       "<'mg_per_l': <'copper': 1>, 'sampled_at': '{scenes.at("09:00")}'>"
@@ -843,10 +817,8 @@ fn good_body(path: Str) -> Text {
 
 test "no write delays a read or a route for accounts, whatever it has locked" {
   set_time_limit(120s)
-  with_server(["SQL_POOL=4"], inserts: [gate_at_commit], scene: () => {
-    crew = open_plant()
-    crew.fill_tanks()
-    _ = crew.run("lot 1", [("plate", "08:00")])
+  with_plant(settings: ["SQL_POOL=4"], inserts: [gate_at_commit], scene: crew => {
+    crew.run_lot("lot 1", "08:00")
 
     // Each void takes back the write before it.
     var last_id = 0
@@ -896,8 +868,8 @@ fn good_value(name: Str) -> Text {
 }
 
 test "a read takes just its own parameters, and each but `after` needs a value" {
-  with_server(() => {
-    _ = open_plant().run("lot 1", [("plate", "08:00")])
+  with_empty_plant(crew => {
+    crew.run_lot("lot 1", "08:00")
     names = Set.of(reads.flat_map(((_, taken)) => taken)).keys()
     slips = names.flat_map(name => [name.upper_ascii(), "{name}s", "{name}[]", "?{name}"])
     for (path, taken) in reads {
@@ -922,9 +894,8 @@ test "a read takes just its own parameters, and each but `after` needs a value" 
 }
 
 test "a read looks at each parameter that it takes, and at who's calling before that" {
-  with_server(() => {
-    crew = open_plant()
-    _ = crew.run("lot 1", [("plate", "08:00")])
+  with_empty_plant(crew => {
+    crew.run_lot("lot 1", "08:00")
     for (path, taken) in reads {
       expect anonymous().get("{path}?slip=1").status() == 401
       for name in taken {
@@ -939,8 +910,7 @@ test "a read looks at each parameter that it takes, and at who's calling before 
 // ## Roles and faults
 
 test "each write is for one role" {
-  with_server(() => {
-    crew = open_plant()
+  with_empty_plant(crew => {
     people = [
       ("engineer", crew.engineer),
       ("operator", crew.operator),
@@ -957,17 +927,15 @@ test "each write is for one role" {
 }
 
 test "a route voids only its own kind of record" {
-  with_server(() => {
-    crew = open_plant()
-    crew.fill_tanks()
+  with_plant(crew => {
     made = [
-      ("recipes", crew.set_recipe("plate", plating_recipe, "07:00").int_at("id")),
+      ("recipes", crew.set_recipe("plate", example_plate, "07:00").int_at("id")),
       ("top-ups", crew.top_up("rinse", "water", 1, "07:00").int_at("id")),
       ("drains", crew.drain("plate", 1, "07:00").int_at("id")),
       ("readings", crew.read_level("plate", 99_000, "07:00").int_at("id")),
       ("measurements", crew.measure("plate", 39_000, "07:30").int_at("id")),
     ]
-    step = crew.yields.get("/batches/{crew.run("lot 1", [("plate", "08:00")]).int_at("id")}")
+    step = crew.yields.get("/batches/{crew.send_lot("lot 1", [("plate", "08:00")]).int_at("id")}")
       .int_at("steps.0.id")
 
     for (route, _) in made {
@@ -987,9 +955,8 @@ test "a route voids only its own kind of record" {
 }
 
 test "nobody reads without signing in, and only the admin reads the accounts" {
-  with_server(() => {
-    crew = open_plant()
-    _ = crew.run("lot 1", [("plate", "08:00")])
+  with_empty_plant(crew => {
+    crew.run_lot("lot 1", "08:00")
     for (path, _) in reads {
       expect anonymous().get(path).status() == 401 and admin().get(path).status() == 200
       for person in [crew.engineer, crew.operator, crew.lab, crew.yields] {
@@ -1000,8 +967,8 @@ test "nobody reads without signing in, and only the admin reads the accounts" {
 }
 
 test "no read shows a token" {
-  with_server(() => {
-    _ = open_plant().run("lot 1", [("plate", "08:00")])
+  with_empty_plant(crew => {
+    crew.run_lot("lot 1", "08:00")
     token = admin().post("/accounts/3/token", "").text_at("token")
     for (path, _) in reads {
       shown = admin().get(path)
@@ -1012,18 +979,17 @@ test "no read shows a token" {
 
 test "whatever fails, a late result reaches every tank or none" {
   set_time_limit(5m)
-  with_server(() => {
-    crew = open_plant()
-    crew.fill_tanks()
-    _ = crew.run("lot 1", [("plate", "08:00"), ("rinse", "08:10")])
+  with_plant(crew => {
+    crew.run_lot("lot 1", "08:00", "08:10")
     reply = simulate(() => crew.measure("plate", 20_100, "07:00"))
     wait(11m)  // A write runs on after its client is cut off, until its time limit at most.
 
     is_saved = crew.yields.get("/tanks/plate/entries").int_at("items.size") == 3
     expect is_saved or reply.end is not :status(201)
     expect crew.look("plate")
-      == if is_saved { "99900 mL at 20000.000" } else { "99900 mL at 39900.000" }
-    expect crew.look("rinse") == if is_saved { "9900 mL at 200.000" } else { "9900 mL at 399.000" }
+      == if is_saved { "89900 mL at 19934.028" } else { "89900 mL at 39834.028" }
+    expect crew.look("rinse")
+      == if is_saved { "18000 mL at 110.133" } else { "18000 mL at 220.078" }
     expect crew.search("out_of_range=true").size == if is_saved { 1 } else { 0 }
   })
 }

@@ -394,14 +394,14 @@ test "a dose isn't rounded to nothing, but goes up a step or else stays as it is
 
 test "a fresh fill isn't rounded so that it has to be dumped again" {
   with_plant(crew => {
-    recipe = SentRecipe { ..example_plate, max_drain_percent: 0 }.with_range("accel", 4, 5, 6)
-      .with_supplies(["water", "copper-80", "accel-5"])
-      .with_pour_steps([("accel-5", 50)])
+    recipe = SentRecipe { ..example_plate, max_drain_percent: 0 }.with_range("brightener", 4, 5, 6)
+      .with_supplies(["water", "copper-80", "shine"])
+      .with_pour_steps([("shine", 50)])
     cell = scenes.new_tank("cell", 90_100, recipe)
     expect crew.engineer.post("/tanks", cell).status() == 204
 
     expect crew.plan("06:00", "cell")
-      == "fresh_fill: drain 0, water 44910, copper-80 45000, accel-5 90"
+      == "fresh_fill: drain 0, water 44910, copper-80 45000, shine 90"
     sent = body("<'add': {crew.advice("cell", "06:00").json_at("add")}, 'at': '{at("06:00")}'>")
     expect crew.operator.post("/tanks/cell/top-ups", sent).status() == 201
     expect crew.plan("06:10", "cell") == "nothing: drain 0"
@@ -435,7 +435,8 @@ test "a recipe is refused if a supply holds an ingredient that it gives no range
 
 test "the least trace is enough, and the refusal names the supply and the ingredient" {
   with_plant(crew => {
-    impure = body("<'name': 'impure', 'mg_per_l': <'copper': 80000, 'accel': 0, 'acid': 0.001>>")
+    impure =
+      body("<'name': 'impure', 'mg_per_l': <'copper': 80000, 'brightener': 0, 'acid': 0.001>>")
     expect crew.engineer.post("/solutions", impure).status() == 204
     for refused in crew.offer("b", "plate", warm_plate.with_supplies(["water", "impure"])) {
       expect refused.text_at("code") == "no_range"
@@ -519,7 +520,7 @@ test "all else may share a sample's instant, and so may a top-up once the result
   with_plant(crew => {
     results = [37_700, 37_800].map(copper => crew.measure("plate", copper, "07:30").int_at("id"))
     expect crew.read_level("plate", 90_000, "07:30").status() == 201
-    expect crew.run("A", [("plate", "07:30")]).status() == 201
+    expect crew.send_lot("A", [("plate", "07:30")]).status() == 201
     expect crew.set_recipe("plate", example_plate, "07:30").status() == 201
     expect crew.top_up("rinse", "water", 100, "07:30").status() == 201
 

@@ -110,8 +110,9 @@ pub data Twins {
   ids: Map<Int, Int> = Map(),  // What the server calls the record at each position.
 }
 
-pub fn Twins.new() -> Twins {
-  var twins = Twins { crew: scenes.open_plant() }
+// Adds the model's three tanks to the plant, and fills them.
+pub fn Twins.new(crew: Crew) -> Twins {
+  var twins = Twins { crew }
   for tank in Tank.all {
     new = body("""
       <'name': '{tank.name}', 'capacity_ml': {model.capacity_ml}, 'recipe': {recipe(Settings {})}>

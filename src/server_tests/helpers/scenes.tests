@@ -8,7 +8,7 @@ import server/scenarios { Reply, TestClient, as_user }
 import server/test_db
 import /src/database { Migrations }
 import /src/main
-import ./recipes { Level, Rates, SentRecipe, example_plate, example_rinse }
+import ./recipes { SentRecipe, example_plate, example_rinse }
 
 const admin_token: Str = "the admin's token for tests"
 
@@ -45,17 +45,6 @@ pub fn body(loose: Str) -> Text {
   loose.replace("'", "\"").replace("<", "\{").replace(">", "}")
 }
 
-// Each wafer takes 400 mg of copper, and each amp-hour 10 mg of brightener.
-pub const plating_recipe = example_plate.with_range("brightener", 8, 10, 12)
-  .with_supplies(["water", "copper-80", "shine"])
-  .with_rates("copper", Rates { mg_per_wafer: 400 })
-  .with_rates("brightener", Rates { mg_per_amp_hour: 10 })
-
-const rinse_recipe = SentRecipe {
-  ..example_rinse,
-  level: Level { low_ml: 5000, target_ml: 9900 },
-}.with_range("copper", 0, 0, 500)
-
 pub fn new_tank(name: Str, capacity_ml: Int, recipe: SentRecipe) -> Text {
   body("<'name': '{name}', 'capacity_ml': {capacity_ml}, 'recipe': {recipe.json()}>")
 }
@@ -69,24 +58,6 @@ pub fn hire_crew() -> Crew {
     lab: hire("lee", "laboratory"),
     yields: hire("yan", "yield_engineer"),
   }
-}
-
-// Sets up two empty tanks: "plate", of 100 liters, and "rinse", of 10.
-pub fn open_plant() -> Crew {
-  crew = hire_crew()
-  for (path, sent) in [
-    ("/ingredients", body("<'name': 'copper'>")),
-    ("/ingredients", body("<'name': 'brightener'>")),
-    ("/solutions", body("<'name': 'makeup', 'mg_per_l': <'copper': 40000, 'brightener': 10>>")),
-    ("/solutions", body("<'name': 'copper-80', 'mg_per_l': <'copper': 80000>>")),
-    ("/solutions", body("<'name': 'shine', 'mg_per_l': <'brightener': 5000>>")),
-    ("/tanks", new_tank("plate", 100_000, plating_recipe)),
-    ("/tanks", new_tank("rinse", 10_000, rinse_recipe)),
-  ] {
-    expect crew.engineer.post(path, sent).status() == 204
-  }
-
-  crew
 }
 
 // A time on the day before the scene's clock starts, from one such as "08:30".
@@ -114,18 +85,22 @@ pub fn Crew.measure(self, tank: Str, copper: Int, time: Str) -> Reply {
   @lab.post("/tanks/{tank}/measurements", sent)
 }
 
-// Records 25 wafers, with 2 amp-hours in each tank. A step is a tank and a time.
-pub fn Crew.run(self, name: Str, steps: [(Str, Str)]) -> Reply {
-  listed = steps.map(((tank, time)) => "<'tank': '{tank}', 'amp_hours': 2, 'at': '{at(time)}'>")
-  @operator.post(
-    "/batches",
-    body("<'name': '{name}', 'wafers': 25, 'steps': [{listed.join(",")}]>"),
-  )
+// Sends a lot of 25 wafers, with 12.5 amp-hours in "plate" and none elsewhere. A step is a tank and
+// a time.
+pub fn Crew.send_lot(self, name: Str, steps: [(Str, Str)]) -> Reply {
+  listed = steps.map(((tank, time)) => {
+    "<'tank': '{tank}', 'amp_hours': {if tank == "plate" { 12.5 } else { 0.0 }}, 'at': '{at(time)}'>"
+  })
+
+  sent = body("<'name': '{name}', 'wafers': 25, 'steps': [{listed.join(",")}]>")
+  @operator.post("/batches", sent)
 }
 
-pub fn Crew.fill_tanks(self) {
-  expect @top_up("plate", "makeup", 100_000, "06:00").status() == 201
-  expect @top_up("rinse", "water", 9900, "06:00").status() == 201
+// Records such a lot, which goes through "plate" and then, if it has a time for that, "rinse".
+pub fn Crew.run_lot(self, name: Str, plated: Str, rinsed: Str? = none) {
+  var steps: List<(Str, Str)> = [("plate", plated)]
+  if rinsed is some(time) { steps.push(("rinse", time)) }
+  expect @send_lot(name, steps).status() == 201
 }
 
 pub fn Crew.set_recipe(self, tank: Str, recipe: SentRecipe, time: Str) -> Reply {
@@ -173,7 +148,7 @@ pub fn Crew.search(self, query: Str) -> List<Text> {
   List.filled_by(found.int_at("items.size"), i => found.text_at("items.{i}.name"))
 }
 
-// ## The plant of README.md's example, which the tickets' cases start from
+// ## The plant of README.md's example
 
 pub fn Crew.fill_plate(self, time: Str) {
   pours = "<'solution': 'water', 'ml': 45000>, <'solution': 'copper-80', 'ml': 45000>"
@@ -181,42 +156,45 @@ pub fn Crew.fill_plate(self, time: Str) {
   expect @operator.post("/tanks/plate/top-ups", sent).status() == 201
 }
 
-pub fn Crew.run_lot(self, name: Str, plated: Str, rinsed: Str) {
-  sent = body("""
-    <'name': '{name}', 'wafers': 25, 'steps': [
-      <'tank': 'plate', 'amp_hours': 12.5, 'at': '{at(plated)}'>,
-      <'tank': 'rinse', 'amp_hours': 0, 'at': '{at(rinsed)}'>]>
-    """)
-  expect @operator.post("/batches", sent).status() == 201
-}
-
 // Runs a scene from the two top-ups at 06:00 on. The tanks may have other first recipes.
 pub fn with_plant(
   plate: SentRecipe = example_plate,
   rinse: SentRecipe = example_rinse,
+  settings: [Str] = [],
+  inserts: [Sql] = [],
   scene: fn(Crew),
 ) {
-  with_server(() => scene(open_example(plate, rinse)))
+  with_server(settings, inserts: inserts, scene: () => {
+    crew = open_plant(plate, rinse)
+    crew.fill_plate("06:00")
+    expect crew.top_up("rinse", "water", 18_000, "06:00").status() == 201
+    scene(crew)
+  })
 }
 
-// It has two more ingredients than the example, and a solution of each.
-fn open_example(plate: SentRecipe, rinse: SentRecipe) -> Crew {
+// The same, from before those top-ups.
+pub fn with_empty_plant(plate: SentRecipe = example_plate, scene: fn(Crew)) {
+  with_server(() => scene(open_plant(plate, example_rinse)))
+}
+
+// Besides the example's copper and "copper-80", it has two ingredients and three solutions that
+// neither tank's recipe names.
+fn open_plant(plate: SentRecipe, rinse: SentRecipe) -> Crew {
   crew = hire_crew()
   for (path, sent) in [
     ("/ingredients", body("<'name': 'copper'>")),
     ("/ingredients", body("<'name': 'acid'>")),
-    ("/ingredients", body("<'name': 'accel'>")),
+    ("/ingredients", body("<'name': 'brightener'>")),
     ("/solutions", body("<'name': 'copper-80', 'mg_per_l': <'copper': 80000>>")),
     ("/solutions", body("<'name': 'acid-98', 'mg_per_l': <'acid': 1800000>>")),
-    ("/solutions", body("<'name': 'accel-5', 'mg_per_l': <'accel': 5000>>")),
+    ("/solutions", body("<'name': 'shine', 'mg_per_l': <'brightener': 5000>>")),
+    ("/solutions", body("<'name': 'makeup', 'mg_per_l': <'copper': 40000, 'brightener': 10>>")),
     ("/tanks", new_tank("plate", 100_000, plate)),
     ("/tanks", new_tank("rinse", 20_000, rinse)),
   ] {
     expect crew.engineer.post(path, sent).status() == 204
   }
 
-  crew.fill_plate("06:00")
-  expect crew.top_up("rinse", "water", 18_000, "06:00").status() == 201
   crew
 }
 
