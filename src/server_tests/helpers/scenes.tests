@@ -107,6 +107,14 @@ pub fn Crew.set_recipe(self, tank: Str, recipe: SentRecipe, time: Str) -> Reply 
   @engineer.post("/tanks/{tank}/recipes", body("<'recipe': {recipe.json()}, 'at': '{at(time)}'>"))
 }
 
+// The replies to a recipe for a new tank, and to the same as a later one.
+pub fn Crew.offer(self, new_name: Str, tank: Str, recipe: SentRecipe) -> List<Reply> {
+  [
+    @engineer.post("/tanks", new_tank(new_name, 100_000, recipe)),
+    @set_recipe(tank, recipe, "07:00"),
+  ]
+}
+
 pub fn Crew.advice(self, tank: Str, time: Str) -> Reply {
   @operator.get("/tanks/{tank}/recommendation?at={at(time)}")
 }
