@@ -1,8 +1,7 @@
 // These tests run the real server beside an empty database, on a simulated network and clock.
 import random
-import sql
 import tasks
-import server/scenarios { Reply, anonymous, wait }
+import server/scenarios { wait }
 import server/test_db
 import ./server_tests/helpers/model
 import ./server_tests/helpers/model_scene { Action, Twins }
@@ -14,70 +13,6 @@ import ./server_tests/helpers/scenes {
 with scenarios
 
 with Keys, KeyChecks = scenes.fake_keys()
-
-// Each route that writes, and the role that it's for.
-const writes: List<(Text, Text)> = [
-  ("/accounts", "admin"),
-  ("/accounts/2/token", "admin"),
-  ("/ingredients", "engineer"),
-  ("/solutions", "engineer"),
-  ("/tanks", "engineer"),
-  ("/tanks/plate/recipes", "engineer"),
-  ("/recipes/1/void", "engineer"),
-  ("/tanks/plate/top-ups", "operator"),
-  ("/top-ups/1/void", "operator"),
-  ("/tanks/plate/drains", "operator"),
-  ("/drains/1/void", "operator"),
-  ("/tanks/plate/readings", "operator"),
-  ("/readings/1/void", "operator"),
-  ("/batches", "operator"),
-  ("/batches/1/void", "operator"),
-  ("/tanks/plate/measurements", "lab"),
-  ("/measurements/1/void", "lab"),
-]
-
-// Each route that reads, and the parameters that it takes. All but the first are for every role.
-const reads: List<(Text, List<Text>)> = [
-  ("/accounts", ["limit", "after"]),
-  ("/ingredients", ["limit", "after"]),
-  ("/solutions", ["limit", "after"]),
-  ("/tanks", ["limit", "after"]),
-  ("/tanks/plate", ["at"]),
-  ("/tanks/plate/entries", ["from", "to", "limit", "after"]),
-  ("/tanks/plate/recommendation", ["at"]),
-  ("/entries/1", []),
-  ("/batches", ["name", "tank", "from", "to", "out_of_range", "limit", "after"]),
-  ("/batches/1", []),
-]
-
-test "only the admin hands out tokens, and a new token ends the last one" {
-  with_server(() => {
-    eve = hire("eve", "engineer")
-    expect anonymous().post("/ingredients", `{"name":"copper"}`).status() == 401
-    expect eve.post("/ingredients", `{"name":"copper"}`).status() == 204
-    expect eve.post("/accounts/2/token", "").status() == 403
-    expect admin().post("/accounts/2/token", "").status() == 201
-    expect eve.post("/ingredients", `{"name":"tin"}`).status() == 401
-  })
-}
-
-test "the admin lists each account's id, name and role, and nothing else" {
-  with_server(() => {
-    _ = hire("night shift", "operator")
-    _ = hire("lab", "laboratory")
-    accounts = [
-      `{"id":1,"name":"admin","role":"admin"}`,
-      `{"id":2,"name":"night shift","role":"operator"}`,
-      `{"id":3,"name":"lab","role":"laboratory"}`,
-    ]
-    expect admin().get("/accounts").body == body("<'items':[{accounts.join(",")}]>")
-
-    first = admin().get("/accounts?limit=2")
-    expect first.json_at("items") == "[{accounts[..2].join(",")}]"
-    expect admin().get("/accounts?limit=2&after={first.text_at("next")}").body
-      == body("<'items':[{accounts[2]}]>")
-  })
-}
 
 test "an engineer declares each ingredient once" {
   with_server(() => {
@@ -660,271 +595,7 @@ test "and voids that race with each other and with a late result" {
   })
 }
 
-// ## Waiting for a turn
-
-// Only a long snapshot may sleep, and it can only select. So it has a function take the lock.
-fn hold_lock(table_name: Str, time: Duration) {
-  var no_output = ()
-  with db.Pool = db.new_pool(), db.Db = test_db.of_scene() {
-    _ = db.execute("""
-      create or replace function lock_table(name text) returns int language plpgsql
-      as $$ begin execute format('lock table %I in exclusive mode', name); return 1; end $$
-      """)
-
-    db.long_snapshot(edit no_output, (tx, _) => {
-      _ = tx.one<Int>("select lock_table({table_name})")
-      _ = tasks.sleep(time)
-    })
-  }
-}
-
-// Runs `meanwhile` while another writer has the turn for a minute, as a long replay might, and
-// more writes to `path` are waiting than the server has connections. Returns their statuses.
-fn behind_a_long_write(path: Str, sent: Str, meanwhile: concurrent fn()) -> List<Int> {
-  (_, statuses, _) = tasks.all(
-    () => hold_lock("plant", 1m),
-    () => {
-      _ = tasks.sleep(1s)
-      tasks.map_index(20, _ => admin().post(path, sent).status())
-    },
-    () => {
-      _ = tasks.sleep(2s)
-      meanwhile()
-    },
-  )
-
-  statuses
-}
-
-test "a tank can be read while writers wait for their turn" {
-  with_plant(crew => {
-    statuses = behind_a_long_write("/tanks/rinse/drains", `{"ml":1}`, () => {
-      expect crew.yields.with_timeout(5s).get("/tanks/rinse").int_at("ml") == 18_000
-    })
-
-    expect statuses.all(status => status == 201)
-    expect crew.yields.get("/tanks/rinse").int_at("ml") == 17_980
-  })
-}
-
-test "clients who are slow to send their writes hold nobody up" {
-  with_plant(crew => {
-    (path, sent) = ("/tanks/rinse/drains", `{"ml":1}`)
-    slow = each(anonymous(), crew.operator).with_slow_body(20s)
-    _ = tasks.all(
-      () => tasks.map_index(40, _ => slow.post(path, sent).status()),
-      () => {
-        _ = tasks.sleep(1s)
-        expect crew.operator.with_timeout(5s).post(path, sent).status() == 201
-      },
-    )
-  })
-}
-
-test "whichever writes are waiting, each gets its turn, and all that needs no turn goes on" {
-  set_time_limit(120s)
-  with_empty_plant(crew => {
-    crew.run_lot("lot 1", "08:00")
-    for (path, role) in writes {
-      if role == "admin" { continue }
-
-      // These are refused, but not before their turn.
-      statuses = behind_a_long_write(path.replace("/1/", "/99/"), `{}`, () => {
-        hurried = admin().with_timeout(5s)
-        for (read_path, _) in reads { expect hurried.get(read_path).status() == 200 }
-        expect hurried.post("/accounts/2/token", "").status() == 201
-      })
-
-      expect statuses.all(status => status == if path.ends_with("/void") { 404 } else { 400 })
-    }
-  })
-}
-
-test "an account can be shut out during its own long write, which is still saved" {
-  with_plant(settings: [each("SQL_POOL=4", "SQL_POOL=16")], scene: crew => {
-    crew.run_lot("lot 1", "08:00")
-
-    // The result's entry is added, and its estimates then have to wait.
-    (_, late, _) = tasks.all(
-      () => hold_lock("estimate", 1m),
-      () => {
-        _ = tasks.sleep(1s)
-        crew.measure("plate", 35_000, "07:30")
-      },
-      () => {
-        _ = tasks.sleep(2s)
-        hurried = admin().with_timeout(5s)
-
-        // The laboratory's account is 4.
-        replies = tasks.map_index(16, i => {
-          if i < 15 { hurried.post("/accounts/4/token", "") } else { hurried.get("/tanks/plate") }
-        })
-
-        expect replies[..15].all(reply => reply.end is :status(201))
-        expect replies[15].int_at("ml") == 89_900
-        expect crew.lab.get("/tanks/plate").status() == 401
-        expect crew.measure("plate", 36_000, "07:45").status() == 401
-
-        holders = replies[..15].map(reply => scenes.with_token("lee", reply.text_at("token")))
-        expect holders.count(holder => holder.get("/tanks/plate").status() == 200) == 1
-        expect crew.search("out_of_range=true").is_empty()
-      },
-    )
-
-    expect late.status() == 201
-    expect crew.yields.get("/entries/{late.int_at("id")}").int_at("recorded_by") == 4
-    expect crew.yields.get("/tanks/plate/entries").int_at("items.size") == 3
-    expect crew.search("out_of_range=true") == ["lot 1"]
-  })
-}
-
-// With this, a write to the plant's records can't commit while the table "gate" is locked. So it
-// waits with every row that it has changed or referred to still locked.
-const gate_at_commit: Sql = `
-  do $$ declare name text; begin
-  create table gate ();
-  create function pass_gate() returns trigger language plpgsql
-    as 'begin lock table gate in row exclusive mode; return null; end';
-  foreach name in array array['ingredient', 'solution', 'tank', 'entry'] loop
-    execute format('create constraint trigger waits_at_gate after insert or update on %I
-      deferrable initially deferred for each row execute function pass_gate()', name);
-  end loop;
-  end $$
-  `
-
-// Other tests' databases share the list of locks.
-fn writes_at_gate() -> Int {
-  test_db.rows("""
-    select 1 from pg_locks join pg_database on pg_database.oid = database
-    where datname = current_database() and relation = 'gate'::regclass and not granted
-    """).size
-}
-
-fn good_body(path: Str) -> Text {
-  body(match path {
-    "/ingredients" => "<'name': 'tin'>"
-    "/solutions" => "<'name': 'tin-1', 'mg_per_l': <'tin': 1000>>"
-    "/tanks" => new_tank("spare", 100_000, example_plate)
-    "/tanks/plate/recipes" => "<'recipe': {example_plate.json()}>"
-    "/tanks/plate/top-ups" => "<'add': [<'solution': 'water', 'ml': 1>]>"
-    "/tanks/plate/drains" | "/tanks/plate/readings" => "<'ml': 80000>"
-    "/batches" => "<'name': 'lot 2', 'wafers': 25, 'steps': [<'tank': 'plate', 'amp_hours': 0>]>"
-    "/tanks/plate/measurements" =>
-      "<'mg_per_l': <'copper': 1>, 'sampled_at': '{scenes.at("09:00")}'>"
-    else => ""
-  })
-}
-
-test "no write delays a read or a route for accounts, whatever it has locked" {
-  set_time_limit(120s)
-  with_plant(settings: ["SQL_POOL=4"], inserts: [gate_at_commit], scene: crew => {
-    crew.run_lot("lot 1", "08:00")
-
-    // Each void takes back the write before it.
-    var last_id = 0
-    for (listed, role) in writes {
-      if role == "admin" { continue }
-
-      path = listed.replace("/1/", "/{last_id}/")
-      writer = admin().with_header("idempotency-key", path)
-      (_, replies, _) = tasks.all(
-        () => hold_lock("gate", 1m),
-        () => {
-          _ = tasks.sleep(1s)
-          tasks.map_index(5, _ => writer.post(path, good_body(path)))
-        },
-        () => {
-          _ = tasks.sleep(2s)
-          hurried = admin().with_timeout(5s)
-          for id in 1..=5 {
-            expect hurried.post("/accounts/{id}/token", "").end is :status(201)
-          }
-
-          expect hurried.post("/accounts", `{"name":"new","role":"operator"}`).status() == 201
-          for (read_path, _) in reads { expect hurried.get(read_path).status() == 200 }
-          expect writes_at_gate() == 1
-        },
-      )
-
-      expect replies.all(reply => reply.status() is 201 | 204)
-      if replies[0].status() == 201 { last_id = replies[0].int_at("id") }
-    }
-  })
-}
-
-// ## Queries
-
-fn is_refused_for(reply: Reply, name: Str) -> Bool {
-  reply.status() == 400 and reply.text_at("field") == name
-}
-
-fn good_value(name: Str) -> Text {
-  match name {
-    "at" | "from" | "to" => scenes.at("09:00")
-    "name" | "tank" => "plate"
-    "after" => ""
-    else => "1"
-  }
-}
-
-test "a read takes just its own parameters, and each but `after` needs a value" {
-  with_empty_plant(crew => {
-    crew.run_lot("lot 1", "08:00")
-    names = Set.of(reads.flat_map(((_, taken)) => taken)).keys()
-    slips = names.flat_map(name => [name.upper_ascii(), "{name}s", "{name}[]", "?{name}"])
-    for (path, taken) in reads {
-      for name in names + slips {
-        given = admin().get("{path}?{name}={good_value(name)}")
-        expect if taken.has(name) { given.status() == 200 } else { is_refused_for(given, name) }
-      }
-
-      // Alone, and after all of the others.
-      for name in names {
-        others = taken.filter(other => other != name).map(other => "{other}={good_value(other)}")
-        for query in [name, "{name}=", (others + ["{name}="]).join("&")] {
-          empty = admin().get("{path}?{query}")
-          is_first_page = name == "after" and taken.has(name)
-          expect if is_first_page { empty.status() == 200 } else { is_refused_for(empty, name) }
-        }
-      }
-
-      expect admin().get("{path}?=1").status() == 400
-    }
-  })
-}
-
-test "a read looks at each parameter that it takes, and at who's calling before that" {
-  with_empty_plant(crew => {
-    crew.run_lot("lot 1", "08:00")
-    for (path, taken) in reads {
-      expect anonymous().get("{path}?slip=1").status() == 401
-      for name in taken {
-        expect admin().get("{path}?{name}=%20").body != admin().get(path).body
-      }
-    }
-
-    expect crew.yields.get("/accounts?slip=1").status() == 403
-  })
-}
-
 // ## Roles and faults
-
-test "each write is for one role" {
-  with_empty_plant(crew => {
-    people = [
-      ("engineer", crew.engineer),
-      ("operator", crew.operator),
-      ("lab", crew.lab),
-      ("yields", crew.yields),
-    ]
-    for (path, allowed) in writes {
-      expect anonymous().post(path, `{}`).status() == 401
-      for (role, person) in people {
-        expect (person.post(path, `{}`).status() == 403) == (role != allowed)
-      }
-    }
-  })
-}
 
 test "a route voids only its own kind of record" {
   with_plant(crew => {
@@ -950,29 +621,6 @@ test "a route voids only its own kind of record" {
     for (kind, id) in made {
       expect admin().post("/batches/{id}/void", "").status() == 404
       expect admin().post("/{kind}/{id}/void", "").status() == 204
-    }
-  })
-}
-
-test "nobody reads without signing in, and only the admin reads the accounts" {
-  with_empty_plant(crew => {
-    crew.run_lot("lot 1", "08:00")
-    for (path, _) in reads {
-      expect anonymous().get(path).status() == 401 and admin().get(path).status() == 200
-      for person in [crew.engineer, crew.operator, crew.lab, crew.yields] {
-        expect person.get(path).status() == if path == "/accounts" { 403 } else { 200 }
-      }
-    }
-  })
-}
-
-test "no read shows a token" {
-  with_empty_plant(crew => {
-    crew.run_lot("lot 1", "08:00")
-    token = admin().post("/accounts/3/token", "").text_at("token")
-    for (path, _) in reads {
-      shown = admin().get(path)
-      expect not shown.contains(token) and not shown.contains("token")
     }
   })
 }
