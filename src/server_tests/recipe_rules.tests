@@ -1,12 +1,70 @@
 // Which recipes are accepted, and why the others are refused.
 import keys
 import server/scenarios
-import ./helpers/recipes { Rates, example_plate }
-import ./helpers/scenes { body, with_plant }
+import ./helpers/recipes { Level, Rates, SentRecipe, example_plate }
+import ./helpers/scenes { body, hire, new_tank, with_empty_plant, with_plant, with_server }
 
 with scenarios
 
 with Keys, keys.KeyChecks = scenes.fake_keys()
+
+test "a tank's recipe has to make sense" {
+  with_empty_plant(crew => {
+    eve = crew.engineer
+    expect eve.post("/tanks", new_tank("plate", 100_000, example_plate)).status() == 409
+    expect eve.post("/tanks", new_tank("b", 89_999, example_plate)).text_at("code")
+      == "level_too_high"
+
+    for (recipe, status) in [
+      (example_plate.with_range("coper", 36_000, 40_000, 44_000), 422),
+      (example_plate.with_rates("coper", Rates {}), 422),
+      (example_plate.with_range("copper", 41_000, 40_000, 44_000), 400),
+      (example_plate.with_low_ml(95_000), 400),
+    ] {
+      expect eve.post("/tanks", new_tank("b", 100_000, recipe)).status() == status
+    }
+
+    expect eve.get("/tanks").int_at("items.size") == 2
+  })
+}
+
+test "a recipe is refused if its supplies can't make up a fresh bath" {
+  with_empty_plant(crew => {
+    for (supply, code) in [("water", "no_fresh_fill"), ("polish", "unknown_solution")] {
+      recipe = example_plate.with_range("brightener", 8, 10, 12)
+        .with_supplies(["water", "copper-80", supply])
+      expect crew.engineer.post("/tanks", new_tank("b", 100_000, recipe)).text_at("code") == code
+      expect crew.set_recipe("plate", recipe, "08:00").text_at("code") == code
+    }
+  })
+}
+
+test "a recipe that's hard to fill is accepted, and has a recommendation" {
+  with_server(() => {
+    eve = hire("eve", "engineer")
+    for name in ["a", "b", "c"] {
+      expect eve.post("/ingredients", body("<'name': '{name}'>")).status() == 204
+    }
+
+    for (name, of, mg_per_l) in [
+      ("a-stock", "a", 50_000),
+      ("b-stock", "b", 10_000),
+      ("c-stock", "c", 15_000),
+      ("b-weak", "b", 50),
+    ] {
+      sent = body("<'name': '{name}', 'mg_per_l': <'{of}': {mg_per_l}>>")
+      expect eve.post("/solutions", sent).status() == 204
+    }
+
+    recipe = SentRecipe { level: Level { low_ml: 2100, target_ml: 2700 }, drag_out_ml_per_wafer: 0 }
+      .with_range("a", 87, 100, 113)
+      .with_range("b", 95, 100, 105)
+      .with_range("c", 98, 100, 102)
+      .with_supplies(["water", "a-stock", "b-stock", "c-stock", "b-weak"])
+    expect eve.post("/tanks", new_tank("cell", 3000, recipe)).status() == 204
+    expect eve.get("/tanks/cell/recommendation").text_at("action") == "fresh_fill"
+  })
+}
 
 // ## Supplies
 
