@@ -45,3 +45,28 @@ test "batches can be found by the tank that they fouled, and by time" {
     expect crew.search("out_of_range=true&after={next}") == ["09"]
   })
 }
+
+test "a mistyped filter is refused, and doesn't list a held lot as if it were released" {
+  with_plant(crew => {
+    expect crew.measure("plate", 35_000, "07:30").status() == 201
+    crew.run_lot("A", "08:00", "08:10")
+
+    for (path, name) in [
+      ("/batches?out-of-range=false", "out-of-range"),
+      ("/batches?out_of_range=", "out_of_range"),
+      ("/batches?out_of_range", "out_of_range"),
+      ("/batches?tank=", "tank"),
+      ("/tanks/plate?at=", "at"),
+      ("/tanks/plate/recommendation?time={at("07:00")}", "time"),
+    ] {
+      refused = crew.yields.get(path)
+      expect refused.status() == 400 and refused.text_at("field") == name
+    }
+
+    for query in ["out_of_range=false", "out_of_range=0", "&out%5Fof%5Frange=FALSE&&"] {
+      expect crew.search(query).is_empty()
+    }
+
+    expect crew.search("out_of_range=true&tank=plate&limit=10&after=") == ["A"]
+  })
+}

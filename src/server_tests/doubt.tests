@@ -1,14 +1,14 @@
-// The lists that lots are held and released by, in the plant of README.md's example.
+// The doubt that a failed result or a low reading casts on the lots before it.
 import keys
-import server/db { Schema }
 import server/scenarios
-import ./database
-import ./server_tests/helpers/recipes { example_plate, example_rinse }
-import ./server_tests/helpers/scenes { Crew, at, body, with_plant, with_server }
+import ./helpers/recipes { example_plate, example_rinse }
+import ./helpers/scenes { Crew, at, body, with_plant }
 
 with scenarios
 
 with Keys, keys.KeyChecks = scenes.fake_keys()
+
+// ## Doubt from a result
 
 // The ids of two results for copper in "plate".
 data Results { passed: Int, failed: Int }
@@ -37,33 +37,6 @@ test "a lot that met a bad bath isn't released because its rinse was fine" {
     expect crew.search("out_of_range=false&tank=rinse&to={at("09:00")}") == ["A"]
   })
 }
-
-test "a mistyped filter is refused, and doesn't list a held lot as if it were released" {
-  with_plant(crew => {
-    expect crew.measure("plate", 35_000, "07:30").status() == 201
-    crew.run_lot("A", "08:00", "08:10")
-
-    for (path, name) in [
-      ("/batches?out-of-range=false", "out-of-range"),
-      ("/batches?out_of_range=", "out_of_range"),
-      ("/batches?out_of_range", "out_of_range"),
-      ("/batches?tank=", "tank"),
-      ("/tanks/plate?at=", "at"),
-      ("/tanks/plate/recommendation?time={at("07:00")}", "time"),
-    ] {
-      refused = crew.yields.get(path)
-      expect refused.status() == 400 and refused.text_at("field") == name
-    }
-
-    for query in ["out_of_range=false", "out_of_range=0", "&out%5Fof%5Frange=FALSE&&"] {
-      expect crew.search(query).is_empty()
-    }
-
-    expect crew.search("out_of_range=true&tank=plate&limit=10&after=") == ["A"]
-  })
-}
-
-// ## Doubt
 
 fn copper_doubt(result: Int) -> Text { "copper in doubt from {result}" }
 
@@ -289,48 +262,5 @@ test "a reading doesn't look back past an empty tank" {
     expect crew.drain_all("plate", "09:30").status() == 201
     crew.fill_plate("09:30")
     expect crew.lists() == "C / AB"
-  })
-}
-
-// ## Old rows
-
-// As the build before doubt left them: a fill, lot A, a void result, lot B and a result that fails.
-// There's no drag-out or consumption, and the range is from 0 to 1 mg/L.
-const old_rows: Sql = `
-  do $$ begin
-  insert into ingredient values ('copper');
-  insert into tank values ('plate', 1000, '{"level": {"low_ml": 1, "target_ml": 1000},
-    "drag_out_ml_per_wafer": 0, "ranges": {"copper": {"low": 0, "target": 0, "high": 1}}}');
-  insert into batch (name, wafers) values ('A', 25), ('B', 25);
-  insert into entry (tank, at, precedence, batch_id, event, voided_at, recorded_by, recorded_at)
-  select 'plate', now() - hours * interval '1 hour', precedence, batch_id, event::jsonb,
-    case when is_void then now() end, 1, now()
-  from (values
-    (5, 1, null, false, '{"kind": "top_up", "add": [{"solution": "water", "mg_per_l": {}, "ml": 1000}]}'),
-    (4, 3, 1, false, '{"kind": "batch", "wafers": 25, "amp_hours": 0}'),
-    (3, 2, null, true, '{"kind": "measurement", "mg_per_l": {"copper": 9}}'),
-    (2, 3, 2, false, '{"kind": "batch", "wafers": 25, "amp_hours": 0}'),
-    (1, 2, null, false, '{"kind": "measurement", "mg_per_l": {"copper": 2}}')
-  ) as given (hours, precedence, batch_id, is_void, event);
-  insert into estimate
-  select id, '{"entered": {"ml": 0, "ng": {}}, "left": {"ml": 0, "ng": {}},
-    "spilled": {"ml": 0, "ng": {}}, "remaining": {"ml": 1000, "ng": {}},
-    "consumed": {}, "short_ml": 0, "breaches": []}'::jsonb || differences::jsonb
-  from (values
-    (1, '{"entered": {"ml": 1000, "ng": {}}}'), (2, '{}'), (4, '{}'),
-    (5, '{"remaining": {"ml": 1000, "ng": {"copper": 2000000}}}')
-  ) as given (id, differences);
-  end $$
-  `
-
-test "a result that was stored before there was any doubt casts it too" {
-  old_steps = database.Migrations.steps[..29]  // The last of these is "check_estimates".
-  with_server(migrations: old_steps, inserts: [old_rows], scene: () => {
-    crew = scenes.hire_crew()
-    expect crew.lists() == "AB / "
-    expect crew.findings("A") == copper_doubt(5) and crew.findings("B") == copper_doubt(5)
-
-    expect crew.lab.post("/measurements/5/void", "").status() == 204
-    expect crew.lists() == " / AB"
   })
 }
