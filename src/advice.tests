@@ -75,7 +75,7 @@ test "no more is drained than the recipe allows" {
   expect summary(bath).starts_with("fresh_fill")
 }
 
-test "nor by rounding the drain up to a whole milliliter" {
+test "a drain isn't rounded up past what the recipe allows" {
   var bath = bath_of(90_001, 40_000, 10_000, iron: 15)
   bath.recipe.max_drain_percent = each(28, 30)
   most_ml = 90_001 * bath.recipe.max_drain_percent / 100
@@ -269,7 +269,7 @@ test "a recipe has its fill even if only rounding one amount at a time finds it"
 
 // Such recipes are rare among drawn ones, so these keep the "a" and "c" that make the first one
 // hard. About a tenth of them need that way of rounding too.
-test "so do others like them, in tanks of other sizes and with more ingredients" {
+test "drawn recipes that are hard to round have their fill, in tanks of many sizes" {
   for seed in 0..100 {
     var rng = random.new(u64(seed))
     size = 1 + rng.below(20)
@@ -395,7 +395,7 @@ test "the advice drains no more than a plan that's known to work" {
 
 // ## Pour steps
 
-// The ticket's rule, in its own words.
+// README.md's rule for rounding, written without the program's code.
 fn to_nearest_steps(plan: Plan, recipe: Recipe) -> Plan {
   add = plan.add.filter_map(pour => {
     step = recipe.pour_step_ml.get(pour.solution) else 1

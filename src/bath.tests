@@ -35,12 +35,12 @@ test "a full tank spills only what a batch brings beyond what it takes" {
   expect bath.undergo(batch(5), copper(80, 100)).spilled.ml == 30
 }
 
-test "a batch that takes the bath out of range was in it at the time" {
+test "a batch that takes the bath out of range met it out of range" {
   var bath = bath_of(copper(1000, 81))
   expect bath.undergo(batch(2), Liquid {}).breaches == [:too_low(of_copper)]
 }
 
-test "so was one that found it out of range, and diluted it back" {
+test "a batch that dilutes the bath back into range still met it out of range" {
   var bath = bath_of(copper(900, 121))
   expect bath.undergo(batch(1), copper(100, 0)).breaches == [:too_high(of_copper)]
 }

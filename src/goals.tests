@@ -2,7 +2,7 @@ fn exactly(weights: [F64], aim: F64) -> Goal {
   Goal { weights, aim, cost_under: 1.0, cost_over: 1.0 }
 }
 
-test "goals that can all be met are" {
+test "goals are all met if they can be" {
   expect best_amounts([exactly([1.0, 1.0], 10.0), exactly([1.0, -1.0], -4.0)], 2, 99) == [3, 7]
 }
 

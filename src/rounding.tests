@@ -2,7 +2,7 @@ import ./liquid { Liquid }
 import ./recipe { Level, Range }
 import ./units { Concentration, Name, max_ml }
 
-test "a half goes up, and anything less goes down" {
+test "half of a pour step rounds up, and anything less rounds down" {
   expect [1, 249, 250, 500, 749, 750].map(ml => nearest_multiple(ml, 500))
     == [0, 0, 500, 500, 500, 1000]
   expect [2, 3, 7, 8].map(ml => nearest_multiple(ml, 5)) == [0, 5, 5, 10]
@@ -41,7 +41,7 @@ test "a pour may round up to the brim, and no further" {
   expect rounded(bath_of(9001, 115, 1000), [("water", 800)]) == "water 800"
 }
 
-test "nor past the most that any tank holds" {
+test "a pour isn't rounded up past the most that any tank holds" {
   level = Level { low_ml: max_ml, target_ml: max_ml }
   recipe = Recipe { ..bath_of(0, 0, 60_000).recipe, level, ranges: Map() }
   bath = Bath { capacity_ml: max_ml, recipe, liquid: Liquid {} }
@@ -79,12 +79,12 @@ test "a pour that can't go up goes down, and the others still go to their neares
     == "water 2000, shine 26"
 }
 
-test "one that can't go down goes up" {
+test "a pour that can't be rounded down goes up" {
   expect rounded(bath_of(7100, 100, 100, 26), [("water", 1860), ("shine", 12)])
     == "water 1900, shine 26"
 }
 
-test "one that can go neither way stays as it is, and the others are still rounded" {
+test "a pour that can go neither way stays as it is, and the others are still rounded" {
   expect rounded(bath_of(7100, 100, 100, 100), [("shine", 19), ("water", 1940)])
     == "shine 19, water 1900"
 }

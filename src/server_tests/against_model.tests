@@ -14,7 +14,7 @@ with Keys, keys.KeyChecks = scenes.fake_keys()
 
 type Actions = List<Action> where it.size <= 12
 
-test "records in any order come to what the model says" (actions: Actions) {
+test "the server agrees with the model on records in any order" (actions: Actions) {
   set_time_limit(120s)
   with_empty_plant(crew => {
     var twins = Twins(crew)
@@ -27,7 +27,7 @@ test "records in any order come to what the model says" (actions: Actions) {
   })
 }
 
-test "so does a history that's longer than a replay's page" {
+test "the server agrees with the model on a history that's longer than a replay's page" {
   set_time_limit(120s)
   with_empty_plant(crew => {
     var twins = Twins(crew), rng = random.new(1)
@@ -46,7 +46,7 @@ test "so does a history that's longer than a replay's page" {
   })
 }
 
-test "so do many results that fail, with the records and voids that move their doubt" {
+test "the server agrees with the model on failed results, and on what moves their doubt" {
   set_time_limit(120s)
   var rng = random.new(u64(each(0..12)))
   with_empty_plant(crew => {
@@ -60,7 +60,7 @@ test "so do many results that fail, with the records and voids that move their d
   })
 }
 
-test "so do evaporation and readings, with the records and voids that move them" {
+test "the server agrees with the model on evaporation and readings, and on what moves them" {
   set_time_limit(120s)
   var rng = random.new(u64(each(0..12)))
   with_empty_plant(crew => {
@@ -74,7 +74,7 @@ test "so do evaporation and readings, with the records and voids that move them"
   })
 }
 
-test "and a long history of them, with the part of a milliliter kept from page to page" {
+test "the server agrees with the model on evaporation that goes on from page to page of a replay" {
   set_time_limit(120s)
   with_empty_plant(crew => {
     var twins = Twins(crew), rng = random.new(1)
@@ -104,7 +104,7 @@ test "pour steps change no estimate, list or refusal, and the advice still leave
 fn visit(tank: model.Tank, minute: model.Minute) -> model.Step { model.Step { tank, minute } }
 
 // No two of these tie or can be refused, so the order in which they're saved mustn't matter.
-test "so do late records that several people send at once" {
+test "the server agrees with the model on late records that several people send at once" {
   with_empty_plant(crew => {
     var twins = Twins(crew)
     records: List<model.Record> = [
@@ -135,7 +135,7 @@ test "so do late records that several people send at once" {
   })
 }
 
-test "and voids that race with each other and with a late result" {
+test "the server agrees with the model on voids that race with each other and with a late result" {
   with_empty_plant(crew => {
     var twins = Twins(crew)
     twins.act(:record(:batch(25, [visit(:a, 2), visit(:b, 3)])))

@@ -69,7 +69,7 @@ test "an entry can only be voided, and only once" {
   })
 }
 
-test "so can a batch" {
+test "a batch can only be voided, and only once" {
   with_history(crew => {
     expect_refusal("batch_is_voided_once", ["update batch set is_void = true, name = 'lot 2'"])
     expect_refusal("batch_is_voided_once", ["update batch set is_void = true, wafers = 24"])

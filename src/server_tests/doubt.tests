@@ -81,7 +81,7 @@ test "a void result casts no doubt" {
   })
 }
 
-test "and doesn't stop doubt from going further back" {
+test "a void result doesn't stop doubt from going further back" {
   with_four_lots((crew, results) => {
     expect crew.lab.post("/measurements/{results.passed}/void", "").status() == 204
     expect crew.lists() == "ABCD / "
@@ -213,7 +213,7 @@ test "a lot's doubt passes to a late reading, and back when that's voided" {
   })
 }
 
-test "each lot is judged by the low level of its own time" {
+test "a reading judges each lot by the low level of its own time" {
   with_three_lots(crew => {
     expect crew.read_level("plate", 79_000, "11:00").status() == 201
     expect crew.set_recipe("plate", example_plate.with_low_ml(79_200), "09:00").status() == 201
@@ -224,7 +224,7 @@ test "each lot is judged by the low level of its own time" {
   })
 }
 
-test "but not by that of a void recipe" {
+test "a reading doesn't judge a lot by the low level of a void recipe" {
   with_three_lots(crew => {
     expect crew.read_level("plate", 79_000, "11:00").status() == 201
     slip = crew.set_recipe("plate", example_plate.with_low_ml(1), "07:00").int_at("id")

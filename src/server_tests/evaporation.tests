@@ -34,7 +34,7 @@ test "a lot meets the bath as evaporation has left it, however the time is divid
   })
 }
 
-test "each rate applies while its recipe is in force" {
+test "each rate of evaporation applies while its recipe is in force" {
   with_evaporation(100.5, scene: crew => {
     crew.run_lot("A", "08:00", "08:10")
     slower = crew.set_recipe("plate", example_plate.with_evaporation(0.5), "07:00")
@@ -86,7 +86,7 @@ test "evaporation stops short of a dry tank, and isn't owed afterward" {
   })
 }
 
-test "a rate is from 0 to 100,000, with three decimals at most" {
+test "a rate of evaporation is from 0 to 100,000, with three decimals at most" {
   with_plant(crew => {
     for rate in [100_000.001, -1.0, 0.0001] {
       recipe = example_plate.with_evaporation(rate)
@@ -114,7 +114,7 @@ test "a recommendation is for the bath at the moment that it shows" {
   })
 }
 
-test "with no time given, that's now" {
+test "a recommendation with no time given is for now" {
   with_evaporation(1000.0, scene: crew => {
     advised = crew.operator.get("/tanks/plate/recommendation")
     expect advised.text_at("at").starts_with("2027-03-01T09:0")
@@ -126,7 +126,7 @@ test "with no time given, that's now" {
   })
 }
 
-test "a bath that's as dry as it can get has one too" {
+test "a bath that's as dry as it can get has a recommendation" {
   with_evaporation(100_000.0, 100_000.0, crew => {
     for tank in ["plate", "rinse"] {
       expect crew.advice(tank, "07:00").text_at("action") == "dose"

@@ -18,7 +18,7 @@ test "a retry doesn't top up twice, even if a reply is lost" {
   })
 }
 
-test "every other kind of record is made once too, however often it's sent" {
+test "a retry doesn't repeat a drain, a reading, a recipe, a result or a batch" {
   with_plant(crew => {
     for (path, sent) in [
       ("/tanks/plate/drains", "<'ml': 100>"),

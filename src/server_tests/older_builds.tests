@@ -51,7 +51,7 @@ const rows_before_doubt: Sql = `
   end $$
   `
 
-test "a result that was stored before there was any doubt casts it too" {
+test "a failed result that was stored before there was any doubt casts it" {
   old_steps = migrations_through(check_estimates)
   with_server(migrations: old_steps, inserts: [rows_before_doubt], scene: () => {
     crew = scenes.hire_crew()

@@ -90,7 +90,7 @@ test "a dose is rounded to its supply's step" {
   expect_plans(0, 37_700, "dose: drain 0, copper-80 5200", "dose: drain 0, copper-80 5175")
 }
 
-test "so is the water that makes up for evaporation" {
+test "the water that makes up for evaporation is rounded to its pour step" {
   warm = example_plate.with_evaporation(1000.0)
   with_steps(jug_and_pump, warm, crew => {
     expect crew.plan("10:00") == "nothing: drain 0"
@@ -100,7 +100,7 @@ test "so is the water that makes up for evaporation" {
   })
 }
 
-test "so is a fresh fill, in just the supplies that have a step" {
+test "a fresh fill is rounded, in just the supplies that have a pour step" {
   (steps, pours): (PourSteps, Str) = each(
     ([("water", 2000), ("copper-80", 400)], "water 46000, copper-80 45200"),
     ([("water", 2000)], "water 46000, copper-80 45000"),
@@ -132,7 +132,7 @@ test "a dose that reaches the brim is rounded down, and not up past it" {
   )
 }
 
-test "the steps are those in force at the time, and don't bind a top-up" {
+test "pour steps are those in force at the time, and don't bind a top-up" {
   with_steps(jug_and_pump, scene: crew => {
     expect crew.measure("plate", 37_700, "07:30").status() == 201
     coarser = example_plate.with_pour_steps([("copper-80", 250)])

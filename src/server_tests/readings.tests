@@ -77,7 +77,7 @@ test "a reading that can't be right is refused, with the first code that applies
   })
 }
 
-test "one that a late record makes too concentrated stops where evaporation would" {
+test "a reading that a late record makes too concentrated stops where evaporation would" {
   with_plant(crew => {
     id = crew.read_level("plate", 1800, "08:00").int_at("id")
     expect crew.top_up("plate", "copper-80", 1000, "07:00").status() == 201
@@ -85,7 +85,7 @@ test "one that a late record makes too concentrated stops where evaporation woul
   })
 }
 
-test "one that a void leaves with an empty tank gives it that much water" {
+test "a reading that a void leaves with an empty tank gives it that much water" {
   with_plant(crew => {
     id = crew.read_level("plate", 1800, "08:00").int_at("id")
     expect crew.operator.post("/top-ups/1/void", "").status() == 204

@@ -91,7 +91,7 @@ test "a recipe is refused if a supply holds an ingredient that it gives no range
   })
 }
 
-test "the least trace is enough, and the refusal names the supply and the ingredient" {
+test "the least trace in a supply needs a range, and the refusal names it and the supply" {
   with_plant(crew => {
     impure =
       body("<'name': 'impure', 'mg_per_l': <'copper': 80000, 'brightener': 0, 'acid': 0.001>>")

@@ -33,7 +33,7 @@ test "a bath can't be dumped at the instant of its sample, so its lots stay held
   })
 }
 
-test "if the dump is recorded first, it's the result that needs another time" {
+test "a result needs another time if its bath was dumped at that instant" {
   with_plant(crew => {
     crew.run_lot("A", "08:00", "08:10")
     expect crew.drain_all("plate", "09:00").status() == 201
@@ -57,7 +57,7 @@ test "a dose can't be recorded at the instant of its sample, so it isn't asked f
   })
 }
 
-test "all else may share a sample's instant, and so may a top-up once the result is void" {
+test "only a top-up or a drain ties with a result, and only until that's void" {
   with_plant(crew => {
     results = [37_700, 37_800].map(copper => crew.measure("plate", copper, "07:30").int_at("id"))
     expect crew.read_level("plate", 90_000, "07:30").status() == 201
