@@ -1,9 +1,6 @@
+import ./liquid { copper }
 import ./recipe { Consumption, Ingredient, Level, Range }
-import ./units { Concentration, Wafers, max_ml, max_pours }
-
-fn copper(ml: Milliliters, mg_per_l: Concentration) -> Liquid {
-  Liquid.of(ml, Map.of_pairs([("copper", mg_per_l)]))
-}
+import ./units { Wafers, max_ml, max_pours }
 
 // Each wafer uses up 1 mg of copper, and carries out 10 mL.
 fn bath_of(liquid: Liquid) -> Bath {

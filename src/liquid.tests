@@ -1,6 +1,7 @@
 import ./units { Concentration, Volume }
 
-fn copper(ml: Milliliters, mg_per_l: Concentration) -> Liquid {
+// Other modules' tests import this too.
+pub fn copper(ml: Milliliters, mg_per_l: Concentration) -> Liquid {
   Liquid.of(ml, Map.of_pairs([("copper", mg_per_l)]))
 }
 

@@ -7,7 +7,9 @@ const plating = json.decode<Recipe>("""
   }
   """)
 
-fn copper(ml: Milliliters, ng: Int) -> Liquid { Liquid { ml, ng: Map.of_pairs([("copper", ng)]) } }
+fn copper_ng(ml: Milliliters, ng: Int) -> Liquid {
+  Liquid { ml, ng: Map.of_pairs([("copper", ng)]) }
+}
 
 test "drag-out is rounded for the batch, and not for each wafer" {
   expect plating.drag_out_ml(Work { wafers: 24, amp_hours: 0 }) == 60
@@ -21,25 +23,25 @@ test "a batch consumes by its wafers and by its charge" {
 
 test "a limit is in range, and one nanogram past it isn't" {
   name = Ingredient { ingredient: "copper" }
-  expect plating.breaches(copper(1000, each(36_000_000, 44_000_000))).is_empty()
-  expect plating.breaches(copper(1000, 35_999_999)) == [:too_low(name)]
-  expect plating.breaches(copper(1000, 44_000_001)) == [:too_high(name)]
+  expect plating.breaches(copper_ng(1000, each(36_000_000, 44_000_000))).is_empty()
+  expect plating.breaches(copper_ng(1000, 35_999_999)) == [:too_low(name)]
+  expect plating.breaches(copper_ng(1000, 44_000_001)) == [:too_high(name)]
 }
 
 test "a bath below its low level is out of range, and so is an empty one" {
-  expect plating.breaches(copper(900, 36_000_000)).is_empty()
-  expect plating.breaches(copper(899, 36_000_000)) == [:low_level]
+  expect plating.breaches(copper_ng(900, 36_000_000)).is_empty()
+  expect plating.breaches(copper_ng(899, 36_000_000)) == [:low_level]
   expect plating.breaches(Liquid {}) == [:low_level]
 }
 
 test "a bath is due before it's out of range" {
   name = Ingredient { ingredient: "copper" }
-  expect plating.drifts(copper(1000, each(38_000_000, 42_000_000))).is_empty()
-  expect plating.drifts(copper(1000, 37_999_999)) == [:too_low(name)]
-  expect plating.drifts(copper(1000, 42_000_001)) == [:too_high(name)]
-  expect plating.drifts(copper(950, 38_000_000)).is_empty()
-  expect plating.drifts(copper(949, 38_000_000)) == [:low_level]
-  expect Recipe { ..plating, act_at_percent: 100 }.drifts(copper(1000, 36_000_000)).is_empty()
+  expect plating.drifts(copper_ng(1000, each(38_000_000, 42_000_000))).is_empty()
+  expect plating.drifts(copper_ng(1000, 37_999_999)) == [:too_low(name)]
+  expect plating.drifts(copper_ng(1000, 42_000_001)) == [:too_high(name)]
+  expect plating.drifts(copper_ng(950, 38_000_000)).is_empty()
+  expect plating.drifts(copper_ng(949, 38_000_000)) == [:low_level]
+  expect Recipe { ..plating, act_at_percent: 100 }.drifts(copper_ng(1000, 36_000_000)).is_empty()
 }
 
 test "the narrowest range doesn't shrink to a point" {

@@ -1,9 +1,5 @@
+import ./liquid { copper }
 import ./recipe { Level, Work }
-import ./units { Concentration, Milliliters }
-
-fn copper(ml: Milliliters, mg_per_l: Concentration) -> Liquid {
-  Liquid.of(ml, Map.of_pairs([("copper", mg_per_l)]))
-}
 
 fn place(id: Int) -> Position { Position { at: Moment.epoch(), precedence: 3, id } }
 
