@@ -65,6 +65,18 @@ test "a late result on a limit clears the lots before it" {
   })
 }
 
+test "a test that passes after a dose releases the lots before it, until an earlier one fails" {
+  with_plant(crew => {
+    crew.run_lot("A", "08:00")
+    expect crew.top_up("plate", "copper-80", 10_000, "08:10").status() == 201
+    expect crew.measure("plate", 38_000, "08:20").status() == 201
+    expect crew.lists() == " / A"
+
+    expect crew.measure("plate", 33_300, "08:05").status() == 201
+    expect crew.lists() == "A / "
+  })
+}
+
 test "a result for another ingredient, which has no range, clears none and doubts none" {
   with_four_lots((crew, results) => {
     sent = body("<'mg_per_l': <'acid': 36000>, 'sampled_at': '{at("11:00")}'>")

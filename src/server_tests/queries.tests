@@ -2,7 +2,7 @@
 import keys
 import server/scenarios { Reply, anonymous }
 import ./helpers/routes { reads }
-import ./helpers/scenes { admin, at, with_empty_plant }
+import ./helpers/scenes { admin, at, with_empty_plant, with_plant }
 
 with scenarios
 
@@ -58,5 +58,17 @@ test "a read looks at each parameter that it takes, and at who's calling before 
     }
 
     expect crew.yields.get("/accounts?slip=1").status() == 403
+  })
+}
+
+test "a bad query is refused before a missing record is, but not on a write or /healthz" {
+  with_plant(crew => {
+    for path in ["/tanks/sink", "/entries/99", "/batches/99"] {
+      expect crew.yields.get(path).status() == 404
+      expect is_refused_for(crew.yields.get("{path}?slip=1"), "slip")
+    }
+
+    expect anonymous().get("/healthz?slip=1").status() == 200
+    expect crew.operator.post("/tanks/plate/drains?slip=1", `{"ml":1}`).status() == 201
   })
 }

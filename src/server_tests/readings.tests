@@ -55,6 +55,18 @@ test "a sample comes after a reading of the same instant, whichever was recorded
   })
 }
 
+test "a reading just after a test shifts what it set, unless there's a result for that instant" {
+  with_plant(crew => {
+    expect crew.measure("plate", 40_000, "08:00").status() == 201
+    expect crew.read_level("plate", 80_000, "08:01").status() == 201
+    expect crew.look("plate", "08:01") == "80000 mL at 45000.000"
+    expect crew.plan("08:01") == "dose: drain 0, water 10000"
+
+    expect crew.measure("plate", 40_000, "08:01").status() == 201
+    expect crew.look("plate", "08:01") == "80000 mL at 40000.000"
+  })
+}
+
 test "a reading that can't be right is refused, with the first code that applies" {
   with_plant(crew => {
     for ml in [0, -1, 100_000_001] { expect crew.read_level("plate", ml, "08:00").status() == 400 }
@@ -74,6 +86,23 @@ test "a reading that can't be right is refused, with the first code that applies
     expect crew.look("plate") == "90000 mL at 40000.000"
     for ml in [100_000, 1800] { expect crew.read_level("plate", ml, "08:00").status() == 201 }
     expect crew.read_level("rinse", 1, "08:00").status() == 201
+  })
+}
+
+test "a tank that a wrong rate empties refuses readings and results, until that's corrected" {
+  with_plant(example_plate.with_drag_out(400), scene: crew => {
+    for minute in 0..9 { crew.run_lot("lot {minute}", "08:0{minute}") }
+    for refused in [
+      crew.read_level("plate", 89_000, "09:00"),
+      crew.measure("plate", 30_000, "09:00"),
+    ] {
+      expect refused.status() == 409 and refused.text_at("code") == "empty_tank"
+    }
+
+    expect crew.set_recipe("plate", example_plate, "06:00").status() == 201
+    expect crew.look("plate", "09:00").starts_with("89100 mL")
+    id = crew.read_level("plate", 89_000, "09:00").int_at("id")
+    expect crew.water(id) == "evaporated 0, corrected -100, short 0, leaving 89000"
   })
 }
 

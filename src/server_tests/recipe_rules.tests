@@ -28,6 +28,28 @@ test "a tank's recipe has to make sense" {
   })
 }
 
+test "a recipe with several faults is refused for each in turn" {
+  no_range = example_plate.with_supplies(["acid-98"])
+  unknown_solution = no_range.with_supplies(["acid-98", "polish"])
+  not_a_supply = unknown_solution.with_pour_steps([("copper-80", 10)])
+  too_high = SentRecipe { ..not_a_supply, level: Level { low_ml: 80_000, target_ml: 100_001 } }
+  with_plant(crew => {
+    for (recipe, code) in [
+      (too_high.with_range("gold", 0, 0, 1), "unknown_ingredient"),
+      (too_high, "level_too_high"),
+      (not_a_supply, "not_a_supply"),
+      (unknown_solution, "unknown_solution"),
+      (no_range, "no_range"),
+      (example_plate.with_supplies(["water"]), "no_fresh_fill"),
+    ] {
+      refused = crew.set_recipe("plate", recipe, "07:00")
+      expect refused.status() == 422 and refused.text_at("code") == code
+    }
+
+    expect crew.set_recipe("plate", example_plate, "07:00").status() == 201
+  })
+}
+
 test "a recipe is refused if its supplies can't make up a fresh bath" {
   with_empty_plant(crew => {
     for (supply, code) in [("water", "no_fresh_fill"), ("polish", "unknown_solution")] {

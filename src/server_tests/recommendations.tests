@@ -43,3 +43,16 @@ test "a rinse is due once batches have carried enough copper into it" {
     expect crew.operator.get("/tanks/sink/recommendation").status() == 404
   })
 }
+
+test "advice for a batch's own instant may only fit if it's recorded for a later one" {
+  with_plant(crew => {
+    expect crew.measure("plate", 35_000, "07:30").status() == 201
+    crew.run_lot("A", "08:00")
+    expect crew.plan("08:00") == "dose: drain 0, copper-80 10100"
+
+    refused = crew.top_up("plate", "copper-80", 10_100, "08:00")
+    expect refused.status() == 409 and refused.text_at("code") == "overfill"
+    expect crew.top_up("plate", "copper-80", 10_100, "08:01").status() == 201
+    expect crew.look("plate", "08:01").starts_with("100000 mL")
+  })
+}

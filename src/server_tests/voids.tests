@@ -85,3 +85,19 @@ test "a route voids only its own kind of record" {
     }
   })
 }
+
+test "a drain that's voided and recorded again comes after a refill of the same instant" {
+  with_plant(crew => {
+    first = crew.drain("plate", 89_000, "08:00").int_at("id")
+    crew.fill_plate("08:00")
+    expect crew.look("plate", "08:00") == "91000 mL at 40000.000"
+
+    expect crew.operator.post("/drains/{first}/void", "").status() == 204
+    second = crew.drain_all("plate", "08:00").int_at("id")
+    expect crew.look("plate", "08:00") == "0 mL at 0.000"
+
+    expect crew.operator.post("/drains/{second}/void", "").status() == 204
+    expect crew.drain_all("plate", "07:59").status() == 201
+    expect crew.look("plate", "08:00") == "90000 mL at 40000.000"
+  })
+}
