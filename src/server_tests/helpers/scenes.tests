@@ -28,141 +28,7 @@ pub fn with_server(
   test_db.run(main.main, migrations, settings: settings, inserts: inserts, scene: scene)
 }
 
-pub fn with_token(name: Str, token: Str) -> TestClient {
-  as_user(name).with_header("authorization", "Bearer {token}")
-}
-
-pub fn admin() -> TestClient { with_token("admin", admin_token) }
-
-pub fn hire(name: Str, role: Str) -> TestClient {
-  body = json.object().text("name", name).text("role", role).finish()
-  id = admin().post("/accounts", body).int_at("id")
-  with_token(name, admin().post("/accounts/{id}/token", "").text_at("token"))
-}
-
-// JSON with single quotes, and angle brackets for braces, so that values can be interpolated.
-pub fn body(loose: Str) -> Text {
-  loose.replace("'", "\"").replace("<", "\{").replace(">", "}")
-}
-
-pub fn new_tank(name: Str, capacity_ml: Int, recipe: SentRecipe) -> Text {
-  body("<'name': '{name}', 'capacity_ml': {capacity_ml}, 'recipe': {recipe.json()}>")
-}
-
-pub data Crew { engineer: TestClient, operator: TestClient, lab: TestClient, yields: TestClient }
-
-pub fn hire_crew() -> Crew {
-  Crew {
-    engineer: hire("eve", "engineer"),
-    operator: hire("otto", "operator"),
-    lab: hire("lee", "laboratory"),
-    yields: hire("yan", "yield_engineer"),
-  }
-}
-
-// A time on the day before the scene's clock starts, from one such as "08:30".
-pub fn at(time: Str) -> Text { "2027-02-28T{time}:00Z" }
-
-pub fn Crew.top_up(self, tank: Str, solution: Str, ml: Int, time: Str) -> Reply {
-  sent = body("<'add': [<'solution': '{solution}', 'ml': {ml}>], 'at': '{at(time)}'>")
-  @operator.post("/tanks/{tank}/top-ups", sent)
-}
-
-pub fn Crew.drain(self, tank: Str, ml: Int, time: Str) -> Reply {
-  @operator.post("/tanks/{tank}/drains", body("<'ml': {ml}, 'at': '{at(time)}'>"))
-}
-
-pub fn Crew.drain_all(self, tank: Str, time: Str) -> Reply {
-  @operator.post("/tanks/{tank}/drains", body("<'all': true, 'at': '{at(time)}'>"))
-}
-
-pub fn Crew.read_level(self, tank: Str, ml: Int, time: Str) -> Reply {
-  @operator.post("/tanks/{tank}/readings", body("<'ml': {ml}, 'at': '{at(time)}'>"))
-}
-
-pub fn Crew.measure(self, tank: Str, copper: Int, time: Str) -> Reply {
-  sent = body("<'mg_per_l': <'copper': {copper}>, 'sampled_at': '{at(time)}'>")
-  @lab.post("/tanks/{tank}/measurements", sent)
-}
-
-// Sends a lot of 25 wafers, with 12.5 amp-hours in "plate" and none elsewhere. A step is a tank and
-// a time.
-pub fn Crew.send_lot(self, name: Str, steps: [(Str, Str)]) -> Reply {
-  listed = steps.map(((tank, time)) => {
-    "<'tank': '{tank}', 'amp_hours': {if tank == "plate" { 12.5 } else { 0.0 }}, 'at': '{at(time)}'>"
-  })
-
-  sent = body("<'name': '{name}', 'wafers': 25, 'steps': [{listed.join(",")}]>")
-  @operator.post("/batches", sent)
-}
-
-// Records such a lot, which goes through "plate" and then, if it has a time for that, "rinse".
-pub fn Crew.run_lot(self, name: Str, plated: Str, rinsed: Str? = none) {
-  var steps: List<(Str, Str)> = [("plate", plated)]
-  if rinsed is some(time) { steps.push(("rinse", time)) }
-  expect @send_lot(name, steps).status() == 201
-}
-
-pub fn Crew.set_recipe(self, tank: Str, recipe: SentRecipe, time: Str) -> Reply {
-  @engineer.post("/tanks/{tank}/recipes", body("<'recipe': {recipe.json()}, 'at': '{at(time)}'>"))
-}
-
-// The replies to a recipe for a new tank, and to the same as a later one.
-pub fn Crew.offer(self, new_name: Str, tank: Str, recipe: SentRecipe) -> List<Reply> {
-  [
-    @engineer.post("/tanks", new_tank(new_name, 100_000, recipe)),
-    @set_recipe(tank, recipe, "07:00"),
-  ]
-}
-
-pub fn Crew.advice(self, tank: Str, time: Str) -> Reply {
-  @operator.get("/tanks/{tank}/recommendation?at={at(time)}")
-}
-
-// Such as "dose: drain 0, water 500".
-pub fn Crew.plan(self, time: Str = "08:00", tank: Str = "plate") -> Text {
-  shown = json.parse(@advice(tank, time).body)
-  pours =
-    shown.at("add").items().map(pour => ", {pour.at("solution").text()} {pour.at("ml").int()}")
-  "{shown.at("action").text()}: drain {shown.at("drain_ml").int()}{pours.join("")}"
-}
-
-// Records just what's recommended, and returns its action.
-pub fn Crew.follow_advice(self, tank: Str) -> Text {
-  advised = @operator.get("/tanks/{tank}/recommendation")
-  drain_ml = advised.int_at("drain_ml")
-  if drain_ml > 0 {
-    expect @operator.post("/tanks/{tank}/drains", body("<'ml': {drain_ml}>")).status() == 201
-  }
-
-  if advised.int_at("add.size") > 0 {
-    sent = body("<'add': {advised.json_at("add")}>")
-    expect @operator.post("/tanks/{tank}/top-ups", sent).status() == 201
-  }
-
-  advised.text_at("action")
-}
-
-// A tank's volume and its copper, such as "9000 mL at 40.500".
-pub fn Crew.look(self, tank: Str, time: Str = "23:59") -> Text {
-  shown = @yields.get("/tanks/{tank}?at={at(time)}")
-  copper = if shown.contains(`"mg_per_l":{}`) { "0.000" } else { shown.json_at("mg_per_l.copper") }
-  "{shown.int_at("ml")} mL at {copper}"
-}
-
-// The names of the batches that a search finds.
-pub fn Crew.search(self, query: Str) -> List<Text> {
-  found = @yields.get("/batches?{query}")
-  List.filled_by(found.int_at("items.size"), i => found.text_at("items.{i}.name"))
-}
-
 // ## The plant of README.md's example
-
-pub fn Crew.fill_plate(self, time: Str) {
-  pours = "<'solution': 'water', 'ml': 45000>, <'solution': 'copper-80', 'ml': 45000>"
-  sent = body("<'add': [{pours}], 'at': '{at(time)}'>")
-  expect @operator.post("/tanks/plate/top-ups", sent).status() == 201
-}
 
 // Runs a scene from the two top-ups at 06:00 on. The tanks may have other first recipes.
 pub fn with_plant(
@@ -204,6 +70,148 @@ fn open_plant(plate: SentRecipe, rinse: SentRecipe) -> Crew {
   }
 
   crew
+}
+
+// ## People
+
+pub fn with_token(name: Str, token: Str) -> TestClient {
+  as_user(name).with_header("authorization", "Bearer {token}")
+}
+
+pub fn admin() -> TestClient { with_token("admin", admin_token) }
+
+pub fn hire(name: Str, role: Str) -> TestClient {
+  body = json.object().text("name", name).text("role", role).finish()
+  id = admin().post("/accounts", body).int_at("id")
+  with_token(name, admin().post("/accounts/{id}/token", "").text_at("token"))
+}
+
+pub data Crew { engineer: TestClient, operator: TestClient, lab: TestClient, yields: TestClient }
+
+pub fn hire_crew() -> Crew {
+  Crew {
+    engineer: hire("eve", "engineer"),
+    operator: hire("otto", "operator"),
+    lab: hire("lee", "laboratory"),
+    yields: hire("yan", "yield_engineer"),
+  }
+}
+
+// ## Recording
+
+// JSON with single quotes, and angle brackets for braces, so that values can be interpolated.
+pub fn body(loose: Str) -> Text {
+  loose.replace("'", "\"").replace("<", "\{").replace(">", "}")
+}
+
+// A time on the day before the scene's clock starts, from one such as "08:30".
+pub fn at(time: Str) -> Text { "2027-02-28T{time}:00Z" }
+
+pub fn new_tank(name: Str, capacity_ml: Int, recipe: SentRecipe) -> Text {
+  body("<'name': '{name}', 'capacity_ml': {capacity_ml}, 'recipe': {recipe.json()}>")
+}
+
+pub fn Crew.top_up(self, tank: Str, solution: Str, ml: Int, time: Str) -> Reply {
+  sent = body("<'add': [<'solution': '{solution}', 'ml': {ml}>], 'at': '{at(time)}'>")
+  @operator.post("/tanks/{tank}/top-ups", sent)
+}
+
+// Pours the example's fresh bath.
+pub fn Crew.fill_plate(self, time: Str) {
+  pours = "<'solution': 'water', 'ml': 45000>, <'solution': 'copper-80', 'ml': 45000>"
+  sent = body("<'add': [{pours}], 'at': '{at(time)}'>")
+  expect @operator.post("/tanks/plate/top-ups", sent).status() == 201
+}
+
+pub fn Crew.drain(self, tank: Str, ml: Int, time: Str) -> Reply {
+  @operator.post("/tanks/{tank}/drains", body("<'ml': {ml}, 'at': '{at(time)}'>"))
+}
+
+pub fn Crew.drain_all(self, tank: Str, time: Str) -> Reply {
+  @operator.post("/tanks/{tank}/drains", body("<'all': true, 'at': '{at(time)}'>"))
+}
+
+pub fn Crew.read_level(self, tank: Str, ml: Int, time: Str) -> Reply {
+  @operator.post("/tanks/{tank}/readings", body("<'ml': {ml}, 'at': '{at(time)}'>"))
+}
+
+pub fn Crew.measure(self, tank: Str, copper: Int, time: Str) -> Reply {
+  sent = body("<'mg_per_l': <'copper': {copper}>, 'sampled_at': '{at(time)}'>")
+  @lab.post("/tanks/{tank}/measurements", sent)
+}
+
+// Sends a lot of 25 wafers, with 12.5 amp-hours in "plate" and none elsewhere. A step is a tank and
+// a time.
+pub fn Crew.send_lot(self, name: Str, steps: [(Str, Str)]) -> Reply {
+  listed = steps.map(((tank, time)) => {
+    amp_hours = if tank == "plate" { 12.5 } else { 0.0 }
+    "<'tank': '{tank}', 'amp_hours': {amp_hours}, 'at': '{at(time)}'>"
+  })
+
+  sent = body("<'name': '{name}', 'wafers': 25, 'steps': [{listed.join(",")}]>")
+  @operator.post("/batches", sent)
+}
+
+// Records such a lot, which goes through "plate" and then, if it has a time for that, "rinse".
+pub fn Crew.run_lot(self, name: Str, plated: Str, rinsed: Str? = none) {
+  var steps: List<(Str, Str)> = [("plate", plated)]
+  if rinsed is some(time) { steps.push(("rinse", time)) }
+  expect @send_lot(name, steps).status() == 201
+}
+
+pub fn Crew.set_recipe(self, tank: Str, recipe: SentRecipe, time: Str) -> Reply {
+  @engineer.post("/tanks/{tank}/recipes", body("<'recipe': {recipe.json()}, 'at': '{at(time)}'>"))
+}
+
+// The replies to a recipe for a new tank, and to the same as a later one.
+pub fn Crew.offer(self, new_name: Str, tank: Str, recipe: SentRecipe) -> List<Reply> {
+  [
+    @engineer.post("/tanks", new_tank(new_name, 100_000, recipe)),
+    @set_recipe(tank, recipe, "07:00"),
+  ]
+}
+
+// ## Reading
+
+pub fn Crew.advice(self, tank: Str, time: Str) -> Reply {
+  @operator.get("/tanks/{tank}/recommendation?at={at(time)}")
+}
+
+// Such as "dose: drain 0, water 500".
+pub fn Crew.plan(self, time: Str = "08:00", tank: Str = "plate") -> Text {
+  shown = json.parse(@advice(tank, time).body)
+  pours =
+    shown.at("add").items().map(pour => ", {pour.at("solution").text()} {pour.at("ml").int()}")
+  "{shown.at("action").text()}: drain {shown.at("drain_ml").int()}{pours.join("")}"
+}
+
+// Records just what's recommended, and returns its action.
+pub fn Crew.follow_advice(self, tank: Str) -> Text {
+  advised = @operator.get("/tanks/{tank}/recommendation")
+  drain_ml = advised.int_at("drain_ml")
+  if drain_ml > 0 {
+    expect @operator.post("/tanks/{tank}/drains", body("<'ml': {drain_ml}>")).status() == 201
+  }
+
+  if advised.int_at("add.size") > 0 {
+    sent = body("<'add': {advised.json_at("add")}>")
+    expect @operator.post("/tanks/{tank}/top-ups", sent).status() == 201
+  }
+
+  advised.text_at("action")
+}
+
+// A tank's volume and its copper, such as "9000 mL at 40.500".
+pub fn Crew.look(self, tank: Str, time: Str = "23:59") -> Text {
+  shown = @yields.get("/tanks/{tank}?at={at(time)}")
+  copper = if shown.contains(`"mg_per_l":{}`) { "0.000" } else { shown.json_at("mg_per_l.copper") }
+  "{shown.int_at("ml")} mL at {copper}"
+}
+
+// The names of the batches that a search finds.
+pub fn Crew.search(self, query: Str) -> List<Text> {
+  found = @yields.get("/batches?{query}")
+  List.filled_by(found.int_at("items.size"), i => found.text_at("items.{i}.name"))
 }
 
 // The lots to hold and those to release, such as "BCD / A".
