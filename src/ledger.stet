@@ -10,7 +10,7 @@ import ./access { Entries, Role, Turn }
 import ./bath { Bath, Event, Outcome }
 import ./evaporation { DatedBath }
 import ./liquid { Liquid }
-import ./order { Position }
+import ./order { Kind, Position }
 import ./recipe { Recipe, Work }
 import ./replay { Entry, Passage, Replay }
 import ./units { Name, Volume }
@@ -61,7 +61,7 @@ fn bath_after(edit tx: Tx, tank: Name, position: Position) -> DatedBath? {
 
   changed = tx.one<json.AsText<Event>>("""
     select event from {access.entries()}
-    where tank = {tank} and precedence = 0 and voided_at is null
+    where tank = {tank} and {order.is_a_recipe()} and voided_at is null
       and (at, precedence, id) <= ({position.at}, {position.precedence}, {position.id})
     order by at desc, precedence desc, id desc limit 1
     """)
@@ -69,7 +69,7 @@ fn bath_after(edit tx: Tx, tank: Name, position: Position) -> DatedBath? {
   recipe = match changed?.value {
     none => found.first_recipe.value
     some(:recipe(latest)) => latest
-    some(_) => panic("only a recipe has precedence 0")
+    some(_) => panic("no other kind has a recipe's precedence")
   }
 
   (at, outcome) = if last is some(stored) {
@@ -153,15 +153,15 @@ fn time_of(given: Moment?, recorded_at: Moment) -> Moment {
 // The records couldn't say whether a sample was taken before or after a top-up or a drain of its
 // own instant, and either guess could blame the wrong bath.
 fn refuse_if_tied(edit tx: Tx, tank: Name, at: Moment, event: Event) {
-  (kinds, other): (List<Text>, Literal) = match event {
-    :measurement(_) => (["top_up", "drain"], "a top-up or a drain")
-    :top_up(_) | :drain(_) => (["measurement"], "a result")
+  (kinds, other): (List<Kind>, Literal) = match event {
+    :measurement(_) => ([:top_up, :drain], "a top-up or a drain")
+    :top_up(_) | :drain(_) => ([:measurement], "a result")
     :recipe(_) | :reading(_) | :batch(_) => return
   }
 
   tied = tx.one<Int>("""
     select id from {access.entries()}
-    where tank = {tank} and at = {at} and voided_at is null and event ->> 'kind' = any({kinds})
+    where tank = {tank} and at = {at} and voided_at is null and {order.is_one_of(kinds)}
     limit 1
     """)
 
@@ -211,8 +211,17 @@ fn insert(edit tx: Tx, turn: Turn, new: NewEntry, recorded_at: Moment) -> Positi
 
 data Voided is Row { position: Position, tank: Name, voided_at: Moment? }
 
+// It's not found if the entry is of another kind.
+pub fn void_entry(edit tx: Tx, turn: Turn, kind: Kind, id: Int) {
+  void(edit tx, turn, "id = {id} and {order.is_one_of([kind])}")
+}
+
+pub fn void_steps(edit tx: Tx, turn: Turn, batch_id: Int) {
+  void(edit tx, turn, "batch_id = {batch_id}")
+}
+
 // Makes it as if these entries had never been recorded. They stay on show, with no estimate.
-pub fn void(edit tx: Tx, turn: Turn, which: sql.Fragment<Entries>) {
+fn void(edit tx: Tx, turn: Turn, which: sql.Fragment<Entries>) {
   found = tx.all<Voided>("""
     select at, precedence, id, tank, voided_at from {access.entries()} where {which}
     order by at, precedence, id

@@ -7,13 +7,38 @@ import ./bath { Event }
 pub data Position is Row { at: Moment, precedence: Int, id: Int }
 pub Position is Ordered
 
-// These numbers are stored, so changing one takes a migration.
-pub table precedence(event: Event) -> Int {
-  :recipe(_)                             => 0
-  :top_up(_) or :drain(_) or :reading(_) => 1
-  :measurement(_)                        => 2
-  :batch(_)                              => 3
+// A kind's name is the `kind` in its events' JSON. The names and the numbers are both stored, so
+// changing one takes a migration.
+pub table Kind | precedence: Int {
+  recipe       | 0
+  top_up       | 1
+  drain        | 1
+  reading      | 1
+  measurement  | 2
+  batch        | 3
 }
+
+pub table kind_of(event: Event) -> Kind {
+  :recipe(_)      => :recipe
+  :top_up(_)      => :top_up
+  :drain(_)       => :drain
+  :reading(_)     => :reading
+  :measurement(_) => :measurement
+  :batch(_)       => :batch
+}
+
+pub fn precedence(event: Event) -> Int { kind_of(event).precedence }
+
+// A condition on the table of entries, as the next one is.
+pub fn is_one_of(kinds: [Kind]) -> sql.Fragment<Kind> {
+  "event ->> 'kind' = any({kinds.map(kind => kind.name)})"
+}
+
+// The number is written out, since Postgres couldn't plan to use the index recipe_by_tank if it
+// were sent as a value.
+pub fn is_a_recipe() -> sql.Fragment<Kind> { "precedence = 0" }
+
+expect Kind.all.filter(kind => kind.precedence == 0) == [:recipe]
 
 // An entry comes after all that happened earlier and before all that happened later, however late
 // it was recorded.
@@ -60,5 +85,5 @@ pub fn end_of(at: Moment) -> Position {
     }
   }
 
-  Position { at, precedence: 4, id: 0 }
+  Position { at, precedence: Kind.batch.precedence, id: Int.max_value() }
 }

@@ -15,28 +15,28 @@ pub fn add_routes(edit router: http.Router<Text>) {
 }
 
 fn void_recipe(engineer: Engineer, edit tx: Tx, id: Int) {
-  ledger.void(edit tx, engineer.turn, "id = {id} and event ->> 'kind' = 'recipe'")
+  ledger.void_entry(edit tx, engineer.turn, :recipe, id)
 }
 
 fn void_top_up(operator: Operator, edit tx: Tx, id: Int) {
-  ledger.void(edit tx, operator.turn, "id = {id} and event ->> 'kind' = 'top_up'")
+  ledger.void_entry(edit tx, operator.turn, :top_up, id)
 }
 
 fn void_drain(operator: Operator, edit tx: Tx, id: Int) {
-  ledger.void(edit tx, operator.turn, "id = {id} and event ->> 'kind' = 'drain'")
+  ledger.void_entry(edit tx, operator.turn, :drain, id)
 }
 
 fn void_reading(operator: Operator, edit tx: Tx, id: Int) {
-  ledger.void(edit tx, operator.turn, "id = {id} and event ->> 'kind' = 'reading'")
+  ledger.void_entry(edit tx, operator.turn, :reading, id)
 }
 
 fn void_measurement(lab: Laboratory, edit tx: Tx, id: Int) {
-  ledger.void(edit tx, lab.turn, "id = {id} and event ->> 'kind' = 'measurement'")
+  ledger.void_entry(edit tx, lab.turn, :measurement, id)
 }
 
 // This frees the batch's name, so that it can be recorded again correctly.
 fn void_batch(operator: Operator, edit tx: Tx, id: Int) {
-  ledger.void(edit tx, operator.turn, "batch_id = {id}")
+  ledger.void_steps(edit tx, operator.turn, id)
   tx.must_change(
     "update {access.batches_for_operator(operator)} set is_void = true where id = {id}"
   )
