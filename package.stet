@@ -8,6 +8,7 @@ limits src/main.stet
   // One file says who may write to each table.
   only src/access may use server/tables
 
-  // Entries and their estimates are written together, in one place.
-  only src/ledger may use src/access.entries_in_turn, src/access.estimates_in_turn
+  // Entries and their estimates are written together, and only through the ledger.
+  only src/ledger may use src/access.entries_in_turn, src/estimates.stet
+  only src/estimates may use src/access.estimates_in_turn
   nobody may use db.unchecked

@@ -9,6 +9,7 @@ import ./access { Engineer }
 import ./advice { Action, Supply }
 import ./catalog { Paging }
 import ./entries { Addition, Recorded }
+import ./history
 import ./ledger
 import ./query
 import ./recipe { Breach, Recipe }
@@ -52,8 +53,8 @@ fn show_tank(
   request: http.Request,
 ) -> TankView {
   query.allow_only(request, ["at"])
-  at = as_of.at else ledger.now(edit tx)
-  bath = error.found(ledger.bath_at(edit tx, tank, at))
+  at = as_of.at else history.now(edit tx)
+  bath = error.found(history.bath_at(edit tx, tank, at))
   TankView {
     name: tank,
     at,
@@ -84,7 +85,7 @@ fn recommend(
 ) -> Recommendation {
   // The advice is for this tank's bath, and from its recipe's supplies.
   claim before advice.advise(bath, _) {
-    any ledger.bath_at(_, asked, _) returned found {
+    any history.bath_at(_, asked, _) returned found {
       asked == tank and identical(found, some(bath))
     }
   }
@@ -98,7 +99,7 @@ fn recommend(
   // It's for the moment that it shows, which is the one that was asked for.
   claim if succeeds {
     (as_of.at else result.at) == result.at
-      and every ledger.bath_at(_, _, at) returned _ { at == result.at }
+      and every history.bath_at(_, _, at) returned _ { at == result.at }
   }
 
   // What's sent is what was checked.
@@ -113,8 +114,8 @@ fn recommend(
   }
 
   query.allow_only(request, ["at"])
-  at = as_of.at else ledger.now(edit tx)
-  bath = error.found(ledger.bath_at(edit tx, tank, at))
+  at = as_of.at else history.now(edit tx)
+  bath = error.found(history.bath_at(edit tx, tank, at))
   supplies = supplies_of(edit tx, bath.recipe)
 
   // The hardest recipes take about a second, so other requests get their turns meanwhile.
