@@ -7,12 +7,12 @@ import sql { Row }
 import server/db { Tx }
 import server/row
 import ./access { Entries, Role, Turn }
-import ./bath { Event, Outcome }
+import ./bath { Event }
 import ./estimates
 import ./history
-import ./liquid { Liquid }
 import ./order { Kind, Position }
 import ./recipe { Work }
+import ./refusals
 import ./units { Name }
 
 // ## Recording
@@ -38,11 +38,11 @@ pub fn record(edit tx: Tx, turn: Turn, tank: Name, given: Moment?, event: Event)
   proved require turn.role == role_for(event)
 
   recorded_at = history.now(edit tx)
-  at = time_of(given, recorded_at)
+  at = refusals.time_of(given, recorded_at)
 
-  var bath = error.found(history.bath_after(edit tx, tank, order.last_of_its_kind(event, at)))
-  refuse_if_tied(edit tx, tank, at, event)
-  refuse_if_impossible(event, bath.undergo(at, event, Liquid {}))
+  before = error.found(history.bath_after(edit tx, tank, order.last_of_its_kind(event, at)))
+  refusals.refuse_if_tied(edit tx, tank, at, event)
+  refusals.refuse_if_impossible(before, at, event)
 
   position = insert(edit tx, turn, NewEntry { tank, at, event }, recorded_at)
   estimates.estimate_again(edit tx, turn, [tank], position)
@@ -58,7 +58,7 @@ pub fn record_batch(edit tx: Tx, turn: Turn, batch_id: Int, steps: [Step]) {
   proved require turn.role == :operator
 
   recorded_at = history.now(edit tx)
-  times = steps.map(step => time_of(step.at, recorded_at))
+  times = steps.map(step => refusals.time_of(step.at, recorded_at))
   if not times.is_sorted() {
     fail error.new(422, "the steps have to be in order of time", code: "out_of_order")
   }
@@ -72,62 +72,6 @@ pub fn record_batch(edit tx: Tx, turn: Turn, batch_id: Int, steps: [Step]) {
   }
 
   estimates.estimate_again(edit tx, turn, [steps[0].tank], positions[0])
-}
-
-fn time_of(given: Moment?, recorded_at: Moment) -> Moment {
-  at = given else recorded_at
-  if at > recorded_at {
-    fail error.new(422, "that time is in the future", code: "in_the_future")
-  }
-
-  at
-}
-
-// The records couldn't say whether a sample was taken before or after a top-up or a drain of its
-// own instant, and either guess could blame the wrong bath.
-fn refuse_if_tied(edit tx: Tx, tank: Name, at: Moment, event: Event) {
-  (kinds, other): (List<Kind>, Literal) = match event {
-    :measurement(_) => ([:top_up, :drain], "a top-up or a drain")
-    :top_up(_) | :drain(_) => ([:measurement], "a result")
-    :recipe(_) | :reading(_) | :batch(_) => return
-  }
-
-  tied = tx.one<Int>("""
-    select id from {access.entries()}
-    where tank = {tank} and at = {at} and voided_at is null and {order.is_one_of(kinds)}
-    limit 1
-    """)
-
-  if tied is not none {
-    fail error.conflict(
-      "the tank has {other} at that instant, so give an earlier or later time",
-      code: "same_time",
-    )
-  }
-}
-
-// An entry that can't have happened is most likely a slip, so it's refused while whoever made it
-// can still correct it.
-fn refuse_if_impossible(event: Event, outcome: Outcome) {
-  if outcome.spilled.ml > 0 {
-    fail error.conflict("that's {outcome.spilled.ml} mL more than fits", code: "overfill")
-  }
-
-  // All that remains after either is what the tank held, and the water that a reading added.
-  if event is :measurement(_) | :reading(_) and outcome.remaining.ml == outcome.corrected_ml {
-    fail error.conflict("the tank was empty at that time", code: "empty_tank")
-  }
-
-  if event is :reading(_) and outcome.short_ml > 0 {
-    fail error.conflict(
-      "what's in the bath needs at least {outcome.remaining.ml} mL",
-      code: "too_concentrated",
-    )
-  }
-
-  if outcome.short_ml > 0 {
-    fail error.conflict("the bath held only {outcome.left.ml} mL", code: "not_enough_liquid")
-  }
 }
 
 fn insert(edit tx: Tx, turn: Turn, new: NewEntry, recorded_at: Moment) -> Position {
