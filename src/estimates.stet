@@ -42,7 +42,9 @@ data Estimate is Row { entry_id: Int, outcome: json.AsText<Outcome> }
 spec fn has_reached(replay: Replay, tanks: [Name]) -> Bool {
   every tank in tanks { replay.baths.has(tank) }
     and every Replay.run(_, page) returned outcomes {
-      every at, entry in page { at >= outcomes.size or replay.newly_reached(entry) is none }
+      every index, entry in page {
+        index >= outcomes.size or replay.newly_reached(entry) is none
+      }
     }
 }
 
@@ -50,7 +52,7 @@ spec fn has_reached(replay: Replay, tanks: [Name]) -> Bool {
 pub fn estimate_again(edit tx: Tx, turn: Turn, tanks: [Name], first: Position) {
   // Nothing earlier changes.
   claim before save(_, _, page, outcomes) {
-    every at in 0..outcomes.size { at < page.size and page[at].position >= first }
+    every index in 0..outcomes.size { index < page.size and page[index].position >= first }
   }
 
   // It replays each page that it reads, saves what that came to, and only then reads another.
@@ -71,8 +73,8 @@ pub fn estimate_again(edit tx: Tx, turn: Turn, tanks: [Name], first: Position) {
   claim if succeeds { last next_page(_, _) returned page and page.is_empty() }
 
   var replay = Replay(first)
-  for at, tank in tanks {
-    invariant has_reached(replay, tanks[..at])
+  for index, tank in tanks {
+    invariant has_reached(replay, tanks[..index])
 
     follow(edit tx, edit replay, tank)
   }
@@ -134,22 +136,22 @@ fn next_page(edit tx: Tx, replay: Replay) -> List<Entry> {
 // The estimates that differ from those that are stored.
 fn changes(page: [Entry], outcomes: [Outcome]) -> List<Estimate> {
   require outcomes.size <= page.size
-  claim every at, outcome in outcomes {
-    page[at].estimate == outcome or any saved in result {
-      saved.entry_id == page[at].position.id and identical(saved.outcome.value, outcome)
+  claim every index, outcome in outcomes {
+    page[index].estimate == outcome or any saved in result {
+      saved.entry_id == page[index].position.id and identical(saved.outcome.value, outcome)
     }
   }
 
   claim every saved in result {
-    any at, outcome in outcomes {
-      saved.entry_id == page[at].position.id and identical(saved.outcome.value, outcome)
+    any index, outcome in outcomes {
+      saved.entry_id == page[index].position.id and identical(saved.outcome.value, outcome)
     }
   }
 
   var changed = List<Estimate>()
-  for at, outcome in outcomes {
-    if page[at].estimate != outcome {
-      changed.push(Estimate { entry_id: page[at].position.id, outcome: json.AsText(outcome) })
+  for index, outcome in outcomes {
+    if page[index].estimate != outcome {
+      changed.push(Estimate { entry_id: page[index].position.id, outcome: json.AsText(outcome) })
     }
   }
 

@@ -116,10 +116,6 @@ fn void(edit tx: Tx, turn: Turn, which: sql.Fragment<Entries>) {
     where id = any({ids})
     """)
   estimates.remove(edit tx, turn, ids)
-  estimates.estimate_again(
-    edit tx,
-    turn,
-    Set.of(found.map(entry => entry.tank)).keys(),
-    first.position,
-  )
+  tanks = Set.of(found.map(entry => entry.tank)).keys()
+  estimates.estimate_again(edit tx, turn, tanks, first.position)
 }

@@ -60,14 +60,14 @@ pub fn Replay.newly_reached(self, entry: Entry) -> Name? {
 // ## A page of entries
 
 spec fn last_in_tank(entries: [Entry], tank: Name) -> Int? {
-  claim if result is some(at) { 0 <= at < entries.size }
+  claim if result is some(index) { 0 <= index < entries.size }
 
   last = try entries.last()
   if last.tank == tank { entries.size - 1 } else { last_in_tank(entries[..entries.size - 1], tank) }
 }
 
 spec fn last_of_batch(entries: [Entry], batch_id: Int) -> Int? {
-  claim if result is some(at) { 0 <= at < entries.size }
+  claim if result is some(index) { 0 <= index < entries.size }
 
   last = try entries.last()
   if last.passage?.batch_id == batch_id { return entries.size - 1 }
@@ -88,10 +88,10 @@ spec fn bath_after(
   outcomes: [Outcome],
 ) -> DatedBath {
   bath = Bath { ..start.bath, recipe: last_recipe(entries, tank) else start.bath.recipe }
-  if last_in_tank(entries, tank) is some(at) and outcomes.get(at) is some(outcome) {
+  if last_in_tank(entries, tank) is some(index) and outcomes.get(index) is some(outcome) {
     DatedBath {
       bath: Bath { ..bath, liquid: outcome.remaining },
-      at: entries[at].position.at,
+      at: entries[index].position.at,
       vapor: outcome.vapor,
     }
   } else {
@@ -106,9 +106,9 @@ spec fn carried_after(
   entries: [Entry],
   outcomes: [Outcome],
 ) -> Liquid? {
-  at = last_of_batch(entries, batch_id) else return start.in_transit.get(batch_id)
-  _ = try (try entries[at].passage).next_tank
-  (try outcomes.get(at)).left
+  index = last_of_batch(entries, batch_id) else return start.in_transit.get(batch_id)
+  _ = try (try entries[index].passage).next_tank
+  (try outcomes.get(index)).left
 }
 
 spec fn brought(start: Replay, entry: Entry, earlier: [Entry], outcomes: [Outcome]) -> Liquid {
@@ -139,16 +139,16 @@ fn outcome_of(bath: DatedBath, entry: Entry, carried_in: Liquid) -> Outcome {
 // batch that goes on to another tank, since the page lacks that tank's entries.
 pub fn Replay.run(edit self, page: [Entry]) -> List<Outcome> {
   require not page.is_empty() and @done < page[0].position
-  require every at in 1..page.size { page[at - 1].position < page[at].position }
+  require every index in 1..page.size { page[index - 1].position < page[index].position }
 
   claim 1 <= result.size <= page.size and @done == page[result.size - 1].position
-  claim every at in 0..result.size { page[at].position > old @done }
-  claim every at in 0..result.size - 1 { @newly_reached(page[at]) is none }
+  claim every index in 0..result.size { page[index].position > old @done }
+  claim every index in 0..result.size - 1 { @newly_reached(page[index]) is none }
   claim result.size == page.size or @newly_reached(page[result.size - 1]) is not none
 
   // Each outcome follows from those before it, and the next page goes on from them.
-  claim every at, outcome in result {
-    (entry, earlier) = (page[at], page[..at])
+  claim every index, outcome in result {
+    (entry, earlier) = (page[index], page[..index])
     bath = bath_after((old @baths)[entry.tank], entry.tank, earlier, result)
     identical(outcome, outcome_of(bath, entry, brought(old self, entry, earlier, result)))
   }
@@ -156,10 +156,10 @@ pub fn Replay.run(edit self, page: [Entry]) -> List<Outcome> {
   claim @is_after(old self, page[..result.size], result)
 
   var outcomes = List<Outcome>()
-  for at, entry in page {
-    invariant outcomes.size == at and @is_after(old self, page[..at], outcomes)
-    invariant if at > 0 { @done == page[at - 1].position }
-    invariant every i in 0..at {
+  for index, entry in page {
+    invariant outcomes.size == index and @is_after(old self, page[..index], outcomes)
+    invariant if index > 0 { @done == page[index - 1].position }
+    invariant every i in 0..index {
       page[i].position > old @done and (old self).newly_reached(page[i]) is none
     }
 
