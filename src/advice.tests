@@ -1,7 +1,7 @@
 import random
 import ./bath { Drain, TopUp, all_together }
-import ./recipe { Level }
-import ./units { Concentration }
+import ./recipe { Level, Range }
+import ./units { Concentration, Concentrations }
 
 fn mix(pairs: [(Name, Concentration)]) -> Concentrations { Map.of_pairs(pairs) }
 

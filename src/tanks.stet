@@ -6,13 +6,14 @@ import server/db { Page, Tx }
 import server/http { Created, SignedIn }
 import server/verbs { Verbs }
 import ./access { Engineer }
-import ./advice { Action, Supply }
+import ./advice { Action }
 import ./catalog { Paging }
 import ./entries { Addition, Recorded }
 import ./history
 import ./ledger
 import ./query
 import ./recipe { Breach, Recipe }
+import ./supply { Supply, has_ranges_for }
 import ./units { Concentrations, Milliliters, Name, Volume }
 
 pub fn add_reads(edit router: http.Router<Text>) {
@@ -177,7 +178,7 @@ fn check_recipe(edit tx: Tx, recipe: Recipe, capacity_ml: Volume) {
   claim if succeeds {
     any supplies_of(_, asked) returned supplies {
       identical(asked, recipe)
-        and advice.has_ranges_for(recipe, supplies)
+        and has_ranges_for(recipe, supplies)
         and advice.fresh_fill(capacity_ml, recipe, supplies) is not none
     }
   }
@@ -208,7 +209,7 @@ fn check_recipe(edit tx: Tx, recipe: Recipe, capacity_ml: Volume) {
 
 // Only the ranges limit what's recommended, so an ingredient with none would be poured like water.
 fn require_ranges(recipe: Recipe, supplies: [Supply]) {
-  claim succeeds == advice.has_ranges_for(recipe, supplies)
+  claim succeeds == has_ranges_for(recipe, supplies)
 
   for supply in supplies {
     for ingredient, level in supply.mg_per_l {
