@@ -7,7 +7,7 @@ import ./liquid { Liquid, has_no_residue }
 import ./plan { Plan, is_safe, leaves_nothing_due }
 import ./proposal { Method, propose }
 import ./recipe { Recipe, is_in_range, is_near_targets }
-import ./rounding { in_steps }
+import ./rounding { in_pour_steps }
 import ./supply { Supply, has_ranges_for, is_from_supplies, pours_of }
 import ./units { Milliliters, Name, Volume }
 
@@ -16,20 +16,21 @@ pub Action is Json
 
 pub data Advice { action: Action, plan: Plan }
 
-// Partial replacements go up in steps, so that one leaves some room before the next is due.
-const drain_step_percent = 5
-const last_step = 100 / drain_step_percent
+// The drains that are tried go up by this much, so that a partial replacement leaves some room
+// before the next is due.
+const drain_percent_per_attempt = 5
+const last_attempt = 100 / drain_percent_per_attempt
 
-// The drain to try at a step: none, 5%, 10% and so on, up to what the recipe allows.
-fn drain_at(step: Int, bath: Bath) -> Milliliters {
-  require 0 <= step <= last_step
+// The drain for each attempt: none, 5%, 10% and so on, up to what the recipe allows.
+fn drain_at(attempt: Int, bath: Bath) -> Milliliters {
+  require 0 <= attempt <= last_attempt
   claim result == min(
-    (bath.liquid.ml * 5 * step + 99) / 100,
+    (bath.liquid.ml * 5 * attempt + 99) / 100,
     bath.liquid.ml * bath.recipe.max_drain_percent / 100,
   )
 
   most_ml = bath.liquid.ml * bath.recipe.max_drain_percent / 100
-  min((bath.liquid.ml * step * drain_step_percent).ceil_div(100), most_ml)
+  min((bath.liquid.ml * attempt * drain_percent_per_attempt).ceil_div(100), most_ml)
 }
 
 spec fn is_named_for_its_drain(advice: Advice, bath: Bath) -> Bool {
@@ -78,7 +79,7 @@ pub fn advise(bath: Bath, supplies: [Supply]) -> Advice? {
     advice.action == :nothing or leaves_nothing_due(advice.plan, bath)
   }
 
-  // The plan is the solver's, in the recipe's steps.
+  // The plan is the solver's, in the recipe's pour steps.
   claim if result is some(advice) and advice.action != :nothing {
     drain_ml = advice.plan.drain_ml
     add = if advice.action == :fresh_fill {
@@ -87,13 +88,14 @@ pub fn advise(bath: Bath, supplies: [Supply]) -> Advice? {
       plan_for(bath, supplies, drain_ml)?.add
     }
 
-    add is some(exact) and identical(advice.plan, in_steps(Plan { drain_ml, add: exact }, bath))
+    add is some(exact)
+      and identical(advice.plan, in_pour_steps(Plan { drain_ml, add: exact }, bath))
   }
 
   // No bath is thrown away for which a smaller drain was found to work.
   claim if result is some(advice) {
-    every step in 0..=last_step {
-      tried_ml = drain_at(step, bath)
+    every attempt in 0..=last_attempt {
+      tried_ml = drain_at(attempt, bath)
       if tried_ml < advice.plan.drain_ml { plan_for(bath, supplies, tried_ml) is none }
     }
   }
@@ -106,19 +108,23 @@ pub fn advise(bath: Bath, supplies: [Supply]) -> Advice? {
     return Advice { action: :nothing, plan: Plan {} }
   }
 
-  for step in 0..=bath.recipe.max_drain_percent.ceil_div(drain_step_percent) {
-    drain_ml = drain_at(step, bath)
+  for attempt in 0..=bath.recipe.max_drain_percent.ceil_div(drain_percent_per_attempt) {
+    drain_ml = drain_at(attempt, bath)
     if drain_ml == bath.liquid.ml { break }
 
     if plan_for(bath, supplies, drain_ml) is some(plan) {
       action: Action = if drain_ml == 0 { :dose } else { :partial_replacement }
-      return Advice { action, plan: in_steps(plan, bath) }
+      return Advice { action, plan: in_pour_steps(plan, bath) }
     }
   }
 
   add = try fresh_fill(bath.capacity_ml, bath.recipe, supplies)
   plan = Plan { drain_ml: bath.liquid.ml, add }
-  if plan.settles(bath) { Advice { action: :fresh_fill, plan: in_steps(plan, bath) } } else { none }
+  if plan.settles(bath) {
+    Advice { action: :fresh_fill, plan: in_pour_steps(plan, bath) }
+  } else {
+    none
+  }
 }
 
 // What to pour into an empty tank. A search can run out of tries, and a stored recipe may have been

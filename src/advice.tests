@@ -322,7 +322,7 @@ test "the drain is the first after which any pours would do" (
     liquid: Liquid.of(ml, mix([("shine", units(1000 * held))])),
   }
 
-  drains = List.filled_by(11, step => min((ml * step).ceil_div(20), ml / 2)) + [ml]
+  drains = List.filled_by(11, attempt => min((ml * attempt).ceil_div(20), ml / 2)) + [ml]
   least = drains.first_where(drain_ml => {
     room_ml = 100 - ml + drain_ml
     for shine_ml in 0..=room_ml {

@@ -5,9 +5,9 @@ import ./plan { Plan, is_safe, leaves_nothing_due }
 import ./recipe { PourStep, Recipe }
 import ./units { Milliliters, Volume, max_ml }
 
-// Each pour goes to the nearest multiple of its step, unless the plan then wouldn't settle the
+// Each pour goes to the nearest multiple of its pour step, unless the plan then wouldn't settle the
 // bath.
-pub fn in_steps(exact: Plan, bath: Bath) -> Plan {
+pub fn in_pour_steps(exact: Plan, bath: Bath) -> Plan {
   proved require is_safe(exact, bath) and leaves_nothing_due(exact, bath)
   claim is_safe(result, bath) and leaves_nothing_due(result, bath)
   claim changes_only_amounts(exact, result)
@@ -45,7 +45,7 @@ fn to_nearest(exact: Plan, recipe: Recipe) -> Plan? {
       and plan.add.map(pour => pour.ml) == kept.map(pour => rounded_ml(pour, recipe))
   }
 
-  with_amounts(exact, exact.add.map(pour => nearest_multiple(pour.ml, step_of(pour, recipe))))
+  with_amounts(exact, exact.add.map(pour => nearest_multiple(pour.ml, pour_step_of(pour, recipe))))
 }
 
 // Each pour in turn goes to its nearest multiple, or else to the one on its other side. If the plan
@@ -53,7 +53,7 @@ fn to_nearest(exact: Plan, recipe: Recipe) -> Plan? {
 fn as_far_as_it_settles(exact: Plan, bath: Bath) -> Plan {
   var best = exact, amounts: List<Milliliters> = exact.add.map(pour => pour.ml)
   for i, pour in exact.add {
-    step = step_of(pour, bath.recipe)
+    step = pour_step_of(pour, bath.recipe)
     if pour.ml % step == 0 { continue }
 
     nearest = nearest_multiple(pour.ml, step)
@@ -71,7 +71,9 @@ fn as_far_as_it_settles(exact: Plan, bath: Bath) -> Plan {
   best
 }
 
-fn step_of(pour: Pour, recipe: Recipe) -> PourStep { recipe.pour_step_ml.get(pour.solution) else 1 }
+fn pour_step_of(pour: Pour, recipe: Recipe) -> PourStep {
+  recipe.pour_step_ml.get(pour.solution) else 1
+}
 
 // Halves go up.
 fn nearest_multiple(ml: Volume, step: PourStep) -> Milliliters {

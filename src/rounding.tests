@@ -33,7 +33,7 @@ fn rounded(bath: Bath, amounts: [(Name, Volume)]) -> Text {
   })
 
   expect Plan { add }.settles(bath)
-  in_steps(Plan { add }, bath).add.map(pour => "{pour.solution} {pour.ml}").join(", ")
+  in_pour_steps(Plan { add }, bath).add.map(pour => "{pour.solution} {pour.ml}").join(", ")
 }
 
 test "a pour may round up to the brim, and no further" {
