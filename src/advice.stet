@@ -4,7 +4,7 @@
 import json { Json }
 import ./bath { Bath, Pour, poured_ng }
 import ./liquid { Liquid, has_no_residue }
-import ./plan { Plan, is_safe, leaves_nothing_due }
+import ./plan { Plan, is_safe_and_enough }
 import ./proposal { Method, propose }
 import ./recipe { Recipe, is_in_range, is_near_targets }
 import ./rounding { in_pour_steps }
@@ -50,13 +50,14 @@ pub fn advise(bath: Bath, supplies: [Supply]) -> Advice? {
     result is not none
   }
 
+  // Following it leaves the bath in range with nothing due, whatever the pour steps are.
   claim if result is some(advice) {
     if advice.action == :nothing {
       is_in_range(bath.liquid, bath.recipe)
         and advice.plan.drain_ml == 0
         and advice.plan.add.is_empty()
     } else {
-      is_safe(advice.plan, bath)
+      is_safe_and_enough(advice.plan, bath)
     }
   }
 
@@ -72,11 +73,6 @@ pub fn advise(bath: Bath, supplies: [Supply]) -> Advice? {
     every pour in advice.plan.add {
       every name: Name { poured_ng(pour, name) == 0 or bath.recipe.ranges.has(name) }
     }
-  }
-
-  // Following it leaves nothing due, whatever the pour steps are.
-  claim if result is some(advice) {
-    advice.action == :nothing or leaves_nothing_due(advice.plan, bath)
   }
 
   // The plan is the solver's, in the recipe's pour steps.
@@ -145,9 +141,9 @@ fn plan_for(bath: Bath, supplies: [Supply], drain_ml: Milliliters) -> Plan? {
 }
 
 fn plan_by(method: Method, bath: Bath, supplies: [Supply], drain_ml: Milliliters) -> Plan? {
-  claim if result is some(plan) { is_safe(plan, bath) and plan.drain_ml == drain_ml }
+  claim if result is some(plan) { is_safe_and_enough(plan, bath) }
   claim if result is some(plan) {
-    leaves_nothing_due(plan, bath) and is_from_supplies(plan.add, supplies)
+    plan.drain_ml == drain_ml and is_from_supplies(plan.add, supplies)
   }
 
   plan = Plan { drain_ml, add: pours_of(try propose(method, bath, supplies, drain_ml), supplies) }

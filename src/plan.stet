@@ -17,7 +17,7 @@ spec fn ng_after(plan: Plan, liquid: Liquid, name: Name) -> Int {
 }
 
 // The bath has what the plan drains, has room for what it adds, and ends wholly in range.
-pub spec fn is_safe(plan: Plan, bath: Bath) -> Bool {
+spec fn is_safe(plan: Plan, bath: Bath) -> Bool {
   ml = ml_after(plan, bath.liquid)
   plan.drain_ml <= bath.liquid.ml
     and bath.recipe.level.low_ml <= ml <= bath.capacity_ml
@@ -26,14 +26,19 @@ pub spec fn is_safe(plan: Plan, bath: Bath) -> Bool {
     }
 }
 
-pub spec fn leaves_nothing_due(plan: Plan, bath: Bath) -> Bool {
+spec fn leaves_nothing_due(plan: Plan, bath: Bath) -> Bool {
   ml = ml_after(plan, bath.liquid)
   is_near_targets(bath.recipe, ml, name => ng_after(plan, bath.liquid, name))
 }
 
-// Whether the plan is safe, and does enough that the bath isn't due again at once.
+// What's asked of every plan: it's safe, and does enough that the bath isn't due again at once.
+pub spec fn is_safe_and_enough(plan: Plan, bath: Bath) -> Bool {
+  is_safe(plan, bath) and leaves_nothing_due(plan, bath)
+}
+
+// The check that runs, on each plan that's proposed or rounded.
 pub fn Plan.settles(self, bath: Bath) -> Bool {
-  claim result == (is_safe(self, bath) and leaves_nothing_due(self, bath))
+  claim result == is_safe_and_enough(self, bath)
 
   if @drain_ml > bath.liquid.ml { return false }
   after = @followed(bath.liquid)

@@ -1,19 +1,19 @@
 // Rounds a plan's pours to amounts that an operator can measure. Rounding changes what ends up in
 // the bath, so each rounded plan is checked again.
 import ./bath { Bath, Pour }
-import ./plan { Plan, is_safe, leaves_nothing_due }
+import ./plan { Plan, is_safe_and_enough }
 import ./recipe { PourStep, Recipe }
 import ./units { Milliliters, Volume, max_ml }
 
 // Each pour goes to the nearest multiple of its pour step, unless the plan then wouldn't settle the
 // bath.
 pub fn in_pour_steps(exact: Plan, bath: Bath) -> Plan {
-  proved require is_safe(exact, bath) and leaves_nothing_due(exact, bath)
-  claim is_safe(result, bath) and leaves_nothing_due(result, bath)
+  proved require is_safe_and_enough(exact, bath)
+  claim is_safe_and_enough(result, bath)
   claim changes_only_amounts(exact, result)
   claim if bath.recipe.pour_step_ml.is_empty() { identical(result, exact) }
   claim if to_nearest(exact, bath.recipe) is some(plan) {
-    if is_safe(plan, bath) and leaves_nothing_due(plan, bath) { identical(result, plan) }
+    if is_safe_and_enough(plan, bath) { identical(result, plan) }
   }
 
   if to_nearest(exact, bath.recipe) is some(plan) and plan.settles(bath) { return plan }
