@@ -7,8 +7,7 @@ import server/http { Created, Staff }
 import server/row
 import server/verbs { Verbs }
 import ./access { Role }
-import ./catalog { Paging }
-import ./query
+import ./query { Paging, paging_names }
 
 pub fn add_routes(edit router: http.Router<Text>) {
   router.read("GET /accounts", list_accounts)
@@ -23,7 +22,7 @@ type Name = Text where 1 <= it.char_count() <= 100
 data Listed is Json, Row { id: Int, name: Text, role: Role }
 
 fn list_accounts(staff: Staff<Text>, paging: Paging, request: http.Request) -> Page<Listed> {
-  query.allow_only(request, ["limit", "after"])
+  query.allow_only(request, paging_names)
   db.page<Listed>(access.accounts_for_staff(staff), "id", paging.page())
 }
 

@@ -5,9 +5,8 @@ import server/db { Page, Tx }
 import server/http { SignedIn }
 import server/verbs { Verbs }
 import ./access { Batches }
-import ./catalog { Paging }
 import ./doubt { Doubt, Doubts }
-import ./query
+import ./query { Paging, paging_names }
 import ./recipe { Breach }
 import ./reports { BatchRow }
 import ./units { Name, Wafers }
@@ -100,7 +99,7 @@ fn list_batches(
   paging: Paging,
   request: http.Request,
 ) -> Page<Found> {
-  query.allow_only(request, ["name", "tank", "from", "to", "out_of_range", "limit", "after"])
+  query.allow_only(request, ["name", "tank", "from", "to", "out_of_range"] + paging_names)
   if search.tank is some(tank) { reports.require_tank(edit tx, tank) }
 
   page = tx.page<BatchRow>(matching_batches(search), "id", paging.page())

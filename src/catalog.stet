@@ -5,11 +5,10 @@ import json { Json }
 import sql { Row }
 import server/db { Page, Tx }
 import server/http { SignedIn }
-import server/owned
 import server/row
 import server/verbs { Verbs }
 import ./access { Engineer }
-import ./query
+import ./query { Paging, paging_names }
 import ./units { Concentrations, Name }
 
 pub fn add_reads(edit router: http.Router<Text>) {
@@ -21,9 +20,6 @@ pub fn add_writes(edit router: http.Router<Text>) {
   router.change("POST /ingredients", add_ingredient)
   router.change("POST /solutions", add_solution)
 }
-
-// Reads a list's `after` and `limit` from the query string.
-pub type Paging = owned.Wanted<100>
 
 pub fn name_taken() -> error.Error { error.conflict("that name is taken", code: "name_taken") }
 
@@ -40,7 +36,7 @@ const max_ingredients = 100
 data Ingredient is Json, Row { name: Name }
 
 fn list_ingredients(_: SignedIn<Text>, paging: Paging, request: http.Request) -> Page<Ingredient> {
-  query.allow_only(request, ["limit", "after"])
+  query.allow_only(request, paging_names)
   db.page<Ingredient>(access.ingredients(), "name", paging.page())
 }
 
@@ -69,7 +65,7 @@ pub fn require_ingredients(edit tx: Tx, names: [Name]) {
 data SolutionRow is Json, Row { name: Name, mg_per_l: json.AsText<Concentrations> }
 
 fn list_solutions(_: SignedIn<Text>, paging: Paging, request: http.Request) -> Page<SolutionRow> {
-  query.allow_only(request, ["limit", "after"])
+  query.allow_only(request, paging_names)
   db.page<SolutionRow>(access.solutions(), "name", paging.page())
 }
 

@@ -1,11 +1,18 @@
-// The server library ignores a query's unknown names, and takes an empty value for none. A mistyped
-// filter would then list lots that are held as if they were released. So every read calls this.
+// What the reads share in their queries.
 import error
 import url
 import server/http
+import server/owned
+
+// Reads a list's page from the query string, by these names.
+pub type Paging = owned.Wanted<100>
+pub const paging_names: List<Str> = ["limit", "after"]
 
 // Refuses a query that has any other name, or a name with no value. The exception is an empty
 // `after`, which asks for the first page.
+//
+// The server library ignores a query's unknown names, and takes an empty value for none. A mistyped
+// filter would then list lots that are held as if they were released. So every read calls this.
 pub fn allow_only(request: http.Request, names: [Str]) {
   (_, query) = request.target().cut('?')
   for given in url.parse_query(query else "") {

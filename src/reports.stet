@@ -7,10 +7,9 @@ import server/http { SignedIn }
 import server/verbs { Verbs }
 import ./access
 import ./bath { Event, Outcome }
-import ./catalog { Paging }
 import ./doubt { Doubt, Doubts }
 import ./liquid { Liquid }
-import ./query
+import ./query { Paging, paging_names }
 import ./recipe { Breach }
 import ./units { Amounts, Concentrations, Milliliters, Name, Wafers }
 
@@ -132,7 +131,7 @@ fn list_entries(
   paging: Paging,
   request: http.Request,
 ) -> Page<EntryView> {
-  query.allow_only(request, ["from", "to", "limit", "after"])
+  query.allow_only(request, ["from", "to"] + paging_names)
   require_tank(edit tx, tank)
   var rows = entry_rows().where("tank = {tank}")
   if period.from is some(from) { rows = rows.where("at >= {from}") }

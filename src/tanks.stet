@@ -7,11 +7,11 @@ import server/http { Created, SignedIn }
 import server/verbs { Verbs }
 import ./access { Engineer }
 import ./advice { Action }
-import ./catalog { Paging }
+import ./catalog
 import ./entries { Addition, Recorded }
 import ./history
 import ./ledger
-import ./query
+import ./query { Paging, paging_names }
 import ./recipe { Breach, Recipe }
 import ./supply { Supply, has_ranges_for }
 import ./units { Concentrations, Milliliters, Name, Volume }
@@ -30,7 +30,7 @@ pub fn add_writes(edit router: http.Router<Text>) {
 data Listed is Json, Row { name: Name, capacity_ml: Volume }
 
 fn list_tanks(_: SignedIn<Text>, paging: Paging, request: http.Request) -> Page<Listed> {
-  query.allow_only(request, ["limit", "after"])
+  query.allow_only(request, paging_names)
   db.page<Listed>(access.tanks(), "name", paging.page())
 }
 
