@@ -6,9 +6,9 @@ import server/http { SignedIn }
 import server/verbs { Verbs }
 import ./access { Batches }
 import ./doubt { Doubt, Doubts }
+import ./lookup { BatchRow }
 import ./query { Paging, paging_names }
 import ./recipe { Breach }
-import ./reports { BatchRow }
 import ./units { Name, Wafers }
 
 pub fn add_routes(edit router: http.Router<Text>) { router.query("GET /batches", list_batches) }
@@ -100,7 +100,7 @@ fn list_batches(
   request: http.Request,
 ) -> Page<Found> {
   query.allow_only(request, ["name", "tank", "from", "to", "out_of_range"] + paging_names)
-  if search.tank is some(tank) { reports.require_tank(edit tx, tank) }
+  if search.tank is some(tank) { lookup.require_tank(edit tx, tank) }
 
   page = tx.page<BatchRow>(matching_batches(search), "id", paging.page())
   ids = page.items.map(batch => batch.id)

@@ -4,8 +4,7 @@ import server/db { Tx }
 import server/http { Created }
 import server/verbs { Verbs }
 import ./access { Operator }
-import ./catalog
-import ./entries { Recorded }
+import ./api { Recorded }
 import ./ledger { Step }
 import ./recipe { Work }
 import ./units { AmpHours, Name, Wafers }
@@ -24,7 +23,7 @@ fn add_batch(operator: Operator, edit tx: Tx, new: NewBatch) -> Created<Recorded
     "select name from {access.tanks()} where name = any({new.steps.map(step => step.tank)})"
   )
   for step in new.steps {
-    if not tanks.has(step.tank) { fail catalog.unknown(step.tank, "tank") }
+    if not tanks.has(step.tank) { fail api.unknown(step.tank, "tank") }
   }
 
   id = tx.execute_one<Int>("""
@@ -32,7 +31,7 @@ fn add_batch(operator: Operator, edit tx: Tx, new: NewBatch) -> Created<Recorded
     values ({new.name}, {new.wafers})
     on conflict do nothing returning id
     """)
-    else fail catalog.name_taken()
+    else fail api.name_taken()
 
   steps = new.steps.map(step => {
     Step {

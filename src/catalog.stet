@@ -8,6 +8,8 @@ import server/http { SignedIn }
 import server/row
 import server/verbs { Verbs }
 import ./access { Engineer }
+import ./api
+import ./lookup
 import ./query { Paging, paging_names }
 import ./units { Concentrations, Name }
 
@@ -19,13 +21,6 @@ pub fn add_reads(edit router: http.Router<Text>) {
 pub fn add_writes(edit router: http.Router<Text>) {
   router.change("POST /ingredients", add_ingredient)
   router.change("POST /solutions", add_solution)
-}
-
-pub fn name_taken() -> error.Error { error.conflict("that name is taken", code: "name_taken") }
-
-// Refuses a body that names something which isn't there.
-pub fn unknown(name: Name, what: Literal) -> error.Error {
-  error.with_field(error.new(422, "isn't a known {what}", code: "unknown_{what}"), name)
 }
 
 // ## Ingredients
@@ -45,17 +40,10 @@ fn add_ingredient(engineer: Engineer, edit tx: Tx, new: Ingredient) {
     insert into {access.ingredients_for_engineer(engineer)} (name) values ({new.name})
     on conflict (name) do nothing returning name
     """)
-    else fail name_taken()
+    else fail api.name_taken()
 
   if row.required(tx.one<Int>("select count(*) from {access.ingredients()}")) > max_ingredients {
     fail error.conflict("a plant has at most {max_ingredients} ingredients", code: "too_many")
-  }
-}
-
-pub fn require_ingredients(edit tx: Tx, names: [Name]) {
-  known = tx.all<Name>("select name from {access.ingredients()}")
-  for name in names {
-    if not known.has(name) { fail unknown(name, "ingredient") }
   }
 }
 
@@ -70,17 +58,11 @@ fn list_solutions(_: SignedIn<Text>, paging: Paging, request: http.Request) -> P
 }
 
 fn add_solution(engineer: Engineer, edit tx: Tx, new: SolutionRow) {
-  require_ingredients(edit tx, new.mg_per_l.value.keys())
+  lookup.require_ingredients(edit tx, new.mg_per_l.value.keys())
   _ = tx.execute_one<Text>("""
     insert into {access.solutions_for_engineer(engineer)} (name, mg_per_l)
     values ({new.name}, {new.mg_per_l})
     on conflict (name) do nothing returning name
     """)
-    else fail name_taken()
-}
-
-pub fn contents_of(edit tx: Tx, name: Name) -> Concentrations {
-  found = tx.one<SolutionRow>("select name, mg_per_l from {access.solutions()} where name = {name}")
-    else fail unknown(name, "solution")
-  found.mg_per_l.value
+    else fail api.name_taken()
 }

@@ -5,9 +5,10 @@ import server/db { Tx }
 import server/http { Created }
 import server/verbs { Verbs }
 import ./access { Laboratory, Operator }
+import ./api { Addition, Recorded }
 import ./bath { Drain, Measurement, Pour, Reading, TopUp }
-import ./catalog
 import ./ledger
+import ./lookup
 import ./units { Concentrations, Name, Volume, max_pours }
 
 pub fn add_routes(edit router: http.Router<Text>) {
@@ -17,16 +18,13 @@ pub fn add_routes(edit router: http.Router<Text>) {
   router.change("POST /tanks/:tank/measurements", measure)
 }
 
-pub data Recorded is Json { id: Int }
-
-pub data Addition { solution: Name, ml: Volume }
 type Additions = List<Addition> where 1 <= it.size <= max_pours, "must have 1 to 20 items"
 data NewTopUp is Json { add: Additions, at: Moment? }
 
 fn top_up(operator: Operator, edit tx: Tx, tank: Name, new: NewTopUp) -> Created<Recorded> {
   var event = TopUp { add: [] }
   for addition in new.add {
-    mg_per_l = catalog.contents_of(edit tx, addition.solution)
+    mg_per_l = lookup.contents_of(edit tx, addition.solution)
     event.add.push(Pour { solution: addition.solution, mg_per_l, ml: addition.ml })
   }
 
@@ -54,7 +52,7 @@ type Results = Concentrations where not it.is_empty(), "can't be empty"
 data NewMeasurement is Json { mg_per_l: Results, sampled_at: Moment }
 
 fn measure(lab: Laboratory, edit tx: Tx, tank: Name, new: NewMeasurement) -> Created<Recorded> {
-  catalog.require_ingredients(edit tx, new.mg_per_l.keys())
+  lookup.require_ingredients(edit tx, new.mg_per_l.keys())
   event = Measurement { mg_per_l: new.mg_per_l }
   Created(Recorded {
     id: ledger.record(edit tx, lab.turn, tank, new.sampled_at, :measurement(event)),

@@ -9,6 +9,7 @@ import ./access
 import ./bath { Event, Outcome }
 import ./doubt { Doubt, Doubts }
 import ./liquid { Liquid }
+import ./lookup { BatchRow }
 import ./query { Paging, paging_names }
 import ./recipe { Breach }
 import ./units { Amounts, Concentrations, Milliliters, Name, Wafers }
@@ -119,10 +120,6 @@ fn entry_rows() -> sql.Rows<EntryRow> {
 // It includes `from`, and stops short of `to`.
 data Period is http.Query { from: Moment? = none, to: Moment? = none }
 
-pub fn require_tank(edit tx: Tx, tank: Name) {
-  _ = error.found(tx.one<Name>("select name from {access.tanks()} where name = {tank}"))
-}
-
 fn list_entries(
   _: SignedIn<Text>,
   edit tx: Tx,
@@ -132,7 +129,7 @@ fn list_entries(
   request: http.Request,
 ) -> Page<EntryView> {
   query.allow_only(request, ["from", "to"] + paging_names)
-  require_tank(edit tx, tank)
+  lookup.require_tank(edit tx, tank)
   var rows = entry_rows().where("tank = {tank}")
   if period.from is some(from) { rows = rows.where("at >= {from}") }
   if period.to is some(to) { rows = rows.where("at < {to}") }
@@ -147,7 +144,6 @@ fn show_entry(_: SignedIn<Text>, edit tx: Tx, id: Int, request: http.Request) ->
   error.found(tx.find<EntryRow>(entry_rows(), id)).view(doubt.about(edit tx, [id]))
 }
 
-pub data BatchRow is Row { id: Int, name: Text, wafers: Wafers }
 data BatchView is Json { id: Int, name: Text, wafers: Wafers, steps: List<EntryView> }
 
 fn show_batch(_: SignedIn<Text>, edit tx: Tx, id: Int, request: http.Request) -> BatchView {

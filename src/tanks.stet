@@ -7,10 +7,10 @@ import server/http { Created, SignedIn }
 import server/verbs { Verbs }
 import ./access { Engineer }
 import ./advice { Action }
-import ./catalog
-import ./entries { Addition, Recorded }
+import ./api { Addition, Recorded }
 import ./history
 import ./ledger
+import ./lookup { capacity_of, supplies_of }
 import ./query { Paging, paging_names }
 import ./recipe { Breach, Recipe }
 import ./supply { Supply, has_ranges_for }
@@ -132,10 +132,6 @@ fn recommend(
   }
 }
 
-fn supplies_of(edit tx: Tx, recipe: Recipe) -> List<Supply> {
-  recipe.supplies.map(name => Supply { name, mg_per_l: catalog.contents_of(edit tx, name) })
-}
-
 data NewTank is Json { name: Name, capacity_ml: Volume, recipe: Recipe }
 
 fn add_tank(engineer: Engineer, edit tx: Tx, new: NewTank) {
@@ -151,7 +147,7 @@ fn add_tank(engineer: Engineer, edit tx: Tx, new: NewTank) {
     values ({new.name}, {new.capacity_ml}, {json.AsText(new.recipe)})
     on conflict (name) do nothing returning name
     """)
-    else fail catalog.name_taken()
+    else fail api.name_taken()
 }
 
 data NewRecipe is Json { recipe: Recipe, at: Moment? }
@@ -170,10 +166,6 @@ fn change_recipe(engineer: Engineer, edit tx: Tx, tank: Name, new: NewRecipe) ->
   Created(Recorded { id: ledger.record(edit tx, engineer.turn, tank, new.at, :recipe(new.recipe)) })
 }
 
-fn capacity_of(edit tx: Tx, tank: Name) -> Volume {
-  error.found(tx.one<Volume>("select capacity_ml from {access.tanks()} where name = {tank}"))
-}
-
 fn check_recipe(edit tx: Tx, recipe: Recipe, capacity_ml: Volume) {
   claim if succeeds {
     any supplies_of(_, asked) returned supplies {
@@ -183,7 +175,7 @@ fn check_recipe(edit tx: Tx, recipe: Recipe, capacity_ml: Volume) {
     }
   }
 
-  catalog.require_ingredients(edit tx, recipe.ranges.keys() + recipe.consumption.keys())
+  lookup.require_ingredients(edit tx, recipe.ranges.keys() + recipe.consumption.keys())
   if recipe.level.target_ml > capacity_ml {
     fail error.new(422, "the target level is more than the tank holds", code: "level_too_high")
   }
