@@ -1,4 +1,80 @@
-// The tables. `stet test` checks every statement in the program against them.
+// What the database holds today, and below that the migrations that built it, oldest first. When
+// you add one, update this summary. `stet test` checks every statement in the program against them.
+//
+// ## Tables
+// Each is followed by the migrations that define it, with its indexes and its constraints.
+//
+//   account           Who may sign in: a name, a role and the hash of a token.
+//                     create_account, make_token_no_key
+//   plant             One row, which a write locks to take its turn.
+//                     create_plant
+//   ingredient        The names of what's tracked.
+//                     create_ingredient
+//   solution          What can be poured, and its concentrations.
+//                     create_solution
+//   tank              A name, a capacity and the first recipe. Later recipes are entries.
+//                     create_tank
+//   batch             A name, a number of wafers, and whether it's void. Its steps are entries.
+//                     create_batch, allow_voiding
+//   entry             The ledger: an event in a tank, its time, who recorded and who voided it, and
+//                     for a step its batch and next tank. None is dated after it was recorded.
+//                     create_entry, create_batch, index_recipes, allow_voiding
+//   estimate          An entry's `Outcome` as JSON, and whether it's a step that was out of range.
+//                     create_entry, mark_out_of_range
+//   doubt             A step, a failed result that puts it in doubt, and the ingredients.
+//                     cast_doubt.sql
+//   level_doubt       A step, and the reading that puts its level in doubt.
+//                     cast_level_doubt.sql
+//   unchecked_period  The span of time in each tank whose estimates this transaction has changed.
+//                     check_estimates.sql
+//
+// The server library has tables of its own: acted_once, for retries, st_step and st_rule_turns.
+//
+// ## Rules
+// A commit that breaks one is refused. Each of these is the migration of the same name below.
+//
+//   entry_is_voided_once              An entry changes only by being voided, and only once.
+//   batch_is_voided_once              The same, for a batch.
+//   ingredient_is_final, solution_is_final, tank_is_final
+//                                     These rows never change.
+//   account_is_kept, entry_is_kept, ingredient_is_kept, solution_is_kept, tank_is_kept
+//                                     These rows are never deleted.
+//   entry_suits_its_kind              An entry has its kind's precedence, and only a step has a
+//                                     batch or a next tank.
+//   result_is_not_tied                No result is added at the instant of a top-up or a drain in
+//                                     its tank, nor the reverse.
+//   batch_is_whole                    A batch's steps lead to each other in order of time, and are
+//                                     void together or not at all.
+//   only_void_entries_lack_estimates  An entry has an estimate just when it isn't void.
+//   estimate_keeps_its_entry          An estimate never moves to another entry.
+//
+// Two more are checked by the trigger periods_checked.
+//
+//   estimates_follow_on               Each estimate starts from what the one before it in its tank
+//                                     left, and balances.
+//   liquid_carries_over               A step brings in just what the step before it carried out.
+//
+// ## Triggers
+// They run in this order, and each is followed by the functions that it runs.
+//
+//   estimates_inserted, estimates_updated, estimates_deleted (check_estimates.sql)
+//     As estimates change, these fill unchecked_period.
+//     note_unchecked_periods (check_estimates.sql)
+//   periods_checked (check_estimates.sql)
+//     At the commit, this empties that table, and checks the two rules above for each period.
+//     check_unchecked_periods, unbalanced (check_water.sql)
+//   doubt_follows_estimates (cast_doubt.sql)
+//     As a period is taken out, this works out the table doubt again from the period's start on.
+//     cast_doubt_again, cast_doubt, failed_ingredients (cast_doubt.sql)
+//   level_doubt_follows_estimates (cast_level_doubt.sql)
+//     It does the same for level_doubt.
+//     cast_level_doubt_again, cast_level_doubt (cast_level_doubt.sql)
+//
+// ## No longer in force
+// The rules entry_is_only_voided and entry_fits_its_kind have been dropped. The functions
+// unbalanced and check_unchecked_periods in check_estimates.sql never run, since check_water.sql
+// replaces them.
+
 import sql
 import server/db
 import server/db_rules
