@@ -27,23 +27,24 @@
 12. Only engineers set rates, only operators record work, and only the laboratory enters results.
 13. Only the admin can list the accounts, and no list shows a token.
 14. No read ignores a parameter of its query.
-15. With `SQL_POOL` at 4 or more, no long write delays a read or a new token, even its own account's.
+15. With `SQL_POOL` at 4 or more, no long write delays a read or a new token, even its own
+    account's.
 
 ## Other rules
 
+Neither SPEC.md nor README.md gives these.
+
 - In each tank a batch mixes in what it brought, consumes, and then drags out. Whatever is then over
   the capacity spills. It brings nothing into its first tank, and what leaves its last is gone.
-- Every entry, refusal, tank and recommendation meets the bath as evaporation has left it at its own
-  time. An `at` in the future shows the bath as it would be if nothing more were recorded.
+- A refusal, like a tank's bath, goes by what evaporation has left at its own time. An `at` in the
+  future shows the bath as it would be if nothing more were recorded.
 - The part of a milliliter goes on counting while evaporation is stopped.
-- A test never corrects the volume. Only a reading does.
-- Drag-out is rounded once for each step, to the nearest milliliter, with halves going up. A batch
-  can't consume or carry out more than the bath holds.
-- A value on a limit is in range. A low or empty tank is out of range.
+- Drag-out is rounded once for each step, to the nearest milliliter, with halves going up.
+- An estimate that's exactly on a limit is in range.
 - At one instant, recipes come first, then top-ups, drains and readings, then samples, and then
   batches. Within each of those, the order is that of recording. A tank's first recipe has no start.
-- Instants are compared to the microsecond. `same_time` comes after a record's refusals with 400, 404
-  and 422, and before its others with 409.
+- Instants are compared to the microsecond. `same_time` comes after a record's refusals with 400,
+  404 and 422, and before its others with 409.
 - A time in the future is refused. So is a top-up that wouldn't have fitted at its time, a drain of
   more than there was, and a sample from an empty tank. No state of a bath refuses a batch.
 - An `at` that's left out is when the server begins on the write. If many writes are waiting behind
@@ -60,18 +61,15 @@
 - A recommendation is one whole, and is for the bath at its `at`: it's safe once the drain and all
   of its pours are done. The drain is the first of none, 5%, 10% and so on for which unrounded pours
   are found that leave nothing due, rounded up to a milliliter but never past `max_drain_percent`.
-- A recipe is refused unless a fresh fill can be found for it from its supplies, in whole
-  milliliters whatever its pour steps. That fill isn't saved, and is worked out again for each
-  recommendation.
-- `no_range` comes after a recipe's other refusals, apart from `no_fresh_fill`. It names one supply
-  and one ingredient, even if several lack a range.
+- The fresh fill that a recipe needs is in whole milliliters, whatever its pour steps. It isn't
+  saved, and is worked out again for each recommendation.
+- A recipe gets 422 with the first of these codes that applies: `unknown_ingredient`,
+  `level_too_high`, `not_a_supply`, `unknown_solution`, `no_range` and `no_fresh_fill`. `no_range`
+  names one supply and one ingredient, even if several lack a range.
 - A key of `pour_step_ml` that couldn't be any solution's name, such as `Water`, gets 400.
 - Any number of results can share an instant, and each casts its own doubt. A page of batches with
   more than about a million doubts in all is refused, and needs a smaller `limit`.
 - A bad query gets its 400 after any 401 or 403, and before the 404 for a tank, an entry or a batch
   that isn't there. The query of a POST or of `/healthz` isn't looked at.
-- Replacing a token doesn't stop a write that the server has already begun on, which can include a
-  few that are next in line for their turn. One that's further back gets 503, and isn't saved.
-- Ingredients, solutions and a tank's capacity never change, and nothing is deleted.
 - A plant has at most 100 ingredients, a tank 100,000 liters, a recipe 20 ranges and 20 supplies, a
   top-up 20 pours, and a batch 10,000 wafers and 50 steps.
