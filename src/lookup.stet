@@ -1,5 +1,5 @@
-// Finds the ingredients, solutions, tanks and batches that requests name. A missing ingredient or
-// solution gets 422, and a missing tank 404.
+// Finds the ingredients, solutions and tanks that requests name. A missing ingredient or solution
+// gets 422, and a missing tank 404.
 import error
 import json
 import sql { Row }
@@ -36,4 +36,5 @@ pub fn capacity_of(edit tx: Tx, tank: Name) -> Volume {
   error.found(tx.one<Volume>("select capacity_ml from {access.tanks()} where name = {tank}"))
 }
 
+// A batch without its steps, as it's read to show it or to list it.
 pub data BatchRow is Row { id: Int, name: Text, wafers: Wafers }

@@ -29,13 +29,13 @@ pub table kind_of(event: Event) -> Kind {
 
 pub fn precedence(event: Event) -> Int { kind_of(event).precedence }
 
-// A condition on the table of entries, as the next one is.
+// Picks out the stored entries of those kinds.
 pub fn is_one_of(kinds: [Kind]) -> sql.Fragment<Kind> {
   "event ->> 'kind' = any({kinds.map(kind => kind.name)})"
 }
 
-// The number is written out, since Postgres couldn't plan to use the index recipe_by_tank if it
-// were sent as a value.
+// Picks out the stored recipes. The number is written out, since Postgres couldn't plan to use the
+// index recipe_by_tank if it were sent as a value.
 pub fn is_a_recipe() -> sql.Fragment<Kind> { "precedence = 0" }
 
 expect Kind.all.filter(kind => kind.precedence == 0) == [:recipe]
